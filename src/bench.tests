@@ -1,0 +1,55 @@
+import ./samples { beaker, dye, dye_bench, feed, gram, ml, stock, water }
+
+test "pumped dye shows in every measure" {
+  var bench = dye_bench()
+  expect bench.drive(feed, 5 * ml, false) == Flow {}
+  expect bench.measure(:volume(stock)) == 95 * ml
+  expect bench.measure(:liquid(dye, beaker)) == 5 * ml
+  expect bench.measure(:mass(beaker)) == 56 * gram
+  expect bench.measure(:share(dye, beaker)) == units.whole_share / 5
+  expect bench.measure(:absorbance(beaker, 630_000)) == 2_000_000
+  expect bench.measure(:absorbance(beaker, 670_000)) == 1_213_061
+}
+
+test "an empty place has no share of anything, and absorbs nothing" {
+  expect dye_bench().measure(each(:share(dye, feed), :absorbance(feed, 630_000))) == 0
+}
+
+test "a tube fills before it delivers, and air empties it" {
+  var bench = dye_bench(2 * ml)
+  _ = bench.drive(feed, 3 * ml, false)
+  expect bench.measure(:liquid(dye, beaker)) == 1 * ml
+  bench.spill(stock, 100 * ml)
+  expect bench.can_flow(feed, false)
+  expect bench.drive(feed, 5 * ml, false).drew_air
+  expect bench.measure(:liquid(dye, beaker)) == 3 * ml
+  expect not bench.can_flow(feed, false)
+}
+
+test "a full vessel overflows onto the floor" {
+  var bench = dye_bench()
+  expect not bench.drive(feed, 30 * ml, false).overflowed
+  expect bench.drive(feed, 1 * ml, false).overflowed
+  expect bench.measure(:volume(beaker)) == 50 * ml
+  expect bench.measure(:volume(floor)) == 1 * ml
+}
+
+type Step = drive(u16, Bool) | spill(u16)
+
+test "liquid is conserved, and nothing holds more than fits" (tube: u8, steps: List<Step>) {
+  microliter = ml / 1000
+  var bench = dye_bench(Int(tube) * 10 * microliter)
+  for step in steps {
+    match step {
+      :drive(volume, is_reversed) => _ = bench.drive(feed, Int(volume) * microliter, is_reversed)
+      :spill(volume) => bench.spill(beaker, Int(volume) * microliter)
+    }
+
+    everywhere = [floor, stock, beaker, feed]
+    expect everywhere.sum(place => bench.measure(:liquid(dye, place))) == 100 * ml
+    expect everywhere.sum(place => bench.measure(:liquid(water, place))) == 20 * ml
+    for place in [stock, beaker, feed] {
+      expect bench.measure(:volume(place)) <= bench.layout.places[place].capacity
+    }
+  }
+}
