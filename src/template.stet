@@ -1,0 +1,147 @@
+// The two kinds of string in a command set: a pattern that a command is matched against, such as
+// "RATE {rate:mL/min}", and a template for a reply, such as "{stable:S:D} {weight:g:3} g".
+import ./bench { Bench }
+import ./device { Device, Flag, Kind, Number }
+import ./units { Unit }
+import ./words { Mistake }
+
+// The widest field, and the most decimal places, in a reply.
+const max_field = 64
+
+type Part = literal(List<u8>) | hole(fields: List<Text>)
+
+// Splits a string at its holes. A doubled opening brace stands for a single one.
+fn split(text: [u8]) -> List<Part> {
+  var parts = List<Part>(), at = 0
+  while text[at..].find('{') is some(size) {
+    parts.push(:literal(text[at..at + size]))
+    at += size + 1
+    if text.get(at) == '{' {
+      parts.push(:literal(['{']))
+      at += 1
+      continue
+    }
+
+    length = text[at..].find('}') else fail Mistake { message: "a `\{` has no `}`" }
+    hole = text[at..at + length].utf8() else fail Mistake { message: "a hole has to be text" }
+    parts.push(:hole(hole.split(':').map(field => copy field)))
+    at += length + 1
+  }
+
+  parts.push(:literal(text[at..]))
+  parts
+}
+
+fn find_number(kind: Kind, name: Str, symbol: Str) -> (Number, Unit) {
+  number = Number.all.first_where(each => each.name == name and each.kind == kind)
+    else fail Mistake { message: "a {kind.name} has no number called `{name}`" }
+  unit = number.dimension.unit(symbol)
+    else fail Mistake { message: "`{symbol}` isn't a unit of {number.dimension.name}" }
+  (number, unit)
+}
+
+type PatternPiece = literal(List<u8>) | setting(Number, Unit)
+
+pub type Pattern { pieces: List<PatternPiece> }
+
+pub fn Pattern.new(text: [u8], kind: Kind) -> Pattern {
+  var pieces = List<PatternPiece>()
+  for part in split(text) {
+    match part {
+      :literal(bytes) => pieces.push(:literal(bytes))
+      :hole(fields) => {
+        [name, symbol] = fields
+          else fail Mistake { message: `a command's hole is {NAME:UNIT}, as in {rate:mL/min}` }
+        (number, unit) = find_number(kind, name, symbol)
+        if not number.is_settable { fail Mistake { message: "a command can't set `{name}`" } }
+        pieces.push(:setting(number, unit))
+      }
+    }
+  }
+
+  Pattern { pieces }
+}
+
+// A number that a command gave. Its value is none if it's too large for any instrument.
+pub data Setting { number: Number, value: Int? }
+
+// Returns the numbers in a command, or none unless the whole command matches.
+pub fn Pattern.settings_in(self, command: [u8]) -> List<Setting>? {
+  var settings = List<Setting>(), at = 0
+  for piece in @pieces {
+    match piece {
+      :literal(bytes) => {
+        if not command[at..].starts_with(bytes) { return none }
+        at += bytes.size
+      }
+      :setting(number, unit) => {
+        (value, size) = try units.leading_number(command[at..])
+        settings.push(Setting { number, value: unit.amount(value) })
+        at += size
+      }
+    }
+  }
+
+  if at == command.size { settings } else { none }
+}
+
+type ReplyPiece =
+  | literal(List<u8>)
+  | number(Number, Unit, places: Int, width: Int)
+  | flag(Flag, if_set: Text, if_clear: Text)
+
+pub type Template { pieces: List<ReplyPiece> }
+
+pub fn Template.new(text: [u8], kind: Kind) -> Template {
+  var pieces = List<ReplyPiece>()
+  for part in split(text) {
+    pieces.push(match part {
+      :literal(bytes) => :literal(bytes)
+      :hole(fields) => reply_hole(fields, kind)
+    })
+  }
+
+  Template { pieces }
+}
+
+fn reply_hole(fields: [Text], kind: Kind) -> ReplyPiece {
+  if fields is [name, if_set, if_clear] and Flag.from_name(name) is some(flag) {
+    if not device.has_flag(kind, flag) {
+      fail Mistake { message: "a {kind.name} has no flag called `{name}`" }
+    }
+
+    return :flag(flag, if_set, if_clear)
+  }
+
+  if fields.size is not 3 | 4 {
+    fail Mistake {
+      message: `a reply's hole is {NAME:UNIT:PLACES}, {NAME:UNIT:PLACES:WIDTH} or {FLAG:YES:NO}`,
+    }
+  }
+
+  (number, unit) = find_number(kind, fields[0], fields[1])
+  width = if fields.size == 4 { field_size(fields[3]) } else { 0 }
+  :number(number, unit, field_size(fields[2]), width)
+}
+
+fn field_size(digits: Str) -> Int {
+  if digits.to_int() is some(size) and 0 <= size <= max_field { return size }
+  fail Mistake {
+    message: "expected a number from 0 to {max_field} in a hole, but found `{digits}`",
+  }
+}
+
+pub fn Template.fill(self, edit device: Device, bench: Bench) -> List<u8> {
+  var reply = List<u8>()
+  for piece in @pieces {
+    match piece {
+      :literal(bytes) => reply.extend(bytes)
+      :number(number, unit, places, width) =>
+        reply.extend(unit.digits(device.read(number), places).pad_start(width))
+      :flag(flag, if_set, if_clear) =>
+        reply.extend(if device.shows(flag, bench) { if_set } else { if_clear })
+    }
+  }
+
+  reply
+}
