@@ -1,0 +1,108 @@
+// A command set: what an instrument does and says for each command.
+import ./bench { Bench }
+import ./device { Device, Kind, Verb }
+import ./template { Pattern, Setting, Template }
+import ./words { Mistake, Words }
+
+// An instrument has no room for a longer command.
+pub const max_command_bytes = 256
+
+type Rule { pattern: Pattern, verbs: List<Verb>, reply: Template? }
+
+pub type Protocol {
+  pub readonly name: Text,
+  pub readonly kind: Kind,
+  // Any one of these ends a command.
+  pub readonly command_ends: List<List<u8>> = [['\r'], ['\n']],
+  pub readonly reply_end: List<u8> = ['\r', '\n'],
+  rules: List<Rule> = [],
+  if_unknown: Template? = none,
+  if_refused: Template? = none,
+}
+
+pub fn Protocol.new(name: Str, kind: Kind) -> Protocol { Protocol { name, kind } }
+
+// Reads one of the lines between `protocol` and `end`.
+pub fn Protocol.add_line(edit self, edit words: Words) {
+  if words.accept("on") {
+    @rules.push(read_rule(edit words, @kind))
+  } else if words.accept("unknown") {
+    @if_unknown = Template(words.quoted(), @kind)
+  } else if words.accept("refused") {
+    @if_refused = Template(words.quoted(), @kind)
+  } else if words.accept("replies") {
+    words.need("end")
+    @reply_end = words.quoted()
+  } else if words.accept("commands") {
+    words.need("end")
+    @command_ends = [read_command_end(edit words)]
+    while words.accept("or") { @command_ends.push(read_command_end(edit words)) }
+  } else {
+    fail words.unexpected("`on`, `unknown`, `refused`, `commands end`, `replies end` or `end`")
+  }
+}
+
+fn read_command_end(edit words: Words) -> List<u8> {
+  ending = words.quoted()
+  if 1 <= ending.size <= max_command_bytes { return ending }
+  fail Mistake { message: "a command's ending has to be 1 to {max_command_bytes} bytes long" }
+}
+
+fn read_rule(edit words: Words, kind: Kind) -> Rule {
+  pattern = Pattern(words.quoted(), kind)
+  var verbs = List<Verb>()
+  if words.accept("do") {
+    known = Verb.all.filter(verb => verb.kind == kind)
+    wanted = "something that a {kind.name} does ({known.map(verb => verb.name).join(", ")})"
+    while verbs.is_empty() or words.accept("and") {
+      verbs.push(words.choose(wanted, word => known.first_where(verb => verb.name == word)))
+    }
+  }
+
+  reply: Template? = if words.accept("reply") { Template(words.quoted(), kind) } else { none }
+  Rule { pattern, verbs, reply }
+}
+
+pub type Outcome = obeyed | unknown | refused
+
+// The reply doesn't have its ending yet.
+pub data Response { outcome: Outcome, reply: List<u8>? }
+
+// Carries out a command, by the first rule that matches it. The command is none if it was too long.
+pub fn Protocol.respond(self, command: [u8]?, edit device: Device, bench: Bench) -> Response {
+  if command is some(bytes) {
+    for rule in @rules {
+      settings = rule.pattern.settings_in(bytes) else continue
+      if not carry_out(edit device, settings, rule.verbs) {
+        return answer(:refused, @if_refused, edit device, bench)
+      }
+
+      return answer(:obeyed, rule.reply, edit device, bench)
+    }
+  }
+
+  answer(:unknown, @if_unknown, edit device, bench)
+}
+
+fn carry_out(edit device: Device, settings: [Setting], verbs: [Verb]) -> Bool {
+  // A command that's refused changes nothing, even if only its last number was out of range.
+  claim result or identical(device, old device)
+
+  var changed = copy device
+  for setting in settings {
+    value = setting.value else return false
+    if not changed.set(setting.number, value) { return false }
+  }
+
+  for verb in verbs { changed.obey(verb) }
+  device = changed
+  true
+}
+
+fn answer(outcome: Outcome, template: Template?, edit device: Device, bench: Bench) -> Response {
+  if template is some(reply) {
+    Response { outcome, reply: reply.fill(edit device, bench) }
+  } else {
+    Response { outcome, reply: none }
+  }
+}
