@@ -1,0 +1,106 @@
+// The instrument's end of a serial line. Bytes cross it at the baud rate in both directions.
+import ./protocol { max_command_bytes }
+
+pub const min_baud = 50
+pub const max_baud = 4_000_000
+
+pub type Baud = Int where min_baud <= it <= max_baud
+
+// A byte takes ten bits, with its start and stop bits, and credit is in thousandths of a bit.
+const byte_cost = 10_000
+
+// The size of the instrument's buffer in each direction.
+pub const buffer_bytes = 4096
+
+// The progress of the byte that's crossing the line in one direction.
+type Pace { credit: Size = 0 } where credit < byte_cost
+
+// Returns how many of the waiting bytes arrive in this millisecond.
+fn Pace.tick(edit self, baud: Baud, waiting: Size) -> Size {
+  // No byte arrives before its time on the line is paid for, and an idle line saves nothing up.
+  claim result * byte_cost + @credit <= old @credit + baud
+  claim result <= waiting
+  claim if result == waiting {
+    @credit == 0
+  } else {
+    result * byte_cost + @credit == old @credit + baud
+  }
+
+  credit = @credit + baud
+  count = min(credit / byte_cost, waiting)
+  @credit = if count == waiting { 0 } else { credit % byte_cost }
+  count
+}
+
+// What an instrument heard. A command doesn't include its ending.
+pub type Heard = command(List<u8>) | too_long
+
+pub type Wire {
+  baud: Baud,
+  inbound: Deque<u8> = Deque(),
+  inbound_pace: Pace = Pace {},
+  partial: List<u8> = [],
+  is_too_long: Bool = false,
+  // Each byte has the time before which it can't leave.
+  outbound: Deque<(u8, Int)> = Deque(),
+  outbound_pace: Pace = Pace {},
+}
+
+pub fn Wire.new(baud: Baud) -> Wire { Wire { baud } }
+
+// Loses everything that was on its way, as pulling the cable does.
+pub fn Wire.clear(edit self) { self = Wire(@baud) }
+
+// How many more bytes should be taken from the client. The rest can wait in the terminal.
+pub fn Wire.room(self) -> Int { max(buffer_bytes - @inbound.size, 0) }
+
+pub fn Wire.has_input(self) -> Bool { not @inbound.is_empty() }
+
+pub fn Wire.has_output(self) -> Bool { not @outbound.is_empty() }
+
+pub fn Wire.receive(edit self, bytes: [u8]) {
+  for byte in bytes { @inbound.push_back(byte) }
+}
+
+pub fn Wire.send(edit self, bytes: [u8], not_before: Int) {
+  for byte in bytes { @outbound.push_back((byte, not_before)) }
+}
+
+// Lets a millisecond of input arrive, and returns the commands that it completes. An instrument
+// that's a whole buffer behind with its replies stops listening until it catches up.
+pub fn Wire.listen(edit self, command_ends: [List<u8>]) -> List<Heard> {
+  var heard = List<Heard>()
+  if @outbound.size >= buffer_bytes { return heard }
+  for _ in 0..@inbound_pace.tick(@baud, @inbound.size) {
+    @partial.push(@inbound.pop_front() else panic("no more arrive than were waiting"))
+    if command_ends.filter(end => @partial.ends_with(end)).max_by(end => end.size) is some(end) {
+      size = @partial.size - end.size
+      if @is_too_long or size > max_command_bytes {
+        heard.push(:too_long)
+      } else if size > 0 {
+        heard.push(:command(@partial[..size]))
+      }
+
+      @partial.clear()
+      @is_too_long = false
+    } else if @partial.size > 2 * max_command_bytes {
+      // What's kept is enough to recognize any ending.
+      @partial.remove_range(0, max_command_bytes)
+      @is_too_long = true
+    }
+  }
+
+  heard
+}
+
+// Lets a millisecond of output arrive at the client's end.
+pub fn Wire.speak(edit self, now: Int, edit arrived: List<u8>) {
+  // One more than a millisecond's worth is all that the pace needs to know about.
+  enough = min(@baud / byte_cost + 2, @outbound.size)
+  var ready = 0
+  while ready < enough and @outbound[ready].1 <= now { ready += 1 }
+  for _ in 0..@outbound_pace.tick(@baud, ready) {
+    (byte, _) = @outbound.pop_front() else panic("no more arrive than were waiting")
+    arrived.push(byte)
+  }
+}
