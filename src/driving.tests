@@ -1,0 +1,39 @@
+// Plays the control software's part against a Lab.
+import ./lab { Lab }
+import ./scenario
+
+pub const pump = 0
+pub const scale = 1
+pub const spec = 2
+
+// The beaker starts at 50 g, and gains 1.2 g a second while the pump runs.
+const quiet_bench = """
+  liquid water
+  liquid dye density 1.2g/mL absorbs 10AU at 630nm
+  vessel stock 100mL holds 100mL dye
+  vessel beaker 50mL tare 30g holds 20mL water
+  tube feed from stock to beaker
+  pump pump on feed max 60mL/min
+  balance scale under beaker noise 0g
+  spectrometer spec in beaker at 630nm noise 0AU
+
+  """
+
+pub fn lab_with(lines: Str) -> Lab { Lab(scenario.parse(quiet_bench + lines)) }
+
+pub fn wait(edit lab: Lab, ms: Int) {
+  for _ in 0..ms { lab.tick() }
+}
+
+// Sends a command, and returns the reply without its ending, or none after half a second.
+pub fn ask(edit lab: Lab, station: Int, command: Str) -> Text? {
+  lab.receive(station, "{command}\r")
+  var reply = List<u8>()
+  for _ in 0..500 {
+    lab.tick()
+    reply.append(lab.take_output(station))
+    if reply.strip_suffix("\r\n") is some(text) { return text.utf8_lossy() }
+  }
+
+  none
+}

@@ -1,0 +1,44 @@
+// The whole simulation, as one value that advances a millisecond at a time. It uses no ports, so
+// the same input at the same times always gives the same run.
+import random
+import ./bench { Bench }
+import ./scenario { Scenario }
+import ./station { Station }
+import ./transcript { Transcript }
+
+pub type Lab {
+  pub readonly bench: Bench,
+  // These are in the order of the scenario's instruments.
+  pub readonly stations: List<Station>,
+  pub readonly now: Int = 0,
+  transcript: Transcript = Transcript(),
+}
+
+pub fn Lab.new(scenario: Scenario) -> Lab {
+  bench = Bench(scenario.layout)
+  var seeds = random.new(scenario.seed)
+  stations = scenario.instruments.map(instrument => Station(instrument, bench, seeds.next()))
+
+  Lab { bench, stations }
+}
+
+pub fn Lab.tick(edit self) {
+  claim @bench.contents.supplied() == (old @bench).contents.supplied()
+
+  @now += 1
+
+  // All the pumps move before any instrument looks, so that they all see the same bench.
+  for edit station in @stations { station.work(edit @bench, @now, edit @transcript) }
+  for edit station in @stations { station.serve(@bench, @now, edit @transcript) }
+}
+
+// Takes bytes that a client has written to an instrument.
+pub fn Lab.receive(edit self, station: Int, bytes: [u8]) { @stations[station].receive(bytes) }
+
+// The bytes that have reached the client's end of an instrument's line since the last call.
+pub fn Lab.take_output(edit self, station: Int) -> List<u8> { @stations[station].take_output() }
+
+pub fn Lab.record(edit self, source: Str, event: Str) { @transcript.add(@now, source, event) }
+
+// The transcript's lines since the last call.
+pub fn Lab.take_transcript(edit self) -> Text { @transcript.take_unsaved() }
