@@ -3,13 +3,21 @@ import cli
 import io
 import system
 import ./scenario { BadLine, Scenario }
+import ./session
 import ./words
 
 // Imitates balances, pumps and spectrometers on pseudo-terminals.
 type Command =
-  | check(scenario: cli.File)  // read a scenario, and report its first mistake
+  | run(scenario: cli.File, RunOptions)  // serve a scenario's instruments
+  | check(scenario: cli.File)            // read a scenario, and report its first mistake
+
+data RunOptions {
+  dir: cli.File?,  // the folder for the links and the transcript, ./bench by default
+  seed: Size?,     // the seed for noise, in place of the scenario's
+}
 
 Command is cli.Cli
+RunOptions is cli.Cli { dir as "--dir DIR" }
 
 // The program couldn't do its job.
 const trouble: u8 = 2
@@ -26,9 +34,17 @@ fn check(file: cli.File) -> u8 {
   0
 }
 
+fn run(file: cli.File, options: RunOptions) -> u8 {
+  var loaded = load(file)
+  if options.seed is some(seed) { loaded.seed = seed }
+  session.run(loaded, options.dir?.path() else "bench")
+  0
+}
+
 fn main() -> u8 {
   command = cli.read<Command>("labbench") catch e { return cli.report(e) }
   match command {
+    :run(file, options) => run(file, options)
     :check(file) => check(file)
   } catch e {
     message = match e {

@@ -1,0 +1,72 @@
+// One run. A single loop owns the lab, keeps it in step with the clock, and connects it to the
+// outside world.
+import io
+import net
+import sockets { SignalQueue }
+import tasks
+import unix
+import ./lab { Lab }
+import ./ports { Ports }
+import ./scenario { Scenario }
+import ./words { Mistake }
+
+// How long the loop sleeps while no bytes are on their way.
+const idle_pause_ms = 10
+
+// After a stall, the lab catches up by this much in each round, so that the loop still responds.
+const max_catch_up_ms = 250
+
+type Session { lab: Lab, ports: Ports, transcript: io.File, start: MonotonicTime }
+
+pub fn run(scenario: Scenario, folder: Path) {
+  io.make_private_folders(folder, durable: false)
+  _lock = io.lock("{folder}/", 0s) catch io.Error { reason: :busy, .. } {
+    fail Mistake { message: "another run is using {folder}" }
+  }
+
+  sockets.receive_signals([:int, :term, :hup], signals => {
+    transcript = io.open_to_write("{folder}/transcript.txt", durable: false)
+    transcript.resize(0)
+    var lab = Lab(scenario)
+    ports = Ports.open(folder, edit lab)
+    var session = Session { lab, ports, transcript, start: Clock.monotonic() }
+    io.print_error("labbench: the instruments are ready in {folder}")
+    session.serve(signals)
+  })
+}
+
+fn Session.serve(edit self, signals: SignalQueue) {
+  loop {
+    // The clock is read after the input, so that no command is dated before it was written.
+    inputs = @ports.read(@lab)
+    @catch_up()
+    for at, input in inputs { @lab.receive(at, input) }
+    @ports.write(edit @lab)
+    @save_transcript()
+    if @wait(signals) is not none { return }
+  }
+}
+
+fn Session.catch_up(edit self) {
+  behind_ms = (Clock.monotonic() - @start).ms() - @lab.now
+  for _ in 0..min(behind_ms, max_catch_up_ms) { @lab.tick() }
+}
+
+fn Session.save_transcript(edit self) {
+  lines = @lab.take_transcript()
+  if not lines.is_empty() { @transcript.add(lines) }
+}
+
+// Waits until there may be something to do, and returns the signal if that's what came.
+fn Session.wait(self, signals: SignalQueue) -> unix.SignalKind? {
+  is_busy = @lab.stations.any(station => station.wire.has_input() or station.wire.has_output())
+  wake_at = @start + Duration.from_ms(@lab.now + if is_busy { 1 } else { idle_pause_ms })
+  pause = max(wake_at - Clock.monotonic(), 1us)
+  terminals = @ports.listening(@lab)
+  (signal, _) = tasks.race(() => signals.next(pause), () => wait_for_input(terminals))
+  signal
+}
+
+fn wait_for_input(terminals: [net.ConnId]) {
+  if terminals.is_empty() { _ = tasks.sleep(forever) } else { _ = Net.wait_for_any(terminals, []) }
+}

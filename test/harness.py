@@ -1,0 +1,83 @@
+"""Helpers for the scripts that drive the built program through real terminals."""
+import contextlib
+import os
+import select
+import signal
+import subprocess
+import time
+
+PROGRAM = os.environ["PROGRAM"]
+
+# The beaker starts at 50 g, and gains 1 g a second while the pump runs.
+BENCH = """
+liquid water
+liquid dye absorbs 10AU at 630nm
+vessel stock 100mL holds 100mL dye
+vessel beaker 50mL tare 30g holds 20mL water
+tube feed from stock to beaker
+pump pump on feed max 60mL/min
+balance scale under beaker noise 0g settle 100ms
+spectrometer spec in beaker at 630nm noise 0AU settle 100ms
+"""
+
+
+def wait_until(condition, seconds=20):
+    deadline = time.monotonic() + seconds
+    while not condition():
+        assert time.monotonic() < deadline, "waited too long"
+        time.sleep(0.005)
+
+
+class Port:
+    def __init__(self, name):
+        self.fd = os.open(f"bench/{name}", os.O_RDWR | os.O_NOCTTY | os.O_NONBLOCK)
+
+    def read_byte(self):
+        assert select.select([self.fd], [], [], 20)[0], "no reply"
+        return os.read(self.fd, 1)
+
+    def ask(self, command):
+        os.write(self.fd, command.encode() + b"\r")
+        reply = b""
+        while not reply.endswith(b"\r\n"):
+            byte = self.read_byte()
+            assert byte, "the port hung up"
+            reply += byte
+        return reply[:-2].decode("latin-1")
+
+    def close(self):
+        os.close(self.fd)
+
+
+def start(lines, *arguments):
+    with open("test.lab", "w") as file:
+        file.write(BENCH + lines)
+    return subprocess.Popen([PROGRAM, "run", "test.lab", *arguments], text=True,
+                            stdout=subprocess.PIPE, stderr=subprocess.PIPE)
+
+
+@contextlib.contextmanager
+def serving(lines=""):
+    """Runs the bench with no control software, and ends it with SIGTERM."""
+    bench = start(lines)
+    try:
+        greeting = bench.stderr.readline()
+        assert "ready" in greeting, greeting
+        yield bench
+        bench.send_signal(signal.SIGTERM)
+        bench.report, errors = bench.communicate(timeout=60)
+        assert errors == "", errors
+    finally:
+        bench.kill()
+
+
+def transcript():
+    with open("bench/transcript.txt") as file:
+        return file.read()
+
+
+def run_tests(names):
+    for name, test in list(names.items()):
+        if name.startswith("test_"):
+            print(name, flush=True)
+            test()

@@ -1,0 +1,79 @@
+#!/usr/bin/env python3
+"""The instruments on real pseudo-terminals."""
+import contextlib
+import os
+import subprocess
+import time
+
+from harness import PROGRAM, Port, run_tests, serving, start, transcript, wait_until
+
+
+def test_instruments_share_one_bench():
+    with serving() as bench:
+        pump, scale, spec = Port("pump"), Port("scale"), Port("spec")
+        assert os.isatty(pump.fd)
+        assert scale.ask("READ?") == "ST 50.000 g"
+        assert pump.ask("DOSE 0.5") == "OK"
+
+        # A client may close a port and come back.
+        pump.close()
+        wait_until(lambda: scale.ask("READ?") == "ST 50.500 g")
+        wait_until(lambda: spec.ask("READ?") == "ST 0.2439 AU")
+        assert Port("pump").ask("STATUS?") == "IDLE FWD 0.5000 0.0000"
+    assert bench.returncode == 0
+    assert os.listdir("bench") == ["transcript.txt"]
+    assert '<- "DOSE 0.5"' in transcript()
+
+
+def test_replies_trickle_out():
+    with serving("balance slow under beaker baud 300"):
+        slow = Port("slow")
+        began = time.monotonic()
+        os.write(slow.fd, b"ID?\r")
+        for count, expected in enumerate(b"PRETEND BALANCE 1\r\n", 1):
+            assert slow.read_byte()[0] == expected
+            # The command's four bytes take their time too. The bench's clock counts whole ms.
+            assert time.monotonic() - began >= (4 + count) / 30 - 0.002
+
+
+def test_a_client_that_never_reads_stalls_nobody():
+    with serving("balance flooded under beaker baud 1000000"):
+        flooded, pump, scale = Port("flooded"), Port("pump"), Port("scale")
+
+        def flood():
+            with contextlib.suppress(BlockingIOError):
+                os.write(flooded.fd, b"ID?\r" * 1000)
+
+        wait_until(lambda: flood() or "isn't reading" in transcript())
+        assert pump.ask("DOSE 0.3") == "OK"
+        wait_until(lambda: flood() or scale.ask("READ?") == "ST 50.300 g")
+
+
+def test_two_runs_cannot_share_a_folder():
+    with serving():
+        second = subprocess.run([PROGRAM, "run", "test.lab"], capture_output=True, text=True)
+        assert (second.returncode, second.stderr) == (2, "labbench: another run is using bench\n")
+        assert Port("pump").ask("STOP") == "OK"
+
+
+def test_the_links_of_a_killed_run_are_replaced():
+    killed = start("")
+    killed.stderr.readline()
+    killed.kill()
+    killed.wait()
+    assert os.path.islink("bench/pump")
+    with serving():
+        assert Port("pump").ask("STOP") == "OK"
+
+
+def test_a_file_is_never_replaced_by_a_link():
+    with open("bench/spec", "w") as file:
+        file.write("mine")
+    bench = start("")
+    assert bench.wait(20) == 2
+    assert sorted(os.listdir("bench")) == ["spec", "transcript.txt"]
+    assert open("bench/spec").read() == "mine"
+    os.remove("bench/spec")
+
+
+run_tests(globals())
