@@ -2,6 +2,7 @@
 // the same input at the same times always gives the same run.
 import random
 import ./bench { Bench }
+import ./judge { Watch }
 import ./scenario { Scenario }
 import ./station { Station }
 import ./transcript { Transcript }
@@ -10,8 +11,9 @@ pub type Lab {
   pub readonly bench: Bench,
   // These are in the order of the scenario's instruments.
   pub readonly stations: List<Station>,
+  pub readonly watches: List<Watch>,
   pub readonly now: Int = 0,
-  transcript: Transcript = Transcript(),
+  pub readonly transcript: Transcript = Transcript(),
 }
 
 pub fn Lab.new(scenario: Scenario) -> Lab {
@@ -19,7 +21,10 @@ pub fn Lab.new(scenario: Scenario) -> Lab {
   var seeds = random.new(scenario.seed)
   stations = scenario.instruments.map(instrument => Station(instrument, bench, seeds.next()))
 
-  Lab { bench, stations }
+  watches = scenario.goals.map(goal => Watch(goal, bench))
+  var lab = Lab { bench, stations, watches }
+  lab.watch_goals()
+  lab
 }
 
 pub fn Lab.tick(edit self) {
@@ -30,7 +35,14 @@ pub fn Lab.tick(edit self) {
   // All the pumps move before any instrument looks, so that they all see the same bench.
   for edit station in @stations { station.work(edit @bench, @now, edit @transcript) }
   for edit station in @stations { station.serve(@bench, @now, edit @transcript) }
+  @watch_goals()
 }
+
+fn Lab.watch_goals(edit self) {
+  for edit watch in @watches { watch.look(@bench, @now, edit @transcript) }
+}
+
+pub fn Lab.meets_goals(self) -> Bool { @watches.all(watch => watch.is_met(@bench)) }
 
 // Takes bytes that a client has written to an instrument.
 pub fn Lab.receive(edit self, station: Int, bytes: [u8]) { @stations[station].receive(bytes) }

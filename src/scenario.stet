@@ -1,6 +1,8 @@
-// A scenario file: the bench and its instruments. README.md describes the language.
+// A scenario file: the bench, its instruments and the goals. README.md describes the language.
 import ./bench { Layout, Measure }
+import ./condition
 import ./device { Kind }
+import ./judge { Goal }
 import ./layout { read_new_name }
 import ./protocol { Protocol }
 import ./pump { Calibration }
@@ -26,6 +28,7 @@ pub data Scenario {
   layout: Layout = Layout {},
   protocols: List<Protocol> = [],
   instruments: List<Instrument> = [],
+  goals: List<Goal> = [],
   seed: Int = 1,
 }
 
@@ -69,7 +72,7 @@ fn Scenario.add_line(edit self, line: Str, edit reader: Reader) {
   words.finish()
 }
 
-type Keyword = liquid | vessel | tube | pump | balance | spectrometer | protocol | seed
+type Keyword = liquid | vessel | tube | pump | balance | spectrometer | protocol | goal | seed
 
 fn Scenario.add_statement(edit self, edit words: Words, edit reader: Reader) {
   wanted = "one of {Keyword.all.map(each => each.name).join(", ")}"
@@ -90,6 +93,15 @@ fn Scenario.add_statement(edit self, edit words: Words, edit reader: Reader) {
       words.need("for")
       kind = words.choose("pump, balance or spectrometer", word => Kind.from_name(word))
       reader.open_protocol = Protocol(name, kind)
+    }
+    :goal => {
+      text = words.rest()
+      is_always = words.peek(1) != "in" and words.accept("always")
+      @goals.push(Goal {
+        text,
+        is_always,
+        condition: condition.read_condition(edit words, @layout),
+      })
     }
     :seed => @seed = words.whole(0, Int.max_value())
   }

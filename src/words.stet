@@ -94,8 +94,9 @@ pub fn Words.unexpected(self, wanted: Str) -> Mistake {
   Mistake { message: "expected {wanted}, but found {found}" }
 }
 
-pub fn Words.peek(self) -> Text? {
-  if @tokens.first() is some(:word(word)) { word } else { none }
+// The next word, or the one that many after it.
+pub fn Words.peek(self, ahead: Int = 0) -> Text? {
+  if @tokens.get(ahead) is some(:word(word)) { word } else { none }
 }
 
 // Takes the next word if it's this one.

@@ -1,0 +1,71 @@
+// Statements about the true state of the bench, such as `dye in beaker = 10mL +- 0.2mL`.
+import ./bench { Bench, Layout, Measure }
+import ./layout { read_liquid, read_place, read_wavelength }
+import ./words { Words }
+
+// Holds while the measure is from `low` to `high`, including both.
+pub data Condition { measure: Measure, low: Int = Int.min_value(), high: Int = Int.max_value() }
+
+pub fn Condition.holds(self, bench: Bench) -> Bool { @low <= bench.measure(@measure) <= @high }
+
+// The true value, for a person to read.
+pub fn show(measure: Measure, bench: Bench) -> Text {
+  measure.dimension().show(bench.measure(measure))
+}
+
+pub fn read_measure(edit words: Words, layout: Layout) -> Measure {
+  // A liquid's name comes first, since it could be any word.
+  if words.peek(1) == "in" {
+    liquid = read_liquid(edit words, layout)
+    words.need("in")
+    return :liquid(liquid, read_place(edit words, layout))
+  }
+
+  if words.accept("spilled") { return :volume(bench.floor) }
+  wanted = "`LIQUID in`, `mass of`, `volume of`, `share of`, `absorbance of` or `spilled`"
+  property = words.choose(wanted, word => Property.from_name(word))
+  words.need("of")
+  match property {
+    :mass => :mass(read_place(edit words, layout))
+    :volume => :volume(read_place(edit words, layout))
+    :share => {
+      liquid = read_liquid(edit words, layout)
+      words.need("in")
+      :share(liquid, read_place(edit words, layout))
+    }
+    :absorbance => {
+      place = read_place(edit words, layout)
+      words.need("at")
+      :absorbance(place, read_wavelength(edit words))
+    }
+  }
+}
+
+type Property = mass | volume | share | absorbance
+
+table Comparison | symbol: Str {
+  below          | "<"
+  at_most        | "<="
+  equal          | "="
+  at_least       | ">="
+  above          | ">"
+}
+
+pub fn read_condition(edit words: Words, layout: Layout) -> Condition {
+  measure = read_measure(edit words, layout)
+  comparison = words.choose(
+    "<, <=, =, >= or >",
+    word => Comparison.all.first_where(each => each.symbol == word),
+  )
+  value = words.amount(measure.dimension())
+  match comparison {
+    :below => Condition { measure, high: value - 1 }
+    :at_most => Condition { measure, high: value }
+    :at_least => Condition { measure, low: value }
+    :above => Condition { measure, low: value + 1 }
+    :equal => {
+      tolerance = if words.accept("+-") { words.amount(measure.dimension()) } else { 0 }
+      Condition { measure, low: value - tolerance, high: value + tolerance }
+    }
+  }
+}

@@ -1,0 +1,44 @@
+import ./driving { ask, lab_with, pump, wait }
+
+test "a goal is judged by where the bench ends up" {
+  var lab = lab_with("goal dye in beaker = 2mL +- 0.5mL")
+  expect not lab.meets_goals()
+  expect lab.watches[0].report(lab.bench, ["last"]) == [
+    "MISSED  dye in beaker = 2mL +- 0.5mL (ended at 0 mL)",
+    "        It never held. The transcript ends:",
+    "last",
+  ]
+
+  _ = ask(edit lab, pump, "RUN")
+  wait(edit lab, 2000)
+  expect lab.meets_goals()
+
+  wait(edit lab, 1000)
+  expect not lab.meets_goals()
+  expect lab.watches[0].report(lab.bench, []) == [
+    "MISSED  dye in beaker = 2mL +- 0.5mL (ended at 3.005 mL)",
+    "        It was lost at 2.506 s:",
+    `     1 |    0.005  pump       <- "RUN"`,
+    `     2 |    0.005  pump       -> "OK"`,
+    "     3 |    1.505  goal       met at 1.5 mL: dye in beaker = 2mL +- 0.5mL",
+    "     4 |    2.506  goal       lost at 2.501 mL: dye in beaker = 2mL +- 0.5mL",
+  ]
+}
+
+test "an `always` goal can't be won back" {
+  var lab = lab_with("goal volume of beaker <= 21mL\ngoal always volume of beaker <= 21mL")
+  _ = ask(edit lab, pump, "DOSE 1.001")
+  wait(edit lab, 2000)
+  _ = ask(edit lab, pump, "DIR REV")
+  _ = ask(edit lab, pump, "DOSE 1")
+  wait(edit lab, 2000)
+  expect lab.watches.map(watch => watch.is_met(lab.bench)) == [true, false]
+  expect not lab.meets_goals()
+}
+
+test "an `always` goal has to hold from the start" {
+  var lab = lab_with("goal always dye in beaker > 0mL")
+  _ = ask(edit lab, pump, "DOSE 1")
+  wait(edit lab, 2000)
+  expect not lab.meets_goals()
+}
