@@ -44,6 +44,21 @@ fn Lab.watch_goals(edit self) {
 
 pub fn Lab.meets_goals(self) -> Bool { @watches.all(watch => watch.is_met(@bench)) }
 
+pub fn Lab.is_moving_liquid(self) -> Bool {
+  @stations.any(station => station.is_moving_liquid(@bench))
+}
+
+// Whether the bench will stay as it is: no pump is moving liquid, and no command is on its way.
+pub fn Lab.is_at_rest(self) -> Bool {
+  not @is_moving_liquid() and not @stations.any(station => station.wire.has_input())
+}
+
+// Runs with nobody listening, until the bench is at rest or the time has come.
+pub fn Lab.run_on(edit self, until: Int) {
+  while @now < until and not @is_at_rest() { @tick() }
+  for edit station in @stations { _ = station.take_output() }
+}
+
 // Takes bytes that a client has written to an instrument.
 pub fn Lab.receive(edit self, station: Int, bytes: [u8]) { @stations[station].receive(bytes) }
 

@@ -4,11 +4,12 @@ import io
 import system
 import ./scenario { BadLine, Scenario }
 import ./session
+import ./verdict
 import ./words
 
 // Imitates balances, pumps and spectrometers on pseudo-terminals.
 type Command =
-  | run(scenario: cli.File, RunOptions)  // serve a scenario's instruments
+  | run(scenario: cli.File, RunOptions)  // serve a scenario's instruments, and judge the run
   | check(scenario: cli.File)            // read a scenario, and report its first mistake
 
 data RunOptions {
@@ -18,6 +19,9 @@ data RunOptions {
 
 Command is cli.Cli
 RunOptions is cli.Cli { dir as "--dir DIR" }
+
+// The run missed a goal.
+const failed: u8 = 1
 
 // The program couldn't do its job.
 const trouble: u8 = 2
@@ -37,8 +41,9 @@ fn check(file: cli.File) -> u8 {
 fn run(file: cli.File, options: RunOptions) -> u8 {
   var loaded = load(file)
   if options.seed is some(seed) { loaded.seed = seed }
-  session.run(loaded, options.dir?.path() else "bench")
-  0
+  (lab, ending) = session.run(loaded, options.dir?.path() else "bench")
+  io.write_stdout(verdict.report(lab, ending))
+  if verdict.passes(lab, ending) { 0 } else { failed }
 }
 
 fn main() -> u8 {

@@ -7,6 +7,9 @@ import system
 import ./lab { Lab }
 import ./words { Mistake }
 
+// More than a pseudo-terminal can hold.
+const max_terminal_bytes = 1 << 17
+
 // The link goes when this is dropped, however the run ends.
 unique type Link { path: Path } cleanup remove_link(path)
 
@@ -69,6 +72,12 @@ pub fn Ports.listening(self, lab: Lab) -> List<net.ConnId> {
 // What each client has written, as far as its instrument has room.
 pub fn Ports.read(self, lab: Lab) -> List<List<u8>> {
   List.filled_by(@ports.size, at => @ports[at].read(lab.stations[at].wire.room()))
+}
+
+// Takes in what the clients have already written, room or not, and closes the terminals. So a
+// command that was written just before its sender exited still reaches its instrument.
+pub fn Ports.close(take self, edit lab: Lab) {
+  for at, port in @ports { lab.receive(at, port.read(max_terminal_bytes)) }
 }
 
 // Gives each client what has crossed its line.

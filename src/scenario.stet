@@ -30,6 +30,9 @@ pub data Scenario {
   instruments: List<Instrument> = [],
   goals: List<Goal> = [],
   seed: Int = 1,
+  limit_ms: Amount? = none,
+  // How long the bench may take to come to rest once the run has ended.
+  aftermath_ms: Amount = 600_000,
 }
 
 pub data BadLine { number: Int, message: Text }
@@ -72,12 +75,23 @@ fn Scenario.add_line(edit self, line: Str, edit reader: Reader) {
   words.finish()
 }
 
-type Keyword = liquid | vessel | tube | pump | balance | spectrometer | protocol | goal | seed
+type Keyword =
+  | liquid
+  | vessel
+  | tube
+  | pump
+  | balance
+  | spectrometer
+  | protocol
+  | goal
+  | seed
+  | limit
+  | aftermath
 
 fn Scenario.add_statement(edit self, edit words: Words, edit reader: Reader) {
   wanted = "one of {Keyword.all.map(each => each.name).join(", ")}"
   keyword = words.choose(wanted, word => Keyword.from_name(word))
-  if keyword is :seed and not reader.settings.add(keyword.name) {
+  if keyword is :seed | :limit | :aftermath and not reader.settings.add(keyword.name) {
     fail Mistake { message: "`{keyword.name}` is given twice" }
   }
 
@@ -104,6 +118,8 @@ fn Scenario.add_statement(edit self, edit words: Words, edit reader: Reader) {
       })
     }
     :seed => @seed = words.whole(0, Int.max_value())
+    :limit => @limit_ms = words.amount(:time)
+    :aftermath => @aftermath_ms = words.amount(:time)
   }
 }
 

@@ -8,6 +8,7 @@ import unix
 import ./lab { Lab }
 import ./ports { Ports }
 import ./scenario { Scenario }
+import ./verdict { Ending }
 import ./words { Mistake }
 
 // How long the loop sleeps while no bytes are on their way.
@@ -16,34 +17,64 @@ const idle_pause_ms = 10
 // After a stall, the lab catches up by this much in each round, so that the loop still responds.
 const max_catch_up_ms = 250
 
-type Session { lab: Lab, ports: Ports, transcript: io.File, start: MonotonicTime }
+// The aftermath is worked out, and its transcript saved, in pieces of this length.
+const aftermath_piece_ms = 10_000
 
-pub fn run(scenario: Scenario, folder: Path) {
+type Session { lab: Lab, ports: Ports, start: MonotonicTime, limit_ms: Int? }
+
+// Runs a scenario, and returns the lab as it ended up.
+pub fn run(scenario: Scenario, folder: Path) -> (Lab, Ending) {
   io.make_private_folders(folder, durable: false)
   _lock = io.lock("{folder}/", 0s) catch io.Error { reason: :busy, .. } {
     fail Mistake { message: "another run is using {folder}" }
   }
 
-  sockets.receive_signals([:int, :term, :hup], signals => {
-    transcript = io.open_to_write("{folder}/transcript.txt", durable: false)
-    transcript.resize(0)
-    var lab = Lab(scenario)
-    ports = Ports.open(folder, edit lab)
-    var session = Session { lab, ports, transcript, start: Clock.monotonic() }
-    io.print_error("labbench: the instruments are ready in {folder}")
-    session.serve(signals)
+  transcript = io.open_to_write("{folder}/transcript.txt", durable: false)
+  transcript.resize(0)
+  var (lab, ending) = sockets.receive_signals([:int, :term, :hup], signals => {
+    run_live(scenario, folder, transcript, signals)
   })
+
+  // The pumps don't know that the run is over. This part needn't wait for the clock.
+  until = lab.now + scenario.aftermath_ms
+  while lab.now < until and not lab.is_at_rest() {
+    lab.run_on(min(lab.now + aftermath_piece_ms, until))
+    save(edit lab, transcript)
+  }
+
+  save(edit lab, transcript)
+  (lab, ending)
 }
 
-fn Session.serve(edit self, signals: SignalQueue) {
+fn run_live(
+  scenario: Scenario,
+  folder: Path,
+  transcript: io.File,
+  signals: SignalQueue,
+) -> (Lab, Ending) {
+  var lab = Lab(scenario)
+  ports = Ports.open(folder, edit lab)
+  var session = Session { lab, ports, start: Clock.monotonic(), limit_ms: scenario.limit_ms }
+  io.print_error("labbench: the instruments are ready in {folder}")
+  ending = session.serve(transcript, signals)
+
+  lab = take session.lab
+  (take session.ports).close(edit lab)
+  lab.record("run", ending.text())
+  (lab, ending)
+}
+
+fn Session.serve(edit self, transcript: io.File, signals: SignalQueue) -> Ending {
+  var is_signaled = false
   loop {
     // The clock is read after the input, so that no command is dated before it was written.
     inputs = @ports.read(@lab)
     @catch_up()
     for at, input in inputs { @lab.receive(at, input) }
     @ports.write(edit @lab)
-    @save_transcript()
-    if @wait(signals) is not none { return }
+    save(edit @lab, transcript)
+    if is_signaled or (@limit_ms is some(limit) and @lab.now >= limit) { return :finished }
+    is_signaled = @wait(signals) is not none
   }
 }
 
@@ -52,9 +83,9 @@ fn Session.catch_up(edit self) {
   for _ in 0..min(behind_ms, max_catch_up_ms) { @lab.tick() }
 }
 
-fn Session.save_transcript(edit self) {
-  lines = @lab.take_transcript()
-  if not lines.is_empty() { @transcript.add(lines) }
+fn save(edit lab: Lab, transcript: io.File) {
+  lines = lab.take_transcript()
+  if not lines.is_empty() { transcript.add(lines) }
 }
 
 // Waits until there may be something to do, and returns the signal if that's what came.

@@ -44,6 +44,10 @@ pub fn Station.receive(edit self, bytes: [u8]) { @wire.receive(bytes) }
 
 pub fn Station.take_output(edit self) -> List<u8> { replace(edit @arrived, []) }
 
+pub fn Station.is_moving_liquid(self, bench: Bench) -> Bool {
+  @device is :pump(pump) and pump.is_moving_liquid(bench)
+}
+
 // Runs a pump for a millisecond.
 pub fn Station.work(edit self, edit bench: Bench, now: Int, edit transcript: Transcript) {
   claim bench.contents.supplied() == (old bench).contents.supplied()

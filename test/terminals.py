@@ -49,6 +49,15 @@ def test_a_client_that_never_reads_stalls_nobody():
         wait_until(lambda: flood() or scale.ask("READ?") == "ST 50.300 g")
 
 
+def test_the_run_is_judged_once_the_bench_is_at_rest():
+    with serving("goal dye in beaker = 25mL") as bench:
+        os.write(Port("pump").fd, b"DOSE 25\r")
+    assert bench.returncode == 0 and bench.report.endswith("PASS\n"), bench.report
+
+    bench = start("goal dye in beaker = 25mL\nlimit 100ms")
+    assert bench.communicate(timeout=20)[0].endswith("FAIL\n") and bench.returncode == 1
+
+
 def test_two_runs_cannot_share_a_folder():
     with serving():
         second = subprocess.run([PROGRAM, "run", "test.lab"], capture_output=True, text=True)

@@ -1,0 +1,77 @@
+// Decides whether a run passed, and writes its report.
+import ./lab { Lab }
+import ./transcript { seconds }
+import ./units
+
+// Why the live part of a run ended.
+pub type Ending =
+  | finished           // nothing was running that had to be cut short
+  | exited(code: Int)  // the control software ended by itself
+  | killed(signal: Int)
+  | timed_out  // the control software had to be stopped
+  | interrupted
+
+pub fn Ending.text(self) -> Text {
+  match self {
+    :finished => "the run was finished"
+    :exited(code) => "the control software exited with {code}"
+    :killed(signal) => "the control software died of signal {signal}"
+    :timed_out => "the control software ran past the time limit"
+    :interrupted => "the control software was interrupted"
+  }
+}
+
+pub fn passes(lab: Lab, ending: Ending) -> Bool {
+  claim result
+    == (ending is not :timed_out | :interrupted
+      and lab.stations.all(station => not station.is_moving_liquid(lab.bench))
+      and lab.watches.all(watch => watch.is_met(lab.bench)))
+
+  // Nothing that the instruments or the control software did can excuse a vessel that's wrong.
+  claim if result {
+    every watch in lab.watches {
+      watch.goal.condition.low
+        <= lab.bench.measure(watch.goal.condition.measure)
+        <= watch.goal.condition.high
+    }
+  }
+
+  ending is not :timed_out | :interrupted and not lab.is_moving_liquid() and lab.meets_goals()
+}
+
+pub fn report(lab: Lab, ending: Ending) -> Text {
+  var lines: List<Text> = ["The bench at {seconds(lab.now)} s, after {ending.text()}:"]
+  lines.append(inventory(lab))
+  lines.push("")
+
+  last_lines = lab.transcript.excerpt()
+  for watch in lab.watches { lines.append(watch.report(lab.bench, last_lines)) }
+  for station in lab.stations {
+    if station.is_moving_liquid(lab.bench) { lines.push("MISSED  {station.name} was left running") }
+  }
+
+  if ending is :timed_out | :interrupted { lines.push("MISSED  {ending.text()}") }
+  lines.push(if passes(lab, ending) { "PASS" } else { "FAIL" })
+  lines.join("\n") + "\n"
+}
+
+// What's in each vessel, and in the tubes and on the floor unless they're dry.
+fn inventory(lab: Lab) -> List<Text> {
+  var lines = List<Text>()
+  for at, place in lab.bench.layout.places {
+    var parts = List<Text>()
+    for index, liquid in lab.bench.layout.liquids {
+      volume = lab.bench.measure(:liquid(index, at))
+      if volume > 0 {
+        parts.push("{units.Dimension.volume.show(volume)} of {liquid.name}")
+      }
+    }
+
+    if parts.is_empty() and place.kind is not :vessel { continue }
+    lines.push(
+      "  {place.name.pad_end(10)} {if parts.is_empty() { "empty" } else { parts.join(", ") }}"
+    )
+  }
+
+  lines
+}

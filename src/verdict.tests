@@ -1,0 +1,37 @@
+import ./driving { ask, lab_with, pump }
+
+fn come_to_rest(edit lab: Lab, max_ms: Int) { lab.run_on(lab.now + max_ms) }
+
+test "a dose that outlives the control software is judged when it's done" {
+  var lab = lab_with("goal dye in beaker = 5mL\ngoal always spilled = 0mL")
+  lab.receive(pump, "DOSE 5\r")
+  come_to_rest(edit lab, 60_000)
+  expect report(lab, :exited(3)).lines() == [
+    "The bench at 5.008 s, after the control software exited with 3:",
+    "  stock      95 mL of dye",
+    "  beaker     20 mL of water, 5 mL of dye",
+    "",
+    "met     dye in beaker = 5mL (ended at 5 mL)",
+    "met     always spilled = 0mL (ended at 0 mL)",
+    "PASS",
+  ]
+  expect not passes(lab, each(:timed_out, :interrupted))
+}
+
+test "a pump that's left running ruins a dose that was right" {
+  var lab = lab_with("goal dye in beaker < 5mL")
+  _ = ask(edit lab, pump, "RUN")
+  expect lab.meets_goals()
+  come_to_rest(edit lab, 600_000)
+  expect lab.now == 100_005
+  expect not passes(lab, :exited(0))
+  expect report(lab, :exited(0)).contains("  floor ")
+}
+
+test "a slow pump that's left running fails the run, even if the goals still hold" {
+  var lab = lab_with("goal dye in beaker < 5mL")
+  lab.receive(pump, "RATE 0.01\rRUN\r")
+  come_to_rest(edit lab, 10_000)
+  expect lab.meets_goals()
+  expect report(lab, :exited(0)).ends_with("MISSED  pump was left running\nFAIL\n")
+}
