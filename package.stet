@@ -4,3 +4,7 @@ stet 55 sha384:26ddffcae810c9e652173bd82c143449b901fbec22662ef3d37be99e9c436ea6b
 limits src/main.stet
   may read args
   may edit $--dir, bench, /dev/pts
+  // The control software is whatever the command line names.
+  may run anything
+  only src/controller may use exec.any_program
+  only src/ports may use system.any_path

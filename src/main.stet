@@ -2,6 +2,7 @@
 import cli
 import io
 import system
+import ./controller { CommandLine }
 import ./scenario { BadLine, Scenario }
 import ./session
 import ./verdict
@@ -9,8 +10,9 @@ import ./words
 
 // Imitates balances, pumps and spectrometers on pseudo-terminals.
 type Command =
-  | run(scenario: cli.File, RunOptions)  // serve a scenario's instruments, and judge the run
-  | check(scenario: cli.File)            // read a scenario, and report its first mistake
+  // serve a scenario's instruments, and judge the run
+  | run(scenario: cli.File, command: cli.Rest, RunOptions)
+  | check(scenario: cli.File)  // read a scenario, and report its first mistake
 
 data RunOptions {
   dir: cli.File?,  // the folder for the links and the transcript, ./bench by default
@@ -38,10 +40,21 @@ fn check(file: cli.File) -> u8 {
   0
 }
 
-fn run(file: cli.File, options: RunOptions) -> u8 {
+fn command_line(rest: cli.Rest) -> CommandLine? {
+  given = rest.texts()
+  skipped = if given.first() == "--" { 1 } else { 0 }
+  program = try rest.settings().get(skipped)
+  if program.starts_with("-") {
+    fail words.Mistake { message: "options such as {program} go before the scenario" }
+  }
+
+  CommandLine { program, arguments: given[skipped + 1..] }
+}
+
+fn run(file: cli.File, command: CommandLine?, options: RunOptions) -> u8 {
   var loaded = load(file)
   if options.seed is some(seed) { loaded.seed = seed }
-  (lab, ending) = session.run(loaded, options.dir?.path() else "bench")
+  (lab, ending) = session.run(loaded, options.dir?.path() else "bench", command)
   io.write_stdout(verdict.report(lab, ending))
   if verdict.passes(lab, ending) { 0 } else { failed }
 }
@@ -49,7 +62,7 @@ fn run(file: cli.File, options: RunOptions) -> u8 {
 fn main() -> u8 {
   command = cli.read<Command>("labbench") catch e { return cli.report(e) }
   match command {
-    :run(file, options) => run(file, options)
+    :run(file, rest, options) => run(file, command_line(rest), options)
     :check(file) => check(file)
   } catch e {
     message = match e {

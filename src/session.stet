@@ -5,6 +5,7 @@ import net
 import sockets { SignalQueue }
 import tasks
 import unix
+import ./controller { CommandLine, Controller }
 import ./lab { Lab }
 import ./ports { Ports }
 import ./scenario { Scenario }
@@ -20,10 +21,16 @@ const max_catch_up_ms = 250
 // The aftermath is worked out, and its transcript saved, in pieces of this length.
 const aftermath_piece_ms = 10_000
 
-type Session { lab: Lab, ports: Ports, start: MonotonicTime, limit_ms: Int? }
+type Session {
+  lab: Lab,
+  ports: Ports,
+  controller: Controller?,
+  start: MonotonicTime,
+  limit_ms: Int?,
+}
 
-// Runs a scenario, and returns the lab as it ended up.
-pub fn run(scenario: Scenario, folder: Path) -> (Lab, Ending) {
+// Runs a scenario, with the control software if there is any, and returns the lab as it ended up.
+pub fn run(scenario: Scenario, folder: Path, command: CommandLine?) -> (Lab, Ending) {
   io.make_private_folders(folder, durable: false)
   _lock = io.lock("{folder}/", 0s) catch io.Error { reason: :busy, .. } {
     fail Mistake { message: "another run is using {folder}" }
@@ -32,7 +39,7 @@ pub fn run(scenario: Scenario, folder: Path) -> (Lab, Ending) {
   transcript = io.open_to_write("{folder}/transcript.txt", durable: false)
   transcript.resize(0)
   var (lab, ending) = sockets.receive_signals([:int, :term, :hup], signals => {
-    run_live(scenario, folder, transcript, signals)
+    run_live(scenario, folder, command, transcript, signals)
   })
 
   // The pumps don't know that the run is over. This part needn't wait for the clock.
@@ -49,13 +56,28 @@ pub fn run(scenario: Scenario, folder: Path) -> (Lab, Ending) {
 fn run_live(
   scenario: Scenario,
   folder: Path,
+  command: CommandLine?,
   transcript: io.File,
   signals: SignalQueue,
 ) -> (Lab, Ending) {
   var lab = Lab(scenario)
   ports = Ports.open(folder, edit lab)
-  var session = Session { lab, ports, start: Clock.monotonic(), limit_ms: scenario.limit_ms }
-  io.print_error("labbench: the instruments are ready in {folder}")
+  var controller: Controller? = none
+  if command is some(line) {
+    controller = Controller.start(line, folder)
+    lab.record("run", "started {words.quote(line.program)}")
+  } else {
+    io.print_error("labbench: the instruments are ready in {folder}")
+  }
+
+  var session = Session {
+    lab,
+    ports,
+    controller,
+    start: Clock.monotonic(),
+    limit_ms: scenario.limit_ms,
+  }
+
   ending = session.serve(transcript, signals)
 
   lab = take session.lab
@@ -73,9 +95,31 @@ fn Session.serve(edit self, transcript: io.File, signals: SignalQueue) -> Ending
     for at, input in inputs { @lab.receive(at, input) }
     @ports.write(edit @lab)
     save(edit @lab, transcript)
-    if is_signaled or (@limit_ms is some(limit) and @lab.now >= limit) { return :finished }
+    if @ending(is_signaled) is some(ending) { return ending }
     is_signaled = @wait(signals) is not none
   }
+}
+
+// Returns none while the run should go on. Control software is served until it has exited.
+fn Session.ending(edit self, is_signaled: Bool) -> Ending? {
+  reason: Ending? = if is_signaled {
+    :interrupted
+  } else if @limit_ms is some(limit) and @lab.now >= limit {
+    :timed_out
+  } else {
+    none
+  }
+
+  if edit @controller is not some(controller) {
+    return if reason is none { none } else { :finished }
+  }
+
+  if controller.ending() is some(ending) { return ending }
+  if reason is some(why) and controller.stop(why) {
+    @lab.record("run", "sent SIGTERM, since {why.text()}")
+  }
+
+  none
 }
 
 fn Session.catch_up(edit self) {

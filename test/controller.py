@@ -1,0 +1,74 @@
+#!/usr/bin/env python3
+"""Launching, stopping and judging the control software."""
+import os
+import signal
+import sys
+
+from harness import run_tests, start, transcript, wait_until
+
+PRELUDE = f"""
+import os, signal, sys, time
+sys.path.insert(0, {os.path.dirname(os.path.abspath(__file__))!r})
+from harness import Port
+"""
+
+
+def launch(lines, code):
+    return start(lines, "--", sys.executable, "-c", PRELUDE + code)
+
+
+def outcome(bench):
+    report, errors = bench.communicate(timeout=60)
+    assert errors == "", errors
+    assert os.listdir("bench") == ["transcript.txt"]
+    return bench.returncode, report
+
+
+def test_the_vessels_decide_and_not_the_exit_code():
+    goal = "goal dye in beaker = 5mL"
+    code, report = outcome(launch(goal, 'Port("pump").ask("DOSE 5"); sys.exit(3)'))
+    assert code == 0 and "exited with 3" in report, report
+    code, report = outcome(launch(goal, 'Port("pump").ask("DOSE 6")'))
+    assert code == 1 and "(ended at 6 mL)" in report and '<- "DOSE 6"' in report, report
+
+
+def test_a_shell_finds_the_ports_and_its_last_command_counts():
+    script = 'cd / && echo "DOSE 2" > "$LABBENCH_DIR/pump"'
+    assert outcome(start("goal dye in beaker = 2mL", "sh", "-c", script))[0] == 0
+
+
+def test_a_crash_leaves_the_pump_running():
+    code, report = outcome(launch("goal spilled = 0mL", 'Port("pump").ask("RUN"); os.kill(os.getpid(), 9)'))
+    assert code == 1 and "died of signal 9" in report and "(ended at 70 mL)" in report, report
+
+
+def test_software_that_is_interrupted_can_still_stop_its_pump():
+    bench = launch("goal spilled = 0mL", """
+pump = Port("pump")
+signal.pthread_sigmask(signal.SIG_BLOCK, [signal.SIGTERM])
+print(pump.ask("RUN"), flush=True)
+signal.sigwait([signal.SIGTERM])
+pump.ask("STOP")
+""")
+    assert bench.stdout.readline() == "OK\n"
+    bench.send_signal(signal.SIGINT)
+    code, report = outcome(bench)
+    assert code == 1 and "met     spilled" in report and "was interrupted" in report, report
+
+
+def test_software_that_hangs_is_killed_with_its_children():
+    script = 'trap "" TERM; sleep 60 & echo $! > child; wait'
+    code, report = outcome(start("limit 1s", "sh", "-c", script))
+    assert code == 1 and "MISSED  the control software ran past the time limit" in report, report
+    assert "sent SIGTERM" in transcript()
+    wait_until(lambda: not os.path.exists(f"/proc/{open('child').read().strip()}"))
+
+
+def test_software_that_cannot_start():
+    bench = start("", "./absent")
+    report, errors = bench.communicate(timeout=20)
+    assert (bench.returncode, report) == (2, "") and "couldn't start ./absent" in errors, errors
+    assert os.listdir("bench") == ["transcript.txt"]
+
+
+run_tests(globals())
