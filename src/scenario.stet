@@ -1,6 +1,8 @@
-// A scenario file: the bench, its instruments and the goals. README.md describes the language.
+// A scenario file: the bench, its instruments, the cues and the goals.
+// README.md describes the language.
 import ./bench { Layout, Measure }
 import ./condition
+import ./cue { Cue }
 import ./device { Kind }
 import ./judge { Goal }
 import ./layout { read_new_name }
@@ -28,6 +30,7 @@ pub data Scenario {
   layout: Layout = Layout {},
   protocols: List<Protocol> = [],
   instruments: List<Instrument> = [],
+  cues: List<Cue> = [],
   goals: List<Goal> = [],
   seed: Int = 1,
   limit_ms: Amount? = none,
@@ -68,6 +71,8 @@ fn Scenario.add_line(edit self, line: Str, edit reader: Reader) {
     @protocols.push(reader.open_protocol.take() else panic("it's open"))
   } else if edit reader.open_protocol is some(protocol) {
     protocol.add_line(edit words)
+  } else if words.peek() is some("at" | "when") {
+    @cues.push(cue.read_cue(edit words, self))
   } else {
     @add_statement(edit words, edit reader)
   }
@@ -89,7 +94,7 @@ type Keyword =
   | aftermath
 
 fn Scenario.add_statement(edit self, edit words: Words, edit reader: Reader) {
-  wanted = "one of {Keyword.all.map(each => each.name).join(", ")}"
+  wanted = "one of {Keyword.all.map(each => each.name).join(", ")}, at, when"
   keyword = words.choose(wanted, word => Keyword.from_name(word))
   if keyword is :seed | :limit | :aftermath and not reader.settings.add(keyword.name) {
     fail Mistake { message: "`{keyword.name}` is given twice" }

@@ -1,0 +1,40 @@
+import ./samples { gram, ml }
+import ./words { Mistake }
+
+fn cue(line: Str) -> Cue {
+  loaded = scenario.parse("""
+    vessel beaker 50mL
+    tube loop from beaker to beaker
+    pump pump on loop
+    balance scale under beaker
+    """)
+  var words = Words(line)
+  found = read_cue(edit words, loaded)
+  words.finish()
+  found
+}
+
+expect cue("when mass of beaker >= 5g then hangup pump for 2s and garble scale and drop scale 3")
+  == Cue {
+    text: "when mass of beaker >= 5g then hangup pump for 2s and garble scale and drop scale 3",
+    trigger: :when(Condition { measure: :mass(1), low: 5 * gram }),
+    actions: [:line(0, :hangup(2000)), :line(1, :garble(1)), :line(1, :drop(3))],
+  }
+
+expect cue("at 1.5 s jam pump").trigger == :at(1500)
+
+expect cue("offset scale -2g and spill beaker 1mL and finish").actions
+  == [:device(1, :offset(-2 * gram)), :spill(1, ml), :finish]
+
+expect cue("jam scale") fails Mistake { message: "expected a pump's name, but found scale" }
+
+expect cue(
+  each(
+    "offset pump 1g",
+    "offset scale 1AU",
+    "at 1s",
+    "when spilled > 0mL finish",
+    "garble scale -1",
+    "delay pump",
+  )
+) fails Mistake { .. }
