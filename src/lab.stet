@@ -2,6 +2,7 @@
 // the same input at the same times always gives the same run.
 import random
 import ./bench { Bench }
+import ./cue { Action, Cue }
 import ./judge { Watch }
 import ./scenario { Scenario }
 import ./station { Station }
@@ -12,6 +13,11 @@ pub type Lab {
   // These are in the order of the scenario's instruments.
   pub readonly stations: List<Station>,
   pub readonly watches: List<Watch>,
+  pub readonly waiting_cues: List<Cue>,
+  // The time and the text of each cue that has fired.
+  pub readonly fired_cues: List<(Int, Text)> = [],
+  // Whether a cue has asked for the run to end.
+  pub readonly is_finished: Bool = false,
   pub readonly now: Int = 0,
   pub readonly transcript: Transcript = Transcript(),
 }
@@ -22,8 +28,9 @@ pub fn Lab.new(scenario: Scenario) -> Lab {
   stations = scenario.instruments.map(instrument => Station(instrument, bench, seeds.next()))
 
   watches = scenario.goals.map(goal => Watch(goal, bench))
-  var lab = Lab { bench, stations, watches }
+  var lab = Lab { bench, stations, watches, waiting_cues: scenario.cues }
   lab.watch_goals()
+  lab.fire_cues()
   lab
 }
 
@@ -34,8 +41,51 @@ pub fn Lab.tick(edit self) {
 
   // All the pumps move before any instrument looks, so that they all see the same bench.
   for edit station in @stations { station.work(edit @bench, @now, edit @transcript) }
-  for edit station in @stations { station.serve(@bench, @now, edit @transcript) }
   @watch_goals()
+  @fire_cues()
+  for edit station in @stations { station.serve(@bench, @now, edit @transcript) }
+}
+
+// Adds a cue to a run that's under way, and fires it at once if it's due.
+pub fn Lab.add_cue(edit self, take cue: Cue) {
+  claim @bench.contents.supplied() == (old @bench).contents.supplied()
+
+  @waiting_cues.push(cue)
+  @fire_cues()
+}
+
+fn Lab.fire_cues(edit self) {
+  claim @bench.contents.supplied() == (old @bench).contents.supplied()
+
+  while @waiting_cues.find_where(cue => cue.is_due(@bench, @now)) is some(at) {
+    cue = @waiting_cues.remove(at)
+    @record("cue", cue.text)
+    @fired_cues.push((@now, cue.text))
+    for action in cue.actions { @apply(action) }
+  }
+}
+
+fn Lab.apply(edit self, action: Action) {
+  claim @bench.contents.supplied() == (old @bench).contents.supplied()
+
+  // A fault on a line leaves the liquid and every device as they were.
+  claim if action is :line(_, _) {
+    identical(@bench, old @bench)
+      and @stations.size == (old @stations).size
+      and every at in 0..@stations.size {
+        identical(@stations[at].device, (old @stations)[at].device)
+      }
+  }
+
+  match action {
+    :line(station, fault) => @stations[station].disturb_line(fault, @now)
+    :device(station, fault) => @stations[station].disturb_device(fault, @now)
+    :spill(vessel, volume) => {
+      @bench.spill(vessel, volume)
+      @watch_goals()
+    }
+    :finish => @is_finished = true
+  }
 }
 
 fn Lab.watch_goals(edit self) {

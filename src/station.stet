@@ -1,14 +1,25 @@
 // One instrument at work: its device, its command set and its serial line.
 import random
 import ./bench { Bench, Flow }
+import ./cue { DeviceFault, LineFault }
 import ./device { Device }
 import ./protocol { Protocol, max_command_bytes }
 import ./pump { Pump }
 import ./scenario { Instrument }
 import ./sensor { Sensor }
-import ./transcript { Transcript }
+import ./transcript { Transcript, seconds }
 import ./wire { Heard, Wire }
 import ./words { quote }
+
+// The end of a fault that lasts until it's undone.
+const never_ends = Int.max_value()
+
+fn end_of(ms: Int?, now: Int) -> Int {
+  if ms is some(duration) { now + duration } else { never_ends }
+}
+
+// What's in store for an instrument's next replies.
+data ReplyFaults { to_drop: Size = 0, to_garble: Size = 0, delay_ms: Int = 0 }
 
 pub type Station {
   pub readonly name: Text,
@@ -16,6 +27,11 @@ pub type Station {
   pub readonly wire: Wire,
   protocol: Protocol,
   latency_ms: Int,
+  // While the line is hung up, this is when it comes back.
+  down_until: Int? = none,
+  reconnections: Int = 0,
+  reply_faults: ReplyFaults = ReplyFaults {},
+  line_noise: random.Rng,
   // The bytes that have crossed the line, and are for the terminal.
   arrived: List<u8> = [],
   // How a pump's latest stroke went, so that only changes are recorded.
@@ -37,10 +53,44 @@ pub fn Station.new(instrument: Instrument, bench: Bench, seed: u64) -> Station {
     wire: Wire(instrument.baud),
     protocol: instrument.protocol,
     latency_ms: instrument.latency_ms,
+    line_noise: random.stream(seed, 1),
   }
 }
 
-pub fn Station.receive(edit self, bytes: [u8]) { @wire.receive(bytes) }
+// Which connection the line is on, or none while it's hung up. Each one needs a fresh terminal.
+pub fn Station.connection(self) -> Int? {
+  if @down_until is none { @reconnections } else { none }
+}
+
+pub fn Station.disturb_line(edit self, fault: LineFault, now: Int) {
+  // The device doesn't notice, so a pump goes on as it was.
+  claim identical(@device, old @device)
+
+  match fault {
+    :garble(replies) => @reply_faults.to_garble = replies
+    :drop(replies) => @reply_faults.to_drop = replies
+    :delay(ms) => @reply_faults.delay_ms = ms
+    :hangup(ms) => {
+      @down_until = end_of(ms, now)
+      @wire.clear()
+      @arrived.clear()
+    }
+    :reconnect => if @down_until.take() is not none { @reconnections += 1 }
+  }
+}
+
+pub fn Station.disturb_device(edit self, fault: DeviceFault, now: Int) {
+  match edit @device {
+    :pump(pump) if fault is :jam(ms) => pump.jammed_until = end_of(ms, now + 1)
+    :pump(pump) if fault is :unjam => pump.jammed_until = 0
+    :balance(sensor) | :spectrometer(sensor) if fault is :offset(amount) => sensor.offset = amount
+    else => panic("a cue is checked against its kind of instrument as it's read")
+  }
+}
+
+pub fn Station.receive(edit self, bytes: [u8]) {
+  if @down_until is none { @wire.receive(bytes) }
+}
 
 pub fn Station.take_output(edit self) -> List<u8> { replace(edit @arrived, []) }
 
@@ -73,6 +123,11 @@ pub fn Station.work(edit self, edit bench: Bench, now: Int, edit transcript: Tra
 // Watches the bench and serves the serial line for a millisecond.
 pub fn Station.serve(edit self, bench: Bench, now: Int, edit transcript: Transcript) {
   if edit @device is :balance(sensor) | :spectrometer(sensor) { sensor.tick(bench) }
+  if @down_until is some(until) and now >= until {
+    @disturb_line(:reconnect, now)
+    transcript.add(now, @name, "is reconnected")
+  }
+
   @wire.speak(now, edit @arrived)
   for heard in @wire.listen(@protocol.command_ends) { @answer(heard, bench, now, edit transcript) }
 }
@@ -86,7 +141,36 @@ fn Station.answer(edit self, heard: Heard, bench: Bench, now: Int, edit transcri
   remark = if response.outcome is :obeyed { "" } else { " ({response.outcome.name})" }
   transcript.add(now, @name, "<- {shown}{remark}")
 
-  reply = response.reply else return
-  transcript.add(now, @name, "-> {quote(reply)}")
-  @wire.send(concat([reply, @protocol.reply_end]), now + @latency_ms + 1)
+  if response.reply is some(reply) { @send(reply, now, edit transcript) }
+}
+
+// Sends a reply through whatever faults are in store for it.
+fn Station.send(edit self, reply: [u8], now: Int, edit transcript: Transcript) {
+  if @reply_faults.to_drop > 0 {
+    @reply_faults.to_drop -= 1
+    transcript.add(now, @name, "-> nothing (dropped {quote(reply)})")
+    return
+  }
+
+  var sent = copy reply, remarks = ""
+  if @reply_faults.to_garble > 0 {
+    @reply_faults.to_garble -= 1
+    garble(edit sent, edit @line_noise)
+    remarks.add(" (garbled from {quote(reply)})")
+  }
+
+  delay_ms = replace(edit @reply_faults.delay_ms, 0)
+  if delay_ms > 0 { remarks.add(" (delayed by {seconds(delay_ms)} s)") }
+  transcript.add(now, @name, "-> {quote(sent)}{remarks}")
+  @wire.send(concat([sent, @protocol.reply_end]), now + @latency_ms + delay_ms + 1)
+}
+
+// Flips the top bit of about a third of the bytes, and of one at least, so that the reply is always
+// wrong and never gains a line ending.
+fn garble(edit bytes: List<u8>, edit rng: random.Rng) {
+  if bytes.is_empty() { bytes.push(0x7f) }
+  certain = rng.below(bytes.size)
+  for at, edit byte in bytes {
+    if at == certain or rng.below(3) == 0 { byte ^= 0x80 }
+  }
 }

@@ -35,3 +35,12 @@ test "a slow pump that's left running fails the run, even if the goals still hol
   expect lab.meets_goals()
   expect report(lab, :exited(0)).ends_with("MISSED  pump was left running\nFAIL\n")
 }
+
+test "the report says which cues fired" {
+  var lab = lab_with("at 1s garble scale\nwhen spilled > 0mL then finish")
+  lab.receive(pump, "DOSE 2\r")
+  come_to_rest(edit lab, 10_000)
+  expect report(lab, :finished).ends_with(
+    "fired   at 1s garble scale (at 1.000 s)\nunused  when spilled > 0mL then finish\nPASS\n"
+  )
+}

@@ -1,0 +1,77 @@
+import ./cue { Cue }
+import ./driving { ask, lab_with, pump, scale, wait }
+import ./samples { beaker, dye, ml }
+
+test "a pump that's hung up mid-dose keeps pumping, and comes back" {
+  var lab = lab_with("when mass of beaker >= 51.2g then hangup pump for 2s")
+  expect ask(edit lab, pump, "DOSE 5") == "OK"
+  wait(edit lab, 1000)
+  expect lab.stations[pump].connection() is none
+  expect ask(edit lab, pump, "STOP") is none
+  wait(edit lab, 1500)
+  expect lab.stations[pump].connection() == 1
+  expect ask(edit lab, pump, "STATUS?") is some(status) and status.starts_with("RUN FWD 3.0")
+  wait(edit lab, 3000)
+  expect lab.bench.measure(:liquid(dye, beaker)) == 5 * ml
+}
+
+test "a hangup loses half a command, and a later one outlasts an earlier one" {
+  var lab = lab_with("at 50ms hangup pump for 1s\nat 60ms hangup pump\nat 5s reconnect pump")
+  lab.receive(pump, "RU")
+  wait(edit lab, 4999)
+  expect lab.stations[pump].connection() is none
+  wait(edit lab, 1)
+  expect ask(edit lab, pump, "N") == "ERR COMMAND"
+}
+
+test "a command is obeyed even if its reply is dropped or garbled" {
+  var lab = lab_with("at 0s drop pump and garble pump 2")
+  expect ask(edit lab, pump, "RATE 1") is none
+  for _ in 0..2 {
+    expect ask(edit lab, pump, "RATE?") is some(reply) and reply != "1.000"
+  }
+
+  expect ask(edit lab, pump, "RATE?") == "1.000"
+  text = lab.take_transcript()
+  expect text.contains(`-> nothing (dropped "OK")`) and text.count(`(garbled from "1.000")`) == 2
+}
+
+test "a garbled reply always differs" (reply: List<u8>, seed: u8) {
+  var bytes = reply, rng = random.new(seed)
+  garble(edit bytes, edit rng)
+  expect bytes != reply and bytes.size == max(reply.size, 1)
+}
+
+test "only the next reply is delayed" {
+  var lab = lab_with("at 0s delay scale 300ms")
+  expect ask(edit lab, scale, "TARE") == "OK" and lab.now == 311
+  expect ask(edit lab, scale, "TARE") == "OK" and lab.now == 322
+}
+
+test "instruments that lie don't fool the judge" {
+  var lab = lab_with("at 1s jam pump for 1s and offset scale 1.2g\ngoal dye in beaker = 3mL")
+  _ = ask(edit lab, pump, "DOSE 3")
+  wait(edit lab, 6000)
+  expect ask(edit lab, pump, "STATUS?") == "IDLE FWD 3.0000 0.0000"
+  expect ask(edit lab, scale, "READ?") == "ST 53.600 g"
+  expect lab.bench.measure(:liquid(dye, beaker)) == 2 * ml
+  expect not lab.meets_goals()
+}
+
+test "a spill can set off another cue, and break a goal" {
+  var lab =
+    lab_with("when spilled > 0mL then finish\nat 0s spill beaker 1mL\ngoal always spilled = 0mL")
+  expect lab.is_finished and not lab.meets_goals()
+}
+
+test "no faults on the line change what a pump delivers" (faults: List<(u8, LineFault)>) {
+  var calm = lab_with("")
+  _ = ask(edit calm, pump, "DOSE 0.9")
+  var troubled = copy calm
+  for (pause, fault) in faults.first_items(10) {
+    troubled.add_cue(Cue { text: "", trigger: :at(0), actions: [:line(pump, fault)] })
+    wait(edit calm, pause)
+    wait(edit troubled, pause)
+    expect troubled.bench.contents.volume(beaker) == calm.bench.contents.volume(beaker)
+  }
+}
