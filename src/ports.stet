@@ -37,33 +37,43 @@ fn open_terminal(link: Path) -> (Terminal, Text) {
   :ok(device) = Exec.terminal_name(client_side)
     else fail Mistake { message: "couldn't learn a pseudo-terminal's name" }
 
-  // A run that was killed leaves its links behind. Anything else with the name isn't ours.
-  if file_details.metadata(link, false)?.kind == :link { io.remove(link, durable: false) }
   file_details.make_symlink(system.any_path(device), link)
   (Terminal { link: Link { path: link }, own_side, client_side }, device)
 }
 
-type Port { terminal: Terminal, is_overrun: Bool = false }
+type Port {
+  link: Path,
+  // The station's connection that `terminal` serves. Both are none while the line is hung up.
+  connection: Int? = none,
+  terminal: Terminal? = none,
+  // The client's side of the last terminal. Holding it keeps the system from reusing its number, so
+  // the next one is a different device, and a client that remembers the old name finds it dead.
+  retired: net.Conn? = none,
+  is_overrun: Bool = false,
+}
 
 // These are in the order of the lab's stations.
 pub type Ports { ports: List<Port> }
 
 pub fn Ports.open(folder: Path, edit lab: Lab) -> Ports {
-  var ports = List<Port>()
-  for name in lab.stations.map(station => station.name) {
-    (terminal, device) = open_terminal("{folder}/{name}")
-    lab.record(name, "is on {device}")
-    ports.push(Port { terminal })
-  }
+  var ports = Ports { ports: lab.stations.map(station => Port { link: "{folder}/{station.name}" }) }
+  for port in ports.ports { remove_stale_link(port.link) }
+  ports.update(edit lab)
+  ports
+}
 
-  Ports { ports }
+// A run that was killed leaves its links behind. Anything else with the name isn't ours.
+fn remove_stale_link(link: Path) {
+  if file_details.metadata(link, false)?.kind == :link { io.remove(link, durable: false) }
 }
 
 // The terminals whose instruments have room for more input.
 pub fn Ports.listening(self, lab: Lab) -> List<net.ConnId> {
   var listening = List<net.ConnId>()
   for at, port in @ports {
-    if lab.stations[at].wire.room() > 0 { listening.push(port.terminal.own_side.id()) }
+    if port.terminal is some(terminal) and lab.stations[at].wire.room() > 0 {
+      listening.push(terminal.own_side.id())
+    }
   }
 
   listening
@@ -74,20 +84,47 @@ pub fn Ports.read(self, lab: Lab) -> List<List<u8>> {
   List.filled_by(@ports.size, at => @ports[at].read(lab.stations[at].wire.room()))
 }
 
+// Hangs up and reconnects as the lab has, and gives each client what has crossed its line.
+pub fn Ports.update(edit self, edit lab: Lab) {
+  for at, edit port in @ports {
+    port.follow_connection(at, edit lab)
+    port.write(at, edit lab)
+  }
+}
+
 // Takes in what the clients have already written, room or not, and closes the terminals. So a
 // command that was written just before its sender exited still reaches its instrument.
 pub fn Ports.close(take self, edit lab: Lab) {
-  for at, port in @ports { lab.receive(at, port.read(max_terminal_bytes)) }
+  for at, edit port in @ports {
+    lab.receive(at, port.read(max_terminal_bytes))
+    port.hang_up()
+  }
 }
 
-// Gives each client what has crossed its line.
-pub fn Ports.write(edit self, edit lab: Lab) {
-  for at, edit port in @ports { port.write(at, edit lab) }
+fn Port.follow_connection(edit self, station: Int, edit lab: Lab) {
+  connection = lab.stations[station].connection()
+  if connection == @connection { return }
+  @hang_up()
+  @connection = connection
+  if connection is none { return }
+  (terminal, device) = open_terminal(@link)
+  @terminal = terminal
+  lab.record(lab.stations[station].name, "is on {device}")
+}
+
+// The link goes first, so that it never leads to a dead terminal.
+fn Port.hang_up(edit self) {
+  terminal = @terminal.take() else return
+  Terminal { link, own_side, client_side } = take terminal
+  _ = take link
+  _ = take own_side
+  @retired = client_side
 }
 
 fn Port.read(self, max_bytes: Int) -> List<u8> {
   var bytes = List<u8>()
-  while Net.read_some(@terminal.own_side, edit bytes, max_bytes - bytes.size) is :ok(1..) {}
+  terminal = @terminal else return bytes
+  while Net.read_some(terminal.own_side, edit bytes, max_bytes - bytes.size) is :ok(1..) {}
   bytes
 }
 
@@ -95,7 +132,8 @@ fn Port.read(self, max_bytes: Int) -> List<u8> {
 fn Port.write(edit self, station: Int, edit lab: Lab) {
   output = lab.take_output(station)
   if output.is_empty() { return }
-  is_overrun = Net.write_some(@terminal.own_side, output) != :sent(output.size)
+  terminal = @terminal else panic("a line that's hung up has no output")
+  is_overrun = Net.write_some(terminal.own_side, output) != :sent(output.size)
   if is_overrun and not @is_overrun {
     lab.record(lab.stations[station].name, "loses output, since its client isn't reading")
   }

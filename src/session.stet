@@ -93,7 +93,7 @@ fn Session.serve(edit self, transcript: io.File, signals: SignalQueue) -> Ending
     inputs = @ports.read(@lab)
     @catch_up()
     for at, input in inputs { @lab.receive(at, input) }
-    @ports.write(edit @lab)
+    @ports.update(edit @lab)
     save(edit @lab, transcript)
     if @ending(is_signaled) is some(ending) { return ending }
     is_signaled = @wait(signals) is not none
@@ -104,6 +104,8 @@ fn Session.serve(edit self, transcript: io.File, signals: SignalQueue) -> Ending
 fn Session.ending(edit self, is_signaled: Bool) -> Ending? {
   reason: Ending? = if is_signaled {
     :interrupted
+  } else if @lab.is_finished {
+    :finished
   } else if @limit_ms is some(limit) and @lab.now >= limit {
     :timed_out
   } else {

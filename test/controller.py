@@ -64,6 +64,12 @@ def test_software_that_hangs_is_killed_with_its_children():
     wait_until(lambda: not os.path.exists(f"/proc/{open('child').read().strip()}"))
 
 
+def test_a_cue_can_finish_a_run_whose_software_never_exits():
+    lines = "when dye in beaker >= 0.2mL then finish\ngoal dye in beaker = 1mL"
+    code, report = outcome(launch(lines, 'Port("pump").ask("DOSE 1"); time.sleep(60)'))
+    assert code == 0 and "after the run was finished" in report, report
+
+
 def test_software_that_cannot_start():
     bench = start("", "./absent")
     report, errors = bench.communicate(timeout=20)

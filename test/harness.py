@@ -1,5 +1,6 @@
 """Helpers for the scripts that drive the built program through real terminals."""
 import contextlib
+import errno
 import os
 import select
 import signal
@@ -44,6 +45,12 @@ class Port:
             assert byte, "the port hung up"
             reply += byte
         return reply[:-2].decode("latin-1")
+
+    def is_hung_up(self):
+        try:
+            return self.read_byte() == b""
+        except OSError as error:
+            return error.errno == errno.EIO
 
     def close(self):
         os.close(self.fd)

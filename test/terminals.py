@@ -49,6 +49,21 @@ def test_a_client_that_never_reads_stalls_nobody():
         wait_until(lambda: flood() or scale.ask("READ?") == "ST 50.300 g")
 
 
+def test_a_pump_is_hung_up_mid_dose_and_comes_back_on_a_fresh_terminal():
+    with serving("when mass of beaker >= 50.5g then hangup pump\n"
+                 "when mass of beaker >= 52g then reconnect pump"):
+        pump, scale = Port("pump"), Port("scale")
+        first = os.readlink("bench/pump")
+        assert pump.ask("DOSE 2.5") == "OK"
+        assert pump.is_hung_up()
+        assert not os.path.lexists("bench/pump")
+        pump.close()
+
+        wait_until(lambda: scale.ask("READ?") == "ST 52.500 g")
+        assert os.readlink("bench/pump") != first
+        assert Port("pump").ask("STATUS?") == "IDLE FWD 2.5000 0.0000"
+
+
 def test_the_run_is_judged_once_the_bench_is_at_rest():
     with serving("goal dye in beaker = 25mL") as bench:
         os.write(Port("pump").fd, b"DOSE 25\r")
