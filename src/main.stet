@@ -1,7 +1,9 @@
 // The command line.
 import cli
 import io
+import settings
 import system
+import ./control
 import ./controller { CommandLine }
 import ./scenario { BadLine, Scenario }
 import ./session
@@ -13,13 +15,22 @@ type Command =
   // serve a scenario's instruments, and judge the run
   | run(scenario: cli.File, command: cli.Rest, RunOptions)
   | check(scenario: cli.File)  // read a scenario, and report its first mistake
+  // send a fault or a question to a run that's under way
+  | send(request: Request, SendOptions)
+
+type Request = List<Text> where it.size > 0
+
+data SendOptions {
+  dir: cli.File?,  // the run's folder, $LABBENCH_DIR or ./bench by default
+}
 
 data RunOptions {
-  dir: cli.File?,  // the folder for the links and the transcript, ./bench by default
+  dir: cli.File?,  // where the links and the transcript go, $LABBENCH_DIR or ./bench by default
   seed: Size?,     // the seed for noise, in place of the scenario's
 }
 
 Command is cli.Cli
+SendOptions is cli.Cli { dir as "--dir DIR" }
 RunOptions is cli.Cli { dir as "--dir DIR" }
 
 // The run missed a goal.
@@ -51,22 +62,34 @@ fn command_line(rest: cli.Rest) -> CommandLine? {
   CommandLine { program, arguments: given[skipped + 1..] }
 }
 
+fn run_folder(given: cli.File?) -> Path {
+  given?.path() else settings.path("LABBENCH_DIR") else "bench"
+}
+
 fn run(file: cli.File, command: CommandLine?, options: RunOptions) -> u8 {
   var loaded = load(file)
   if options.seed is some(seed) { loaded.seed = seed }
-  (lab, ending) = session.run(loaded, options.dir?.path() else "bench", command)
+  (lab, ending) = session.run(loaded, run_folder(options.dir), command)
   io.write_stdout(verdict.report(lab, ending))
   if verdict.passes(lab, ending) { 0 } else { failed }
+}
+
+fn send(request: Request, options: SendOptions) -> u8 {
+  value = control.send(run_folder(options.dir), request.join(" "))
+  if not value.is_empty() { Console.print(value) }
+  0
 }
 
 fn main() -> u8 {
   command = cli.read<Command>("labbench") catch e { return cli.report(e) }
   match command {
     :run(file, rest, options) => run(file, command_line(rest), options)
+    :send(request, options) => send(request, options)
     :check(file) => check(file)
   } catch e {
     message = match e {
       words.Mistake(mistake) => mistake.message
+      settings.Invalid(cause) => "{cause}"
       io.Error(cause) => "{cause.unquoted()}"
     }
 

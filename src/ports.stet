@@ -5,20 +5,14 @@ import io
 import net
 import system
 import ./lab { Lab }
+import ./leftover { Leftover }
 import ./words { Mistake }
 
 // More than a pseudo-terminal can hold.
 const max_terminal_bytes = 1 << 17
 
-// The link goes when this is dropped, however the run ends.
-unique type Link { path: Path } cleanup remove_link(path)
-
-fn remove_link(path: Path) {
-  io.remove(path, durable: false) catch e { Log.line("labbench: couldn't remove a link: {e}") }
-}
-
 // Holding the client's side open keeps the terminal alive while clients come and go.
-type Terminal { link: Link, own_side: net.Conn, client_side: net.Conn }
+type Terminal { link: Leftover, own_side: net.Conn, client_side: net.Conn }
 
 // Opens a raw terminal behind a link, and returns it with its device's name.
 fn open_terminal(link: Path) -> (Terminal, Text) {
@@ -38,7 +32,7 @@ fn open_terminal(link: Path) -> (Terminal, Text) {
     else fail Mistake { message: "couldn't learn a pseudo-terminal's name" }
 
   file_details.make_symlink(system.any_path(device), link)
-  (Terminal { link: Link { path: link }, own_side, client_side }, device)
+  (Terminal { link: Leftover(link), own_side, client_side }, device)
 }
 
 type Port {

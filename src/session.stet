@@ -5,6 +5,7 @@ import net
 import sockets { SignalQueue }
 import tasks
 import unix
+import ./control { Control }
 import ./controller { CommandLine, Controller }
 import ./lab { Lab }
 import ./ports { Ports }
@@ -24,9 +25,10 @@ const aftermath_piece_ms = 10_000
 type Session {
   lab: Lab,
   ports: Ports,
+  control: Control,
   controller: Controller?,
   start: MonotonicTime,
-  limit_ms: Int?,
+  scenario: read Scenario,
 }
 
 // Runs a scenario, with the control software if there is any, and returns the lab as it ended up.
@@ -62,6 +64,7 @@ fn run_live(
 ) -> (Lab, Ending) {
   var lab = Lab(scenario)
   ports = Ports.open(folder, edit lab)
+  control = Control.open(folder)
   var controller: Controller? = none
   if command is some(line) {
     controller = Controller.start(line, folder)
@@ -70,18 +73,13 @@ fn run_live(
     io.print_error("labbench: the instruments are ready in {folder}")
   }
 
-  var session = Session {
-    lab,
-    ports,
-    controller,
-    start: Clock.monotonic(),
-    limit_ms: scenario.limit_ms,
-  }
+  var session = Session { lab, ports, control, controller, start: Clock.monotonic(), scenario }
 
   ending = session.serve(transcript, signals)
 
   lab = take session.lab
   (take session.ports).close(edit lab)
+  (take session.control).close()
   lab.record("run", ending.text())
   (lab, ending)
 }
@@ -93,6 +91,7 @@ fn Session.serve(edit self, transcript: io.File, signals: SignalQueue) -> Ending
     inputs = @ports.read(@lab)
     @catch_up()
     for at, input in inputs { @lab.receive(at, input) }
+    @control.serve(@scenario, edit @lab)
     @ports.update(edit @lab)
     save(edit @lab, transcript)
     if @ending(is_signaled) is some(ending) { return ending }
@@ -106,7 +105,7 @@ fn Session.ending(edit self, is_signaled: Bool) -> Ending? {
     :interrupted
   } else if @lab.is_finished {
     :finished
-  } else if @limit_ms is some(limit) and @lab.now >= limit {
+  } else if @scenario.limit_ms is some(limit) and @lab.now >= limit {
     :timed_out
   } else {
     none
@@ -135,12 +134,13 @@ fn save(edit lab: Lab, transcript: io.File) {
 }
 
 // Waits until there may be something to do, and returns the signal if that's what came.
-fn Session.wait(self, signals: SignalQueue) -> unix.SignalKind? {
+fn Session.wait(edit self, signals: SignalQueue) -> unix.SignalKind? {
   is_busy = @lab.stations.any(station => station.wire.has_input() or station.wire.has_output())
   wake_at = @start + Duration.from_ms(@lab.now + if is_busy { 1 } else { idle_pause_ms })
   pause = max(wake_at - Clock.monotonic(), 1us)
   terminals = @ports.listening(@lab)
-  (signal, _) = tasks.race(() => signals.next(pause), () => wait_for_input(terminals))
+  (_, signal, _) =
+    tasks.race(() => @control.wait(), () => signals.next(pause), () => wait_for_input(terminals))
   signal
 }
 

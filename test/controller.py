@@ -2,9 +2,10 @@
 """Launching, stopping and judging the control software."""
 import os
 import signal
+import subprocess
 import sys
 
-from harness import run_tests, start, transcript, wait_until
+from harness import PROGRAM, run_tests, start, transcript, wait_until
 
 PRELUDE = f"""
 import os, signal, sys, time
@@ -35,6 +36,14 @@ def test_the_vessels_decide_and_not_the_exit_code():
 def test_a_shell_finds_the_ports_and_its_last_command_counts():
     script = 'cd / && echo "DOSE 2" > "$LABBENCH_DIR/pump"'
     assert outcome(start("goal dye in beaker = 2mL", "sh", "-c", script))[0] == 0
+
+
+def test_the_folder_can_be_chosen():
+    script = 'cd / && "$PROGRAM" send hangup pump && test ! -L "$LABBENCH_DIR/pump" -a -c "$LABBENCH_DIR/scale"'
+    start("", "true").communicate(timeout=20)
+    done = subprocess.run([PROGRAM, "run", "--dir", "a/b", "test.lab", "sh", "-c", script], capture_output=True, text=True)
+    assert "exited with 0" in done.stdout, done
+    assert os.listdir("a/b") == ["transcript.txt"]
 
 
 def test_a_crash_leaves_the_pump_running():

@@ -1,0 +1,85 @@
+#!/usr/bin/env python3
+"""Live faults over the Unix socket."""
+import concurrent.futures
+import contextlib
+import os
+import socket
+import subprocess
+
+from harness import PROGRAM, Port, run_tests, serving, start, transcript, wait_until
+
+
+def send(*words):
+    done = subprocess.run([PROGRAM, "send", *words], capture_output=True, text=True)
+    return done.returncode, done.stdout + done.stderr
+
+
+def connect():
+    client = socket.socket(socket.AF_UNIX)
+    client.settimeout(20)
+    client.connect("bench/control.sock")
+    return client
+
+
+def test_a_fault_has_struck_by_the_time_it_is_answered():
+    with serving():
+        pump, scale = Port("pump"), Port("scale")
+        assert send("garble", "scale") == (0, "")
+        assert not scale.ask("READ?").isascii()
+        assert scale.ask("READ?") == "ST 50.000 g"
+
+        assert pump.ask("DOSE 0.5") == "OK"
+        assert send("hangup", "pump") == (0, "")
+        assert not os.path.lexists("bench/pump") and pump.is_hung_up()
+        wait_until(lambda: send("read dye in beaker") == (0, "0.5 mL\n"))
+        assert send("reconnect", "pump") == (0, "")
+        assert Port("pump").ask("STATUS?") == "IDLE FWD 0.5000 0.0000"
+
+        assert send("offset", "scale", "-2g") == (0, "")
+        wait_until(lambda: scale.ask("READ?") == "ST 48.500 g")
+        assert send("jam", "scale") == (2, "labbench: expected a pump's name, but found scale\n")
+    assert send("finish")[0] == 2
+
+
+def test_finish_ends_the_run():
+    bench = start("goal spilled = 0mL")
+    bench.stderr.readline()
+    assert send("finish") == (0, "")
+    assert bench.wait(20) == 0
+    assert os.listdir("bench") == ["transcript.txt"]
+
+
+def test_the_control_software_can_send_from_anywhere():
+    bench = start("", "sh", "-c", 'cd / && "$PROGRAM" send note halfway')
+    assert bench.wait(20) == 0 and "note       halfway" in transcript()
+
+
+def test_a_line_that_is_too_long_or_unfinished():
+    with serving(), connect() as client:
+        client.sendall(b"x" * 200_000 + b"\nread spilled")
+        client.shutdown(socket.SHUT_WR)
+        assert client.makefile().read() == "error a request can be at most 65536 bytes long\nok 0 mL\n"
+
+
+def test_many_clients_at_once_beside_one_that_never_reads():
+    def spill_a_little(_):
+        with connect() as client, client.makefile() as answers:
+            for _ in range(25):
+                client.sendall(b"spill stock 10uL\n")
+                assert answers.readline() == "ok\n"
+
+    def flood():
+        with connect() as deaf, contextlib.suppress(ConnectionError):
+            deaf.sendall(b"nonsense\n" * 1_000_000)
+            raise AssertionError("it should have been cut off")
+
+    with serving(), connect() as _silent, concurrent.futures.ThreadPoolExecutor(9) as pool:
+        flooding = pool.submit(flood)
+        spilling = pool.map(spill_a_little, range(8))
+        assert Port("scale").ask("READ?") == "ST 50.000 g"
+        list(spilling)
+        flooding.result()
+        assert send("read", "spilled") == (0, "2 mL\n")
+
+
+run_tests(globals())
