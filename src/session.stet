@@ -137,7 +137,9 @@ fn save(edit lab: Lab, transcript: io.File) {
 fn Session.wait(edit self, signals: SignalQueue) -> unix.SignalKind? {
   is_busy = @lab.stations.any(station => station.wire.has_input() or station.wire.has_output())
   wake_at = @start + Duration.from_ms(@lab.now + if is_busy { 1 } else { idle_pause_ms })
-  pause = max(wake_at - Clock.monotonic(), 1us)
+
+  // A wait of under a millisecond returns at once, which would make the loop spin.
+  pause = max(wake_at - Clock.monotonic(), 0s).round_up(1ms)
   terminals = @ports.listening(@lab)
   (_, signal, _) =
     tasks.race(() => @control.wait(), () => signals.next(pause), () => wait_for_input(terminals))

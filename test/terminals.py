@@ -73,6 +73,15 @@ def test_the_run_is_judged_once_the_bench_is_at_rest():
     assert bench.communicate(timeout=20)[0].endswith("FAIL\n") and bench.returncode == 1
 
 
+def test_waiting_for_a_slow_line_takes_little_processor_time():
+    before = os.times()
+    with serving("balance slow under beaker baud 150"):
+        assert Port("slow").ask("ID?") == "PRETEND BALANCE 1"
+    after = os.times()
+    used = after.children_user + after.children_system - before.children_user - before.children_system
+    assert used < (after.elapsed - before.elapsed) / 2, used
+
+
 def test_two_runs_cannot_share_a_folder():
     with serving():
         second = subprocess.run([PROGRAM, "run", "test.lab"], capture_output=True, text=True)
