@@ -58,7 +58,8 @@ pub fn Ports.open(folder: Path, edit lab: Lab) -> Ports {
 
 // A run that was killed leaves its links behind. Anything else with the name isn't ours.
 fn remove_stale_link(link: Path) {
-  if file_details.metadata(link, false)?.kind == :link { io.remove(link, durable: false) }
+  if file_details.metadata(link, false)?.kind != :link { return }
+  if file_details.link_target(link).starts_with("/dev/pts/") { io.remove(link, durable: false) }
 }
 
 // The terminals whose instruments have room for more input.

@@ -109,4 +109,11 @@ def test_a_file_is_never_replaced_by_a_link():
     os.remove("bench/spec")
 
 
+def test_a_link_to_something_else_is_never_replaced():
+    os.symlink("elsewhere", "bench/spec")
+    assert start("").wait(20) == 2
+    assert os.readlink("bench/spec") == "elsewhere"
+    os.remove("bench/spec")
+
+
 run_tests(globals())
