@@ -69,8 +69,11 @@ fn run_folder(given: cli.File?) -> Path {
 fn run(file: cli.File, command: CommandLine?, options: RunOptions) -> u8 {
   var loaded = load(file)
   if options.seed is some(seed) { loaded.seed = seed }
-  (lab, ending) = session.run(loaded, run_folder(options.dir), command)
-  io.write_stdout(verdict.report(lab, ending))
+  folder = run_folder(options.dir)
+  (lab, ending) = session.run(loaded, folder, command)
+  io.write_stdout(
+    "The transcript is in {session.transcript_in(folder)}.\n{verdict.report(lab, ending)}"
+  )
   if verdict.passes(lab, ending) { 0 } else { failed }
 }
 

@@ -31,6 +31,8 @@ type Session {
   scenario: read Scenario,
 }
 
+pub fn transcript_in(folder: Path) -> Path { "{folder}/transcript.txt" }
+
 // Runs a scenario, with the control software if there is any, and returns the lab as it ended up.
 pub fn run(scenario: Scenario, folder: Path, command: CommandLine?) -> (Lab, Ending) {
   io.make_private_folders(folder, durable: false)
@@ -38,7 +40,7 @@ pub fn run(scenario: Scenario, folder: Path, command: CommandLine?) -> (Lab, End
     fail Mistake { message: "another run is using {folder}" }
   }
 
-  transcript = io.open_to_write("{folder}/transcript.txt", durable: false)
+  transcript = io.open_to_write(transcript_in(folder), durable: false)
   transcript.resize(0)
   var (lab, ending) = sockets.receive_signals([:int, :term, :hup], signals => {
     run_live(scenario, folder, command, transcript, signals)
