@@ -69,3 +69,52 @@ fn noisy_readings(seed: Int) -> List<Text?> {
 
 expect noisy_readings(1) == noisy_readings(1)
 expect noisy_readings(1) != noisy_readings(2)
+
+// Every kind of line, with numbers at the ends of their ranges.
+const extreme_scenario = """
+  liquid heavy density 25g/mL absorbs 1000000AU at 190nm width 0.001nm
+  liquid light density 0.000001g/mL
+  vessel vat 1000L tare 1000kg holds 999L heavy and 0.999L light
+  vessel none 0L
+  tube out from vat to none volume 1mL holds 1mL light
+  tube round from vat to vat
+  protocol wide for balance
+    commands end "\\xff" or "\\r"
+    replies end ""
+    on "READ?" do tare reply "\{weight:mg:64:64}\{stable::}"
+  end
+  pump a on out max 1000000mL/h delivers 200% baud 4000000
+  pump b on round max 0uL/h delivers 0% baud 50 latency 1000000000000s
+  balance c under vat speaks wide settle 0s noise 1000kg baud 4000000
+  spectrometer d in out at 190nm settle 1000000000000s noise 1000000000AU baud 4000000
+  at 0s offset c -1000kg and offset d 1000000000AU and garble c 1000000000000000
+  at 2ms jam a for 1ms and hangup b for 1000000000000s and delay d 1000000000000s and drop a
+  when share of light in floor > 0ppm then spill vat 1000L and unjam a and reconnect b and finish
+  goal always absorbance of vat at 190nm = 1000000000AU +- 1000000000AU
+  goal mass of floor < 0g
+  seed 9223372036854775807
+  limit 0s
+  aftermath 1000000000000s
+  """
+
+fn exercise(text: Str, input: [u8]) -> Lab {
+  var lab = Lab(scenario.parse(text))
+  for station in 0..lab.stations.size {
+    lab.receive(station, concat(["RUN\rREAD?\rSTATUS?\r", input, "\rREAD?\r"]))
+  }
+
+  wait(edit lab, 20)
+  lab
+}
+
+test "the largest numbers that a scenario allows" {
+  lab = exercise(extreme_scenario, "DOSE 1e6\rWAVE 1100\rRATE 1e400")
+  expect lab.is_finished
+  expect lab.watches.map(watch => watch.is_met(lab.bench)) == [true, false]
+}
+
+test "a scenario with a word out of place is refused or runs" (from: u8, to: u8, input: List<u8>) {
+  var parts = extreme_scenario.split(' ').list()
+  parts[Int(to) % parts.size] = parts[Int(from) % parts.size]
+  _ = exercise(parts.join(" "), input) catch scenario.BadLine(_) { return }
+}
