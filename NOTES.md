@@ -17,5 +17,31 @@
 3. A fault on a serial line never touches the bench. A disconnected pump keeps pumping.
 4. A run passes only if the vessels really meet every goal, whatever the instruments said.
 5. A client that stops reading, or floods a port, never stalls another port or the bench.
-6. Replies never arrive faster than the line's baud rate allows.
-7. An instrument's link leads to its own live terminal, or doesn't exist.
+6. Replies never arrive faster than the line's baud rate allows, by the bench's clock.
+7. During a run, an instrument's link leads to its own live terminal, or doesn't exist.
+
+## Other rules
+
+- A run with no goals passes, unless a pump is left moving liquid or the software is cut short.
+- With no control software, the limit and a signal are ordinary ends, and don't fail the run.
+- A cue that never fired doesn't fail the run. The report lists it as unused.
+- Cues still fire in the aftermath, but it ends when the bench is at rest, and doesn't wait for them.
+- Commands that were written before the run ended still reach their instruments.
+- The control software shares the bench's output, has no input, and leaves no process behind.
+- Terminals start raw. The speed that a client sets is ignored, and a byte takes ten bits each way.
+- Unread replies wait in the terminal, even for the next client. Once it's full, more are lost.
+- A client that writes faster than the baud rate waits. An instrument with 4 KB of replies still to
+  send takes no commands until it catches up.
+- Empty commands are ignored, case matters, and a command of over 256 bytes is unknown.
+- Without `unknown` or `refused`, a command set says nothing to such a command.
+- A hangup loses what was on the line. The instrument keeps its settings, tare and pending faults.
+- A new `garble`, `drop`, `delay`, `hangup`, `jam` or `offset` replaces the last of its kind on that
+  instrument. Garbling flips the top bit of some bytes, and spares the line ending.
+- A pump starts at its `max` rate. A tube has at most one pump, and nothing flows without one.
+- A tare or a blank takes effect at once, settled or not. A blank applies at every wavelength.
+- A bench holds at most 1,000 L, and a flow is at most 1,000 L/h. Volumes are exact to a picoliter.
+- If the bench's process is held up, it catches up afterward, so replies may come in a burst.
+- The transcript is overwritten by each run, and only one run at a time can use a folder.
+- A run that gets SIGKILL leaves its links. The next replaces them, but no other file or link.
+- A control client that leaves a megabyte of answers unread is cut off. 256 are served at once, and
+  a request is at most 64 KB.
