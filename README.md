@@ -117,9 +117,9 @@ command, `{NAME:UNIT}` takes a number. In a reply, write `{NAME:UNIT:PLACES}`,
 
 Proved, for every call that returns:
 - Once the bench is set up, no pumping, spill or fault makes or loses any of any liquid.
-- A pump never counts more than its dose, and its motor only stops by itself when all is counted.
+- A pump never counts more than its dose, and the dose only ends by itself once all is counted.
 - A fault on a line changes neither the liquid nor any instrument's device, such as a running pump.
-- A command that's refused leaves the instrument's settings as they were.
+- No part of a command is carried out if it's refused. Which commands are refused is only tested.
 - The counter that paces a line never lets through more than its baud rate pays for.
 - The verdict is a pass just when the rule in bold above holds. An `always` goal that's once found
   false stays missed. Reading a goal, measuring the bench, telling whether a pump is moving liquid,

@@ -48,6 +48,8 @@ pub fn Pump.set_dose(edit self, dose: Int) -> Bool {
 pub fn Pump.run(edit self) { @mode = :running }
 
 pub fn Pump.dispense(edit self) {
+  claim @remaining() == @dose and @mode is not :running
+
   @mode = if @dose > 0 { :dosing(@dose) } else { :idle }
 }
 
@@ -65,6 +67,7 @@ pub fn Pump.is_moving_liquid(self, bench: Bench) -> Bool {
 
 // Turns the motor for a millisecond, and returns the volume that it counted.
 fn Pump.turn(edit self) -> Amount {
+  claim @counted == old @counted + result
   claim if old @mode is :idle { result == 0 }
 
   // A dose is never exceeded, and isn't over until all of it has been counted.

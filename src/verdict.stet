@@ -27,6 +27,10 @@ pub fn passes(lab: Lab, ending: Ending) -> Bool {
       and lab.stations.all(station => not station.is_moving_liquid(lab.bench))
       and lab.watches.all(watch => watch.is_met(lab.bench)))
 
+  claim if result {
+    every watch in lab.watches { not watch.is_broken() }
+  }
+
   // Nothing that the instruments or the control software did can excuse a vessel that's wrong.
   claim if result {
     every watch in lab.watches {
