@@ -19,6 +19,7 @@
 5. A client that stops reading, or floods a port, never stalls another port or the bench.
 6. Replies never arrive faster than the line's baud rate allows, by the bench's clock.
 7. During a run, an instrument's link leads to its own live terminal, or doesn't exist.
+8. No command is dated before it was written, even if the bench's process is held up.
 
 ## Other rules
 

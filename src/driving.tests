@@ -27,7 +27,7 @@ pub fn wait(edit lab: Lab, ms: Int) {
 
 // Sends a command, and returns the reply without its ending, or none after half a second.
 pub fn ask(edit lab: Lab, station: Int, command: Str) -> Text? {
-  lab.receive(station, "{command}\r")
+  lab.receive(station, "{command}\r", lab.now)
   var reply = List<u8>()
   for _ in 0..500 {
     lab.tick()

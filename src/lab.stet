@@ -103,14 +103,21 @@ pub fn Lab.is_at_rest(self) -> Bool {
   not @is_moving_liquid() and not @stations.any(station => station.wire.has_input())
 }
 
+pub fn Lab.run_until(edit self, until: Int) {
+  while @now < until { @tick() }
+}
+
 // Runs with nobody listening, until the bench is at rest or the time has come.
 pub fn Lab.run_on(edit self, until: Int) {
   while @now < until and not @is_at_rest() { @tick() }
   for edit station in @stations { _ = station.take_output() }
 }
 
-// Takes bytes that a client has written to an instrument.
-pub fn Lab.receive(edit self, station: Int, bytes: [u8]) { @stations[station].receive(bytes) }
+// Takes bytes that a client has written to an instrument. If the lab is behind the time at which
+// they were read, they wait on the line until it has caught up.
+pub fn Lab.receive(edit self, station: Int, bytes: [u8], read_at: Int) {
+  @stations[station].receive(bytes, read_at)
+}
 
 // The bytes that have reached the client's end of an instrument's line since the last call.
 pub fn Lab.take_output(edit self, station: Int) -> List<u8> { @stations[station].take_output() }

@@ -100,7 +100,7 @@ const extreme_scenario = """
 fn exercise(text: Str, input: [u8]) -> Lab {
   var lab = Lab(scenario.parse(text))
   for station in 0..lab.stations.size {
-    lab.receive(station, concat(["RUN\rREAD?\rSTATUS?\r", input, "\rREAD?\r"]))
+    lab.receive(station, concat(["RUN\rREAD?\rSTATUS?\r", input, "\rREAD?\r"]), lab.now)
   }
 
   wait(edit lab, 20)

@@ -6,6 +6,7 @@ import net
 import system
 import ./lab { Lab }
 import ./leftover { Leftover }
+import ./stopwatch { Stopwatch }
 import ./words { Mistake }
 
 // More than a pseudo-terminal can hold.
@@ -74,9 +75,11 @@ pub fn Ports.listening(self, lab: Lab) -> List<net.ConnId> {
   listening
 }
 
-// What each client has written, as far as its instrument has room.
-pub fn Ports.read(self, lab: Lab) -> List<List<u8>> {
-  List.filled_by(@ports.size, at => @ports[at].read(lab.stations[at].wire.room()))
+// Takes in what each client has written, as far as its instrument has room.
+pub fn Ports.read(self, edit lab: Lab, stopwatch: Stopwatch) {
+  for at, port in @ports {
+    port.read(at, lab.stations[at].wire.room(), edit lab, stopwatch)
+  }
 }
 
 // Hangs up and reconnects as the lab has, and gives each client what has crossed its line.
@@ -89,9 +92,9 @@ pub fn Ports.update(edit self, edit lab: Lab) {
 
 // Takes in what the clients have already written, room or not, and closes the terminals. So a
 // command that was written just before its sender exited still reaches its instrument.
-pub fn Ports.close(take self, edit lab: Lab) {
+pub fn Ports.close(take self, edit lab: Lab, stopwatch: Stopwatch) {
   for at, edit port in @ports {
-    lab.receive(at, port.read(max_terminal_bytes))
+    port.read(at, max_terminal_bytes, edit lab, stopwatch)
     port.hang_up()
   }
 }
@@ -116,11 +119,13 @@ fn Port.hang_up(edit self) {
   @retired = client_side
 }
 
-fn Port.read(self, max_bytes: Int) -> List<u8> {
+fn Port.read(self, station: Int, max_bytes: Int, edit lab: Lab, stopwatch: Stopwatch) {
+  terminal = @terminal else return
   var bytes = List<u8>()
-  terminal = @terminal else return bytes
   while Net.read_some(terminal.own_side, edit bytes, max_bytes - bytes.size) is :ok(1..) {}
-  bytes
+
+  // The clock is read after the input, so that no command is dated before it was written.
+  if not bytes.is_empty() { lab.receive(station, bytes, stopwatch.now()) }
 }
 
 // A serial line doesn't wait for its reader, so what doesn't fit in the terminal is lost.

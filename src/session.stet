@@ -10,6 +10,7 @@ import ./controller { CommandLine, Controller }
 import ./lab { Lab }
 import ./ports { Ports }
 import ./scenario { Scenario }
+import ./stopwatch { Stopwatch }
 import ./verdict { Ending }
 import ./words { Mistake }
 
@@ -27,7 +28,7 @@ type Session {
   ports: Ports,
   control: Control,
   controller: Controller?,
-  start: MonotonicTime,
+  stopwatch: Stopwatch,
   scenario: read Scenario,
 }
 
@@ -42,9 +43,13 @@ pub fn run(scenario: Scenario, folder: Path, command: CommandLine?) -> (Lab, End
 
   transcript = io.open_to_write(transcript_in(folder), durable: false)
   transcript.resize(0)
-  var (lab, ending) = sockets.receive_signals([:int, :term, :hup], signals => {
+  var (lab, ending, ended_at) = sockets.receive_signals([:int, :term, :hup], signals => {
     run_live(scenario, folder, command, transcript, signals)
   })
+
+  // If the lab is behind, it catches up here, where another signal can stop it.
+  lab.run_until(ended_at)
+  lab.record("run", ending.text())
 
   // The pumps don't know that the run is over. This part needn't wait for the clock.
   until = lab.now + scenario.aftermath_ms
@@ -57,16 +62,18 @@ pub fn run(scenario: Scenario, folder: Path, command: CommandLine?) -> (Lab, End
   (lab, ending)
 }
 
+// Returns the lab, and how and when the run ended.
 fn run_live(
   scenario: Scenario,
   folder: Path,
   command: CommandLine?,
   transcript: io.File,
   signals: SignalQueue,
-) -> (Lab, Ending) {
+) -> (Lab, Ending, Int) {
   var lab = Lab(scenario)
   ports = Ports.open(folder, edit lab)
   control = Control.open(folder)
+  stopwatch = Stopwatch()
   var controller: Controller? = none
   if command is some(line) {
     controller = Controller.start(line, folder)
@@ -75,24 +82,21 @@ fn run_live(
     io.print_error("labbench: the instruments are ready in {folder}")
   }
 
-  var session = Session { lab, ports, control, controller, start: Clock.monotonic(), scenario }
+  var session = Session { lab, ports, control, controller, stopwatch, scenario }
 
   ending = session.serve(transcript, signals)
 
   lab = take session.lab
-  (take session.ports).close(edit lab)
+  (take session.ports).close(edit lab, stopwatch)
   (take session.control).close()
-  lab.record("run", ending.text())
-  (lab, ending)
+  (lab, ending, stopwatch.now())
 }
 
 fn Session.serve(edit self, transcript: io.File, signals: SignalQueue) -> Ending {
   var is_signaled = false
   loop {
-    // The clock is read after the input, so that no command is dated before it was written.
-    inputs = @ports.read(@lab)
-    @catch_up()
-    for at, input in inputs { @lab.receive(at, input) }
+    @ports.read(edit @lab, @stopwatch)
+    @lab.run_until(min(@stopwatch.now(), @lab.now + max_catch_up_ms))
     @control.serve(@scenario, edit @lab)
     @ports.update(edit @lab)
     save(edit @lab, transcript)
@@ -125,11 +129,6 @@ fn Session.ending(edit self, is_signaled: Bool) -> Ending? {
   none
 }
 
-fn Session.catch_up(edit self) {
-  behind_ms = (Clock.monotonic() - @start).ms() - @lab.now
-  for _ in 0..min(behind_ms, max_catch_up_ms) { @lab.tick() }
-}
-
 fn save(edit lab: Lab, transcript: io.File) {
   lines = lab.take_transcript()
   if not lines.is_empty() { transcript.add(lines) }
@@ -138,10 +137,10 @@ fn save(edit lab: Lab, transcript: io.File) {
 // Waits until there may be something to do, and returns the signal if that's what came.
 fn Session.wait(edit self, signals: SignalQueue) -> unix.SignalKind? {
   is_busy = @lab.stations.any(station => station.wire.has_input() or station.wire.has_output())
-  wake_at = @start + Duration.from_ms(@lab.now + if is_busy { 1 } else { idle_pause_ms })
+  wake_at = @lab.now + if is_busy { 1 } else { idle_pause_ms }
 
   // A wait of under a millisecond returns at once, which would make the loop spin.
-  pause = max(wake_at - Clock.monotonic(), 0s).round_up(1ms)
+  pause = @stopwatch.time_until(wake_at).round_up(1ms)
   terminals = @ports.listening(@lab)
   (_, signal, _) =
     tasks.race(() => @control.wait(), () => signals.next(pause), () => wait_for_input(terminals))

@@ -88,8 +88,8 @@ pub fn Station.disturb_device(edit self, fault: DeviceFault, now: Int) {
   }
 }
 
-pub fn Station.receive(edit self, bytes: [u8]) {
-  if @down_until is none { @wire.receive(bytes) }
+pub fn Station.receive(edit self, bytes: [u8], read_at: Int) {
+  if @down_until is none { @wire.receive(bytes, read_at + 1) }
 }
 
 pub fn Station.take_output(edit self) -> List<u8> { replace(edit @arrived, []) }
@@ -129,7 +129,9 @@ pub fn Station.serve(edit self, bench: Bench, now: Int, edit transcript: Transcr
   }
 
   @wire.speak(now, edit @arrived)
-  for heard in @wire.listen(@protocol.command_ends) { @answer(heard, bench, now, edit transcript) }
+  for heard in @wire.listen(now, @protocol.command_ends) {
+    @answer(heard, bench, now, edit transcript)
+  }
 }
 
 fn Station.answer(edit self, heard: Heard, bench: Bench, now: Int, edit transcript: Transcript) {

@@ -17,7 +17,7 @@ test "a pump that's hung up mid-dose keeps pumping, and comes back" {
 
 test "a hangup loses half a command, and a later one outlasts an earlier one" {
   var lab = lab_with("at 50ms hangup pump for 1s\nat 60ms hangup pump\nat 5s reconnect pump")
-  lab.receive(pump, "RU")
+  lab.receive(pump, "RU", lab.now)
   wait(edit lab, 4999)
   expect lab.stations[pump].connection() is none
   wait(edit lab, 1)
@@ -74,4 +74,19 @@ test "no faults on the line change what a pump delivers" (faults: List<(u8, Line
     wait(edit troubled, pause)
     expect troubled.bench.contents.volume(beaker) == calm.bench.contents.volume(beaker)
   }
+}
+
+test "a command waits until the lab has caught up with the time at which it was read" {
+  var lab = lab_with("")
+  lab.receive(pump, "RUN\r", 0)
+  lab.receive(pump, "STOP\r", 3000)
+  lab.run_on(60_000)
+  expect lab.now == 3006 and lab.bench.measure(:liquid(dye, beaker)) == 3001 * ml / 1000
+}
+
+test "a command is lost if its terminal turns out to have been hung up by then" {
+  var lab = lab_with("at 1s hangup pump for 1s")
+  lab.receive(pump, "RUN\r", 3000)
+  wait(edit lab, 4000)
+  expect ask(edit lab, pump, "STATUS?") == "IDLE FWD 0.0000 0.0000"
 }

@@ -4,7 +4,7 @@ fn come_to_rest(edit lab: Lab, max_ms: Int) { lab.run_on(lab.now + max_ms) }
 
 test "a dose that outlives the control software is judged when it's done" {
   var lab = lab_with("goal dye in beaker = 5mL\ngoal always spilled = 0mL")
-  lab.receive(pump, "DOSE 5\r")
+  lab.receive(pump, "DOSE 5\r", lab.now)
   come_to_rest(edit lab, 60_000)
   expect report(lab, :exited(3)).lines() == [
     "The bench at 5.008 s, after the control software exited with 3:",
@@ -30,7 +30,7 @@ test "a pump that's left running ruins a dose that was right" {
 
 test "a slow pump that's left running fails the run, even if the goals still hold" {
   var lab = lab_with("goal dye in beaker < 5mL")
-  lab.receive(pump, "RATE 0.01\rRUN\r")
+  lab.receive(pump, "RATE 0.01\rRUN\r", lab.now)
   come_to_rest(edit lab, 10_000)
   expect lab.meets_goals()
   expect report(lab, :exited(0)).ends_with("MISSED  pump was left running\nFAIL\n")
@@ -38,7 +38,7 @@ test "a slow pump that's left running fails the run, even if the goals still hol
 
 test "the report says which cues fired" {
   var lab = lab_with("at 1s garble scale\nwhen spilled > 0mL then finish")
-  lab.receive(pump, "DOSE 2\r")
+  lab.receive(pump, "DOSE 2\r", lab.now)
   come_to_rest(edit lab, 10_000)
   expect report(lab, :finished).ends_with(
     "fired   at 1s garble scale (at 1.000 s)\nunused  when spilled > 0mL then finish\nPASS\n"

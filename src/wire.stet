@@ -32,18 +32,34 @@ fn Pace.tick(edit self, baud: Baud, waiting: Size) -> Size {
   count
 }
 
+// One direction of the line. Each byte has the time before which it can't cross.
+type Lane { waiting: Deque<(u8, Int)> = Deque(), pace: Pace = Pace {} }
+
+fn Lane.add(edit self, bytes: [u8], not_before: Int) {
+  for byte in bytes { @waiting.push_back((byte, not_before)) }
+}
+
+// Lets a millisecond's worth of bytes cross.
+fn Lane.tick(edit self, baud: Baud, now: Int, edit arrived: List<u8>) {
+  // One more than a millisecond's worth is all that the pace needs to know about.
+  enough = min(baud / byte_cost + 2, @waiting.size)
+  var ready = 0
+  while ready < enough and @waiting[ready].1 <= now { ready += 1 }
+  for _ in 0..@pace.tick(baud, ready) {
+    (byte, _) = @waiting.pop_front() else panic("no more arrive than were waiting")
+    arrived.push(byte)
+  }
+}
+
 // What an instrument heard. A command doesn't include its ending.
 pub type Heard = command(List<u8>) | too_long
 
 pub type Wire {
   baud: Baud,
-  inbound: Deque<u8> = Deque(),
-  inbound_pace: Pace = Pace {},
+  inbound: Lane = Lane {},
   partial: List<u8> = [],
   is_too_long: Bool = false,
-  // Each byte has the time before which it can't leave.
-  outbound: Deque<(u8, Int)> = Deque(),
-  outbound_pace: Pace = Pace {},
+  outbound: Lane = Lane {},
 }
 
 pub fn Wire.new(baud: Baud) -> Wire { Wire { baud } }
@@ -52,27 +68,25 @@ pub fn Wire.new(baud: Baud) -> Wire { Wire { baud } }
 pub fn Wire.clear(edit self) { self = Wire(@baud) }
 
 // How many more bytes should be taken from the client. The rest can wait in the terminal.
-pub fn Wire.room(self) -> Int { max(buffer_bytes - @inbound.size, 0) }
+pub fn Wire.room(self) -> Int { max(buffer_bytes - @inbound.waiting.size, 0) }
 
-pub fn Wire.has_input(self) -> Bool { not @inbound.is_empty() }
+pub fn Wire.has_input(self) -> Bool { not @inbound.waiting.is_empty() }
 
-pub fn Wire.has_output(self) -> Bool { not @outbound.is_empty() }
+pub fn Wire.has_output(self) -> Bool { not @outbound.waiting.is_empty() }
 
-pub fn Wire.receive(edit self, bytes: [u8]) {
-  for byte in bytes { @inbound.push_back(byte) }
-}
+pub fn Wire.receive(edit self, bytes: [u8], not_before: Int) { @inbound.add(bytes, not_before) }
 
-pub fn Wire.send(edit self, bytes: [u8], not_before: Int) {
-  for byte in bytes { @outbound.push_back((byte, not_before)) }
-}
+pub fn Wire.send(edit self, bytes: [u8], not_before: Int) { @outbound.add(bytes, not_before) }
 
 // Lets a millisecond of input arrive, and returns the commands that it completes. An instrument
 // that's a whole buffer behind with its replies stops listening until it catches up.
-pub fn Wire.listen(edit self, command_ends: [List<u8>]) -> List<Heard> {
+pub fn Wire.listen(edit self, now: Int, command_ends: [List<u8>]) -> List<Heard> {
   var heard = List<Heard>()
-  if @outbound.size >= buffer_bytes { return heard }
-  for _ in 0..@inbound_pace.tick(@baud, @inbound.size) {
-    @partial.push(@inbound.pop_front() else panic("no more arrive than were waiting"))
+  if @outbound.waiting.size >= buffer_bytes { return heard }
+  var arrived = List<u8>()
+  @inbound.tick(@baud, now, edit arrived)
+  for byte in arrived {
+    @partial.push(byte)
     if command_ends.filter(end => @partial.ends_with(end)).max_by(end => end.size) is some(end) {
       size = @partial.size - end.size
       if @is_too_long or size > max_command_bytes {
@@ -95,12 +109,5 @@ pub fn Wire.listen(edit self, command_ends: [List<u8>]) -> List<Heard> {
 
 // Lets a millisecond of output arrive at the client's end.
 pub fn Wire.speak(edit self, now: Int, edit arrived: List<u8>) {
-  // One more than a millisecond's worth is all that the pace needs to know about.
-  enough = min(@baud / byte_cost + 2, @outbound.size)
-  var ready = 0
-  while ready < enough and @outbound[ready].1 <= now { ready += 1 }
-  for _ in 0..@outbound_pace.tick(@baud, ready) {
-    (byte, _) = @outbound.pop_front() else panic("no more arrive than were waiting")
-    arrived.push(byte)
-  }
+  @outbound.tick(@baud, now, edit arrived)
 }

@@ -1,7 +1,7 @@
 fn hear(input: [u8], ends: [List<u8>]) -> List<Heard> {
   var wire = Wire(9600), heard = List<Heard>()
-  wire.receive(input)
-  while wire.has_input() { heard.append(wire.listen(ends)) }
+  wire.receive(input, 0)
+  while wire.has_input() { heard.append(wire.listen(0, ends)) }
   heard
 }
 
@@ -45,8 +45,8 @@ test "a late reply holds up those behind it, but not those before it" {
 test "an instrument that's behind with its replies stops listening" {
   var wire = Wire(max_baud), arrived = List<u8>()
   wire.send("x".repeat(buffer_bytes), 0)
-  wire.receive("A\n")
-  expect wire.listen([['\n']]) == []
+  wire.receive("A\n", 0)
+  expect wire.listen(0, [['\n']]) == []
   wire.speak(0, edit arrived)
-  expect wire.listen([['\n']]) == [command("A")]
+  expect wire.listen(0, [['\n']]) == [command("A")]
 }

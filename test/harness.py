@@ -78,6 +78,23 @@ def serving(lines=""):
         bench.kill()
 
 
+@contextlib.contextmanager
+def held_up(bench):
+    """Stops the bench's process, as Ctrl-Z or a busy machine would."""
+    bench.send_signal(signal.SIGSTOP)
+    os.waitpid(bench.pid, os.WUNTRACED)
+    try:
+        yield
+    finally:
+        bench.send_signal(signal.SIGCONT)
+
+
+def time_of(event):
+    """The time of the transcript's one line that has this in it."""
+    [line] = [line for line in transcript().splitlines() if event in line]
+    return float(line.split()[0])
+
+
 def transcript():
     with open("bench/transcript.txt") as file:
         return file.read()

@@ -1,0 +1,55 @@
+#!/usr/bin/env python3
+"""A bench whose process is held up catches up, and dates nothing before it was written."""
+import os
+import signal
+import time
+
+from harness import Port, held_up, run_tests, serving, start, time_of, transcript, wait_until
+
+# The pump moves 1 mL a second, so two seconds are too many.
+GOAL = "goal dye in beaker <= 1mL"
+
+
+def assert_that_the_pump_ran_too_long(code, report):
+    assert time_of('<- "STOP"') - time_of('<- "RUN"') >= 2, transcript()
+    assert code == 1 and "MISSED  dye in beaker <= 1mL" in report, report
+
+
+def test_a_late_stop_is_still_late():
+    with serving(GOAL) as bench:
+        pump = Port("pump")
+        assert pump.ask("RUN") == "OK"
+        with held_up(bench):
+            time.sleep(2)
+            os.write(pump.fd, b"STOP\r")
+        assert pump.read_byte() == b"O"
+    assert_that_the_pump_ran_too_long(bench.returncode, bench.report)
+
+
+def test_a_late_stop_is_still_late_if_the_run_ends_at_once():
+    with serving(GOAL) as bench:
+        pump = Port("pump")
+        assert pump.ask("RUN") == "OK"
+        with held_up(bench):
+            time.sleep(2)
+            os.write(pump.fd, b"STOP\r")
+            bench.send_signal(signal.SIGTERM)
+        bench.wait(20)
+    assert_that_the_pump_ran_too_long(bench.returncode, bench.report)
+
+
+def test_a_cue_fires_on_time_though_the_software_has_exited_meanwhile():
+    script = "echo ready; until test -e leave; do sleep 0.05; done; touch left"
+    bench = start("at 2s spill beaker 1mL\ngoal spilled = 0mL", "sh", "-c", script)
+    assert bench.stdout.readline() == "ready\n"
+    wait_until(lambda: "started" in transcript())
+    with held_up(bench):
+        time.sleep(2)
+        open("leave", "w").close()
+        wait_until(lambda: os.path.exists("left"))
+        time.sleep(0.1)
+    assert bench.wait(20) == 1
+    assert time_of("spill beaker") == 2 <= time_of("exited with 0"), transcript()
+
+
+run_tests(globals())
