@@ -16,10 +16,11 @@
    spectrometer sees.
 3. A fault on a serial line never touches the bench. A disconnected pump keeps pumping.
 4. A run passes only if the vessels really meet every goal, whatever the instruments said.
-5. A client that stops reading, or floods a port, never stalls another port or the bench.
+5. A client that stops reading, or floods a port or the control socket, never stalls another port or
+   the bench.
 6. Replies never arrive faster than the line's baud rate allows, by the bench's clock.
 7. During a run, an instrument's link leads to its own live terminal, or doesn't exist.
-8. No command is dated before it was written, even if the bench's process is held up.
+8. No command or request is dated before it was written, even if the bench's process is held up.
 
 ## Other rules
 
@@ -45,4 +46,5 @@
 - The transcript is overwritten by each run, and only one run at a time can use a folder.
 - A run that gets SIGKILL leaves its links. The next replaces them, but no other file or link.
 - A control client that leaves a megabyte of answers unread is cut off. 256 are served at once, and
-  a request is at most 64 KB.
+  a request is at most 64 KB. Requests take turns with the instruments, so a client that floods the
+  socket waits, and makes the socket's other clients wait. A request that's sent just as the run ends may be dropped.

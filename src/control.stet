@@ -15,6 +15,9 @@ const max_line_bytes = 1 << 16
 // A client that leaves this much of its answers unread is cut off.
 const max_unread_bytes = 1 << 20
 
+// How long requests may keep the loop from the instruments.
+const turn = 1ms
+
 const limits = conns.Limits {
   max_unsent_bytes: max_unread_bytes,
   max_connections: 256,
@@ -24,12 +27,18 @@ const limits = conns.Limits {
 
 fn socket_in(folder: Path) -> Path { "{folder}/control.sock" }
 
+// What one read from a client brought, and the answers to it so far.
+type Batch { client: Int, unread: List<u8>, is_last: Bool, answers: Text = "" }
+
 pub type Control {
   file: Leftover,
   listener: net.Conn,
   clients: Conns<Int>,
   readers: Map<Int, LineReader> = Map(),
   next_client: Int = 0,
+  batch: Batch? = none,
+  // When the requests that are waiting were read. None is carried out at an earlier time.
+  read_at: Int? = none,
 }
 
 pub fn Control.open(folder: Path) -> Control {
@@ -37,55 +46,81 @@ pub fn Control.open(folder: Path) -> Control {
   Control { file: Leftover(socket_in(folder)), listener, clients: Conns<Int>.new(limits) }
 }
 
-// Sends answers, until a client has something to say or the wait is canceled.
-pub fn Control.wait(edit self) { @clients.wait_and_accept([@listener.id()]) }
+// Whether requests that have been read may still be waiting for their turn.
+pub fn Control.is_busy(self) -> Bool { @read_at is not none }
 
-// Handles whatever `wait` found.
-pub fn Control.serve(edit self, scenario: Scenario, edit lab: Lab) {
-  while @clients.next() is some(event) {
-    match take event {
-      :accepted(connection, _) => {
-        @next_client += 1
-        if @clients.add(@next_client, connection) {
-          @readers[@next_client] = LineReader.new(max_line_bytes)
-        }
-      }
-      :data(client, bytes) => @answer_lines(client, bytes, false, scenario, edit lab)
-      :read_closed(client) => {
-        @answer_lines(client, [], true, scenario, edit lab)
-        @clients.close(client)
-      }
-      :writable(_) => {}
-      :closed(client, _) => _ = @readers.swap_remove(client)
+// Sends answers, until a client has something to say or the wait is canceled. No more is read while
+// requests are waiting, so a client that floods the socket has to wait.
+pub fn Control.wait(edit self) {
+  if not @is_busy() { @clients.wait_and_accept([@listener.id()]) }
+}
+
+// Handles whatever `wait` found, for one turn, once the lab has caught up with when it was read.
+pub fn Control.serve(edit self, scenario: Scenario, edit lab: Lab, read_by: Int) {
+  read_at = @read_at else read_by
+  @read_at = read_at
+  if lab.now < read_at { return }
+
+  turn_ends = Clock.monotonic() + turn
+  while Clock.monotonic() < turn_ends {
+    if not @take_step(scenario, edit lab) {
+      @read_at = none
+      return
     }
   }
 }
 
-fn Control.answer_lines(
+// Answers one request, or handles one event. Returns false if there were none left.
+fn Control.take_step(edit self, scenario: Scenario, edit lab: Lab) -> Bool {
+  if edit @batch is some(batch) {
+    edit reader = @readers.get(batch.client) else panic("a client has a reader until it's closed")
+    if batch.answer_next(edit reader, scenario, edit lab) { return true }
+    if @clients.send(batch.client, batch.answers) is :full { @clients.abort(batch.client) }
+    if batch.is_last { @clients.close(batch.client) }
+    @batch = none
+    return true
+  }
+
+  event = @clients.next() else return false
+  match take event {
+    :accepted(connection, _) => {
+      @next_client += 1
+      if @clients.add(@next_client, connection) {
+        @readers[@next_client] = LineReader.new(max_line_bytes)
+      }
+    }
+    :data(client, bytes) => @batch = Batch { client, unread: bytes, is_last: false }
+    :read_closed(client) => @batch = Batch { client, unread: [], is_last: true }
+    :writable(_) => {}
+    :closed(client, _) => _ = @readers.swap_remove(client)
+  }
+
+  true
+}
+
+// Returns false if the batch has no more whole lines.
+fn Batch.answer_next(
   edit self,
-  client: Int,
-  take bytes: List<u8>,
-  is_last: Bool,
+  edit reader: LineReader,
   scenario: Scenario,
   edit lab: Lab,
-) {
-  edit reader = @readers.get(client) else panic("a client has a reader until it's closed")
-  var unread = bytes, answers = ""
-  loop {
-    has_line = reader.next_from_buffer(edit unread, is_last) catch _ {
-      answers.add("error a request can be at most {max_line_bytes} bytes long\n")
-      continue
-    }
-
-    if not has_line { break }
-    answers.add("{request.answer(reader.line(), scenario, edit lab)}\n")
+) -> Bool {
+  has_line = reader.next_from_buffer(edit @unread, @is_last) catch _ {
+    @answers.add("error a request can be at most {max_line_bytes} bytes long\n")
+    return true
   }
 
-  if @clients.send(client, answers) is :full { @clients.abort(client) }
+  if has_line {
+    @answers.add("{request.answer(reader.line(), scenario, edit lab)}\n")
+  }
+
+  has_line
 }
 
-// Sends the last answers, to those clients that can take them at once.
-pub fn Control.close(take self) {
+// Finishes the batch that it's on, and sends the last answers to those clients that can take them
+// at once.
+pub fn Control.close(take self, scenario: Scenario, edit lab: Lab) {
+  while @batch is not none { _ = @take_step(scenario, edit lab) }
   while @clients.next() is not none {}
   tasks.limit_waits(0s, () => @clients.wait())
 }

@@ -88,7 +88,7 @@ fn run_live(
 
   lab = take session.lab
   (take session.ports).close(edit lab, stopwatch)
-  (take session.control).close()
+  (take session.control).close(scenario, edit lab)
   (lab, ending, stopwatch.now())
 }
 
@@ -96,8 +96,9 @@ fn Session.serve(edit self, transcript: io.File, signals: SignalQueue) -> Ending
   var is_signaled = false
   loop {
     @ports.read(edit @lab, @stopwatch)
-    @lab.run_until(min(@stopwatch.now(), @lab.now + max_catch_up_ms))
-    @control.serve(@scenario, edit @lab)
+    now = @stopwatch.now()
+    @lab.run_until(min(now, @lab.now + max_catch_up_ms))
+    @control.serve(@scenario, edit @lab, now)
     @ports.update(edit @lab)
     save(edit @lab, transcript)
     if @ending(is_signaled) is some(ending) { return ending }

@@ -6,19 +6,12 @@ import os
 import socket
 import subprocess
 
-from harness import PROGRAM, Port, run_tests, serving, start, transcript, wait_until
+from harness import PROGRAM, Port, connect, run_tests, serving, start, transcript, wait_until
 
 
 def send(*words):
     done = subprocess.run([PROGRAM, "send", *words], capture_output=True, text=True)
     return done.returncode, done.stdout + done.stderr
-
-
-def connect():
-    client = socket.socket(socket.AF_UNIX)
-    client.settimeout(20)
-    client.connect("bench/control.sock")
-    return client
 
 
 def test_a_fault_has_struck_by_the_time_it_is_answered():
@@ -47,6 +40,13 @@ def test_finish_ends_the_run():
     assert send("finish") == (0, "")
     assert bench.wait(20) == 0
     assert os.listdir("bench") == ["transcript.txt"]
+
+
+def test_requests_behind_finish_are_still_answered():
+    with serving() as bench, connect() as client:
+        client.sendall(b"finish\n" + b"read spilled\n" * 2000)
+        assert client.makefile().read() == "ok\n" + "ok 0 mL\n" * 2000
+        assert bench.wait(20) == 0
 
 
 def test_the_control_software_can_send_from_anywhere():

@@ -4,6 +4,7 @@ import errno
 import os
 import select
 import signal
+import socket
 import subprocess
 import time
 
@@ -54,6 +55,13 @@ class Port:
 
     def close(self):
         os.close(self.fd)
+
+
+def connect():
+    client = socket.socket(socket.AF_UNIX)
+    client.settimeout(20)
+    client.connect("bench/control.sock")
+    return client
 
 
 def start(lines, *arguments):

@@ -1,0 +1,102 @@
+#!/usr/bin/env python3
+"""A client that floods a port or the control socket doesn't make the other ports late."""
+import contextlib
+import multiprocessing
+import os
+import select
+import threading
+import time
+
+from harness import Port, connect, run_tests, serving, transcript, wait_until
+
+# "READ?\r" and "ST 50.000 g\r\n" take this long at 9600 baud.
+ON_THE_LINE = 19 / 960
+
+# On an idle machine a reply is a few ms late. This leaves room for the scripts that run alongside.
+MAX_LATENESS = 0.1
+
+
+def assert_that_the_scale_is_prompt():
+    scale, lateness = Port("scale"), []
+    for _ in range(60):
+        began = time.monotonic()
+        assert scale.ask("READ?") == "ST 50.000 g"
+        lateness.append(time.monotonic() - began - ON_THE_LINE)
+    scale.close()
+    lateness.sort()
+    print(f"  late by {lateness[30]:.4f} s as a rule, and {lateness[-1]:.4f} s at worst")
+
+    # The machine may hold up any process now and then.
+    assert lateness[-4] < MAX_LATENESS and lateness[-1] < 10 * MAX_LATENESS, lateness
+
+
+@contextlib.contextmanager
+def flooding(flood, arguments):
+    """Runs a flood for each argument, each in a process of its own. They all begin together."""
+    forking = multiprocessing.get_context("fork")
+    ready = forking.Barrier(len(arguments) + 1, timeout=60)
+    floods = [forking.Process(target=flood, args=(argument, ready)) for argument in arguments]
+    try:
+        for process in floods:
+            process.start()
+        ready.wait()
+        yield floods
+    finally:
+        for process in floods:
+            process.kill()
+            process.join()
+
+
+def flood_port(name, ready):
+    port, deadline = Port(name), time.monotonic() + 60
+    ready.wait()
+    while time.monotonic() < deadline:
+        select.select([], [port.fd], [], 1)
+        with contextlib.suppress(BlockingIOError):
+            os.write(port.fd, b"W\r" * 2000)
+
+
+def flood_socket(request, ready):
+    client, deadline = connect(), time.monotonic() + 60
+    client.sendall(b"read spilled\n")
+    assert client.recv(100) == b"ok 0 mL\n"
+
+    def read_answers():
+        with contextlib.suppress(ConnectionError):
+            while client.recv(1 << 20):
+                pass
+
+    threading.Thread(target=read_answers, daemon=True).start()
+    ready.wait()
+    with contextlib.suppress(ConnectionError):
+        while time.monotonic() < deadline:
+            client.sendall(f"{request}\n".encode() * 5000)
+
+
+def test_clients_that_flood_ports_and_never_read():
+    # At their full speed, these would take more than all of the bench's time.
+    names = [f"fast{n}" for n in range(8)]
+    lines = 'protocol terse for balance\non "W" reply "{weight:g:0}"\nreplies end ""\nend\n'
+    lines += "".join(f"balance {name} under beaker speaks terse baud 4000000\n" for name in names)
+    with serving(lines), flooding(flood_port, names):
+        wait_until(lambda: transcript().count("isn't reading") >= len(names))
+        assert_that_the_scale_is_prompt()
+
+
+def test_many_clients_that_flood_the_socket():
+    with serving(), flooding(flood_socket, ["read spilled"] * 150) as floods:
+        assert_that_the_scale_is_prompt()
+        assert all(flood.is_alive() for flood in floods)
+        with connect() as polite:
+            polite.sendall(b"read spilled\n")
+            assert polite.makefile().readline() == "ok 0 mL\n"
+
+
+def test_a_signal_ends_a_run_whose_socket_is_flooded():
+    with serving() as bench, flooding(flood_socket, ["read spilled"]):
+        time.sleep(0.2)
+        bench.terminate()
+        assert bench.wait(20) == 0
+
+
+run_tests(globals())
