@@ -26,6 +26,9 @@
 
 - A run with no goals passes, unless a pump is left moving liquid or the software is cut short.
 - With no control software, the limit and a signal are ordinary ends, and don't fail the run.
+- Cues that fall due together fire in the order that they were given.
+- A live cue that would have to wait is refused while 100,000 `at` cues are waiting, or for a `when`,
+  while 256 other live ones are. One that's due at once is never refused.
 - A cue that never fired doesn't fail the run. The report lists it as unused.
 - Cues still fire in the aftermath, but it ends when the bench is at rest, and doesn't wait for them.
 - Commands that were written before the run ended still reach their instruments.

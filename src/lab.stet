@@ -1,6 +1,7 @@
 // The whole simulation, as one value that advances a millisecond at a time. It uses no ports, so
 // the same input at the same times always gives the same run.
 import random
+import ./agenda { Agenda }
 import ./bench { Bench }
 import ./cue { Action, Cue }
 import ./judge { Watch }
@@ -13,7 +14,7 @@ pub type Lab {
   // These are in the order of the scenario's instruments.
   pub readonly stations: List<Station>,
   pub readonly watches: List<Watch>,
-  pub readonly waiting_cues: List<Cue>,
+  pub readonly waiting_cues: Agenda,
   // The time and the text of each cue that has fired.
   pub readonly fired_cues: List<(Int, Text)> = [],
   // Whether a cue has asked for the run to end.
@@ -28,7 +29,7 @@ pub fn Lab.new(scenario: Scenario) -> Lab {
   stations = scenario.instruments.map(instrument => Station(instrument, bench, seeds.next()))
 
   watches = scenario.goals.map(goal => Watch(goal, bench))
-  var lab = Lab { bench, stations, watches, waiting_cues: scenario.cues }
+  var lab = Lab { bench, stations, watches, waiting_cues: Agenda(scenario.cues) }
   lab.watch_goals()
   lab.fire_cues()
   lab
@@ -50,15 +51,14 @@ pub fn Lab.tick(edit self) {
 pub fn Lab.add_cue(edit self, take cue: Cue) {
   claim @bench.contents.supplied() == (old @bench).contents.supplied()
 
-  @waiting_cues.push(cue)
+  @waiting_cues.add(cue)
   @fire_cues()
 }
 
 fn Lab.fire_cues(edit self) {
   claim @bench.contents.supplied() == (old @bench).contents.supplied()
 
-  while @waiting_cues.find_where(cue => cue.is_due(@bench, @now)) is some(at) {
-    cue = @waiting_cues.remove(at)
+  while @waiting_cues.take_due(@bench, @now) is some(cue) {
     @record("cue", cue.text)
     @fired_cues.push((@now, cue.text))
     for action in cue.actions { @apply(action) }

@@ -21,3 +21,17 @@ test "requests are carried out whole, or not at all" {
     "    0.000  note       step \"2",
   ]
 }
+
+test "only so many live conditions can wait, and a fault that's due still strikes" {
+  waiting = "when spilled > 1mL then garble scale"
+  loaded = scenario.parse(
+    "liquid water\nvessel cup 9mL holds 5mL water\nbalance scale under cup\n{waiting}"
+  )
+  var lab = Lab(loaded)
+  for _ in 0..256 { expect answer(waiting, loaded, edit lab) == "ok" }
+  expect answer(waiting, loaded, edit lab) == "error at most 256 live `when` cues can wait at once"
+  expect answer("at 1h finish", loaded, edit lab) == "ok"
+  expect answer("when spilled = 0mL then spill cup 2mL", loaded, edit lab) == "ok"
+  expect lab.fired_cues.size == 258
+  expect answer("when spilled > 3mL then finish", loaded, edit lab) == "ok"
+}

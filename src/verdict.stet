@@ -49,7 +49,7 @@ pub fn report(lab: Lab, ending: Ending) -> Text {
   lines.push("")
 
   for (at, text) in lab.fired_cues { lines.push("fired   {text} (at {seconds(at)} s)") }
-  for cue in lab.waiting_cues { lines.push("unused  {cue.text}") }
+  for text in lab.waiting_cues.texts() { lines.push("unused  {text}") }
 
   last_lines = lab.transcript.excerpt()
   for watch in lab.watches { lines.append(watch.report(lab.bench, last_lines)) }

@@ -92,6 +92,20 @@ def test_many_clients_that_flood_the_socket():
             assert polite.makefile().readline() == "ok 0 mL\n"
 
 
+def test_a_stream_of_cues_that_have_to_wait():
+    cues = ["at 1h finish", "when absorbance of beaker at 630nm > 1AU then finish"]
+    with serving() as bench, flooding(flood_socket, cues), connect() as polite:
+        def answer(request):
+            polite.sendall(f"{request}\n".encode())
+            return polite.recv(100).decode()
+
+        assert_that_the_scale_is_prompt()
+        wait_until(lambda: answer(cues[0]) == "error at most 100000 `at` cues can wait at once\n")
+        assert_that_the_scale_is_prompt()
+        assert answer("hangup pump") == "ok\n" and not os.path.lexists("bench/pump")
+    assert [bench.report.count(f"unused  {cue}\n") for cue in cues] == [100_000, 256]
+
+
 def test_a_signal_ends_a_run_whose_socket_is_flooded():
     with serving() as bench, flooding(flood_socket, ["read spilled"]):
         time.sleep(0.2)

@@ -1,0 +1,35 @@
+import ./condition { Condition }
+import ./samples { beaker, dye_bench, ml }
+
+type Few = Int where 0 <= it <= 4
+type Step = add_at(Few) | add_when(Few) | pass_time | spill
+
+// Some cues spill a milliliter as they fire, which may set off others.
+test "cues fire as they would from a plain list" (steps: List<(Step, Bool)>) {
+  var agenda = Agenda([]), plain = List<Cue>(), bench = dye_bench(), now = 0
+  for number, (step, spills) in steps {
+    var cue = Cue { text: "{number}", trigger: :at(0), actions: [] }
+    if spills { cue.actions.push(:spill(beaker, ml)) }
+    match step {
+      :add_at(ms) => cue.trigger = :at(ms)
+      :add_when(level) => cue.trigger = :when(Condition { measure: :volume(0), low: level * ml })
+      :pass_time => now += 1
+      :spill => bench.spill(beaker, ml)
+    }
+
+    if step is :add_at(_) | :add_when(_) {
+      agenda.add(cue)
+      plain.push(cue)
+    }
+
+    while plain.find_where(each => each.is_due(bench, now)) is some(at) {
+      due = plain.remove(at)
+      expect agenda.take_due(bench, now) == due
+      if not due.actions.is_empty() { bench.spill(beaker, ml) }
+    }
+
+    expect agenda.take_due(bench, now) is none
+    expect agenda.texts() == plain.map(each => each.text)
+    expect agenda.timer_count() + agenda.condition_count(0) == plain.size
+  }
+}
