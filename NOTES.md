@@ -8,6 +8,10 @@
   runs on until it's at rest, and is judged then. A run fails if a pump is still moving liquid when
   the scenario's `aftermath` is over, or if the control software had to be stopped by the time limit
   or a signal.
+- **Should a run count if the bench's process was held up?** A terminal doesn't say when a command
+  was written, so one that's written during a hold-up is dated at its end. That can change a verdict
+  either way, as when both RUN and STOP wait for the bench. The run is still judged by its vessels,
+  and the report and the transcript name each hold-up of over 250 ms.
 
 ## Rules that must always hold
 
@@ -45,7 +49,9 @@
 - A pump starts at its `max` rate. A tube has at most one pump, and nothing flows without one.
 - A tare or a blank takes effect at once, settled or not. A blank applies at every wavelength.
 - A bench holds at most 1,000 L, and a flow is at most 1,000 L/h. Volumes are exact to a picoliter.
-- If the bench's process is held up, it catches up afterward, so replies may come in a burst.
+- If the bench's process is held up, it catches up afterward, even if the run has ended meanwhile.
+  Cues fire at their own times, and replies may come in a burst. A bench that's too large to keep up
+  with real time answers later and later.
 - The transcript is overwritten by each run, and only one run at a time can use a folder.
 - A run that gets SIGKILL leaves its links. The next replaces them, but no other file or link.
 - A control client that leaves a megabyte of answers unread is cut off. 256 are served at once, and

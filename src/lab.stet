@@ -7,7 +7,10 @@ import ./cue { Action, Cue }
 import ./judge { Watch }
 import ./scenario { Scenario }
 import ./station { Station }
-import ./transcript { Transcript }
+import ./transcript { Transcript, seconds }
+
+// The lab has been held up if it's further behind real time than this.
+const max_usual_lag_ms = 250
 
 pub type Lab {
   pub readonly bench: Bench,
@@ -17,6 +20,8 @@ pub type Lab {
   pub readonly waiting_cues: Agenda,
   // The time and the text of each cue that has fired.
   pub readonly fired_cues: List<(Int, Text)> = [],
+  // When each stretch began and ended in which the lab was well behind real time.
+  pub readonly hold_ups: List<(Int, Int)> = [],
   // Whether a cue has asked for the run to end.
   pub readonly is_finished: Bool = false,
   pub readonly now: Int = 0,
@@ -101,6 +106,17 @@ pub fn Lab.is_moving_liquid(self) -> Bool {
 // Whether the bench will stay as it is: no pump is moving liquid, and no command is on its way.
 pub fn Lab.is_at_rest(self) -> Bool {
   not @is_moving_liquid() and not @stations.any(station => station.wire.has_input())
+}
+
+// Records a hold-up. Nothing says when a command was written during one, so it may be dated late.
+pub fn Lab.note_lag(edit self, real_time: Int) {
+  if real_time - @now <= max_usual_lag_ms { return }
+  if edit @hold_ups.last() is some(latest) and latest.1 >= @now {
+    latest.1 = real_time
+  } else {
+    @hold_ups.push((@now, real_time))
+    @record("run", "was held up, and is {seconds(real_time - @now)} s behind")
+  }
 }
 
 pub fn Lab.run_until(edit self, until: Int) {

@@ -48,6 +48,7 @@ pub fn run(scenario: Scenario, folder: Path, command: CommandLine?) -> (Lab, End
   })
 
   // If the lab is behind, it catches up here, where another signal can stop it.
+  lab.note_lag(ended_at)
   lab.run_until(ended_at)
   lab.record("run", ending.text())
 
@@ -97,6 +98,7 @@ fn Session.serve(edit self, transcript: io.File, signals: SignalQueue) -> Ending
   loop {
     @ports.read(edit @lab, @stopwatch)
     now = @stopwatch.now()
+    @lab.note_lag(now)
     @lab.run_until(min(now, @lab.now + max_catch_up_ms))
     @control.serve(@scenario, edit @lab, now)
     @ports.update(edit @lab)

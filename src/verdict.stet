@@ -48,6 +48,11 @@ pub fn report(lab: Lab, ending: Ending) -> Text {
   lines.append(inventory(lab))
   lines.push("")
 
+  for (from, to) in lab.hold_ups {
+    stretch = "from {seconds(from)} s to {seconds(to)} s"
+    lines.push("late    the bench was held up {stretch}, so commands sent then may be dated late")
+  }
+
   for (at, text) in lab.fired_cues { lines.push("fired   {text} (at {seconds(at)} s)") }
   for text in lab.waiting_cues.texts() { lines.push("unused  {text}") }
 

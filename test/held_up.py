@@ -13,6 +13,7 @@ GOAL = "goal dye in beaker <= 1mL"
 def assert_that_the_pump_ran_too_long(code, report):
     assert time_of('<- "STOP"') - time_of('<- "RUN"') >= 2, transcript()
     assert code == 1 and "MISSED  dye in beaker <= 1mL" in report, report
+    assert "late    the bench was held up" in report, report
 
 
 def test_a_late_stop_is_still_late():
