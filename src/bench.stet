@@ -44,20 +44,81 @@ pub fn Measure.dimension(self) -> Dimension {
   }
 }
 
+// How much of a liquid the scenario put in this place.
+pub spec fn Place.declared(self, liquid: Int) -> Int {
+  @holds.sum(((held, volume)) => if held == liquid { volume } else { 0 })
+}
+
 pub type Bench { pub readonly layout: Layout, pub readonly contents: Contents }
+  claim @layout.places.size > floor and @layout.places[floor].kind is :floor
+  claim @contents.liquids.size == @layout.liquids.size
+  claim every spread in @contents.liquids { spread.amounts.size == @layout.places.size }
+  // The bench has just as much of each liquid as the scenario declared.
+  claim every liquid, spread in @contents.liquids {
+    spread.amounts.sum() == @layout.places.sum(place => place.declared(liquid))
+  }
+  // Only the floor can hold more than its capacity.
+  claim every at, place in @layout.places { at == floor or @contents.at(at) <= place.capacity }
 
-// The layout may hold at most `units.max_amount` of liquid in all.
+// The layout may hold at most `units.max_amount` of liquid in all, and no more than fits.
 pub fn Bench.new(take layout: Layout) -> Bench {
-  spreads = List.filled_by(layout.liquids.size, liquid => {
-    var amounts = List<Amount>()
-    for place in layout.places {
-      amounts.push(place.holds.sum(((held, volume)) => if held == liquid { volume } else { 0 }))
+  require layout.places.size > floor and layout.places[floor].kind is :floor
+  claim result.layout == layout
+
+  // Each liquid starts out where the scenario put it.
+  claim every liquid, spread in result.contents.liquids {
+    every at, place in layout.places { spread.amounts[at] == place.declared(liquid) }
+  }
+
+  contents = Contents(List.filled_by(layout.liquids.size, liquid => spread_of(layout, liquid)))
+  for at, place in layout.places {
+    if at != floor and contents.volume(at) > place.capacity {
+      panic("a scenario that overfills a place is refused")
     }
+  }
 
-    Spread.of(amounts) else panic("a scenario with too much liquid is refused")
+  Bench { layout, contents }
+}
+
+fn spread_of(layout: Layout, liquid: Int) -> Spread {
+  claim result.amounts == layout.places.map(place => place.declared(liquid))
+  claim result.supplied == layout.places.sum(place => place.declared(liquid))
+
+  var amounts = List<Amount>()
+  for place in layout.places {
+    amounts.push(place.holds.sum(((held, volume)) => if held == liquid { volume } else { 0 }))
+  }
+
+  Spread.of(amounts) else panic("a scenario with too much liquid is refused")
+}
+
+// The volume in each place.
+pub spec fn Bench.volumes(self) -> [Int] {
+  range_list(0, @layout.places.size).map(place => @contents.at(place))
+}
+
+// The volume in each place, once `volume` has been driven through a tube.
+pub spec fn Layout.driven(
+  self,
+  volumes: [Int],
+  tube: Int,
+  volume: Int,
+  is_reversed: Bool,
+) -> [Int] {
+  some(:tube(from, to)) = @places.get(tube)?.kind else return volumes
+  (source, target) = if is_reversed { (to, from) } else { (from, to) }
+  drawn = min(volume, volumes.get(source) else 0)
+  in_tube = (volumes.get(tube) else 0) + drawn
+  delivered = min(in_tube, max(in_tube - @places[tube].capacity, 0) + (volume - drawn))
+  in_target = (volumes.get(target) else 0) + delivered - if source == target { drawn } else { 0 }
+  spilled = max(in_target - (@places.get(target)?.capacity else 0), 0)
+  range_list(0, volumes.size).map(place => {
+    volumes[place]
+      - (if place == source { drawn } else { 0 })
+      + (if place == tube { drawn - delivered } else { 0 })
+      + (if place == target { delivered - spilled } else { 0 })
+      + (if place == floor { spilled } else { 0 })
   })
-
-  Bench { layout, contents: Contents(spreads) }
 }
 
 // What went wrong, if anything, when liquid was pumped.
@@ -65,6 +126,9 @@ pub data Flow { drew_air: Bool = false, overflowed: Bool = false }
 
 // The places that a tube draws from and delivers to.
 pub fn Bench.ends(self, tube: Int, is_reversed: Bool) -> (Int, Int) {
+  claim @layout.places[tube].kind is :tube(from, to)
+    and result == if is_reversed { (to, from) } else { (from, to) }
+
   :tube(from, to) = @layout.places[tube].kind else panic("a pump is always on a tube")
   if is_reversed { (to, from) } else { (from, to) }
 }
@@ -73,16 +137,41 @@ pub fn Bench.ends(self, tube: Int, is_reversed: Bool) -> (Int, Int) {
 // air pushes out what's left in it.
 pub fn Bench.drive(edit self, tube: Int, volume: Amount, is_reversed: Bool) -> Flow {
   claim @contents.supplied() == (old @contents).supplied()
+  claim @layout == old @layout
+  claim @volumes() == @layout.driven((old self).volumes(), tube, volume, is_reversed)
+
+  spec was = old @contents
+  spec ends = (old self).ends(tube, is_reversed)
+
+  // No liquid reaches or leaves a place that the tube doesn't join, apart from the floor.
+  claim every liquid, spread in @contents.liquids {
+    every place in 0..@layout.places.size {
+      place == ends.0
+        or place == tube
+        or place == ends.1
+        or place == floor
+        or spread.at(place) == was.liquids[liquid].at(place)
+    }
+  }
+
+  // The source loses the whole volume, or all that it had.
+  claim if ends.0 != ends.1 and ends.0 != floor {
+    @contents.at(ends.0) == max(was.at(ends.0) - volume, 0)
+  }
+
+  // Nothing is spilled while the target has room.
+  claim @contents.at(floor) <= was.at(floor)
+    or @contents.at(ends.1) == @layout.places[ends.1].capacity
 
   (source, target) = @ends(tube, is_reversed)
   air = volume - @contents.pour(source, tube, volume)
-  _ = @contents.pour(tube, target, @excess(tube) + air)
-  spilled = @contents.pour(target, floor, @excess(target))
+  _ = @contents.pour(tube, target, excess(@contents, @layout, tube) + air)
+  spilled = @contents.pour(target, floor, excess(@contents, @layout, target))
   Flow { drew_air: air > 0, overflowed: spilled > 0 }
 }
 
-fn Bench.excess(self, place: Int) -> Int {
-  max(@contents.volume(place) - @layout.places[place].capacity, 0)
+fn excess(contents: Contents, layout: Layout, place: Int) -> Int {
+  max(contents.volume(place) - layout.places[place].capacity, 0)
 }
 
 // Whether driving this tube would move any liquid.
@@ -94,6 +183,11 @@ pub fn Bench.can_flow(self, tube: Int, is_reversed: Bool) -> Bool {
 // Tips liquid out of a vessel onto the floor.
 pub fn Bench.spill(edit self, vessel: Int, volume: Amount) {
   claim @contents.supplied() == (old @contents).supplied()
+  claim @layout == old @layout
+  claim @contents.at(vessel) == max((old @contents).at(vessel) - volume, 0)
+  claim every place in 0..@layout.places.size {
+    place == vessel or place == floor or @contents.at(place) == (old @contents).at(place)
+  }
 
   _ = @contents.pour(vessel, floor, volume)
 }

@@ -14,10 +14,23 @@ pub fn Spread.of(amounts: [Amount]) -> Spread? {
   Spread { amounts, supplied: try Amount.of(amounts.sum()) }
 }
 
+pub spec fn Spread.at(self, place: Int) -> Int { @amounts.get(place) else 0 }
+
+// Whether some of this liquid, or none, went from one place to the other, and nothing else changed.
+pub spec fn Spread.is_shifted(self, was: Spread, from: Int, to: Int) -> Bool {
+  @amounts.size == was.amounts.size
+    and @supplied == was.supplied
+    and @at(from) <= was.at(from)
+    and @at(from) + @at(to) == was.at(from) + was.at(to)
+    and every place in 0..@amounts.size {
+      place == from or place == to or @at(place) == was.at(place)
+    }
+}
+
 fn Spread.shift(edit self, from: Int, to: Int, amount: Int) {
   require 0 <= from < @amounts.size and 0 <= to < @amounts.size and from != to
   require 0 <= amount <= @amounts[from]
-  claim @supplied == old @supplied
+  claim @is_shifted(old self, from, to) and @at(from) == (old self).at(from) - amount
 
   @amounts[from] -= amount
   @amounts[to] += amount
@@ -30,18 +43,41 @@ pub fn Contents.new(take liquids: List<Spread>) -> Contents { Contents { liquids
 // What was put on the bench, of each liquid.
 pub spec fn Contents.supplied(self) -> [Int] { @liquids.map(liquid => liquid.supplied) }
 
-pub fn Contents.volume(self, place: Int) -> Int { @liquids.sum(liquid => liquid.amounts[place]) }
+// The volume at a place, of all the liquids together.
+pub spec fn Contents.at(self, place: Int) -> Int { @liquids.sum(liquid => liquid.at(place)) }
+
+pub fn Contents.volume(self, place: Int) -> Int {
+  claim result == @at(place)
+
+  @liquids.sum(liquid => liquid.amounts[place])
+}
 
 // Moves `wanted` of the mixture at one place to another, or all of it if there's less. Returns the
 // volume that moved.
 pub fn Contents.pour(edit self, from: Int, to: Int, wanted: Int) -> Int {
   require from != to and wanted >= 0
   claim @supplied() == (old self).supplied()
+  claim result == min(wanted, (old self).at(from)) and result >= 0
+  claim @at(from) == (old self).at(from) - result and @at(to) == (old self).at(to) + result
+  claim every place: Int {
+    place == from or place == to or @at(place) == (old self).at(place)
+  }
 
+  claim @liquids.size == old @liquids.size
+  claim every at, liquid in @liquids { liquid.is_shifted((old @liquids)[at], from, to) }
+
+  spec was = @liquids
   var unseen = @volume(from)
   moved = min(wanted, unseen)
   var left = moved
-  for edit liquid in @liquids {
+  for at, edit liquid in @liquids {
+    invariant @liquids.size == was.size and 0 <= left <= unseen
+    invariant every i in 0..was.size { @liquids[i].is_shifted(was[i], from, to) }
+    invariant every i in at..was.size { @liquids[i] == was[i] }
+    invariant unseen == was[at..].sum(each => each.at(from))
+    invariant @at(from) == (old self).at(from) - (moved - left)
+    invariant @at(to) == (old self).at(to) + (moved - left)
+
     if left == 0 { break }
     held = liquid.amounts[from]
     @dither = @dither +% golden_step

@@ -70,3 +70,7 @@ expect complaint("balance b under beaker noise 1AU")
 expect complaint("protocol p for pump\non \"A\"") == "7: protocol p has no `end`"
 expect complaint("seed 1\nseed 2") == "7: `seed` is given twice"
 expect complaint("seed 1 2") == "6: expected the end of the line, but found 2"
+
+// Bench.new relies on these, since it would panic at a place that's overfilled.
+expect complaint("vessel cup 3mL holds 2mL water and 2mL dye") == "6: cup has room for only 3 mL"
+expect complaint("tube t from stock to beaker holds 1uL dye") == "6: t has room for only 0 mL"
