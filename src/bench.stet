@@ -121,6 +121,13 @@ pub spec fn Layout.driven(
   })
 }
 
+// Whether a tube draws from `source`, and delivers to somewhere else.
+pub spec fn Layout.draws_off(self, tube: Int, is_reversed: Bool, source: Int) -> Bool {
+  @places.get(tube)?.kind is some(:tube(from, to))
+    and from != to
+    and source == if is_reversed { to } else { from }
+}
+
 // What went wrong, if anything, when liquid was pumped.
 pub data Flow { drew_air: Bool = false, overflowed: Bool = false }
 
