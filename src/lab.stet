@@ -6,7 +6,7 @@ import ./bench { Bench }
 import ./cue { Action, Cue }
 import ./judge { Watch }
 import ./scenario { Scenario }
-import ./station { Station }
+import ./station { Station, pumped }
 import ./transcript { Transcript, seconds }
 
 // The lab has been held up if it's further behind real time than this.
@@ -40,21 +40,59 @@ pub fn Lab.new(scenario: Scenario) -> Lab {
   lab
 }
 
+// Whether each instrument has done as it should, in the `ms` milliseconds since they were `were`.
+spec fn have_worked(stations: [Station], were: [Station], ms: Int) -> Bool {
+  stations.size == were.size
+    and every at, station in stations { station.has_carried_on(were[at], ms) }
+}
+
 pub fn Lab.tick(edit self) {
   claim @bench.contents.supplied() == (old @bench).contents.supplied()
+  claim @now == old @now + 1 and have_worked(@stations, old @stations, 1)
+
+  // Every pump makes its stroke, connected or not, and only a cue can move any other liquid.
+  claim if @fired_cues.size == old @fired_cues.size {
+    @bench.volumes() == pumped(old @stations, @bench.layout, (old @bench).volumes(), @now)
+  }
 
   @now += 1
 
   // All the pumps move before any instrument looks, so that they all see the same bench.
-  for edit station in @stations { station.work(edit @bench, @now, edit @transcript) }
+  run_pumps(edit @stations, edit @bench, @now, edit @transcript)
   @watch_goals()
   @fire_cues()
-  for edit station in @stations { station.serve(@bench, @now, edit @transcript) }
+  serve_lines(edit @stations, @bench, @now, edit @transcript)
+}
+
+fn run_pumps(
+  edit stations: List<Station>,
+  edit bench: Bench,
+  now: Int,
+  edit transcript: Transcript,
+) {
+  claim bench.contents.supplied() == (old bench).contents.supplied()
+  claim bench.layout == (old bench).layout
+  claim bench.volumes() == pumped(old stations, bench.layout, (old bench).volumes(), now)
+  claim have_worked(stations, old stations, 1)
+
+  for at, edit station in stations {
+    invariant bench.volumes()
+      == pumped((old stations)[..at], bench.layout, (old bench).volumes(), now)
+
+    station.work(edit bench, now, edit transcript)
+  }
+}
+
+fn serve_lines(edit stations: List<Station>, bench: Bench, now: Int, edit transcript: Transcript) {
+  claim have_worked(stations, old stations, 0)
+
+  for edit station in stations { station.serve(bench, now, edit transcript) }
 }
 
 // Adds a cue to a run that's under way, and fires it at once if it's due.
 pub fn Lab.add_cue(edit self, take cue: Cue) {
   claim @bench.contents.supplied() == (old @bench).contents.supplied()
+  claim have_worked(@stations, old @stations, 0)
 
   @waiting_cues.add(cue)
   @fire_cues()
@@ -62,6 +100,8 @@ pub fn Lab.add_cue(edit self, take cue: Cue) {
 
 fn Lab.fire_cues(edit self) {
   claim @bench.contents.supplied() == (old @bench).contents.supplied()
+  claim have_worked(@stations, old @stations, 0)
+  claim @fired_cues.size > old @fired_cues.size or identical(@bench, old @bench)
 
   while @waiting_cues.take_due(@bench, @now) is some(cue) {
     @record("cue", cue.text)
@@ -72,6 +112,8 @@ fn Lab.fire_cues(edit self) {
 
 fn Lab.apply(edit self, action: Action) {
   claim @bench.contents.supplied() == (old @bench).contents.supplied()
+  claim have_worked(@stations, old @stations, 0)
+  claim action is :spill(_, _) or identical(@bench, old @bench)
 
   // A fault on a line leaves the liquid and every device as they were.
   claim if action is :line(_, _) {
@@ -120,11 +162,23 @@ pub fn Lab.note_lag(edit self, real_time: Int) {
 }
 
 pub fn Lab.run_until(edit self, until: Int) {
+  claim @now == max(old @now, until)
+  claim have_worked(@stations, old @stations, @now - old @now)
+
+  // A disconnected pump keeps pumping, for however long, and whatever cues fire meanwhile.
+  claim every at, was in old @stations {
+    if was.connection() is none and was.device is :pump(before) {
+      @stations[at].device is :pump(pump) and pump.has_run(before, @now - old @now)
+    }
+  }
+
   while @now < until { @tick() }
 }
 
 // Runs with nobody listening, until the bench is at rest or the time has come.
 pub fn Lab.run_on(edit self, until: Int) {
+  claim have_worked(@stations, old @stations, @now - old @now)
+
   while @now < until and not @is_at_rest() { @tick() }
   for edit station in @stations { _ = station.take_output() }
 }

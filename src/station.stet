@@ -1,6 +1,6 @@
 // One instrument at work: its device, its command set and its serial line.
 import random
-import ./bench { Bench, Flow }
+import ./bench { Bench, Flow, Layout }
 import ./cue { DeviceFault, LineFault }
 import ./device { Device }
 import ./protocol { Protocol, max_command_bytes }
@@ -37,6 +37,23 @@ pub type Station {
   // How a pump's latest stroke went, so that only changes are recorded.
   last_flow: Flow = Flow {},
 }
+  // No command is on its way to an instrument that's hung up.
+  claim @down_until is none or not @wire.has_input()
+
+// Whether a pump has gone on as it was set, in the `ms` milliseconds since it was `was`. This is
+// only asked of one that had no command on its way.
+pub spec fn Station.has_carried_on(self, was: Station, ms: Int) -> Bool {
+  if was.wire.has_input() { return true }
+  not @wire.has_input()
+    and if was.device is :pump(before) { @device is :pump(pump) and pump.has_run(before, ms) }
+}
+
+// The volume in each place, once each pump has made its next stroke, whatever its line is doing.
+pub spec fn pumped(stations: [Station], layout: Layout, volumes: [Int], now: Int) -> [Int] {
+  last = stations.last() else return volumes
+  before = pumped(stations[..stations.size - 1], layout, volumes, now)
+  if last.device is :pump(pump) { pump.pumped(layout, before, now) } else { before }
+}
 
 pub fn Station.new(instrument: Instrument, bench: Bench, seed: u64) -> Station {
   device: Device = match instrument.hardware {
@@ -65,6 +82,8 @@ pub fn Station.connection(self) -> Int? {
 pub fn Station.disturb_line(edit self, fault: LineFault, now: Int) {
   // The device doesn't notice, so a pump goes on as it was.
   claim identical(@device, old @device)
+  claim @has_carried_on(old self, 0)
+  claim if fault is :hangup(_) { @connection() is none }
 
   match fault {
     :garble(replies) => @reply_faults.to_garble = replies
@@ -80,6 +99,8 @@ pub fn Station.disturb_line(edit self, fault: LineFault, now: Int) {
 }
 
 pub fn Station.disturb_device(edit self, fault: DeviceFault, now: Int) {
+  claim @has_carried_on(old self, 0)
+
   match edit @device {
     :pump(pump) if fault is :jam(ms) => pump.jammed_until = end_of(ms, now + 1)
     :pump(pump) if fault is :unjam => pump.jammed_until = 0
@@ -89,6 +110,8 @@ pub fn Station.disturb_device(edit self, fault: DeviceFault, now: Int) {
 }
 
 pub fn Station.receive(edit self, bytes: [u8], read_at: Int) {
+  claim if (old self).connection() is none { identical(self, old self) }
+
   if @down_until is none { @wire.receive(bytes, read_at + 1) }
 }
 
@@ -101,6 +124,15 @@ pub fn Station.is_moving_liquid(self, bench: Bench) -> Bool {
 // Runs a pump for a millisecond.
 pub fn Station.work(edit self, edit bench: Bench, now: Int, edit transcript: Transcript) {
   claim bench.contents.supplied() == (old bench).contents.supplied()
+  claim bench.layout == (old bench).layout
+  claim bench.volumes()
+    == if old @device is :pump(before) {
+      before.pumped(bench.layout, (old bench).volumes(), now)
+    } else {
+      (old bench).volumes()
+    }
+
+  claim @has_carried_on(old self, 1)
 
   if edit @device is not :pump(pump) { return }
   was_running = pump.is_running()
@@ -122,6 +154,8 @@ pub fn Station.work(edit self, edit bench: Bench, now: Int, edit transcript: Tra
 
 // Watches the bench and serves the serial line for a millisecond.
 pub fn Station.serve(edit self, bench: Bench, now: Int, edit transcript: Transcript) {
+  claim @has_carried_on(old self, 0)
+
   if edit @device is :balance(sensor) | :spectrometer(sensor) { sensor.tick(bench) }
   if @down_until is some(until) and now >= until {
     @disturb_line(:reconnect, now)

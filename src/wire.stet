@@ -41,6 +41,8 @@ fn Lane.add(edit self, bytes: [u8], not_before: Int) {
 
 // Lets a millisecond's worth of bytes cross.
 fn Lane.tick(edit self, baud: Baud, now: Int, edit arrived: List<u8>) {
+  claim if (old @waiting).is_empty() { @waiting.is_empty() and arrived == old arrived }
+
   // One more than a millisecond's worth is all that the pace needs to know about.
   enough = min(baud / byte_cost + 2, @waiting.size)
   var ready = 0
@@ -81,6 +83,8 @@ pub fn Wire.send(edit self, bytes: [u8], not_before: Int) { @outbound.add(bytes,
 // Lets a millisecond of input arrive, and returns the commands that it completes. An instrument
 // that's a whole buffer behind with its replies stops listening until it catches up.
 pub fn Wire.listen(edit self, now: Int, command_ends: [List<u8>]) -> List<Heard> {
+  claim if not (old self).has_input() { result.is_empty() and not @has_input() }
+
   var heard = List<Heard>()
   if @outbound.waiting.size >= buffer_bytes { return heard }
   var arrived = List<u8>()
