@@ -29,6 +29,11 @@ pub type Lab {
 }
 
 pub fn Lab.new(scenario: Scenario) -> Lab {
+  claim result.stations.size == scenario.instruments.size
+  claim every at, instrument in scenario.instruments {
+    result.stations[at].wire.baud == instrument.baud
+  }
+
   bench = Bench(scenario.layout)
   var seeds = random.new(scenario.seed)
   stations = scenario.instruments.map(instrument => Station(instrument, bench, seeds.next()))
@@ -40,15 +45,22 @@ pub fn Lab.new(scenario: Scenario) -> Lab {
   lab
 }
 
-// Whether each instrument has done as it should, in the `ms` milliseconds since they were `were`.
-spec fn have_worked(stations: [Station], were: [Station], ms: Int) -> Bool {
+// Whether each pump has kept going, in the `ms` milliseconds since the stations were `were`.
+spec fn have_carried_on(stations: [Station], were: [Station], ms: Int) -> Bool {
   stations.size == were.size
     and every at, station in stations { station.has_carried_on(were[at], ms) }
 }
 
+// Whether no line has delivered more than it could in that time.
+spec fn have_kept_to_baud(stations: [Station], were: [Station], ms: Int) -> Bool {
+  stations.size == were.size
+    and every at, station in stations { station.has_kept_to_baud(were[at], ms) }
+}
+
 pub fn Lab.tick(edit self) {
   claim @bench.contents.supplied() == (old @bench).contents.supplied()
-  claim @now == old @now + 1 and have_worked(@stations, old @stations, 1)
+  claim @now == old @now + 1 and have_carried_on(@stations, old @stations, 1)
+  claim have_kept_to_baud(@stations, old @stations, 1)
 
   // Every pump makes its stroke, connected or not, and only a cue can move any other liquid.
   claim if @fired_cues.size == old @fired_cues.size {
@@ -73,7 +85,8 @@ fn run_pumps(
   claim bench.contents.supplied() == (old bench).contents.supplied()
   claim bench.layout == (old bench).layout
   claim bench.volumes() == pumped(old stations, bench.layout, (old bench).volumes(), now)
-  claim have_worked(stations, old stations, 1)
+  claim have_carried_on(stations, old stations, 1)
+  claim have_kept_to_baud(stations, old stations, 0)
 
   for at, edit station in stations {
     invariant bench.volumes()
@@ -84,7 +97,8 @@ fn run_pumps(
 }
 
 fn serve_lines(edit stations: List<Station>, bench: Bench, now: Int, edit transcript: Transcript) {
-  claim have_worked(stations, old stations, 0)
+  claim have_carried_on(stations, old stations, 0)
+  claim have_kept_to_baud(stations, old stations, 1)
 
   for edit station in stations { station.serve(bench, now, edit transcript) }
 }
@@ -92,7 +106,8 @@ fn serve_lines(edit stations: List<Station>, bench: Bench, now: Int, edit transc
 // Adds a cue to a run that's under way, and fires it at once if it's due.
 pub fn Lab.add_cue(edit self, take cue: Cue) {
   claim @bench.contents.supplied() == (old @bench).contents.supplied()
-  claim have_worked(@stations, old @stations, 0)
+  claim have_carried_on(@stations, old @stations, 0)
+  claim have_kept_to_baud(@stations, old @stations, 0)
 
   @waiting_cues.add(cue)
   @fire_cues()
@@ -100,7 +115,8 @@ pub fn Lab.add_cue(edit self, take cue: Cue) {
 
 fn Lab.fire_cues(edit self) {
   claim @bench.contents.supplied() == (old @bench).contents.supplied()
-  claim have_worked(@stations, old @stations, 0)
+  claim have_carried_on(@stations, old @stations, 0)
+  claim have_kept_to_baud(@stations, old @stations, 0)
   claim @fired_cues.size > old @fired_cues.size or identical(@bench, old @bench)
 
   while @waiting_cues.take_due(@bench, @now) is some(cue) {
@@ -112,7 +128,8 @@ fn Lab.fire_cues(edit self) {
 
 fn Lab.apply(edit self, action: Action) {
   claim @bench.contents.supplied() == (old @bench).contents.supplied()
-  claim have_worked(@stations, old @stations, 0)
+  claim have_carried_on(@stations, old @stations, 0)
+  claim have_kept_to_baud(@stations, old @stations, 0)
   claim action is :spill(_, _) or identical(@bench, old @bench)
 
   // A fault on a line leaves the liquid and every device as they were.
@@ -163,7 +180,8 @@ pub fn Lab.note_lag(edit self, real_time: Int) {
 
 pub fn Lab.run_until(edit self, until: Int) {
   claim @now == max(old @now, until)
-  claim have_worked(@stations, old @stations, @now - old @now)
+  claim have_carried_on(@stations, old @stations, @now - old @now)
+  claim have_kept_to_baud(@stations, old @stations, @now - old @now)
 
   // A disconnected pump keeps pumping, for however long, and whatever cues fire meanwhile.
   claim every at, was in old @stations {
@@ -172,12 +190,19 @@ pub fn Lab.run_until(edit self, until: Int) {
     }
   }
 
+  // A line delivers a byte for every ten bits that its baud rate allows in that time, at most. The
+  // first of them may have been under way already.
+  claim every at, was in old @stations {
+    (@stations[at].arrived.size - was.arrived.size - 1) * 10_000 < was.wire.baud * (@now - old @now)
+  }
+
   while @now < until { @tick() }
 }
 
 // Runs with nobody listening, until the bench is at rest or the time has come.
 pub fn Lab.run_on(edit self, until: Int) {
-  claim have_worked(@stations, old @stations, @now - old @now)
+  claim have_carried_on(@stations, old @stations, @now - old @now)
+  claim have_kept_to_baud(@stations, old @stations, @now - old @now)
 
   while @now < until and not @is_at_rest() { @tick() }
   for edit station in @stations { _ = station.take_output() }
@@ -190,7 +215,13 @@ pub fn Lab.receive(edit self, station: Int, bytes: [u8], read_at: Int) {
 }
 
 // The bytes that have reached the client's end of an instrument's line since the last call.
-pub fn Lab.take_output(edit self, station: Int) -> List<u8> { @stations[station].take_output() }
+pub fn Lab.take_output(edit self, station: Int) -> List<u8> {
+  claim result == (old @stations)[station].arrived and @stations[station].arrived.is_empty()
+  claim have_carried_on(@stations, old @stations, 0)
+  claim have_kept_to_baud(@stations, old @stations, 0)
+
+  @stations[station].take_output()
+}
 
 pub fn Lab.record(edit self, source: Str, event: Str) { @transcript.add(@now, source, event) }
 

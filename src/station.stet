@@ -33,7 +33,7 @@ pub type Station {
   reply_faults: ReplyFaults = ReplyFaults {},
   line_noise: random.Rng,
   // The bytes that have crossed the line, and are for the terminal.
-  arrived: List<u8> = [],
+  pub readonly arrived: List<u8> = [],
   // How a pump's latest stroke went, so that only changes are recorded.
   last_flow: Flow = Flow {},
 }
@@ -48,6 +48,14 @@ pub spec fn Station.has_carried_on(self, was: Station, ms: Int) -> Bool {
     and if was.device is :pump(before) { @device is :pump(pump) and pump.has_run(before, ms) }
 }
 
+// Whether the output that has crossed the line, in the `ms` milliseconds since the station was
+// `was`, is no more than its baud rate pays for.
+pub spec fn Station.has_kept_to_baud(self, was: Station, ms: Int) -> Bool {
+  @wire.baud == was.wire.baud
+    and (@arrived.size - was.arrived.size) * 10_000 + @wire.progress() - was.wire.progress()
+      <= @wire.baud * ms
+}
+
 // The volume in each place, once each pump has made its next stroke, whatever its line is doing.
 pub spec fn pumped(stations: [Station], layout: Layout, volumes: [Int], now: Int) -> [Int] {
   last = stations.last() else return volumes
@@ -56,6 +64,8 @@ pub spec fn pumped(stations: [Station], layout: Layout, volumes: [Int], now: Int
 }
 
 pub fn Station.new(instrument: Instrument, bench: Bench, seed: u64) -> Station {
+  claim result.wire.baud == instrument.baud and result.arrived.is_empty()
+
   device: Device = match instrument.hardware {
     :pump(tube, max_rate, calibration) => :pump(Pump(tube, max_rate, calibration))
     :sensor(measure, settle_ms, noise) => {
@@ -82,7 +92,7 @@ pub fn Station.connection(self) -> Int? {
 pub fn Station.disturb_line(edit self, fault: LineFault, now: Int) {
   // The device doesn't notice, so a pump goes on as it was.
   claim identical(@device, old @device)
-  claim @has_carried_on(old self, 0)
+  claim @has_carried_on(old self, 0) and @has_kept_to_baud(old self, 0)
   claim if fault is :hangup(_) { @connection() is none }
 
   match fault {
@@ -99,7 +109,7 @@ pub fn Station.disturb_line(edit self, fault: LineFault, now: Int) {
 }
 
 pub fn Station.disturb_device(edit self, fault: DeviceFault, now: Int) {
-  claim @has_carried_on(old self, 0)
+  claim @has_carried_on(old self, 0) and @has_kept_to_baud(old self, 0)
 
   match edit @device {
     :pump(pump) if fault is :jam(ms) => pump.jammed_until = end_of(ms, now + 1)
@@ -111,11 +121,16 @@ pub fn Station.disturb_device(edit self, fault: DeviceFault, now: Int) {
 
 pub fn Station.receive(edit self, bytes: [u8], read_at: Int) {
   claim if (old self).connection() is none { identical(self, old self) }
+  claim @has_kept_to_baud(old self, 0)
 
   if @down_until is none { @wire.receive(bytes, read_at + 1) }
 }
 
-pub fn Station.take_output(edit self) -> List<u8> { replace(edit @arrived, []) }
+pub fn Station.take_output(edit self) -> List<u8> {
+  claim result == old @arrived and identical(self, Station { ..old self, arrived: [] })
+
+  replace(edit @arrived, [])
+}
 
 pub fn Station.is_moving_liquid(self, bench: Bench) -> Bool {
   @device is :pump(pump) and pump.is_moving_liquid(bench)
@@ -132,7 +147,7 @@ pub fn Station.work(edit self, edit bench: Bench, now: Int, edit transcript: Tra
       (old bench).volumes()
     }
 
-  claim @has_carried_on(old self, 1)
+  claim @has_carried_on(old self, 1) and @has_kept_to_baud(old self, 0)
 
   if edit @device is not :pump(pump) { return }
   was_running = pump.is_running()
@@ -154,7 +169,7 @@ pub fn Station.work(edit self, edit bench: Bench, now: Int, edit transcript: Tra
 
 // Watches the bench and serves the serial line for a millisecond.
 pub fn Station.serve(edit self, bench: Bench, now: Int, edit transcript: Transcript) {
-  claim @has_carried_on(old self, 0)
+  claim @has_carried_on(old self, 0) and @has_kept_to_baud(old self, 1)
 
   if edit @device is :balance(sensor) | :spectrometer(sensor) { sensor.tick(bench) }
   if @down_until is some(until) and now >= until {

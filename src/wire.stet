@@ -36,12 +36,30 @@ fn Pace.tick(edit self, baud: Baud, waiting: Size) -> Size {
 type Lane { waiting: Deque<(u8, Int)> = Deque(), pace: Pace = Pace {} }
 
 fn Lane.add(edit self, bytes: [u8], not_before: Int) {
+  claim @waiting.items() == (old @waiting).items() + bytes.map(byte => (byte, not_before))
+  claim @pace == old @pace
+
   for byte in bytes { @waiting.push_back((byte, not_before)) }
 }
 
 // Lets a millisecond's worth of bytes cross.
 fn Lane.tick(edit self, baud: Baud, now: Int, edit arrived: List<u8>) {
-  claim if (old @waiting).is_empty() { @waiting.is_empty() and arrived == old arrived }
+  spec queue = (old @waiting).items()
+
+  // The bytes that arrive are the first that were waiting, in order, and none is lost.
+  claim (old arrived).size <= arrived.size <= (old arrived).size + queue.size
+  claim arrived == old arrived + queue[..arrived.size - (old arrived).size].map(entry => entry.0)
+  claim @waiting.items() == queue[arrived.size - (old arrived).size..]
+
+  // None arrives before its time, or before its ten bits are paid for.
+  claim every entry in queue[..arrived.size - (old arrived).size] { entry.1 <= now }
+  claim arrived.size * 10_000 + @pace.credit
+    <= (old arrived).size * 10_000 + old @pace.credit + baud
+
+  // A byte whose time has come only waits if the line is going at its full speed.
+  claim if @waiting.items().first() is some(next) and next.1 <= now {
+    arrived.size * 10_000 + @pace.credit == (old arrived).size * 10_000 + old @pace.credit + baud
+  }
 
   // One more than a millisecond's worth is all that the pace needs to know about.
   enough = min(baud / byte_cost + 2, @waiting.size)
@@ -57,7 +75,7 @@ fn Lane.tick(edit self, baud: Baud, now: Int, edit arrived: List<u8>) {
 pub type Heard = command(List<u8>) | too_long
 
 pub type Wire {
-  baud: Baud,
+  pub readonly baud: Baud,
   inbound: Lane = Lane {},
   partial: List<u8> = [],
   is_too_long: Bool = false,
@@ -65,6 +83,13 @@ pub type Wire {
 }
 
 pub fn Wire.new(baud: Baud) -> Wire { Wire { baud } }
+
+// How much of the next byte of output has crossed, in thousandths of a bit.
+pub spec fn Wire.progress(self) -> Int {
+  claim 0 <= result < 10_000
+
+  @outbound.pace.credit
+}
 
 // Loses everything that was on its way, as pulling the cable does.
 pub fn Wire.clear(edit self) { self = Wire(@baud) }
@@ -113,5 +138,8 @@ pub fn Wire.listen(edit self, now: Int, command_ends: [List<u8>]) -> List<Heard>
 
 // Lets a millisecond of output arrive at the client's end.
 pub fn Wire.speak(edit self, now: Int, edit arrived: List<u8>) {
+  claim arrived.size * 10_000 + @progress()
+    <= (old arrived).size * 10_000 + (old self).progress() + @baud
+
   @outbound.tick(@baud, now, edit arrived)
 }
