@@ -21,10 +21,17 @@ pub type Watch {
 
 // An `always` goal that's false from the start is lost at the first look.
 pub fn Watch.new(goal: Goal, bench: Bench) -> Watch {
+  claim result.goal == goal and not result.is_broken()
+
   Watch { goal, held: goal.is_always or goal.condition.holds(bench) }
 }
 
 pub fn Watch.is_broken(self) -> Bool { @goal.is_always and @loss is not none }
+
+// An `always` goal that isn't broken has to hold of this bench.
+pub spec fn Watch.has_seen(self, bench: Bench) -> Bool {
+  not @goal.is_always or @is_broken() or @goal.condition.holds(bench)
+}
 
 pub fn Watch.look(edit self, bench: Bench, now: Int, edit transcript: Transcript) {
   // An `always` goal is broken by any look that finds it false, and then stays broken.

@@ -42,3 +42,14 @@ test "an `always` goal has to hold from the start" {
   wait(edit lab, 2000)
   expect not lab.meets_goals()
 }
+
+test "an `always` goal sees a lapse that's undone within the millisecond" {
+  level = "{20_000 + each(0..4)}uL"
+  var lab = lab_with("""
+    goal always volume of beaker <= {level}
+    when volume of beaker > {level} then spill beaker 1mL
+    """)
+  _ = ask(edit lab, pump, "DOSE 0.01")
+  wait(edit lab, 100)
+  expect lab.watches[0].goal.condition.holds(lab.bench) and not lab.meets_goals()
+}

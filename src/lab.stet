@@ -4,7 +4,7 @@ import random
 import ./agenda { Agenda }
 import ./bench { Bench }
 import ./cue { Action, Cue }
-import ./judge { Watch }
+import ./judge { Goal, Watch }
 import ./scenario { Scenario }
 import ./station { Station, pumped }
 import ./transcript { Transcript, seconds }
@@ -25,10 +25,28 @@ pub type Lab {
   // Whether a cue has asked for the run to end.
   pub readonly is_finished: Bool = false,
   pub readonly now: Int = 0,
-  pub readonly transcript: Transcript = Transcript(),
+  pub readonly transcript: Transcript,
+  // For proofs: the bench in each millisecond so far, once its pumps had moved.
+  pub readonly history: ProofOnly<List<Bench>>,
+}
+  claim @history.size == @now + 1
+  // No moment has escaped an `always` goal.
+  claim every watch in @watches {
+    watch.has_seen(@bench) and every past in @history { watch.has_seen(past) }
+  }
+  claim every method {
+    @goals() == (old self).goals() and @bench.layout == (old @bench).layout
+  }
+
+pub spec fn Lab.goals(self) -> [Goal] { @watches.map(watch => watch.goal) }
+
+// Whether this lab has the scenario's vessels and liquids, and is judged by just its goals.
+pub spec fn Lab.is_of(self, scenario: Scenario) -> Bool {
+  @bench.layout == scenario.layout and @goals() == scenario.goals
 }
 
 pub fn Lab.new(scenario: Scenario) -> Lab {
+  claim result.is_of(scenario) and result.history == [Bench(scenario.layout)]
   claim result.stations.size == scenario.instruments.size
   claim every at, instrument in scenario.instruments {
     result.stations[at].wire.baud == instrument.baud
@@ -38,9 +56,11 @@ pub fn Lab.new(scenario: Scenario) -> Lab {
   var seeds = random.new(scenario.seed)
   stations = scenario.instruments.map(instrument => Station(instrument, bench, seeds.next()))
 
-  watches = scenario.goals.map(goal => Watch(goal, bench))
-  var lab = Lab { bench, stations, watches, waiting_cues: Agenda(scenario.cues) }
-  lab.watch_goals()
+  var watches = scenario.goals.map(goal => Watch(goal, bench)), transcript = Transcript()
+  watch_goals(edit watches, bench, 0, edit transcript)
+
+  waiting_cues = Agenda(scenario.cues)
+  var lab = Lab { bench, stations, watches, waiting_cues, transcript, history: proof_only([bench]) }
   lab.fire_cues()
   lab
 }
@@ -63,15 +83,17 @@ pub fn Lab.tick(edit self) {
   claim have_kept_to_baud(@stations, old @stations, 1)
 
   // Every pump makes its stroke, connected or not, and only a cue can move any other liquid.
-  claim if @fired_cues.size == old @fired_cues.size {
-    @bench.volumes() == pumped(old @stations, @bench.layout, (old @bench).volumes(), @now)
-  }
+  claim @history[..@now] == old @history
+  claim @history[@now].volumes()
+    == pumped(old @stations, @bench.layout, (old @bench).volumes(), @now)
+  claim @fired_cues.size > old @fired_cues.size or @bench == @history[@now]
 
   @now += 1
 
   // All the pumps move before any instrument looks, so that they all see the same bench.
   run_pumps(edit @stations, edit @bench, @now, edit @transcript)
-  @watch_goals()
+  @history = proof_only(@history + [@bench])
+  watch_goals(edit @watches, @bench, @now, edit @transcript)
   @fire_cues()
   serve_lines(edit @stations, @bench, @now, edit @transcript)
 }
@@ -146,14 +168,20 @@ fn Lab.apply(edit self, action: Action) {
     :device(station, fault) => @stations[station].disturb_device(fault, @now)
     :spill(vessel, volume) => {
       @bench.spill(vessel, volume)
-      @watch_goals()
+      watch_goals(edit @watches, @bench, @now, edit @transcript)
     }
     :finish => @is_finished = true
   }
 }
 
-fn Lab.watch_goals(edit self) {
-  for edit watch in @watches { watch.look(@bench, @now, edit @transcript) }
+fn watch_goals(edit watches: List<Watch>, bench: Bench, now: Int, edit transcript: Transcript) {
+  claim watches.size == old watches.size
+  claim every at, was in old watches {
+    watches[at].goal == was.goal
+      and watches[at].is_broken() == (was.is_broken() or not was.has_seen(bench))
+  }
+
+  for edit watch in watches { watch.look(bench, now, edit transcript) }
 }
 
 pub fn Lab.meets_goals(self) -> Bool { @watches.all(watch => watch.is_met(@bench)) }

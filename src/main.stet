@@ -67,6 +67,16 @@ fn run_folder(given: cli.File?) -> Path {
 }
 
 fn run(file: cli.File, command: CommandLine?, options: RunOptions) -> u8 {
+  // The exit code is 0 only if the run's vessels met every goal that was read from the file.
+  claim if succeeds and result == 0 {
+    any load(_) returned given {
+      any session.run(_, _, _) returned outcome {
+        outcome.0.bench.layout == given.layout
+          and every goal in given.goals { verdict.has_met(outcome.0, goal) }
+      }
+    }
+  }
+
   var loaded = load(file)
   if options.seed is some(seed) { loaded.seed = seed }
   folder = run_folder(options.dir)

@@ -74,3 +74,14 @@ expect complaint("seed 1 2") == "6: expected the end of the line, but found 2"
 // Bench.new relies on these, since it would panic at a place that's overfilled.
 expect complaint("vessel cup 3mL holds 2mL water and 2mL dye") == "6: cup has room for only 3 mL"
 expect complaint("tube t from stock to beaker holds 1uL dye") == "6: t has room for only 0 mL"
+
+test "each goal's line makes a goal, in order, even if it's a repeat" (goals: List<(Bool, u8)>) {
+  lines = goals.map(((is_always, most)) => {
+    "goal {if is_always { "always" } else { "" }} dye in beaker <= {most}mL\nat 1s finish\n"
+  })
+
+  expect parse(plumbing + lines.join("")).goals.map(goal => (goal.is_always, goal.condition))
+    == goals.map(((is_always, most)) => {
+      (is_always, condition.Condition { measure: :liquid(1, 2), high: Int(most) * ml })
+    })
+}

@@ -36,6 +36,8 @@ pub fn transcript_in(folder: Path) -> Path { "{folder}/transcript.txt" }
 
 // Runs a scenario, with the control software if there is any, and returns the lab as it ended up.
 pub fn run(scenario: Scenario, folder: Path, command: CommandLine?) -> (Lab, Ending) {
+  claim if succeeds { result.0.is_of(scenario) }
+
   io.make_private_folders(folder, durable: false)
   _lock = io.lock("{folder}/", 0s) catch io.Error { reason: :busy, .. } {
     fail Mistake { message: "another run is using {folder}" }
@@ -71,6 +73,8 @@ fn run_live(
   transcript: io.File,
   signals: SignalQueue,
 ) -> (Lab, Ending, Int) {
+  claim if succeeds { result.0.is_of(scenario) }
+
   var lab = Lab(scenario)
   ports = Ports.open(folder, edit lab)
   control = Control.open(folder)

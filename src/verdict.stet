@@ -1,4 +1,5 @@
 // Decides whether a run passed, and writes its report.
+import ./judge { Goal }
 import ./lab { Lab }
 import ./transcript { seconds }
 import ./units
@@ -21,6 +22,14 @@ pub fn Ending.text(self) -> Text {
   }
 }
 
+// Whether the vessels meet a goal now, and for an `always` goal, have in every millisecond.
+pub spec fn has_met(lab: Lab, goal: Goal) -> Bool {
+  goal.condition.holds(lab.bench)
+    and if goal.is_always {
+      every ms in 0..=lab.now { goal.condition.holds(lab.history[ms]) }
+    }
+}
+
 pub fn passes(lab: Lab, ending: Ending) -> Bool {
   claim result
     == (ending is not :timed_out | :interrupted
@@ -29,6 +38,10 @@ pub fn passes(lab: Lab, ending: Ending) -> Bool {
 
   claim if result {
     every watch in lab.watches { not watch.is_broken() }
+  }
+
+  claim if result {
+    every goal in lab.goals() { has_met(lab, goal) }
   }
 
   // Nothing that the instruments or the control software did can excuse a vessel that's wrong.
