@@ -183,6 +183,10 @@ fn excess(contents: Contents, layout: Layout, place: Int) -> Int {
 
 // Whether driving this tube would move any liquid.
 pub fn Bench.can_flow(self, tube: Int, is_reversed: Bool) -> Bool {
+  claim result or every volume: Size {
+    @layout.driven(@volumes(), tube, volume, is_reversed) == @volumes()
+  }
+
   (source, _) = @ends(tube, is_reversed)
   @contents.volume(source) > 0 or @contents.volume(tube) > 0
 }
@@ -199,8 +203,21 @@ pub fn Bench.spill(edit self, vessel: Int, volume: Amount) {
   _ = @contents.pour(vessel, floor, volume)
 }
 
+// The mass of the first `count` liquids in a place, in millionths of a nanogram.
+pub spec fn Bench.scaled_mass(self, place: Int, count: Int) -> Int {
+  range_list(0, count).sum(at => {
+    (@contents.liquids.get(at)?.at(place) else 0) * (@layout.liquids.get(at)?.density else 0)
+  })
+}
+
 // The true value, in base units. Instruments, cues and goals all look at the bench through this.
 pub fn Bench.measure(self, measure: Measure) -> Int {
+  claim if measure is :volume(place) { result == @contents.at(place) }
+  claim if measure is :liquid(liquid, place) { result == @contents.liquids[liquid].at(place) }
+  claim if measure is :mass(place) {
+    result == @layout.places[place].tare + @scaled_mass(place, @layout.liquids.size) / 1_000_000
+  }
+
   match measure {
     :volume(place) => @contents.volume(place)
     :mass(place) => @mass(place)
@@ -212,8 +229,12 @@ pub fn Bench.measure(self, measure: Measure) -> Int {
 
 // A picoliter at 1 g/mL weighs a nanogram.
 fn Bench.mass(self, place: Int) -> Int {
+  claim result == @layout.places[place].tare + @scaled_mass(place, @layout.liquids.size) / 1_000_000
+
   var scaled: i128 = 0
   for at, liquid in @layout.liquids {
+    invariant scaled == @scaled_mass(place, at)
+
     scaled += i128(@contents.liquids[at].amounts[place]) * i128(liquid.density)
   }
 
@@ -221,6 +242,13 @@ fn Bench.mass(self, place: Int) -> Int {
 }
 
 fn Bench.share(self, liquid: Int, place: Int) -> Int {
+  claim if @contents.at(place) > 0 {
+    result
+      == (@contents.liquids.get(liquid)?.at(place) else 0) * 1_000_000_000 / @contents.at(place)
+  } else {
+    result == 0
+  }
+
   total = @contents.volume(place)
   if total == 0 { return 0 }
   Int(i128(@contents.liquids[liquid].amounts[place]) * units.whole_share / i128(total))

@@ -186,7 +186,14 @@ fn watch_goals(edit watches: List<Watch>, bench: Bench, now: Int, edit transcrip
 
 pub fn Lab.meets_goals(self) -> Bool { @watches.all(watch => watch.is_met(@bench)) }
 
+// Whether the pumps' next strokes would leave every volume as it is.
+pub spec fn Lab.is_still(self) -> Bool {
+  pumped(@stations, @bench.layout, @bench.volumes(), @now + 1) == @bench.volumes()
+}
+
 pub fn Lab.is_moving_liquid(self) -> Bool {
+  claim result or @is_still()
+
   @stations.any(station => station.is_moving_liquid(@bench))
 }
 

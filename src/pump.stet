@@ -63,6 +63,11 @@ pub fn Pump.remaining(self) -> Int {
 }
 
 pub fn Pump.is_moving_liquid(self, bench: Bench) -> Bool {
+  // A pump that's said to be at rest really would leave the liquid where it is.
+  claim result or every now: Int {
+    @pumped(bench.layout, bench.volumes(), now) == bench.volumes()
+  }
+
   @is_running() and @rate > 0 and bench.can_flow(@tube, @is_reversed)
 }
 

@@ -1,4 +1,5 @@
 // Decides whether a run passed, and writes its report.
+import ./condition { Condition }
 import ./judge { Goal }
 import ./lab { Lab }
 import ./transcript { seconds }
@@ -24,9 +25,10 @@ pub fn Ending.text(self) -> Text {
 
 // Whether the vessels meet a goal now, and for an `always` goal, have in every millisecond.
 pub spec fn has_met(lab: Lab, goal: Goal) -> Bool {
-  goal.condition.holds(lab.bench)
+  Condition { measure, low, high } = goal.condition
+  low <= lab.bench.measure(measure) <= high
     and if goal.is_always {
-      every ms in 0..=lab.now { goal.condition.holds(lab.history[ms]) }
+      every ms in 0..=lab.now { low <= lab.history[ms].measure(measure) <= high }
     }
 }
 
@@ -43,6 +45,9 @@ pub fn passes(lab: Lab, ending: Ending) -> Bool {
   claim if result {
     every goal in lab.goals() { has_met(lab, goal) }
   }
+
+  // A run doesn't pass on vessels that are still filling or emptying.
+  claim if result { lab.is_still() }
 
   // Nothing that the instruments or the control software did can excuse a vessel that's wrong.
   claim if result {
