@@ -1,11 +1,12 @@
 #!/usr/bin/env python3
 """The instruments on real pseudo-terminals."""
+import concurrent.futures
 import contextlib
 import os
 import subprocess
 import time
 
-from harness import PROGRAM, Port, run_tests, serving, start, transcript, wait_until
+from harness import PROGRAM, Port, connect, run_tests, serving, start, transcript, wait_until
 
 
 def test_instruments_share_one_bench():
@@ -62,6 +63,38 @@ def test_a_pump_is_hung_up_mid_dose_and_comes_back_on_a_fresh_terminal():
         wait_until(lambda: scale.ask("READ?") == "ST 52.500 g")
         assert os.readlink("bench/pump") != first
         assert Port("pump").ask("STATUS?") == "IDLE FWD 2.5000 0.0000"
+
+
+def test_links_stay_true_while_several_instruments_come_and_go():
+    def come_and_go(name, identity):
+        with connect() as client, client.makefile() as answers:
+            def request(line):
+                client.sendall(f"{line}\n".encode())
+                assert answers.readline() == "ok\n"
+
+            for turn in range(30):
+                port, device = Port(name), os.readlink(f"bench/{name}")
+                assert port.ask("ID?") == identity
+                if turn % 2:
+                    request(f"hangup {name} and reconnect {name}")
+                else:
+                    request(f"hangup {name}")
+                    assert not os.path.lexists(f"bench/{name}")
+                    request(f"reconnect {name}")
+                assert port.is_hung_up() and os.readlink(f"bench/{name}") != device
+                port.close()
+
+    names = ["pump", "scale", "spec"]
+    identities = ["PRETEND PUMP 1", "PRETEND BALANCE 1", "PRETEND SPECTROMETER 1"]
+    with serving() as bench, concurrent.futures.ThreadPoolExecutor(3) as pool:
+        def open_files():
+            return len(os.listdir(f"/proc/{bench.pid}/fd"))
+
+        before = open_files()
+        list(pool.map(come_and_go, names, identities))
+
+        # Each instrument holds on to its last terminal, by two descriptors, and to no earlier one.
+        wait_until(lambda: open_files() <= before + 2 * len(names))
 
 
 def test_the_run_is_judged_once_the_bench_is_at_rest():
