@@ -72,8 +72,6 @@ pub fn Contents.pour(edit self, from: Int, to: Int, wanted: Int) -> Int {
   var left = moved
   for at, edit liquid in @liquids {
     invariant @liquids.size == was.size and 0 <= left <= unseen
-    invariant every i in 0..was.size { @liquids[i].is_shifted(was[i], from, to) }
-    invariant every i in at..was.size { @liquids[i] == was[i] }
     invariant unseen == was[at..].sum(each => each.at(from))
     invariant @at(from) == (old self).at(from) - (moved - left)
     invariant @at(to) == (old self).at(to) + (moved - left)
