@@ -16,6 +16,7 @@
 ## Rules that must always hold
 
 1. Liquid is never made or lost. Each liquid is somewhere: in a vessel, in a tube or on the floor.
+   No vessel or tube holds more than its capacity.
 2. Every instrument describes the same bench. What a pump moves is what the balance weighs and the
    spectrometer sees.
 3. A fault on a serial line never touches the bench. A disconnected pump keeps pumping.
@@ -46,6 +47,8 @@
 - A hangup loses what was on the line. The instrument keeps its settings, tare and pending faults.
 - A new `garble`, `drop`, `delay`, `hangup`, `jam` or `offset` replaces the last of its kind on that
   instrument. Garbling flips the top bit of some bytes, and spares the line ending.
+- A running pump that has liquid to draw counts as moving it, even while it's jammed or if it
+  `delivers 0%`, so leaving one that way fails the run.
 - A pump starts at its `max` rate. A tube has at most one pump, and nothing flows without one.
 - A tare or a blank takes effect at once, settled or not. A blank applies at every wavelength.
 - A bench holds at most 1,000 L, and a flow is at most 1,000 L/h. Volumes are exact to a picoliter.

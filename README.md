@@ -27,7 +27,8 @@ A run ends when the program exits, at `finish`, at the `limit`, or at Ctrl-C. A 
 running gets SIGTERM and two more seconds with the instruments. Then the bench runs on, faster than
 real time, until it's at rest, since a pump doesn't know that its software has gone. **The run passes
 if every goal is met, no pump is still moving liquid, and the program wasn't cut short by the limit
-or a signal.** For each goal that's missed, the report quotes the transcript where it was lost.
+or a signal.** For each goal that's missed, the report quotes the transcript where it was lost. It
+also says if the bench's own process was held up, since commands sent then may be dated late.
 
 With no program, the bench waits for you. Try this, with each line after the first in another shell:
 
@@ -115,17 +116,27 @@ command, `{NAME:UNIT}` takes a number. In a reply, write `{NAME:UNIT:PLACES}`,
 
 ## What's proved, and what's tested
 
-Proved, for every call that returns:
-- Once the bench is set up, no pumping, spill or fault makes or loses any of any liquid.
-- A pump never counts more than its dose, and the dose only ends by itself once all is counted.
-- A fault on a line changes neither the liquid nor any instrument's device, such as a running pump.
-- No part of a command is carried out if it's refused. Which commands are refused is only tested.
-- The counter that paces a line never lets through more than its baud rate pays for.
-- The verdict is a pass just when the rule in bold above holds. An `always` goal that's once found
-  false stays missed. Reading a goal, measuring the bench, telling whether a pump is moving liquid,
-  and looking at each millisecond are only tested.
+The proofs are about calls that return, and about the bench's own clock. They start from a scenario
+that has been read. None says that the program never panics.
 
-Only tested: where the liquid goes and how it mixes, the readings and their noise, the scenario
-language, and all that touches the system. That's the terminals and links, hangups, real timing,
-clients that don't read, the socket and the control software. The scripts in test/ drive the built
-program through real terminals, with up to 300 instruments.
+| Proved | Where the proof stops |
+|-|-|
+| The bench starts with each liquid where the scenario put it, and always has just that much of each. | Reading the scenario is only tested. |
+| No vessel or tube ever holds more than its capacity. | That it starts that way is checked at run time. Refusing a scenario that overfills one is only tested. |
+| A pump's stroke takes its volume from the source, or all that's there, fills the tube, and delivers the rest to the target. Only a full target spills, and no other place changes. | This is about volumes. The proportions in which a mixture moves are only tested. |
+| A pump counts at its rate, and never past its dose, which only ends by itself once all is counted. Unless it's jammed, its stroke is its `delivers` share of that count. | What each command does to a pump, and giving it the scenario's tube and numbers, are only tested. |
+| In each millisecond every pump makes its stroke, connected or not. A disconnected pump keeps its pace and direction for as long as the lab runs. A fault on a line changes neither the liquid nor any device. | A `jam` still stops the liquid, as it should. Closing the real terminal is only tested. |
+| Volumes, masses and shares are measured exactly from that one bench. | Absorbance, and all that an instrument reads and replies, are only tested. |
+| A line carries its bytes in order, none before its time. Over any stretch, it delivers no more of a reply than the scenario's baud rate pays for, apart from one byte that was already under way. | That a command gets a reply, and writing it to the terminal, are only tested. |
+| `run` exits with 0 only if every goal of the scenario holds at the end, and each `always` goal held in every millisecond and after every spill. No pump's next stroke would then change any volume. | Reading the goals, running on until the bench is at rest, and the report's text are only tested. |
+| The verdict is a pass just when the rule in bold above holds. | Finding out how the control software ended is only tested. So is that a pump at rest isn't taken for a moving one. |
+| No part of a command is carried out if it's refused. | Which commands are refused is only tested. |
+
+Only tested, besides that:
+- The instruments' readings, against a plain model of three pumps in a ring, with faults. The order
+  in which cues fire, against a plain list.
+- All that touches the system: the terminals and links, hangups, the socket and the control software.
+  The scripts in test/ drive the built program through real terminals, with up to 300 instruments.
+- That nothing is dated before it was written. test/held_up.py stops the bench's process to see.
+- That no client stalls the others. test/floods.py floods 8 ports, or the socket from 150 clients,
+  and expects 95% of another port's replies to be under 0.1 s late, and all of them under 1 s.
