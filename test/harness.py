@@ -1,5 +1,6 @@
 """Helpers for the scripts that drive the built program through real terminals."""
 import contextlib
+import decimal
 import errno
 import os
 import select
@@ -100,7 +101,7 @@ def held_up(bench):
 def time_of(event):
     """The time of the transcript's one line that has this in it."""
     [line] = [line for line in transcript().splitlines() if event in line]
-    return float(line.split()[0])
+    return decimal.Decimal(line.split()[0])
 
 
 def transcript():

@@ -90,6 +90,10 @@ def test_links_stay_true_while_several_instruments_come_and_go():
         def open_files():
             return len(os.listdir(f"/proc/{bench.pid}/fd"))
 
+        # The runtime opens two descriptors of its own at its first wait, which a reply comes after.
+        first = Port("pump")
+        assert first.ask("STOP") == "OK"
+        first.close()
         before = open_files()
         list(pool.map(come_and_go, names, identities))
 
