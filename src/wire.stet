@@ -9,8 +9,12 @@ pub type Baud = Int where min_baud <= it <= max_baud
 // A byte takes ten bits, with its start and stop bits, and credit is in thousandths of a bit.
 const byte_cost = 10_000
 
-// The size of the instrument's buffer in each direction.
+// The size of the instrument's buffer for replies.
 pub const buffer_bytes = 4096
+
+// This is enough to keep the fastest line busy between rounds of the loop. Any more would only add
+// to the work that flooded ports can put ahead of another port's reply.
+const read_ahead_bytes = 1024
 
 // The progress of the byte that's crossing the line in one direction.
 type Pace { credit: Size = 0 } where credit < byte_cost
@@ -95,7 +99,7 @@ pub spec fn Wire.progress(self) -> Int {
 pub fn Wire.clear(edit self) { self = Wire(@baud) }
 
 // How many more bytes should be taken from the client. The rest can wait in the terminal.
-pub fn Wire.room(self) -> Int { max(buffer_bytes - @inbound.waiting.size, 0) }
+pub fn Wire.room(self) -> Int { max(read_ahead_bytes - @inbound.waiting.size, 0) }
 
 pub fn Wire.has_input(self) -> Bool { not @inbound.waiting.is_empty() }
 
