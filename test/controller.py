@@ -86,4 +86,12 @@ def test_software_that_cannot_start():
     assert os.listdir("bench") == ["transcript.txt"]
 
 
+def test_a_shell_that_writes_to_a_hung_up_port_is_told_so_and_can_try_again():
+    script = """exec 2> /dev/null; "$PROGRAM" send hangup pump
+        echo "DOSE 1" > bench/pump && exit 9
+        "$PROGRAM" send reconnect pump; echo "DOSE 2" > bench/pump"""
+    code, report = outcome(start("goal dye in beaker = 2mL", "sh", "-c", script))
+    assert code == 0 and "exited with 0" in report, report
+
+
 run_tests(globals())
