@@ -2,8 +2,11 @@
 """The instruments on real pseudo-terminals."""
 import concurrent.futures
 import contextlib
+import errno
 import os
+import stat
 import subprocess
+import threading
 import time
 
 from harness import PROGRAM, Port, connect, run_tests, serving, start, transcript, wait_until
@@ -151,6 +154,40 @@ def test_a_link_to_something_else_is_never_replaced():
     assert start("").wait(20) == 2
     assert os.readlink("bench/spec") == "elsewhere"
     os.remove("bench/spec")
+
+
+def test_a_client_gets_a_terminal_or_nothing_however_and_whenever_it_opens_a_port():
+    def keep_opening(flags):
+        opened = 0
+        while not is_done.is_set():
+            # A terminal that's closed while it's being opened gives EIO.
+            try:
+                fd = os.open("bench/pump", flags | os.O_NOCTTY)
+            except OSError as error:
+                assert error.errno in (errno.ENOENT, errno.EIO), error
+                continue
+            assert stat.S_ISCHR(os.fstat(fd).st_mode), f"flags {flags:o} opened a plain file"
+            os.close(fd)
+            opened += 1
+        return opened
+
+    ways = [os.O_RDWR, os.O_RDWR | os.O_CREAT,
+            os.O_WRONLY | os.O_CREAT | os.O_TRUNC, os.O_WRONLY | os.O_CREAT | os.O_APPEND]
+    requests = ["reconnect pump", "hangup pump and reconnect pump", "hangup pump for 2ms", "hangup pump"]
+    is_done = threading.Event()
+    with serving("at 0s hangup pump") as bench, concurrent.futures.ThreadPoolExecutor(len(ways)) as pool:
+        clients = [pool.submit(keep_opening, flags) for flags in ways]
+        try:
+            with connect() as client, client.makefile() as answers:
+                for request in requests * 40:
+                    time.sleep(0.005)
+                    client.sendall(f"{request}\n".encode())
+                    assert answers.readline() == "ok\n"
+        finally:
+            is_done.set()
+            opened = [client.result() for client in clients]
+    assert all(opened) and bench.returncode == 0
+    assert os.listdir("bench") == ["transcript.txt"]
 
 
 run_tests(globals())
