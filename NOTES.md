@@ -24,7 +24,8 @@
 5. A client that stops reading, or floods a port or the control socket, never stalls another port or
    the bench.
 6. Replies never arrive faster than the line's baud rate allows, by the bench's clock.
-7. During a run, an instrument's link leads to its own live terminal, or doesn't exist.
+7. During a run, an instrument's link leads to its own live terminal, or nowhere. Opening it never
+   makes a file.
 8. No command or request is dated before it was written, even if the bench's process is held up.
 
 ## Other rules

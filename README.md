@@ -75,8 +75,8 @@ A goal has to hold at the end, or with `always`, throughout. An `at` or a `when`
 | `garble NAME [N]` | Corrupts the next reply, or the next N |
 | `drop NAME [N]` | Loses the next reply, or the next N. The commands are still obeyed |
 | `delay NAME TIME` | Holds the next reply back |
-| `hangup NAME [for TIME]` | Closes the terminal and removes the link. A pump keeps pumping |
-| `reconnect NAME` | Puts a fresh terminal behind the same link |
+| `hangup NAME [for TIME]` | Closes the terminal, and the link leads nowhere. A pump keeps pumping |
+| `reconnect NAME` | Ends a hangup, with a fresh terminal behind the same link |
 | `jam PUMP [for TIME]`, `unjam PUMP` | The pump turns and counts, but moves nothing |
 | `offset SENSOR AMOUNT` | A balance or a spectrometer reads that much too high |
 | `spill VESSEL VOLUME` | Tips liquid onto the floor |

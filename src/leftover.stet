@@ -1,7 +1,7 @@
 import io
 
 // A link or a socket that's removed when this is dropped, however the run ends.
-pub unique type Leftover { path: Path } cleanup remove(path)
+pub unique type Leftover { pub readonly path: Path } cleanup remove(path)
 
 pub fn Leftover.new(path: Path) -> Leftover { Leftover { path } }
 

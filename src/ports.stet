@@ -12,11 +12,15 @@ import ./words { Mistake }
 // More than a pseudo-terminal can hold.
 const max_terminal_bytes = 1 << 17
 
-// Holding the client's side open keeps the terminal alive while clients come and go.
-type Terminal { link: Leftover, own_side: net.Conn, client_side: net.Conn }
+// Where a link leads while its line is hung up. Nothing can be opened or created there. If the link
+// were removed, a shell's `>` would put a plain file in its place.
+const nowhere = "/dev/pts/hung/up"
 
-// Opens a raw terminal behind a link, and returns it with its device's name.
-fn open_terminal(link: Path) -> (Terminal, Text) {
+// Holding the client's side open keeps the terminal alive while clients come and go.
+type Terminal { own_side: net.Conn, client_side: net.Conn }
+
+// Opens a raw terminal, and returns it with its device's name.
+fn open_terminal() -> (Terminal, Text) {
   (own_side, client_side) = match Exec.open_terminal(24, 80) {
     :ok(own, client) => (own, client)
     :failed(cause) => fail Mistake { message: "couldn't open a pseudo-terminal: {cause}" }
@@ -32,12 +36,36 @@ fn open_terminal(link: Path) -> (Terminal, Text) {
   :ok(device) = Exec.terminal_name(client_side)
     else fail Mistake { message: "couldn't learn a pseudo-terminal's name" }
 
-  file_details.make_symlink(system.any_path(device), link)
-  (Terminal { link: Leftover(link), own_side, client_side }, device)
+  (Terminal { own_side, client_side }, device)
+}
+
+// An instrument's link, which keeps its name for the whole run.
+type Link { name: Leftover, spare: Path }
+
+// It starts out leading nowhere.
+fn Link.new(folder: Path, instrument: Str) -> Link {
+  path: Path = "{folder}/{instrument}"
+  spare: Path = "{folder}/.{instrument}.link"
+  remove_stale_link(path)
+  remove_stale_link(spare)
+  file_details.make_symlink(system.any_path(nowhere), path)
+  Link { name: Leftover(path), spare }
+}
+
+// A run that was killed leaves its links behind. Anything else with the name isn't ours.
+fn remove_stale_link(link: Path) {
+  if file_details.metadata(link, false)?.kind != :link { return }
+  if file_details.link_target(link).starts_with("/dev/pts/") { io.remove(link, durable: false) }
+}
+
+// A rename leaves no moment at which the name is free.
+fn Link.point_at(self, device: Str) {
+  file_details.make_symlink(system.any_path(device), @spare)
+  io.rename(@spare, @name.path, durable: false)
 }
 
 type Port {
-  link: Path,
+  link: Link,
   // The station's connection that `terminal` serves. Both are none while the line is hung up.
   connection: Int? = none,
   terminal: Terminal? = none,
@@ -51,16 +79,12 @@ type Port {
 pub type Ports { ports: List<Port> }
 
 pub fn Ports.open(folder: Path, edit lab: Lab) -> Ports {
-  var ports = Ports { ports: lab.stations.map(station => Port { link: "{folder}/{station.name}" }) }
-  for port in ports.ports { remove_stale_link(port.link) }
+  var ports = Ports {
+    ports: lab.stations.map(station => Port { link: Link(folder, station.name) }),
+  }
+
   ports.update(edit lab)
   ports
-}
-
-// A run that was killed leaves its links behind. Anything else with the name isn't ours.
-fn remove_stale_link(link: Path) {
-  if file_details.metadata(link, false)?.kind != :link { return }
-  if file_details.link_target(link).starts_with("/dev/pts/") { io.remove(link, durable: false) }
 }
 
 // The terminals whose instruments have room for more input.
@@ -93,9 +117,9 @@ pub fn Ports.update(edit self, edit lab: Lab) {
 // Takes in what the clients have already written, room or not, and closes the terminals. So a
 // command that was written just before its sender exited still reaches its instrument.
 pub fn Ports.close(take self, edit lab: Lab, stopwatch: Stopwatch) {
-  for at, edit port in @ports {
+  for at, port in take @ports {
     port.read(at, max_terminal_bytes, edit lab, stopwatch)
-    port.hang_up()
+    _ = take port.link  // It goes before its terminal does.
   }
 }
 
@@ -105,16 +129,17 @@ fn Port.follow_connection(edit self, station: Int, edit lab: Lab) {
   @hang_up()
   @connection = connection
   if connection is none { return }
-  (terminal, device) = open_terminal(@link)
+  (terminal, device) = open_terminal()
+  @link.point_at(device)
   @terminal = terminal
   lab.record(lab.stations[station].name, "is on {device}")
 }
 
-// The link goes first, so that it never leads to a dead terminal.
+// The link is turned away first, so that it never leads to a dead terminal.
 fn Port.hang_up(edit self) {
   terminal = @terminal.take() else return
-  Terminal { link, own_side, client_side } = take terminal
-  _ = take link
+  @link.point_at(nowhere)
+  Terminal { own_side, client_side } = take terminal
   _ = take own_side
   @retired = client_side
 }

@@ -6,7 +6,7 @@ import os
 import socket
 import subprocess
 
-from harness import PROGRAM, Port, connect, run_tests, serving, start, transcript, wait_until
+from harness import PROGRAM, Port, connect, leads_nowhere, run_tests, serving, start, transcript, wait_until
 
 
 def send(*words):
@@ -23,7 +23,7 @@ def test_a_fault_has_struck_by_the_time_it_is_answered():
 
         assert pump.ask("DOSE 0.5") == "OK"
         assert send("hangup", "pump") == (0, "")
-        assert not os.path.lexists("bench/pump") and pump.is_hung_up()
+        assert leads_nowhere("pump") and pump.is_hung_up()
         wait_until(lambda: send("read dye in beaker") == (0, "0.5 mL\n"))
         assert send("reconnect", "pump") == (0, "")
         assert Port("pump").ask("STATUS?") == "IDLE FWD 0.5000 0.0000"

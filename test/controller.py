@@ -39,7 +39,7 @@ def test_a_shell_finds_the_ports_and_its_last_command_counts():
 
 
 def test_the_folder_can_be_chosen():
-    script = 'cd / && "$PROGRAM" send hangup pump && test ! -L "$LABBENCH_DIR/pump" -a -c "$LABBENCH_DIR/scale"'
+    script = 'cd / && "$PROGRAM" send hangup pump && test ! -e "$LABBENCH_DIR/pump" -a -c "$LABBENCH_DIR/scale"'
     start("", "true").communicate(timeout=20)
     done = subprocess.run([PROGRAM, "run", "--dir", "a/b", "test.lab", "sh", "-c", script], capture_output=True, text=True)
     assert "exited with 0" in done.stdout and "a/b/transcript.txt" in done.stdout, done

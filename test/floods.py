@@ -7,7 +7,7 @@ import select
 import threading
 import time
 
-from harness import Port, connect, run_tests, serving, transcript, wait_until
+from harness import Port, connect, leads_nowhere, run_tests, serving, transcript, wait_until
 
 # "READ?\r" and "ST 50.000 g\r\n" take this long at 9600 baud.
 ON_THE_LINE = 19 / 960
@@ -102,7 +102,7 @@ def test_a_stream_of_cues_that_have_to_wait():
         assert_that_the_scale_is_prompt()
         wait_until(lambda: answer(cues[0]) == "error at most 100000 `at` cues can wait at once\n")
         assert_that_the_scale_is_prompt()
-        assert answer("hangup pump") == "ok\n" and not os.path.lexists("bench/pump")
+        assert answer("hangup pump") == "ok\n" and leads_nowhere("pump")
     assert [bench.report.count(f"unused  {cue}\n") for cue in cues] == [100_000, 256]
 
 

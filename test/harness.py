@@ -58,6 +58,10 @@ class Port:
         os.close(self.fd)
 
 
+def leads_nowhere(name):
+    return os.path.islink(f"bench/{name}") and not os.path.exists(f"bench/{name}")
+
+
 def connect():
     client = socket.socket(socket.AF_UNIX)
     client.settimeout(20)

@@ -9,7 +9,7 @@ import subprocess
 import threading
 import time
 
-from harness import PROGRAM, Port, connect, run_tests, serving, start, transcript, wait_until
+from harness import PROGRAM, Port, connect, leads_nowhere, run_tests, serving, start, transcript, wait_until
 
 
 def test_instruments_share_one_bench():
@@ -60,7 +60,7 @@ def test_a_pump_is_hung_up_mid_dose_and_comes_back_on_a_fresh_terminal():
         first = os.readlink("bench/pump")
         assert pump.ask("DOSE 2.5") == "OK"
         assert pump.is_hung_up()
-        assert not os.path.lexists("bench/pump")
+        assert leads_nowhere("pump")
         pump.close()
 
         wait_until(lambda: scale.ask("READ?") == "ST 52.500 g")
@@ -82,7 +82,7 @@ def test_links_stay_true_while_several_instruments_come_and_go():
                     request(f"hangup {name} and reconnect {name}")
                 else:
                     request(f"hangup {name}")
-                    assert not os.path.lexists(f"bench/{name}")
+                    assert leads_nowhere(name)
                     request(f"reconnect {name}")
                 assert port.is_hung_up() and os.readlink(f"bench/{name}") != device
                 port.close()
@@ -158,13 +158,15 @@ def test_a_link_to_something_else_is_never_replaced():
 
 def test_a_client_gets_a_terminal_or_nothing_however_and_whenever_it_opens_a_port():
     def keep_opening(flags):
+        # A terminal that's closed while it's being opened gives EIO. If its name has gone by then,
+        # O_CREAT gives EACCES, since nobody can create a file in /dev/pts.
+        refusals = [errno.ENOENT, errno.EIO] + ([errno.EACCES] if flags & os.O_CREAT else [])
         opened = 0
         while not is_done.is_set():
-            # A terminal that's closed while it's being opened gives EIO.
             try:
                 fd = os.open("bench/pump", flags | os.O_NOCTTY)
             except OSError as error:
-                assert error.errno in (errno.ENOENT, errno.EIO), error
+                assert error.errno in refusals, error
                 continue
             assert stat.S_ISCHR(os.fstat(fd).st_mode), f"flags {flags:o} opened a plain file"
             os.close(fd)
