@@ -94,4 +94,12 @@ def test_a_shell_that_writes_to_a_hung_up_port_is_told_so_and_can_try_again():
     assert code == 0 and "exited with 0" in report, report
 
 
+def test_a_last_command_counts_even_if_the_aftermath_is_short():
+    lines = "tube spare from stock to beaker\npump slow on spare baud 50\naftermath 0s"
+    code, report = outcome(start(lines, "sh", "-c", "echo RUN > bench/slow"))
+    assert code == 1 and "slow was left running" in report, report
+    code, report = outcome(launch(lines, 'slow = Port("slow"); slow.ask("RUN"); os.write(slow.fd, b"STOP\\r")'))
+    assert code == 0, report
+
+
 run_tests(globals())
