@@ -49,6 +49,11 @@ pub fn passes(lab: Lab, ending: Ending) -> Bool {
   // A run doesn't pass on vessels that are still filling or emptying.
   claim if result { lab.is_still() }
 
+  // Nor does it pass while something that was written to a pump could still change them.
+  claim if result {
+    every station in lab.stations { station.device is not :pump(_) or not station.wire.has_input() }
+  }
+
   // Nothing that the instruments or the control software did can excuse a vessel that's wrong.
   claim if result {
     every watch in lab.watches {
