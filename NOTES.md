@@ -37,7 +37,8 @@
   while 256 other live ones are. One that's due at once is never refused.
 - A cue that never fired doesn't fail the run. The report lists it as unused.
 - Cues still fire in the aftermath, but it ends when the bench is at rest, and doesn't wait for them.
-- Commands that were written before the run ended still reach their instruments.
+- Commands that were written before the run ended reach their instruments in the aftermath. It's
+  extended by up to 10 min for a pump's, and the run fails if the pump still hasn't heard them.
 - The control software shares the bench's output, has no input, and leaves no process behind.
 - Terminals start raw. The speed that a client sets is ignored, and a byte takes ten bits each way.
 - Unread replies wait in the terminal, even for the next client. Once it's full, more are lost.

@@ -26,9 +26,10 @@ fault, overflow and change in a goal. The program finds DIR in `$LABBENCH_DIR`.
 A run ends when the program exits, at `finish`, at the `limit`, or at Ctrl-C. A program that's still
 running gets SIGTERM and two more seconds with the instruments. Then the bench runs on, faster than
 real time, until it's at rest, since a pump doesn't know that its software has gone. **The run passes
-if every goal is met, no pump is still moving liquid, and the program wasn't cut short by the limit
-or a signal.** For each goal that's missed, the report quotes the transcript where it was lost. It
-also says if the bench's own process was held up, since commands sent then may be dated late.
+if every goal is met, no pump is still moving liquid or has a command on its way, and the program
+wasn't cut short by the limit or a signal.** For each goal that's missed, the report quotes the
+transcript where it was lost. It also says if the bench's own process was held up, since commands
+sent then may be dated late.
 
 With no program, the bench waits for you. Try this, with each line after the first in another shell:
 

@@ -12,6 +12,10 @@ import ./transcript { Transcript, seconds }
 // The lab has been held up if it's further behind real time than this.
 const max_usual_lag_ms = 250
 
+// How long after the aftermath a pump may take to hear its last commands. One whose replies are
+// held back might never hear them.
+const max_overtime_ms = 600_000
+
 pub type Lab {
   pub readonly bench: Bench,
   // These are in the order of the scenario's instruments.
@@ -197,9 +201,19 @@ pub fn Lab.is_moving_liquid(self) -> Bool {
   @stations.any(station => station.is_moving_liquid(@bench))
 }
 
+pub fn Lab.has_pump_with_input(self) -> Bool {
+  @stations.any(station => station.is_pump_with_input())
+}
+
 // Whether the bench will stay as it is: no pump is moving liquid, and no command is on its way.
-pub fn Lab.is_at_rest(self) -> Bool {
+fn Lab.is_at_rest(self) -> Bool {
   not @is_moving_liquid() and not @stations.any(station => station.wire.has_input())
+}
+
+// Whether it's too soon to judge a run that has ended.
+pub fn Lab.is_settling(self, aftermath_ends: Int) -> Bool {
+  if @now < aftermath_ends { return not @is_at_rest() }
+  @has_pump_with_input() and @now < aftermath_ends + max_overtime_ms
 }
 
 // Records a hold-up. Nothing says when a command was written during one, so it may be dated late.
@@ -234,12 +248,12 @@ pub fn Lab.run_until(edit self, until: Int) {
   while @now < until { @tick() }
 }
 
-// Runs with nobody listening, until the bench is at rest or the time has come.
-pub fn Lab.run_on(edit self, until: Int) {
+// Runs with nobody listening, until the run can be judged or it's time to pause.
+pub fn Lab.run_on(edit self, aftermath_ends: Int, pause_at: Int = Int.max_value()) {
   claim have_carried_on(@stations, old @stations, @now - old @now)
   claim have_kept_to_baud(@stations, old @stations, @now - old @now)
 
-  while @now < until and not @is_at_rest() { @tick() }
+  while @now < pause_at and @is_settling(aftermath_ends) { @tick() }
   for edit station in @stations { _ = station.take_output() }
 }
 

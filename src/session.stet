@@ -55,9 +55,9 @@ pub fn run(scenario: Scenario, folder: Path, command: CommandLine?) -> (Lab, End
   lab.record("run", ending.text())
 
   // The pumps don't know that the run is over. This part needn't wait for the clock.
-  until = lab.now + scenario.aftermath_ms
-  while lab.now < until and not lab.is_at_rest() {
-    lab.run_on(min(lab.now + aftermath_piece_ms, until))
+  aftermath_ends = lab.now + scenario.aftermath_ms
+  while lab.is_settling(aftermath_ends) {
+    lab.run_on(aftermath_ends, pause_at: lab.now + aftermath_piece_ms)
     save(edit lab, transcript)
   }
 

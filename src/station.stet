@@ -136,6 +136,9 @@ pub fn Station.is_moving_liquid(self, bench: Bench) -> Bool {
   @device is :pump(pump) and pump.is_moving_liquid(bench)
 }
 
+// Whether this is a pump that has yet to hear all that was written to it.
+pub fn Station.is_pump_with_input(self) -> Bool { @device is :pump(_) and @wire.has_input() }
+
 // Runs a pump for a millisecond.
 pub fn Station.work(edit self, edit bench: Bench, now: Int, edit transcript: Transcript) {
   claim bench.contents.supplied() == (old bench).contents.supplied()

@@ -36,6 +36,7 @@ pub fn passes(lab: Lab, ending: Ending) -> Bool {
   claim result
     == (ending is not :timed_out | :interrupted
       and lab.stations.all(station => not station.is_moving_liquid(lab.bench))
+      and lab.stations.all(station => not station.is_pump_with_input())
       and lab.watches.all(watch => watch.is_met(lab.bench)))
 
   claim if result {
@@ -51,7 +52,9 @@ pub fn passes(lab: Lab, ending: Ending) -> Bool {
 
   // Nor does it pass while something that was written to a pump could still change them.
   claim if result {
-    every station in lab.stations { station.device is not :pump(_) or not station.wire.has_input() }
+    every station in lab.stations {
+      station.device is not :pump(_) or not station.wire.has_input()
+    }
   }
 
   // Nothing that the instruments or the control software did can excuse a vessel that's wrong.
@@ -63,7 +66,10 @@ pub fn passes(lab: Lab, ending: Ending) -> Bool {
     }
   }
 
-  ending is not :timed_out | :interrupted and not lab.is_moving_liquid() and lab.meets_goals()
+  ending is not :timed_out | :interrupted
+    and not lab.is_moving_liquid()
+    and not lab.has_pump_with_input()
+    and lab.meets_goals()
 }
 
 pub fn report(lab: Lab, ending: Ending) -> Text {
@@ -83,6 +89,9 @@ pub fn report(lab: Lab, ending: Ending) -> Text {
   for watch in lab.watches { lines.append(watch.report(lab.bench, last_lines)) }
   for station in lab.stations {
     if station.is_moving_liquid(lab.bench) { lines.push("MISSED  {station.name} was left running") }
+    if station.is_pump_with_input() {
+      lines.push("MISSED  {station.name} never heard its last commands")
+    }
   }
 
   if ending is :timed_out | :interrupted { lines.push("MISSED  {ending.text()}") }

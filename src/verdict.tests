@@ -1,4 +1,4 @@
-import ./driving { ask, lab_with, pump }
+import ./driving { ask, lab_with, pump, scale }
 
 fn come_to_rest(edit lab: Lab, max_ms: Int) { lab.run_on(lab.now + max_ms) }
 
@@ -34,6 +34,27 @@ test "a slow pump that's left running fails the run, even if the goals still hol
   come_to_rest(edit lab, 10_000)
   expect lab.meets_goals()
   expect report(lab, :exited(0)).ends_with("MISSED  pump was left running\nFAIL\n")
+}
+
+test "a pump hears its last commands, however short the aftermath" {
+  var lab = lab_with("")
+  (commands, should_pass) = each(("RUN\r", false), ("RUN\rSTOP\r", true), ("STOP\r\n", true))
+  lab.receive(pump, commands, lab.now)
+  come_to_rest(edit lab, each(0..12))
+  expect not lab.has_pump_with_input() and passes(lab, :exited(0)) == should_pass
+}
+
+test "a pump that can't hear its last commands fails the run, and a balance doesn't" {
+  (station, name) = each((pump, "pump"), (scale, "scale"))
+  var lab = lab_with("at 0s delay {name} 1000h")
+  lab.receive(station, "ID?\r".repeat(300) + "RUN\r", lab.now)
+  come_to_rest(edit lab, 5000)
+  if station == pump {
+    expect lab.now == 605_000
+    expect report(lab, :exited(0)).ends_with("MISSED  pump never heard its last commands\nFAIL\n")
+  } else {
+    expect lab.now == 5000 and passes(lab, :exited(0))
+  }
 }
 
 test "the report says which cues fired" {
