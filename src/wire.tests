@@ -9,6 +9,7 @@ fn command(text: Str) -> Heard { :command(text.bytes) }
 
 expect hear("A\r\nBC\n\nD", [['\r'], ['\n']]) == [command("A"), command("BC")]
 expect hear("A\rB\r\nC\n", [['\n'], ['\r', '\n']]) == [command("A\rB"), command("C")]
+expect hear("A\r\nB\rC\r\n", [['\r', '\n'], ['\r']]) == [command("A"), command("B"), command("C")]
 expect hear("x".repeat(256) + "\r\n", [['\r', '\n']]) == [command("x".repeat(256))]
 
 test "a command that's too long doesn't spoil the next" {
