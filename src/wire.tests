@@ -1,3 +1,6 @@
+import ./protocol { Protocol }
+import ./words { Mistake, Words, quote }
+
 fn hear(input: [u8], ends: [List<u8>]) -> List<Heard> {
   var wire = Wire(9600), heard = List<Heard>()
   wire.receive(input, 0)
@@ -11,6 +14,30 @@ expect hear("A\r\nBC\n\nD", [['\r'], ['\n']]) == [command("A"), command("BC")]
 expect hear("A\rB\r\nC\n", [['\n'], ['\r', '\n']]) == [command("A\rB"), command("C")]
 expect hear("A\r\nB\rC\r\n", [['\r', '\n'], ['\r']]) == [command("A"), command("B"), command("C")]
 expect hear("x".repeat(256) + "\r\n", [['\r', '\n']]) == [command("x".repeat(256))]
+
+type Ending = List<Bool> where 1 <= it.size <= 4
+type Endings = List<Ending> where 1 <= it.size <= 3
+
+test "commands are heard as they were sent, with any of a command set's endings" (
+  drawn: Endings,
+  choices: List<u8>,
+) {
+  endings = drawn.map(ending => ending.map(is_cr => if is_cr { u8(13) } else { u8(10) }))
+  var described = Protocol("test", :pump)
+  var words = Words("commands end {endings.map(ending => quote(ending)).join(" or ")}")
+  described.add_line(edit words) catch Mistake(_) {
+    // Only an ending that has a middle can hide another there.
+    expect endings.size > 1 and endings.any(ending => ending.size > 2)
+    return
+  }
+
+  var input = List<u8>()
+  for at, choice in choices {
+    input.append(concat(["C{at}", endings[Int(choice) % endings.size]]))
+  }
+
+  expect hear(input, described.command_ends) == List.filled_by(choices.size, at => command("C{at}"))
+}
 
 test "a command that's too long doesn't spoil the next" {
   input = "x".repeat(each(257, 511, 512, 513, 5000)) + "\r\nOK\r\n"
