@@ -45,6 +45,8 @@
 - A client that writes faster than the baud rate waits. An instrument with 4 KB of replies still to
   send takes no commands until it catches up.
 - Empty commands are ignored, case matters, and a command of over 256 bytes is unknown.
+- If one command ending begins another, as CR does CR LF, the command is obeyed at the first, and the
+  rest is skipped if it follows. A command set with one ending in the middle of another is refused.
 - Without `unknown` or `refused`, a command set says nothing to such a command.
 - A hangup loses what was on the line. The instrument keeps its settings, tare and pending faults.
 - A new `garble`, `drop`, `delay`, `hangup`, `jam` or `offset` replaces the last of its kind on that

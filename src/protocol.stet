@@ -2,7 +2,7 @@
 import ./bench { Bench }
 import ./device { Device, Kind, Verb }
 import ./template { Pattern, Setting, Template }
-import ./words { Mistake, Words }
+import ./words { Mistake, Words, quote }
 
 // An instrument has no room for a longer command.
 pub const max_command_bytes = 256
@@ -35,11 +35,23 @@ pub fn Protocol.add_line(edit self, edit words: Words) {
     @reply_end = words.quoted()
   } else if words.accept("commands") {
     words.need("end")
-    @command_ends = [read_command_end(edit words)]
-    while words.accept("or") { @command_ends.push(read_command_end(edit words)) }
+    @command_ends = read_command_ends(edit words)
   } else {
     fail words.unexpected("`on`, `unknown`, `refused`, `commands end`, `replies end` or `end`")
   }
+}
+
+// An ending in the middle of another would cut it in two, so that it could never be heard.
+fn read_command_ends(edit words: Words) -> List<List<u8>> {
+  var endings = List<List<u8>>()
+  while endings.is_empty() or words.accept("or") { endings.push(read_command_end(edit words)) }
+  for outer in endings {
+    if outer.size < 3 { continue }
+    inner = endings.first_where(each => outer[1..outer.size - 1].contains(each)) else continue
+    fail Mistake { message: "the ending {quote(inner)} would cut {quote(outer)} short" }
+  }
+
+  endings
 }
 
 fn read_command_end(edit words: Words) -> List<u8> {

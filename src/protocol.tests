@@ -42,6 +42,12 @@ test "line endings can be chosen" {
   expect protocol.reply_end == [3]
 }
 
+expect pump_protocol([`commands end "\r\n>" or "\n"`]) fails Mistake {
+  message: `the ending "\n" would cut "\r\n>" short`,
+}
+
+expect pump_protocol([`commands end "\r\n>" or "\r\n" or "\r" or ">"`]).command_ends.size == 4
+
 expect pump_protocol([
   each(`on "T" do tare`, `on "T" do`, `commands end ""`, `on T`, `off`),
 ]) fails Mistake { .. }

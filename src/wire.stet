@@ -83,6 +83,8 @@ pub type Wire {
   inbound: Lane = Lane {},
   partial: List<u8> = [],
   is_too_long: Bool = false,
+  // The ending that came before `partial`. It may yet turn out to be the start of a longer one.
+  last_end: List<u8> = [],
   outbound: Lane = Lane {},
 }
 
@@ -120,7 +122,11 @@ pub fn Wire.listen(edit self, now: Int, command_ends: [List<u8>]) -> List<Heard>
   @inbound.tick(@baud, now, edit arrived)
   for byte in arrived {
     @partial.push(byte)
-    if command_ends.filter(end => @partial.ends_with(end)).max_by(end => end.size) is some(end) {
+    if command_ends.first_where(end => @is_rest_of(end)) is some(longer) {
+      @last_end = longer
+      @partial.clear()
+    } else if command_ends.filter(end => @partial.ends_with(end)).max_by(end => end.size)
+        is some(end) {
       size = @partial.size - end.size
       if @is_too_long or size > max_command_bytes {
         heard.push(:too_long)
@@ -128,6 +134,7 @@ pub fn Wire.listen(edit self, now: Int, command_ends: [List<u8>]) -> List<Heard>
         heard.push(:command(@partial[..size]))
       }
 
+      @last_end = end
       @partial.clear()
       @is_too_long = false
     } else if @partial.size > 2 * max_command_bytes {
@@ -138,6 +145,11 @@ pub fn Wire.listen(edit self, now: Int, command_ends: [List<u8>]) -> List<Heard>
   }
 
   heard
+}
+
+// Whether what has come since the last ending makes it into this one, as an LF does after a CR.
+fn Wire.is_rest_of(self, end: [u8]) -> Bool {
+  not @last_end.is_empty() and end.strip_prefix(@last_end) == @partial[..]
 }
 
 // Lets a millisecond of output arrive at the client's end.
