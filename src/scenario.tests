@@ -67,6 +67,9 @@ expect complaint("pump a on feed speaks balance")
 expect complaint("balance b under beaker noise 1AU")
   == "6: expected a mass, such as 50g, but found 1AU"
 
+expect complaint("tube t from stock to beaker\nspectrometer s in t at 630nm")
+  == "7: t has no volume, so there's never a mixture in it to measure"
+
 expect complaint("protocol p for pump\non \"A\"") == "7: protocol p has no `end`"
 expect complaint("seed 1\nseed 2") == "7: `seed` is given twice"
 expect complaint("seed 1 2") == "6: expected the end of the line, but found 2"
