@@ -56,6 +56,27 @@ test "the transcript has the conversation and the accidents" {
   ]
 }
 
+test "whatever looks at a mixture sees the dye that flows through, or else is refused" {
+  (place, has_room) =
+    each(("feed", false), ("drain", false), ("cell", true), ("beaker", true), ("floor", true))
+  (line, seen) = each(
+    ("spectrometer s in {place} at 630nm noise 0AU settle 0s", `s          -> "ST `),
+    ("goal always share of dye in {place} = 0%", "goal       lost"),
+    ("goal always absorbance of {place} at 630nm = 0AU", "goal       lost"),
+    ("when share of dye in {place} > 0% then finish", "cue        when"),
+  )
+
+  plumbing = "vessel drain 0mL\ntube cell from stock to drain volume 1uL\npump p on cell"
+  var lab = lab_with("{plumbing}\n{line}") catch scenario.BadLine(_) {
+    expect not has_room
+    return
+  }
+
+  for station in [pump, 3] { _ = ask(edit lab, station, "RUN") }
+  if line.starts_with("spectrometer") { expect ask(edit lab, 4, "READ?") != "ST 0.0000 AU" }
+  expect lab.take_transcript().contains(seen)
+}
+
 test "latency comes before the reply's first byte" {
   var lab = lab_with("balance slow under beaker latency 100ms baud 10000")
   expect ask(edit lab, 3, "TARE") == "OK"
