@@ -1,6 +1,6 @@
 // Statements about the true state of the bench, such as `dye in beaker = 10mL +- 0.2mL`.
 import ./bench { Bench, Layout, Measure }
-import ./layout { read_liquid, read_place, read_wavelength }
+import ./layout { read_liquid, read_place, read_sampled_place, read_wavelength }
 import ./words { Words }
 
 // Holds while the measure is from `low` to `high`, including both.
@@ -31,10 +31,10 @@ pub fn read_measure(edit words: Words, layout: Layout) -> Measure {
     :share => {
       liquid = read_liquid(edit words, layout)
       words.need("in")
-      :share(liquid, read_place(edit words, layout))
+      :share(liquid, read_sampled_place(edit words, layout))
     }
     :absorbance => {
-      place = read_place(edit words, layout)
+      place = read_sampled_place(edit words, layout)
       words.need("at")
       :absorbance(place, read_wavelength(edit words))
     }

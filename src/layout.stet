@@ -44,6 +44,17 @@ pub fn read_place(edit words: Words, layout: Layout) -> Int {
   words.choose("a vessel or a tube from an earlier line", word => find_place(layout, word))
 }
 
+// Reads a place whose mixture is to be measured. One with no room would always look clean, whatever
+// flowed through it.
+pub fn read_sampled_place(edit words: Words, layout: Layout) -> Int {
+  at = read_place(edit words, layout)
+  place = layout.places[at]
+  if place.kind is :floor or place.capacity > 0 { return at }
+  fail Mistake {
+    message: "{place.name} has no volume, so there's never a mixture in it to measure",
+  }
+}
+
 pub fn read_vessel(edit words: Words, layout: Layout) -> Int {
   words.choose("a vessel from an earlier line", word => {
     layout.places.find_where(place => place.name == word and place.kind is :vessel)

@@ -173,7 +173,7 @@ fn Scenario.read_mounting(self, kind: Kind, edit words: Words) -> Hardware {
     }
     :spectrometer => {
       words.need("in")
-      place = layout.read_place(edit words, @layout)
+      place = layout.read_sampled_place(edit words, @layout)
       words.need("at")
       wavelength = layout.read_wavelength(edit words)
       :sensor(:absorbance(place, wavelength), 500, units.Unit.milli_absorbance_unit.scale)
