@@ -90,3 +90,38 @@ test "a command is lost if its terminal turns out to have been hung up by then" 
   wait(edit lab, 4000)
   expect ask(edit lab, pump, "STATUS?") == "IDLE FWD 0.0000 0.0000"
 }
+
+type Step = run | stop | dose | stall | resume | forward | reverse | jam | unjam
+type Steps = List<(Step, Pause)> where it.size <= 20
+type Pause = Int where 1 <= it <= 10
+
+test "an overflow is recorded just when liquid starts to reach the floor" (steps: Steps) {
+  var lab = lab_with("""
+    vessel thimble 2uL holds 2uL water
+    tube spout from stock to thimble
+    pump fast on spout baud 4000000
+    """)
+  fast = 3
+  var was_spilling = false
+  for (step, pause) in steps {
+    match step {
+      :run => lab.receive(fast, "RUN\r", lab.now)
+      :stop => lab.receive(fast, "STOP\r", lab.now)
+      :dose => lab.receive(fast, "DOSE 0.003\r", lab.now)
+      :stall => lab.receive(fast, "RATE 0\r", lab.now)
+      :resume => lab.receive(fast, "RATE 60\r", lab.now)
+      :forward => lab.receive(fast, "DIR FWD\r", lab.now)
+      :reverse => lab.receive(fast, "DIR REV\r", lab.now)
+      :jam => lab.add_cue(Cue { text: "", trigger: :at(0), actions: [:device(fast, :jam(none))] })
+      :unjam => lab.add_cue(Cue { text: "", trigger: :at(0), actions: [:device(fast, :unjam)] })
+    }
+
+    for _ in 0..pause {
+      before = lab.bench.contents.volume(bench.floor)
+      lab.tick()
+      is_spilling = lab.bench.contents.volume(bench.floor) > before
+      expect lab.take_transcript().contains("overflow") == (is_spilling and not was_spilling)
+      was_spilling = is_spilling
+    }
+  }
+}
