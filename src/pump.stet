@@ -58,6 +58,11 @@ pub fn Pump.stop(edit self) { @mode = :idle }
 
 pub fn Pump.is_running(self) -> Bool { @mode is not :idle }
 
+// A slow pump is driving even between its strokes, which may be many milliseconds apart.
+pub fn Pump.is_driving(self, now: Int) -> Bool {
+  @is_running() and @rate > 0 and now >= @jammed_until
+}
+
 pub fn Pump.remaining(self) -> Int {
   if @mode is :dosing(left) { left } else { 0 }
 }
