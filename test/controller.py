@@ -102,4 +102,9 @@ def test_a_last_command_counts_even_if_the_aftermath_is_short():
     assert code == 0, report
 
 
+def test_a_finish_that_comes_after_the_limit_is_too_late():
+    code, report = outcome(start("limit 305ms\nat 306ms finish", "sleep", "60"))
+    assert code == 1 and "MISSED  the control software ran past the time limit" in report, report
+
+
 run_tests(globals())
