@@ -23,6 +23,12 @@ pub fn Ending.text(self) -> Text {
   }
 }
 
+// Why the scenario ends the run, or none while it doesn't.
+pub fn reason_to_stop(lab: Lab, limit_ms: Int?) -> Ending? {
+  if lab.is_finished { return :finished }
+  if limit_ms is some(limit) and lab.now >= limit { :timed_out } else { none }
+}
+
 // Whether the vessels meet a goal now, and for an `always` goal, have in every millisecond.
 pub spec fn has_met(lab: Lab, goal: Goal) -> Bool {
   Condition { measure, low, high } = goal.condition
