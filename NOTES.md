@@ -32,6 +32,8 @@
 
 - A run with no goals passes, unless a pump is left moving liquid or the software is cut short.
 - With no control software, the limit and a signal are ordinary ends, and don't fail the run.
+- Of the limit and a `finish`, the earlier one ends the run, and `finish` wins a tie. The software's
+  exit and the limit are each noticed within about 10 ms, and the exit wins if they're seen together.
 - Cues that fall due together fire in the order that they were given.
 - A live cue that would have to wait is refused while 100,000 `at` cues are waiting, or for a `when`,
   while 256 other live ones are. One that's due at once is never refused.

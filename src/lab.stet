@@ -26,8 +26,8 @@ pub type Lab {
   pub readonly fired_cues: List<(Int, Text)> = [],
   // When each stretch began and ended in which the lab was well behind real time.
   pub readonly hold_ups: List<(Int, Int)> = [],
-  // Whether a cue has asked for the run to end.
-  pub readonly is_finished: Bool = false,
+  // When a cue first asked for the run to end.
+  pub readonly finished_at: Int? = none,
   pub readonly now: Int = 0,
   pub readonly transcript: Transcript,
   // For proofs: the bench in each millisecond so far, once its pumps had moved.
@@ -174,7 +174,7 @@ fn Lab.apply(edit self, action: Action) {
       @bench.spill(vessel, volume)
       watch_goals(edit @watches, @bench, @now, edit @transcript)
     }
-    :finish => @is_finished = true
+    :finish => @finished_at = @finished_at else @now
   }
 }
 

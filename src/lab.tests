@@ -147,7 +147,7 @@ fn exercise(text: Str, input: [u8]) -> Lab {
 
 test "the largest numbers that a scenario allows" {
   lab = exercise(extreme_scenario, "DOSE 1e6\rWAVE 1100\rRATE 1e400")
-  expect lab.is_finished
+  expect lab.finished_at is not none
   expect lab.watches.map(watch => watch.is_met(lab.bench)) == [true, false]
 }
 

@@ -14,7 +14,7 @@ test "requests are carried out whole, or not at all" {
   }
 
   expect answer([0xff], loaded, edit lab) == "error a request has to be UTF-8"
-  expect lab.stations[0].connection() is none and not lab.is_finished
+  expect lab.stations[0].connection() is none and lab.finished_at is none
   expect lab.take_transcript().lines() == [
     "    0.000  cue        spill cup 2mL",
     "    0.000  cue        when spilled >= 2mL then hangup scale",

@@ -114,7 +114,12 @@ fn Session.serve(edit self, transcript: io.File, signals: SignalQueue) -> Ending
 
 // Returns none while the run should go on. Control software is served until it has exited.
 fn Session.ending(edit self, is_signaled: Bool) -> Ending? {
-  reason: Ending? = if is_signaled { :interrupted } else { verdict.reason_to_stop(@lab, @scenario.limit_ms) }
+  reason: Ending? = if is_signaled {
+    :interrupted
+  } else {
+    verdict.reason_to_stop(@lab, @scenario.limit_ms)
+  }
+
   if edit @controller is not some(controller) {
     return if reason is none { none } else { :finished }
   }

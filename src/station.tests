@@ -61,7 +61,7 @@ test "instruments that lie don't fool the judge" {
 test "a spill can set off another cue, and break a goal" {
   var lab =
     lab_with("when spilled > 0mL then finish\nat 0s spill beaker 1mL\ngoal always spilled = 0mL")
-  expect lab.is_finished and not lab.meets_goals()
+  expect lab.finished_at == 0 and not lab.meets_goals()
 }
 
 test "no faults on the line change what a pump delivers" (faults: List<(u8, LineFault)>) {

@@ -23,10 +23,11 @@ pub fn Ending.text(self) -> Text {
   }
 }
 
-// Why the scenario ends the run, or none while it doesn't.
+// Why the scenario ends the run, or none while it doesn't. The lab may have run past both reasons.
 pub fn reason_to_stop(lab: Lab, limit_ms: Int?) -> Ending? {
-  if lab.is_finished { return :finished }
-  if limit_ms is some(limit) and lab.now >= limit { :timed_out } else { none }
+  limit = limit_ms else Int.max_value()
+  if lab.finished_at is some(at) and at <= limit { return :finished }
+  if lab.now >= limit { :timed_out } else { none }
 }
 
 // Whether the vessels meet a goal now, and for an `always` goal, have in every millisecond.
