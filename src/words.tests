@@ -32,3 +32,9 @@ test "an option can't be repeated" {
   expect words.option("baud")
   expect words.option("baud") fails Mistake { message: "`baud` is given twice" }
 }
+
+test "a measure is shown so exactly that it reads back the same" (amount: Amount) {
+  dimension: Dimension = each(:volume, :mass, :share, :absorbance)
+  var words = Words(dimension.show(amount))
+  expect words.amount(dimension) == amount
+}
