@@ -70,6 +70,7 @@ tolerance, as in `dye in beaker = 5mL +- 0.1mL`. The measures are `LIQUID in PLA
 `volume of PLACE`, `mass of PLACE` (with its tare), `share of LIQUID in PLACE`,
 `absorbance of PLACE at WAVELENGTH` and `spilled`. They're true values, and not an instrument's.
 A goal has to hold at the end, or with `always`, throughout. An `at` or a `when` fires once.
+Give a mixture's goal a tolerance, since a bare `=` is exact, and mixing rounds to whole picoliters.
 A tube needs a `volume` before a share or an absorbance can be measured in it, even by a spectrometer.
 
 | Action | |

@@ -62,10 +62,10 @@ pub fn Unit.digits(self, amount: Int, places: Int) -> Text {
   if text.bytes.any(c => c is '1'..='9') { text } else { text.trim_prefix("-") }
 }
 
-// Writes an amount for a person, as in "10.25 mL".
+// Writes an amount for a person, as in "10.25 mL". Nine places reach every measure's base unit.
 pub fn Dimension.show(self, amount: Int) -> Text {
   unit = @usual_unit
-  "{unit.digits(amount, 6).without_trailing_zeros()} {unit.symbol}"
+  "{unit.digits(amount, 9).without_trailing_zeros()} {unit.symbol}"
 }
 
 fn count_digits(text: [u8], from: Int) -> Int {

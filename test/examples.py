@@ -1,5 +1,6 @@
 #!/usr/bin/env python3
 """The example in examples/, and a bench far larger than a real one."""
+import decimal
 import os
 import re
 import subprocess
@@ -39,11 +40,10 @@ def test_three_hundred_instruments_conserve_twenty_liquids():
         assert Port("s99").ask("READ?").endswith(" AU")
     assert bench.returncode == 0, bench.report
 
-    # The report rounds each amount to a nanoliter.
     amounts = re.findall(r"([0-9.]+) mL of (l\d+)", bench.report)
     for n in range(20):
-        volumes = [float(volume) for volume, liquid in amounts if liquid == f"l{n}"]
-        assert abs(sum(volumes) - 45) <= len(volumes) * 0.5e-6 + 1e-9, (n, volumes)
+        volumes = [decimal.Decimal(volume) for volume, liquid in amounts if liquid == f"l{n}"]
+        assert sum(volumes) == 45, (n, volumes)
 
 
 run_tests(globals())
