@@ -210,6 +210,12 @@ pub spec fn Bench.scaled_mass(self, place: Int, count: Int) -> Int {
   })
 }
 
+// A liquid's share of what's in a place, which is 0 if that's empty.
+pub spec fn Bench.billionths(self, liquid: Int, place: Int) -> Int {
+  if @contents.at(place) <= 0 { return 0 }
+  (@contents.liquids.get(liquid)?.at(place) else 0) * 1_000_000_000 / @contents.at(place)
+}
+
 // The true value, in base units. Instruments, cues and goals all look at the bench through this.
 pub fn Bench.measure(self, measure: Measure) -> Int {
   claim if measure is :volume(place) { result == @contents.at(place) }
@@ -217,6 +223,8 @@ pub fn Bench.measure(self, measure: Measure) -> Int {
   claim if measure is :mass(place) {
     result == @layout.places[place].tare + @scaled_mass(place, @layout.liquids.size) / 1_000_000
   }
+
+  claim if measure is :share(liquid, place) { result == @billionths(liquid, place) }
 
   match measure {
     :volume(place) => @contents.volume(place)
@@ -242,12 +250,7 @@ fn Bench.mass(self, place: Int) -> Int {
 }
 
 fn Bench.share(self, liquid: Int, place: Int) -> Int {
-  claim if @contents.at(place) > 0 {
-    result
-      == (@contents.liquids.get(liquid)?.at(place) else 0) * 1_000_000_000 / @contents.at(place)
-  } else {
-    result == 0
-  }
+  claim result == @billionths(liquid, place)
 
   total = @contents.volume(place)
   if total == 0 { return 0 }

@@ -86,6 +86,8 @@ pub fn Device.set(edit self, number: Number, value: Int) -> Bool {
 
 // This edits the device because a reading draws its noise.
 pub fn Device.read(edit self, number: Number) -> Int {
+  claim old self is not :pump(_) or identical(self, old self)
+
   match edit self {
     :pump(pump) => match number {
       :rate => pump.rate

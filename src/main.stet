@@ -77,6 +77,14 @@ fn run(file: cli.File, command: CommandLine?, options: RunOptions) -> u8 {
     }
   }
 
+  // It's 0 just when the run passes, so never while the vessels could still change.
+  claim if succeeds {
+    any session.run(_, _, _) returned outcome {
+      (result == 0) == verdict.passes(outcome.0, outcome.1)
+        and (result != 0 or outcome.0.is_still())
+    }
+  }
+
   var loaded = load(file)
   if options.seed is some(seed) { loaded.seed = seed }
   folder = run_folder(options.dir)

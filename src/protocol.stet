@@ -82,6 +82,9 @@ pub data Response { outcome: Outcome, reply: List<u8>? }
 
 // Carries out a command, by the first rule that matches it. The command is none if it was too long.
 pub fn Protocol.respond(self, command: [u8]?, edit device: Device, bench: Bench) -> Response {
+  // Only a command that's obeyed can change a pump.
+  claim result.outcome is :obeyed or old device is not :pump(_) or identical(device, old device)
+
   if command is some(bytes) {
     for rule in @rules {
       settings = rule.pattern.settings_in(bytes) else continue
@@ -112,6 +115,8 @@ fn carry_out(edit device: Device, settings: [Setting], verbs: [Verb]) -> Bool {
 }
 
 fn answer(outcome: Outcome, template: Template?, edit device: Device, bench: Bench) -> Response {
+  claim result.outcome == outcome and (old device is not :pump(_) or identical(device, old device))
+
   if template is some(reply) {
     Response { outcome, reply: reply.fill(edit device, bench) }
   } else {

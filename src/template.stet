@@ -132,6 +132,8 @@ fn field_size(digits: Str) -> Int {
 }
 
 pub fn Template.fill(self, edit device: Device, bench: Bench) -> List<u8> {
+  claim old device is not :pump(_) or identical(device, old device)
+
   var reply = List<u8>()
   for piece in @pieces {
     match piece {
