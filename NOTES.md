@@ -3,7 +3,8 @@
 ## Open questions
 
 - **Does the control software's exit code count?** The spec says that pass or fail depends on what
-  ended up in the vessels, so it doesn't. It's shown in the report.
+  ended up in the vessels, so it doesn't, and neither does a crash or a kill by someone else. It's
+  shown in the report.
 - **When has the liquid "ended up" anywhere?** A pump may outlive the control software. So the bench
   runs on until it's at rest, and is judged then. A run fails if a pump is still moving liquid when
   the scenario's `aftermath` is over, or if the control software had to be stopped by the time limit
@@ -11,7 +12,21 @@
 - **Should a run count if the bench's process was held up?** A terminal doesn't say when a command
   was written, so one that's written during a hold-up is dated at its end. That can change a verdict
   either way, as when both RUN and STOP wait for the bench. The run is still judged by its vessels,
-  and the report and the transcript name each hold-up of over 250 ms.
+  and the report and the transcript name each hold-up of over 250 ms. Software that overruns the
+  limit and exits during a hold-up can pass too.
+- **Should a run pass if a cue never fired?** It does, and the report lists the cue as unused. So a
+  run can pass without its fault, as when `when mass of beaker = 50.2g` is stepped over.
+- **Should a bare `=` allow for rounding?** It doesn't. An exact 5 mL of a 10% stock can miss
+  `dye in beaker = 0.5mL` by a picoliter or so.
+- **Should a port forget its last client, as a real one does on closing?** It doesn't. The next client
+  gets the unread replies. Exclusive mode (TIOCEXCL) stays set until a hangup, which would keep an
+  unprivileged client that left it on from opening the port again.
+- **Should a run remove all of a killed run's links?** It only replaces those of its own instruments,
+  since the folder may hold other people's links. One that's left can lead to another instrument.
+- **Should cues that fall due together take turns with the ports?** They all fire in their
+  millisecond. 100,000 pause the ports for about 0.1 s, or 1.5 s while 256 `when` cues are waiting.
+- **Should the control socket be fair to its own clients?** Behind 150 that flood it, `send` gives up
+  after 10 s, and its request is still carried out later.
 
 ## Rules that must always hold
 
@@ -22,7 +37,7 @@
 3. A fault on a serial line never touches the bench. A disconnected pump keeps pumping.
 4. A run passes only if the vessels really meet every goal, whatever the instruments said.
 5. A client that stops reading, or floods a port or the control socket, never stalls another port or
-   the bench.
+   the bench, except by very many cues that fall due together (see above).
 6. Replies never arrive faster than the line's baud rate allows, by the bench's clock.
 7. During a run, an instrument's link leads to its own live terminal, or nowhere. Opening it never
    makes a file.
@@ -37,7 +52,6 @@
 - Cues that fall due together fire in the order that they were given.
 - A live cue that would have to wait is refused while 100,000 `at` cues are waiting, or for a `when`,
   while 256 other live ones are. One that's due at once is never refused.
-- A cue that never fired doesn't fail the run. The report lists it as unused.
 - Cues still fire in the aftermath, but it ends when the bench is at rest, and doesn't wait for them.
 - Commands that were written before the run ended reach their instruments in the aftermath. It's
   extended by up to 10 min for a pump's, and the run fails if the pump still hasn't heard them.
@@ -51,6 +65,7 @@
   rest is skipped if it follows. A command set with one ending in the middle of another is refused.
 - Without `unknown` or `refused`, a command set says nothing to such a command.
 - A hangup loses what was on the line. The instrument keeps its settings, tare and pending faults.
+  `reconnect` does nothing to an instrument that isn't hung up.
 - A new `garble`, `drop`, `delay`, `hangup`, `jam` or `offset` replaces the last of its kind on that
   instrument. Garbling flips the top bit of some bytes, and spares the line ending.
 - A running pump that has liquid to draw counts as moving it, even while it's jammed or if it
@@ -62,7 +77,9 @@
   Cues fire at their own times, and replies may come in a burst. A bench that's too large to keep up
   with real time answers later and later.
 - The transcript is overwritten by each run, and only one run at a time can use a folder.
-- A run that gets SIGKILL leaves its links. The next replaces them, but no other file or link.
+- A run that gets SIGKILL leaves its links. The next replaces a link into /dev/pts that has one of
+  its instruments' names, but no other file or link.
 - A control client that leaves a megabyte of answers unread is cut off. 256 are served at once, and
   a request is at most 64 KB. Requests take turns with the instruments, so a client that floods the
-  socket waits, and makes the socket's other clients wait. A request that's sent just as the run ends may be dropped.
+  socket waits, and makes the socket's other clients wait. A request that's sent just as the run
+  ends may be dropped, unanswered.

@@ -26,10 +26,10 @@ fault, overflow and change in a goal. The program finds DIR in `$LABBENCH_DIR`.
 A run ends when the program exits, at `finish`, at the `limit`, or at Ctrl-C. A program that's still
 running gets SIGTERM and two more seconds with the instruments. Then the bench runs on, faster than
 real time, until it's at rest, since a pump doesn't know that its software has gone. **The run passes
-if every goal is met, no pump is still moving liquid or has a command on its way, and the program
-wasn't cut short by the limit or a signal.** For each goal that's missed, the report quotes the
-transcript where it was lost. It also says if the bench's own process was held up, since commands
-sent then may be dated late.
+if every goal is met, no pump is still moving liquid or has a command on its way, and the bench
+didn't have to stop the program for the limit or a signal.** A program that crashes can still pass.
+For each goal that's missed, the report quotes the transcript where it was lost. It also says if the
+bench's own process was held up, since commands sent then may be dated late.
 
 With no program, the bench waits for you. Try this, with each line after the first in another shell:
 
@@ -132,8 +132,8 @@ that has been read. None says that the program never panics.
 | Volumes, masses and shares are measured exactly from that one bench. | Absorbance, and all that an instrument reads and replies, are only tested. |
 | A line carries its bytes in order, none before its time. Over any stretch, it delivers no more of a reply than the scenario's baud rate pays for, apart from one byte that was already under way. | That a command gets a reply, and writing it to the terminal, are only tested. |
 | `run` exits with 0 only if every goal of the scenario holds at the end, and each `always` goal held in every millisecond and after every spill. No pump's next stroke would then change any volume. | Reading the goals, running on until the bench is at rest, and the report's text are only tested. |
-| The verdict is a pass just when the rule in bold above holds. | Finding out how the control software ended is only tested. So is that a pump at rest isn't taken for a moving one. |
-| No part of a command is carried out if it's refused. | Which commands are refused is only tested. |
+| A run that's judged exits with 0 just when the rule in bold above holds. | Finding out how the control software ended is only tested. So is that a pump at rest isn't taken for a moving one. |
+| A command that's refused or unknown leaves a pump as it was. | Which commands those are is only tested, and so is the same rule for a spectrometer. |
 
 Only tested, besides that:
 - The instruments' readings, against a plain model of three pumps in a ring, with faults. The order

@@ -29,6 +29,7 @@ test "the rest of the built-in commands" {
     (pump, "STATUS?", "IDLE REV 0.0000 0.0000"),
     (scale, "RUN", "ERR COMMAND"),
     (spec, "WAVE 100", "ERR RANGE"),
+    (spec, "WAVE?", "630.0"),
     (spec, "WAVE 670", "OK"),
     (spec, "WAVE?", "670.0"),
   ] {
