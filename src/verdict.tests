@@ -1,4 +1,5 @@
 import ./driving { ask, lab_with, pump, scale }
+import ./scenario
 
 fn come_to_rest(edit lab: Lab, max_ms: Int) { lab.run_on(lab.now + max_ms) }
 
@@ -99,4 +100,48 @@ test "a run stops for whichever came first, however seldom the lab is looked at"
       expect reason_to_stop(lab, limit_ms) == expected
     }
   }
+}
+
+// Runs a scenario until it's at rest and has reached any `finish`. Its first instrument is the
+// pump.
+fn outcome(text: Str, command: Str = "") -> Lab {
+  var lab = Lab(scenario.parse(text))
+  if not command.is_empty() { lab.receive(pump, "{command}\n", lab.now) }
+  lab.run_until(300)
+  come_to_rest(edit lab, 600_000)
+  lab
+}
+
+const dense_dye = """
+  liquid dye density 1.05g/mL
+  vessel stock 250mL holds 200mL dye
+  vessel beaker 100mL tare 50g
+  tube feed from stock to beaker
+  pump pump on feed
+
+  """
+
+test "a `when` strikes though a stroke steps over its range" {
+  lines = """
+    when mass of beaker = {each("50.2g", "50.2g +- 0.1mg")} then jam pump
+    goal dye in beaker = 0.191mL +- 0mL
+    """
+  expect passes(outcome(dense_dye + lines, "DOSE 1"), :exited(0))
+}
+
+test "a `when` strikes if a spill steps over its range, but not for starting beyond it" {
+  lines = """
+    at 100ms spill stock 10mL
+    when volume of stock = 195mL +- 1mL then spill stock 1mL
+    when volume of stock = 205mL then spill stock 20mL
+    when volume of stock = 100mL then spill stock 40mL
+    at 300ms finish
+    goal volume of stock = 189mL +- 0mL
+    """
+  expect passes(outcome(dense_dye + lines), :finished)
+}
+
+test "passing over a goal's range doesn't meet it" {
+  var lab = outcome(dense_dye + "goal mass of beaker = 50.2g", "DOSE 1")
+  expect not passes(lab, :exited(0)) and not lab.take_transcript().contains("met at")
 }
