@@ -1,0 +1,135 @@
+// Compares the cues that a lab fires with a plain model of README.md's rules, which remembers every
+// value that each cue's measure has had.
+import ./bench { Bench }
+import ./cue { Cue }
+import ./lab { Lab }
+import ./request
+import ./samples { ml }
+import ./scenario
+import ./words { Words }
+
+// A command takes one millisecond, and so does a dose of 0.2 mL.
+const small_bench = """
+  liquid water
+  liquid dye absorbs 1AU at 600nm
+  vessel stock 1mL holds 0.8mL dye
+  vessel beaker 0.8mL holds 0.4mL water
+  tube feed from stock to beaker
+  pump pump on feed max 200mL/s baud 4000000
+
+  """
+
+const feed = 3
+
+// Each of these measures is between 0 and about 1 of its unit. For a share, that's 1e2%.
+table Watched   | words: Str                      | unit: Str {
+  beaker_volume | "volume of beaker"              | "mL"
+  beaker_mass   | "mass of beaker"                | "g"
+  stock_dye     | "dye in stock"                  | "mL"
+  spilled       | "spilled"                       | "mL"
+  beaker_color  | "absorbance of beaker at 600nm" | "AU"
+  floor_color   | "absorbance of floor at 610nm"  | "AU"
+  floor_share   | "share of dye in floor"         | "e2%"
+}
+
+type Comparison = exactly | about | at_least | below
+type Tenths = Int where 0 <= it <= 10
+type Vessel = stock | beaker
+type Spills = List<Vessel> where it.size <= 3
+type Trigger = at(Tenths) | when(Watched, Comparison, Tenths)
+type Step = give(Trigger, Spills) | stroke(is_reversed: Bool)
+
+fn line_for(trigger: Trigger, spills: Spills) -> Text {
+  start = match trigger {
+    :at(ms) => "at {ms}ms"
+    :when(watched, comparison, tenths) => {
+      level = "{F64(tenths) / 10.0}{watched.unit}"
+      "when {watched.words} " + match comparison {
+        :exactly => "= {level} then"
+        :about => "= {level} +- 0.02{watched.unit} then"
+        :at_least => ">= {level} then"
+        :below => "< {level} then"
+      }
+    }
+  }
+
+  "{start} {spills.map(vessel => "spill {vessel.name} 0.15mL and ").join("")}unjam pump"
+}
+
+data Waiting { cue: Cue, values: List<Int> = [] }
+
+data Model {
+  bench: Bench,
+  now: Int = 0,
+  waiting: List<Waiting> = [],
+  fired: List<(Int, Text)> = [],
+}
+
+fn Waiting.is_due(self, now: Int) -> Bool {
+  match @cue.trigger {
+    :at(ms) => now >= ms
+    :when(condition) => {
+      (low, high) = (condition.low, condition.high)
+      if not @cue.text.contains(" = ") { return low <= @values[@values.size - 1] <= high }
+      @values.any(value => low <= value <= high)
+        or (@values.any(value => value < low) and @values.any(value => value > high))
+    }
+  }
+}
+
+fn Model.remember(edit self) {
+  for edit each in @waiting {
+    if each.cue.trigger is :when(condition) { each.values.push(@bench.measure(condition.measure)) }
+  }
+}
+
+fn Model.fire(edit self) {
+  @remember()
+  while @waiting.find_where(each => each.is_due(@now)) is some(at) {
+    due = @waiting.remove(at).cue
+    @fired.push((@now, due.text))
+    for action in due.actions {
+      if action is :spill(vessel, volume) { @bench.spill(vessel, volume) }
+      @remember()
+    }
+  }
+}
+
+test "each cue fires just when it should, whatever moves its measure" (
+  given: List<(Trigger, Spills)>,
+  steps: List<Step>,
+) {
+  lines = given.map(((trigger, spills)) => line_for(trigger, spills))
+  loaded = scenario.parse(small_bench + lines.join("\n"))
+  var lab = Lab(loaded)
+  var model = Model {
+    bench: Bench(loaded.layout),
+    waiting: loaded.cues.map(cue => Waiting { cue }),
+  }
+
+  model.fire()
+
+  for step in steps {
+    match step {
+      :give(trigger, spills) => {
+        line = line_for(trigger, spills)
+        expect request.answer(line, loaded, edit lab) == "ok"
+        var words = Words(line)
+        model.waiting.push(Waiting { cue: cue.read_cue(edit words, loaded) })
+        model.fire()
+      }
+      :stroke(is_reversed) => {
+        lab.receive(0, "DIR {if is_reversed { "REV" } else { "FWD" }}\rDOSE 0.2\r", lab.now)
+        for volume in [0, ml / 5] {
+          lab.tick()
+          model.now += 1
+          _ = model.bench.drive(feed, volume, is_reversed)
+          model.fire()
+        }
+      }
+    }
+  }
+
+  expect lab.fired_cues == model.fired
+  expect lab.waiting_cues.texts() == model.waiting.map(each => each.cue.text)
+}
