@@ -14,8 +14,7 @@
   either way, as when both RUN and STOP wait for the bench. The run is still judged by its vessels,
   and the report and the transcript name each hold-up of over 250 ms. Software that overruns the
   limit and exits during a hold-up can pass too.
-- **Should a run pass if a cue never fired?** It does, and the report lists the cue as unused. So a
-  run can pass without its fault, as when `when mass of beaker = 50.2g` is stepped over.
+- **Should a run pass if a cue never fired?** It does, and the report lists the cue as unused.
 - **Should a bare `=` allow for rounding?** It doesn't. An exact 5 mL of a 10% stock can miss
   `dye in beaker = 0.5mL` by a picoliter or so.
 - **Should a port forget its last client, as a real one does on closing?** It doesn't. The next client
@@ -42,6 +41,7 @@
 7. During a run, an instrument's link leads to its own live terminal, or nowhere. Opening it never
    makes a file.
 8. No command or request is dated before it was written, even if the bench's process is held up.
+9. A `when` with `=` never stays unused once its measure has reached or crossed its range.
 
 ## Other rules
 
@@ -49,7 +49,10 @@
 - With no control software, the limit and a signal are ordinary ends, and don't fail the run.
 - Of the limit and a `finish`, the earlier one ends the run, and `finish` wins a tie. The software's
   exit and the limit are each noticed within about 10 ms, and the exit wins if they're seen together.
-- Cues that fall due together fire in the order that they were given.
+- Cues that fall due together fire in the order that they were given. A `when` with `=` stays due
+  if an earlier cue's spill takes its measure back. Any other `when` has to hold at its turn.
+- A `when` looks at its measure once all the pumps have moved, and after each spill. An empty place
+  has a share and an absorbance of 0, so its first drop or its last can cross a range.
 - A live cue that would have to wait is refused while 100,000 `at` cues are waiting, or for a `when`,
   while 256 other live ones are. One that's due at once is never refused.
 - Cues still fire in the aftermath, but it ends when the bench is at rest, and doesn't wait for them.

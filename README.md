@@ -70,6 +70,8 @@ tolerance, as in `dye in beaker = 5mL +- 0.1mL`. The measures are `LIQUID in PLA
 `volume of PLACE`, `mass of PLACE` (with its tare), `share of LIQUID in PLACE`,
 `absorbance of PLACE at WAVELENGTH` and `spilled`. They're true values, and not an instrument's.
 A goal has to hold at the end, or with `always`, throughout. An `at` or a `when` fires once.
+A `when` with `=` fires as soon as its measure is within its range, or has passed from one side of it
+to the other since the cue was given. Passing over a goal's range doesn't meet the goal.
 Give a mixture's goal a tolerance, since a bare `=` is exact, and mixing rounds to whole picoliters.
 A tube needs a `volume` before a share or an absorbance can be measured in it, even by a spectrometer.
 
@@ -133,11 +135,12 @@ that has been read. None says that the program never panics.
 | A line carries its bytes in order, none before its time. Over any stretch, it delivers no more of a reply than the scenario's baud rate pays for, apart from one byte that was already under way. | That a command gets a reply, and writing it to the terminal, are only tested. |
 | `run` exits with 0 only if every goal of the scenario holds at the end, and each `always` goal held in every millisecond and after every spill. No pump's next stroke would then change any volume. | Reading the goals, running on until the bench is at rest, and the report's text are only tested. |
 | A run that's judged exits with 0 just when the rule in bold above holds. | Finding out how the control software ended is only tested. So is that a pump at rest isn't taken for a moving one. |
+| A waiting `when` with `=` is due just if the values that it has been shown reached or crossed its range. | Reading the cue, showing it each change to the bench, and firing it are only tested. |
 | A command that's refused or unknown leaves a pump as it was. | Which commands those are is only tested, and so is the same rule for a spectrometer. |
 
 Only tested, besides that:
-- The instruments' readings, against a plain model of three pumps in a ring, with faults. The order
-  in which cues fire, against a plain list.
+- The instruments' readings, against a plain model of three pumps in a ring, with faults. When cues
+  fire, and in what order, against a plain list that remembers every value of their measures.
 - All that touches the system: the terminals and links, hangups, the socket and the control software.
   The scripts in test/ drive the built program through real terminals, with up to 300 instruments.
 - That nothing is dated before it was written. test/held_up.py stops the bench's process to see.

@@ -6,7 +6,7 @@ type Step = add_at(Few) | add_when(Few) | pass_time | spill
 
 // Some cues spill a milliliter as they fire, which may set off others.
 test "cues fire as they would from a plain list" (steps: List<(Step, Bool)>) {
-  var agenda = Agenda([]), plain = List<Cue>(), bench = dye_bench(), now = 0
+  var bench = dye_bench(), agenda = Agenda([], bench), plain = List<Cue>(), now = 0
   for number, (step, spills) in steps {
     var cue = Cue { text: "{number}", trigger: :at(0), actions: [] }
     if spills { cue.actions.push(:spill(beaker, ml)) }
@@ -18,17 +18,19 @@ test "cues fire as they would from a plain list" (steps: List<(Step, Bool)>) {
     }
 
     if step is :add_at(_) | :add_when(_) {
-      agenda.add(cue)
+      agenda.add(cue, bench)
       plain.push(cue)
     }
 
+    agenda.look(bench)
     while plain.find_where(each => each.is_due(bench, now)) is some(at) {
       due = plain.remove(at)
-      expect agenda.take_due(bench, now) == due
+      expect agenda.take_due(now) == due
       if not due.actions.is_empty() { bench.spill(beaker, ml) }
+      agenda.look(bench)
     }
 
-    expect agenda.take_due(bench, now) is none
+    expect agenda.take_due(now) is none
     expect agenda.texts() == plain.map(each => each.text)
     expect agenda.timer_count() + agenda.condition_count(0) == plain.size
   }

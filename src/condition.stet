@@ -8,6 +8,9 @@ pub data Condition { measure: Measure, low: Int = Int.min_value(), high: Int = I
 
 pub fn Condition.holds(self, bench: Bench) -> Bool { @low <= bench.measure(@measure) <= @high }
 
+// Whether it was written with `=`, which is the only comparison whose range has two ends.
+pub fn Condition.is_equality(self) -> Bool { @low != Int.min_value() and @high != Int.max_value() }
+
 // The true value, for a person to read.
 pub fn show(measure: Measure, bench: Bench) -> Text {
   measure.dimension().show(bench.measure(measure))

@@ -24,9 +24,10 @@ pub type Action =
 
 pub type Trigger = at(ms: Amount) | when(Condition)
 
-// A cue fires once, as soon as its trigger holds.
+// A cue fires once, as soon as it's due.
 pub data Cue { text: Text, trigger: Trigger, actions: List<Action> }
 
+// Whether it would fire at once, if it were given now.
 pub fn Cue.is_due(self, bench: Bench, now: Int) -> Bool {
   match @trigger {
     :at(ms) => now >= ms

@@ -133,3 +133,14 @@ test "each cue fires just when it should, whatever moves its measure" (
   expect lab.fired_cues == model.fired
   expect lab.waiting_cues.texts() == model.waiting.map(each => each.cue.text)
 }
+
+test "a range that's crossed and crossed back within a millisecond still fires its cue" {
+  cues = each(
+    "when volume of beaker > 0.5mL then spill beaker 1mL\nwhen volume of beaker = 0.5mL",
+    "at 0s spill stock 0.1mL and spill beaker 0.4mL\nwhen share of dye in floor = 50%",
+  )
+  var lab = Lab(scenario.parse("{small_bench}{cues} then finish"))
+  lab.receive(0, "DOSE 0.2\r", lab.now)
+  lab.run_until(2)
+  expect lab.finished_at is not none
+}

@@ -63,7 +63,7 @@ pub fn Lab.new(scenario: Scenario) -> Lab {
   var watches = scenario.goals.map(goal => Watch(goal, bench)), transcript = Transcript()
   watch_goals(edit watches, bench, 0, edit transcript)
 
-  waiting_cues = Agenda(scenario.cues)
+  waiting_cues = Agenda(scenario.cues, bench)
   var lab = Lab { bench, stations, watches, waiting_cues, transcript, history: proof_only([bench]) }
   lab.fire_cues()
   lab
@@ -98,6 +98,7 @@ pub fn Lab.tick(edit self) {
   run_pumps(edit @stations, edit @bench, @now, edit @transcript)
   @history = proof_only(@history + [@bench])
   watch_goals(edit @watches, @bench, @now, edit @transcript)
+  @waiting_cues.look(@bench)
   @fire_cues()
   serve_lines(edit @stations, @bench, @now, edit @transcript)
 }
@@ -135,7 +136,7 @@ pub fn Lab.add_cue(edit self, take cue: Cue) {
   claim have_carried_on(@stations, old @stations, 0)
   claim have_kept_to_baud(@stations, old @stations, 0)
 
-  @waiting_cues.add(cue)
+  @waiting_cues.add(cue, @bench)
   @fire_cues()
 }
 
@@ -145,7 +146,7 @@ fn Lab.fire_cues(edit self) {
   claim have_kept_to_baud(@stations, old @stations, 0)
   claim @fired_cues.size > old @fired_cues.size or identical(@bench, old @bench)
 
-  while @waiting_cues.take_due(@bench, @now) is some(cue) {
+  while @waiting_cues.take_due(@now) is some(cue) {
     @record("cue", cue.text)
     @fired_cues.push((@now, cue.text))
     for action in cue.actions { @apply(action) }
@@ -173,6 +174,7 @@ fn Lab.apply(edit self, action: Action) {
     :spill(vessel, volume) => {
       @bench.spill(vessel, volume)
       watch_goals(edit @watches, @bench, @now, edit @transcript)
+      @waiting_cues.look(@bench)
     }
     :finish => @finished_at = @finished_at else @now
   }
