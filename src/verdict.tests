@@ -145,3 +145,42 @@ test "passing over a goal's range doesn't meet it" {
   var lab = outcome(dense_dye + "goal mass of beaker = 50.2g", "DOSE 1")
   expect not passes(lab, :exited(0)) and not lab.take_transcript().contains("met at")
 }
+
+test "a perfect dose of a mixture meets its goals, and doesn't keep losing them" {
+  text = """
+    liquid water
+    liquid dye absorbs 2AU at 600nm
+    vessel stock 250mL holds 90mL water and 10mL dye
+    vessel beaker 100mL tare 50g
+    tube feed from stock to beaker
+    pump pump on feed max 70mL/min
+    goal dye in beaker = 0.5mL
+    goal share of dye in beaker = 10%
+    goal absorbance of beaker at 600nm = 0.2AU
+    """
+  var lab = outcome(text, "DOSE 5")
+  expect passes(lab, :exited(0))
+  expect report(lab, :exited(0)).contains("met     dye in beaker = 0.5mL (ended at 0.499999997 mL)")
+  expect not lab.take_transcript().contains("lost at")
+}
+
+test "a bare `=` allows a nanoliter or a microgram either way" {
+  text = """
+    liquid dye
+    vessel over 10mL holds 5.000001mL dye
+    vessel under 10mL tare 20g holds 4.999999mL dye
+    at 100ms finish
+    goal dye in over = 5mL
+    goal volume of under = 5mL
+    goal mass of under = 25g
+    """
+  expect passes(outcome(text), :finished)
+}
+
+test "a bare `=` allows no more than that, and nothing if its quantity is zero" {
+  text = each(
+    "liquid dye\nvessel over 10mL holds 5.000001001mL dye\ngoal dye in over = 5mL",
+    dense_dye + "at 50ms spill stock 0.000001uL\ngoal spilled = 0mL",
+  )
+  expect not passes(outcome("{text}\nat 100ms finish"), :finished)
+}
