@@ -39,3 +39,32 @@ expect not holds(
 expect holds(
   each("mass of beaker > 5mL", "oil in beaker > 1mL", "mass of cup > 1g", "spilled", "")
 ) fails Mistake { .. }
+
+table Sample | words: Str                      | fine_unit: Str | allowance: Int {
+  liquid     | "dye in beaker"                 | "e-6uL"        | 1000
+  volume     | "spilled"                       | "e-6uL"        | 1000
+  mass       | "mass of beaker"                | "e-6mg"        | 1000
+  share      | "share of dye in beaker"        | "e-3ppm"       | 1000
+  absorbance | "absorbance of beaker at 630nm" | "e-3mAU"       | 1
+}
+
+// Quantities are written in the smallest steps that the bench has.
+test "each comparison accepts just the range that README.md gives" (quantity: u32, written: u16) {
+  sample = each(Sample.all)
+  (value, unit) = (Int(quantity), sample.fine_unit)
+  allowed = if value == 0 { 0 } else { sample.allowance }
+  for (comparison, tolerance, low, high) in [
+    ("=", "", value - allowed, value + allowed),
+    ("=", "+- 0{unit}", value, value),
+    ("=", "+- {written}{unit}", value - written, value + written),
+    ("<", "", Int.min_value(), value - 1),
+    ("<=", "", Int.min_value(), value),
+    (">=", "", value, Int.max_value()),
+    (">", "", value + 1, Int.max_value()),
+  ] {
+    var words = Words("{sample.words} {comparison} {value}{unit} {tolerance}")
+    condition = read_condition(edit words, dye_bench().layout)
+    expect (condition.low, condition.high) == (low, high)
+    expect condition.is_equality() == (comparison == "=")
+  }
+}

@@ -184,3 +184,28 @@ test "a bare `=` allows no more than that, and nothing if its quantity is zero" 
   )
   expect not passes(outcome("{text}\nat 100ms finish"), :finished)
 }
+
+type Percent = Int where 1 <= it <= 99
+type Rate = Int where 30 <= it <= 600
+type Tenths = Int where 1 <= it <= 20
+
+test "any perfect dose passes, and one that's a microliter over doesn't" (
+  percent: Percent,
+  rate: Rate,
+  tenths: Tenths,
+) {
+  text = """
+    liquid water
+    liquid dye density 1.5g/mL absorbs 2AU at 600nm
+    vessel stock 250mL holds {100 - percent}mL water and {percent}mL dye
+    vessel beaker 100mL
+    tube feed from stock to beaker
+    pump pump on feed max {rate}mL/min
+    goal dye in beaker = {tenths * percent}uL
+    goal mass of beaker = {tenths * (1000 + 5 * percent)}e-1mg
+    goal share of dye in beaker = {percent}%
+    goal absorbance of beaker at 600nm = {20 * percent}mAU
+    """
+  expect passes(outcome(text, "DOSE {100 * tenths}e-3"), :exited(0))
+  expect not passes(outcome(text, "DOSE {100 * tenths + 1}e-3"), :exited(0))
+}
