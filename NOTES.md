@@ -15,8 +15,6 @@
   and the report and the transcript name each hold-up of over 250 ms. Software that overruns the
   limit and exits during a hold-up can pass too.
 - **Should a run pass if a cue never fired?** It does, and the report lists the cue as unused.
-- **Should a bare `=` allow for rounding?** It doesn't. An exact 5 mL of a 10% stock can miss
-  `dye in beaker = 0.5mL` by a picoliter or so.
 - **Should a port forget its last client, as a real one does on closing?** It doesn't. The next client
   gets the unread replies. Exclusive mode (TIOCEXCL) stays set until a hangup, which would keep an
   unprivileged client that left it on from opening the port again.
@@ -34,7 +32,8 @@
 2. Every instrument describes the same bench. What a pump moves is what the balance weighs and the
    spectrometer sees.
 3. A fault on a serial line never touches the bench. A disconnected pump keeps pumping.
-4. A run passes only if the vessels really meet every goal, whatever the instruments said.
+4. A run passes only if the vessels really meet every goal, within the tolerance that README.md
+   gives, whatever the instruments said.
 5. A client that stops reading, or floods a port or the control socket, never stalls another port or
    the bench, except by very many cues that fall due together (see above).
 6. Replies never arrive faster than the line's baud rate allows, by the bench's clock.

@@ -72,7 +72,9 @@ tolerance, as in `dye in beaker = 5mL +- 0.1mL`. The measures are `LIQUID in PLA
 A goal has to hold at the end, or with `always`, throughout. An `at` or a `when` fires once.
 A `when` with `=` fires as soon as its measure is within its range, or has passed from one side of it
 to the other since the cue was given. Passing over a goal's range doesn't meet the goal.
-Give a mixture's goal a tolerance, since a bare `=` is exact, and mixing rounds to whole picoliters.
+Mixing rounds to whole picoliters, so an `=` without `+-` allows **0.001 uL, 0.001 mg, 1 ppm or
+0.001 mAU** either way, ends included. If its quantity is zero, it's exact. A written tolerance counts
+as written, so `+- 0mL` is exact, and so are the other comparisons.
 A tube needs a `volume` before a share or an absorbance can be measured in it, even by a spectrometer.
 
 | Action | |

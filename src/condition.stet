@@ -1,6 +1,7 @@
 // Statements about the true state of the bench, such as `dye in beaker = 10mL +- 0.2mL`.
 import ./bench { Bench, Layout, Measure }
 import ./layout { read_liquid, read_place, read_sampled_place, read_wavelength }
+import ./units { Dimension }
 import ./words { Words }
 
 // Holds while the measure is from `low` to `high`, including both.
@@ -54,20 +55,36 @@ table Comparison | symbol: Str {
   above          | ">"
 }
 
+// How far off an `=` may be if it has no `+-`, since mixing rounds to whole picoliters.
+table allowance(dimension: Dimension, quantity: Int) -> Int {
+  _           | 0 => 0
+  :volume     | _ => 1000  // 0.001 uL
+  :mass       | _ => 1000  // 0.001 mg
+  :share      | _ => 1000  // 1 ppm
+  :absorbance | _ => 1     // 0.001 mAU
+  _           | _ => panic("no measure has this dimension")
+}
+
 pub fn read_condition(edit words: Words, layout: Layout) -> Condition {
   measure = read_measure(edit words, layout)
   comparison = words.choose(
     "<, <=, =, >= or >",
     word => Comparison.all.first_where(each => each.symbol == word),
   )
-  value = words.amount(measure.dimension())
+  dimension = measure.dimension()
+  value = words.amount(dimension)
   match comparison {
     :below => Condition { measure, high: value - 1 }
     :at_most => Condition { measure, high: value }
     :at_least => Condition { measure, low: value }
     :above => Condition { measure, low: value + 1 }
     :equal => {
-      tolerance = if words.accept("+-") { words.amount(measure.dimension()) } else { 0 }
+      tolerance = if words.accept("+-") {
+        words.amount(dimension)
+      } else {
+        allowance(dimension, value)
+      }
+
       Condition { measure, low: value - tolerance, high: value + tolerance }
     }
   }

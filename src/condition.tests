@@ -27,7 +27,8 @@ expect holds(
 
 expect not holds(
   each(
-    "dye in beaker = 5.000000001mL",
+    "dye in beaker = 5.000000001mL +- 0mL",
+    "dye in beaker = 5.000001001mL",
     "dye in beaker = 5.2mL +- 0.199mL",
     "dye in beaker = 4.8mL +- 0.199mL",
     "volume of beaker < 25mL",

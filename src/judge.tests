@@ -55,8 +55,8 @@ test "an `always` goal sees a lapse that's undone within the millisecond" {
 }
 
 test "a goal that's missed by a picoliter says so" {
-  var lab = lab_with("goal dye in beaker = 1uL")
+  var lab = lab_with("goal dye in beaker = 1uL +- 0uL")
   _ = ask(edit lab, pump, "DOSE 0.000999999")
   expect lab.watches[0].report(lab.bench, [])[0]
-    == "MISSED  dye in beaker = 1uL (ended at 0.000999999 mL)"
+    == "MISSED  dye in beaker = 1uL +- 0uL (ended at 0.000999999 mL)"
 }

@@ -26,7 +26,7 @@ def outcome(bench):
 
 
 def test_the_vessels_decide_and_not_the_exit_code():
-    goal = "goal dye in beaker = 5mL"
+    goal = "goal dye in beaker = 5mL +- 0mL"
     code, report = outcome(launch(goal, 'Port("pump").ask("DOSE 5"); sys.exit(3)'))
     assert code == 0 and "exited with 3" in report, report
     code, report = outcome(launch(goal, 'Port("pump").ask("DOSE 6")'))
@@ -35,7 +35,7 @@ def test_the_vessels_decide_and_not_the_exit_code():
 
 def test_a_shell_finds_the_ports_and_its_last_command_counts():
     script = 'cd / && echo "DOSE 2" > "$LABBENCH_DIR/pump"'
-    assert outcome(start("goal dye in beaker = 2mL", "sh", "-c", script))[0] == 0
+    assert outcome(start("goal dye in beaker = 2mL +- 0mL", "sh", "-c", script))[0] == 0
 
 
 def test_the_folder_can_be_chosen():
@@ -74,7 +74,7 @@ def test_software_that_hangs_is_killed_with_its_children():
 
 
 def test_a_cue_can_finish_a_run_whose_software_never_exits():
-    lines = "when dye in beaker >= 0.2mL then finish\ngoal dye in beaker = 1mL"
+    lines = "when dye in beaker >= 0.2mL then finish\ngoal dye in beaker = 1mL +- 0mL"
     code, report = outcome(launch(lines, 'Port("pump").ask("DOSE 1"); time.sleep(60)'))
     assert code == 0 and "after the run was finished" in report, report
 
@@ -90,7 +90,7 @@ def test_a_shell_that_writes_to_a_hung_up_port_is_told_so_and_can_try_again():
     script = """exec 2> /dev/null; "$PROGRAM" send hangup pump
         echo "DOSE 1" > bench/pump && exit 9
         "$PROGRAM" send reconnect pump; echo "DOSE 2" > bench/pump"""
-    code, report = outcome(start("goal dye in beaker = 2mL", "sh", "-c", script))
+    code, report = outcome(start("goal dye in beaker = 2mL +- 0mL", "sh", "-c", script))
     assert code == 0 and "exited with 0" in report, report
 
 

@@ -105,11 +105,11 @@ def test_links_stay_true_while_several_instruments_come_and_go():
 
 
 def test_the_run_is_judged_once_the_bench_is_at_rest():
-    with serving("goal dye in beaker = 25mL") as bench:
+    with serving("goal dye in beaker = 25mL +- 0mL") as bench:
         os.write(Port("pump").fd, b"DOSE 25\r")
     assert bench.returncode == 0 and bench.report.endswith("PASS\n"), bench.report
 
-    bench = start("goal dye in beaker = 25mL\nlimit 100ms")
+    bench = start("goal dye in beaker = 25mL +- 0mL\nlimit 100ms")
     assert bench.communicate(timeout=20)[0].endswith("FAIL\n") and bench.returncode == 1
 
 
