@@ -2,14 +2,18 @@
 import contextlib
 import decimal
 import errno
+import fcntl
 import os
 import select
 import signal
 import socket
 import subprocess
+import termios
 import time
 
 PROGRAM = os.environ["PROGRAM"]
+
+TIOCGEXCL = 0x80045440
 
 # The beaker starts at 50 g, and gains 1 g a second while the pump runs.
 BENCH = """
@@ -53,6 +57,13 @@ class Port:
             return self.read_byte() == b""
         except OSError as error:
             return error.errno == errno.EIO
+
+    def lock(self):
+        fcntl.ioctl(self.fd, termios.TIOCEXCL)
+
+    def is_locked(self):
+        """Root can open a port that's in exclusive mode, so this looks at the flag itself."""
+        return any(fcntl.ioctl(self.fd, TIOCGEXCL, bytes(4)))
 
     def close(self):
         os.close(self.fd)

@@ -29,6 +29,18 @@ def test_instruments_share_one_bench():
     assert '<- "DOSE 0.5"' in transcript()
 
 
+def test_a_port_opens_at_once_after_a_client_that_locked_it_and_got_a_reply():
+    with serving("goal dye in beaker = 1mL") as bench:
+        first = Port("pump")
+        first.lock()
+        assert first.ask("ID?") == "PRETEND PUMP 1"
+        first.close()
+        second = Port("pump")
+        assert not second.is_locked()
+        os.write(second.fd, b"DOSE 1\r")
+    assert bench.returncode == 0, bench.report
+
+
 def test_replies_trickle_out():
     with serving("balance slow under beaker baud 300"):
         slow = Port("slow")
