@@ -16,8 +16,7 @@
   limit and exits during a hold-up can pass too.
 - **Should a run pass if a cue never fired?** It does, and the report lists the cue as unused.
 - **Should a port forget its last client, as a real one does on closing?** It doesn't. The next client
-  gets the unread replies. Exclusive mode (TIOCEXCL) stays set until a hangup, which would keep an
-  unprivileged client that left it on from opening the port again.
+  gets the unread replies.
 - **Should a run remove all of a killed run's links?** It only replaces those of its own instruments,
   since the folder may hold other people's links. One that's left can lead to another instrument.
 - **Should cues that fall due together take turns with the ports?** They all fire in their
@@ -41,6 +40,8 @@
    makes a file.
 8. No command or request is dated before it was written, even if the bench's process is held up.
 9. A `when` with `=` never stays unused once its measure has reached or crossed its range.
+10. Exclusive mode (TIOCEXCL) never keeps out a later client. If the last client got a reply after
+    setting it, the port opens at once, and otherwise within 0.1 s of being closed.
 
 ## Other rules
 

@@ -31,6 +31,9 @@ didn't have to stop the program for the limit or a signal.** A program that cras
 For each goal that's missed, the report quotes the transcript where it was lost. It also says if the
 bench's own process was held up, since commands sent then may be dated late.
 
+The bench ignores exclusive mode (TIOCEXCL). It lifts it before each reply and about every 10 ms, so
+a port never stays locked after its client has gone, but nothing stops two clients from sharing one.
+
 With no program, the bench waits for you. Try this, with each line after the first in another shell:
 
     tmp/labbench run examples/dosing.lab
@@ -145,6 +148,7 @@ Only tested, besides that:
   fire, and in what order, against a plain list that remembers every value of their measures.
 - All that touches the system: the terminals and links, hangups, the socket and the control software.
   The scripts in test/ drive the built program through real terminals, with up to 300 instruments.
+- That no client leaves a port locked. test/exclusive.py tries several ways to behave and to end.
 - That nothing is dated before it was written. test/held_up.py stops the bench's process to see.
 - That no client stalls the others. test/floods.py floods 8 ports, or the socket from 150 clients,
   and expects 95% of another port's replies to be under 0.1 s late, and all of them under 1 s.

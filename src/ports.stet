@@ -12,6 +12,9 @@ import ./words { Mistake }
 // More than a pseudo-terminal can hold.
 const max_terminal_bytes = 1 << 17
 
+// How often every port is taken out of exclusive mode.
+const unlock_period_ms = 10
+
 // Where a link leads while its line is hung up. Nothing can be opened or created there. If the link
 // were removed, a shell's `>` would put a plain file in its place.
 const nowhere = "/dev/pts/hung/up"
@@ -76,7 +79,7 @@ type Port {
 }
 
 // These are in the order of the lab's stations.
-pub type Ports { ports: List<Port> }
+pub type Ports { ports: List<Port>, unlocked_at: Int = 0 }
 
 pub fn Ports.open(folder: Path, edit lab: Lab) -> Ports {
   var ports = Ports {
@@ -112,6 +115,11 @@ pub fn Ports.update(edit self, edit lab: Lab) {
     port.follow_connection(at, edit lab)
     port.write(at, edit lab)
   }
+
+  if lab.now >= @unlocked_at + unlock_period_ms {
+    for port in @ports { port.unlock() }
+    @unlocked_at = lab.now
+  }
 }
 
 // Takes in what the clients have already written, room or not, and closes the terminals. So a
@@ -144,6 +152,14 @@ fn Port.hang_up(edit self) {
   @retired = client_side
 }
 
+// Exclusive mode would outlast the client that set it, since the terminal stays open here.
+fn Port.unlock(self) {
+  terminal = @terminal else return
+
+  // This fails only if root has hung the terminal up, which mustn't end the run for other ports.
+  _ = Exec.control_line(terminal.client_side, :exclusive(false))
+}
+
 fn Port.read(self, station: Int, max_bytes: Int, edit lab: Lab, stopwatch: Stopwatch) {
   terminal = @terminal else return
   var bytes = List<u8>()
@@ -158,6 +174,9 @@ fn Port.write(edit self, station: Int, edit lab: Lab) {
   output = lab.take_output(station)
   if output.is_empty() { return }
   terminal = @terminal else panic("a line that's hung up has no output")
+
+  // This comes first, so that a client that has had its reply leaves the port unlocked.
+  @unlock()
   is_overrun = Net.write_some(terminal.own_side, output) != :sent(output.size)
   if is_overrun and not @is_overrun {
     lab.record(lab.stations[station].name, "loses output, since its client isn't reading")
