@@ -7,23 +7,14 @@ import select
 import threading
 import time
 
-from harness import Port, connect, leads_nowhere, run_tests, serving, transcript, wait_until
-
-# "READ?\r" and "ST 50.000 g\r\n" take this long at 9600 baud.
-ON_THE_LINE = 19 / 960
-
-# On an idle machine a reply is a few ms late. This leaves room for the scripts that run alongside.
-MAX_LATENESS = 0.1
+from harness import (MAX_LATENESS, Port, connect, lateness_of_a_reply, leads_nowhere, run_tests, serving,
+                     transcript, wait_until)
 
 
 def assert_that_the_scale_is_prompt():
-    scale, lateness = Port("scale"), []
-    for _ in range(60):
-        began = time.monotonic()
-        assert scale.ask("READ?") == "ST 50.000 g"
-        lateness.append(time.monotonic() - began - ON_THE_LINE)
+    scale = Port("scale")
+    lateness = sorted(lateness_of_a_reply(scale) for _ in range(60))
     scale.close()
-    lateness.sort()
     print(f"  late by {lateness[30]:.4f} s as a rule, and {lateness[-1]:.4f} s at worst")
 
     # The machine may hold up any process now and then.

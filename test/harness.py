@@ -15,6 +15,12 @@ PROGRAM = os.environ["PROGRAM"]
 
 TIOCGEXCL = 0x80045440
 
+# "READ?\r" and "ST 50.000 g\r\n" take this long at 9600 baud.
+ON_THE_LINE = 19 / 960
+
+# On an idle machine a reply is a few ms late. This leaves room for the scripts that run alongside.
+MAX_LATENESS = 0.1
+
 # The beaker starts at 50 g, and gains 1 g a second while the pump runs.
 BENCH = """
 liquid water
@@ -67,6 +73,12 @@ class Port:
 
     def close(self):
         os.close(self.fd)
+
+
+def lateness_of_a_reply(scale):
+    began = time.monotonic()
+    assert scale.ask("READ?") == "ST 50.000 g"
+    return time.monotonic() - began - ON_THE_LINE
 
 
 def leads_nowhere(name):
