@@ -1,6 +1,7 @@
 #!/usr/bin/env python3
 """Live cues that fall due together don't make a port late."""
 import concurrent.futures
+import itertools
 import socket
 import time
 
@@ -40,6 +41,70 @@ def test_very_many_cues_that_fall_due_together():
         cue = f"at {due}s {action}"
         accepted, report = assert_that_a_burst_stalls_nothing(action, "", watchers + [cue] * 100_000, due)
         assert report.count(f"fired   {cue} (at {due}.000 s)\n") == len(accepted) - 256 >= 1000
+
+
+# Two vessels with different mixtures of 20 dyes, so that each spill changes the floor's color.
+CROWDED = "".join(f"liquid dye{n} absorbs 1AU at {400 + 10 * n}nm absorbs 2AU at {700 - 10 * n}nm\n" for n in range(20))
+for vessel, first in [("left", 0), ("right", 1)]:
+    mixture = " and ".join(f"{1 + n % 2 * first * 9}mL dye{n}" for n in range(20))
+    CROWDED += f"vessel {vessel} 1L holds {mixture}\n"
+CROWDED += "goal absorbance of floor at 500nm < 50AU\ngoal always mass of left > 1g\n"
+CROWDED += "".join(f"balance spare{n} under beaker\n" for n in range(300))
+
+# Each of these gives the nth of its kind. No condition is ever met, so all are watched throughout.
+CONDITIONS = {
+    "absorbance": lambda n: f"absorbance of floor at {400 + n}nm = 50AU",
+    "share": lambda n: f"share of dye{n % 20} in {['floor', 'left', 'right'][n % 3]} = 99%",
+    "mass": lambda n: f"mass of {['floor', 'left', 'right'][n % 3]} = {n + 1}kg",
+}
+ACTIONS = {
+    "spills": lambda n: f"spill {['left', 'right'][n % 2]} 0.1uL",
+    "long numbers": lambda n: f"spill left 0.{'0' * 20_000}1uL",
+    "hangups": lambda n: f"{['hangup', 'reconnect'][n % 2]} spare{n // 2 % 300}",
+    "other faults": lambda n: ["garble spec", "drop spec 2", "delay pump 1s", "jam pump", "offset spec 1AU"][n % 5],
+}
+
+
+def cues_of(count, size, action, start):
+    """That many cues, each with `size` actions of one kind. `start` gives the nth one's trigger."""
+    return [start(n) + " and ".join(ACTIONS[action](n * size + k) for k in range(size)) for n in range(count)]
+
+
+def watchers(condition, action="spills"):
+    return cues_of(256, 3, action, lambda n: f"when {CONDITIONS[condition](n)} then ")
+
+
+def fired(report):
+    return [line.removeprefix("fired   ") for line in report.splitlines() if line.startswith("fired   ")]
+
+
+def test_all_the_cues_that_must_be_able_to_wait_fire_promptly_and_in_order():
+    for condition, action in [*((each, "spills") for each in CONDITIONS), ("mass", "hangups"), ("mass", "other faults")]:
+        timers = cues_of(1000, 3, action, lambda _: "at 1s ")
+        cues = watchers(condition, action) + timers
+        accepted, report = assert_that_a_burst_stalls_nothing(f"{action} and {condition}", CROWDED, cues, 1)
+        assert accepted == cues and fired(report) == [f"{cue} (at 1.000 s)" for cue in timers]
+
+
+def test_cues_with_very_long_numbers():
+    cues = cues_of(1000, 3, "long numbers", lambda _: "at 4s ")
+    accepted, report = assert_that_a_burst_stalls_nothing("long numbers", CROWDED, cues, 4)
+    assert accepted == cues and report.count("(at 4.000 s)") == len(cues)
+
+
+def test_waiting_cues_with_any_number_of_actions():
+    for size, trigger in itertools.product([1, 100, 3000], ["at 1s ", "when spilled > 0mL then "]):
+        many = cues_of(min(60_000 // size, 10_000), size, "spills", lambda _: trigger)
+        cues = watchers("absorbance")[:128] + ["at 1s spill left 1uL"] + many + watchers("absorbance")[128:]
+        accepted, report = assert_that_a_burst_stalls_nothing(f"{trigger}{size} spills", CROWDED, cues, 1)
+        assert fired(report) == [f"{cue} (at 1.000 s)" for cue in accepted if "absorbance" not in cue]
+
+
+def test_a_stream_of_the_longest_cues_that_are_due_at_once():
+    for action in ["spills", "hangups"]:
+        cues = watchers("absorbance") + cues_of(20, 3000, action, lambda _: "")
+        accepted, report = assert_that_a_burst_stalls_nothing(action, CROWDED, cues, 0)
+        assert accepted == cues and len(fired(report)) == 20
 
 
 run_tests(globals())
