@@ -53,8 +53,6 @@
   if an earlier cue's spill takes its measure back. Any other `when` has to hold at its turn.
 - A `when` looks at its measure once all the pumps have moved, and after each spill. An empty place
   has a share and an absorbance of 0, so its first drop or its last can cross a range.
-- A live cue that would have to wait is refused while 100,000 `at` cues are waiting, or for a `when`,
-  while 256 other live ones are. One that's due at once is never refused.
 - Cues still fire in the aftermath, but it ends when the bench is at rest, and doesn't wait for them.
 - Commands that were written before the run ended reach their instruments in the aftermath. It's
   extended by up to 10 min for a pump's, and the run fails if the pump still hasn't heard them.

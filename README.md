@@ -94,6 +94,9 @@ A tube needs a `volume` before a share or an absorbance can be measured in it, e
 
 **The control socket** takes a request on each line, and answers `ok`, `ok VALUE` or `error WHY`. A
 request is an action, an `at` or `when` line, `read MEASURE`, or `note TEXT` for the transcript.
+Up to **1,000 live `at` cues and 256 live `when` cues** can wait together, and more are refused. A cue
+counts once for every three actions, rounded up. The scenario's own cues don't count, and a cue that's
+due at once is never refused.
 
 **The physics** advances each millisecond. Liquids mix at once, and their volumes add. A tube fills
 before it delivers, and a full vessel overflows onto the floor. Absorbance follows the Beer-Lambert

@@ -8,7 +8,7 @@ type Step = add_at(Few) | add_when(Few) | pass_time | spill
 test "cues fire as they would from a plain list" (steps: List<(Step, Bool)>) {
   var bench = dye_bench(), agenda = Agenda([], bench), plain = List<Cue>(), now = 0
   for number, (step, spills) in steps {
-    var cue = Cue { text: "{number}", trigger: :at(0), actions: [] }
+    var cue = Cue { text: "{number}", trigger: :at(0), actions: [:finish] }
     if spills { cue.actions.push(:spill(beaker, ml)) }
     match step {
       :add_at(ms) => cue.trigger = :at(ms)
@@ -26,12 +26,13 @@ test "cues fire as they would from a plain list" (steps: List<(Step, Bool)>) {
     while plain.find_where(each => each.is_due(bench, now)) is some(at) {
       due = plain.remove(at)
       expect agenda.take_due(now) == due
-      if not due.actions.is_empty() { bench.spill(beaker, ml) }
+      if due.actions.size > 1 { bench.spill(beaker, ml) }
       agenda.look(bench)
     }
 
     expect agenda.take_due(now) is none
     expect agenda.texts() == plain.map(each => each.text)
-    expect agenda.timer_count() + agenda.condition_count(0) == plain.size
+    expect agenda.live_timers == plain.count(each => each.trigger is :at(_))
+    expect agenda.live_conditions == plain.count(each => each.trigger is :when(_))
   }
 }

@@ -27,6 +27,11 @@ pub type Trigger = at(ms: Amount) | when(Condition)
 // A cue fires once, as soon as it's due.
 pub data Cue { text: Text, trigger: Trigger, actions: List<Action> }
 
+pub const actions_per_weight = 3
+
+// How many cues it counts as, against the limits on those that are waiting.
+pub fn Cue.weight(self) -> Int { @actions.size.ceil_div(actions_per_weight) }
+
 // Whether it would fire at once, if it were given now.
 pub fn Cue.is_due(self, bench: Bench, now: Int) -> Bool {
   match @trigger {

@@ -6,8 +6,9 @@ import ./lab { Lab }
 import ./scenario { Scenario }
 import ./words { Mistake, Words }
 
-// A client could otherwise fill the memory with cues, or each millisecond with conditions to test.
-const max_waiting_timers = 100_000
+// All the cues that are waiting may fall due in one millisecond, and the ports wait while they
+// fire. These limits are on the sum of their weights.
+const max_live_timers = 1000
 const max_live_conditions = 256
 
 // Carries out a request. The answer begins with `ok` or `error`.
@@ -31,20 +32,21 @@ fn carry_out(line: [u8], scenario: Scenario, edit lab: Lab) -> Text {
 
   live_cue = cue.read_cue(edit words, scenario)
   words.finish()
-  check_room(live_cue, scenario, lab)
+  check_room(live_cue, lab)
   lab.add_cue(live_cue)
   "ok"
 }
 
 // A cue that's due at once needs no room.
-fn check_room(live_cue: Cue, scenario: Scenario, lab: Lab) {
+fn check_room(live_cue: Cue, lab: Lab) {
   if live_cue.is_due(lab.bench, lab.now) { return }
-  match live_cue.trigger {
-    :at(_) => if lab.waiting_cues.timer_count() >= max_waiting_timers {
-      fail Mistake { message: "at most {max_waiting_timers} `at` cues can wait at once" }
-    }
-    :when(_) => if lab.waiting_cues.condition_count(scenario.cues.size) >= max_live_conditions {
-      fail Mistake { message: "at most {max_live_conditions} live `when` cues can wait at once" }
-    }
+  (word, limit, waiting) = match live_cue.trigger {
+    :at(_) => ("at", max_live_timers, lab.waiting_cues.live_timers)
+    :when(_) => ("when", max_live_conditions, lab.waiting_cues.live_conditions)
+  }
+
+  if waiting + live_cue.weight() > limit {
+    counting = "each counts once for every {cue.actions_per_weight} actions"
+    fail Mistake { message: "at most {limit} live `{word}` cues can wait at once, and {counting}" }
   }
 }

@@ -22,6 +22,10 @@ test "requests are carried out whole, or not at all" {
   ]
 }
 
+fn refusal(limit: Int, word: Str) -> Text {
+  "error at most {limit} live `{word}` cues can wait at once, and each counts once for every 3 actions"
+}
+
 test "only so many live conditions can wait, and a fault that's due still strikes" {
   waiting = "when spilled > 1mL then garble scale"
   loaded = scenario.parse(
@@ -29,9 +33,31 @@ test "only so many live conditions can wait, and a fault that's due still strike
   )
   var lab = Lab(loaded)
   for _ in 0..256 { expect answer(waiting, loaded, edit lab) == "ok" }
-  expect answer(waiting, loaded, edit lab) == "error at most 256 live `when` cues can wait at once"
+  expect answer(waiting, loaded, edit lab) == refusal(256, "when")
   expect answer("at 1h finish", loaded, edit lab) == "ok"
   expect answer("when spilled = 0mL then spill cup 2mL", loaded, edit lab) == "ok"
   expect lab.fired_cues.size == 258
   expect answer("when spilled > 3mL then finish", loaded, edit lab) == "ok"
+}
+
+test "live cues wait until their kind is full, apart from the scenario's, and firing frees room" {
+  (actions, weight) = each((1, 1), (3, 1), (4, 2), (300, 100), (769, 257), (3001, 1001))
+  loaded = scenario.parse(
+    "liquid water\nvessel cup 9mL holds 5mL water\nat 1h finish\nwhen spilled > 9mL then finish"
+  )
+  var lab = Lab(loaded)
+  finishes = "finish" + " and finish".repeat(actions - 1)
+  for round in 1..=2 {
+    for (word, limit, line) in [
+      ("at", 1000, "at {round}ms {finishes}"),
+      ("when", 256, "when spilled = {round}mL then {finishes}"),
+    ] {
+      for _ in 0..limit / weight { expect answer(line, loaded, edit lab) == "ok" }
+      expect answer(line, loaded, edit lab) == refusal(limit, word)
+    }
+
+    expect answer("spill cup 1mL and {finishes}", loaded, edit lab) == "ok"
+    lab.tick()
+    expect lab.fired_cues.size == round * (1000 / weight + 256 / weight + 1)
+  }
 }

@@ -91,10 +91,11 @@ def test_a_stream_of_cues_that_have_to_wait():
             return polite.recv(100).decode()
 
         assert_that_the_scale_is_prompt()
-        wait_until(lambda: answer(cues[0]) == "error at most 100000 `at` cues can wait at once\n")
+        wait_until(lambda: answer(cues[0]) == "error at most 1000 live `at` cues can wait at once, "
+                                              "and each counts once for every 3 actions\n")
         assert_that_the_scale_is_prompt()
         assert answer("hangup pump") == "ok\n" and leads_nowhere("pump")
-    assert [bench.report.count(f"unused  {cue}\n") for cue in cues] == [100_000, 256]
+    assert [bench.report.count(f"unused  {cue}\n") for cue in cues] == [1000, 256]
 
 
 def test_a_signal_ends_a_run_whose_socket_is_flooded():
