@@ -1,7 +1,8 @@
 // The cues that are waiting to fire. One that waits for a time costs nothing until then, but each
-// condition has to be looked at whenever the bench may have changed.
+// condition has to be looked at whenever its place may have changed.
 import ./bench { Bench }
 import ./cue { Cue }
+import ./gauge { Gauge, Sample }
 import ./lookout { Lookout }
 
 // `order` says which was added first.
@@ -9,13 +10,14 @@ type Entry { cue: Cue, order: Int }
 
 type Timer { due_at: Int, entry: Entry }
 
-type Waiter { lookout: Lookout, entry: Entry }
+type Waiter { gauge: Gauge, lookout: Lookout, entry: Entry }
 
 fn is_sooner(a: Timer, b: Timer) -> Bool { (a.due_at, a.entry.order) < (b.due_at, b.entry.order) }
 
 pub type Agenda {
   timers: Heap<Timer> = Heap(),
-  conditions: List<Waiter> = [],
+  // By the place that they measure. Each list is in the order that they were added, and not empty.
+  conditions: Map<Int, List<Waiter>> = Map(),
   added: Int = 0,
   // How many cues the scenario has. Those that are added after them are live.
   scripted: Int,
@@ -38,7 +40,9 @@ pub fn Agenda.add(edit self, take cue: Cue, bench: Bench) {
     :at(due_at) => @timers.push(Timer { due_at, entry }, is_sooner)
     :when(condition) => {
       lookout = Lookout(condition, bench.measure(condition.measure))
-      @conditions.push(Waiter { lookout, entry })
+      gauge = Gauge(condition.measure, bench.layout)
+      place = condition.measure.place()
+      @conditions.get_or_insert(place, []).push(Waiter { gauge, lookout, entry })
     }
   }
 }
@@ -52,11 +56,18 @@ fn Agenda.tally(edit self, entry: Entry, sign: Int) {
   }
 }
 
-// This has to follow each change to the bench, since the next change may undo it.
+// This or `look_at` has to follow each change to the bench, since the next change may undo it.
 pub fn Agenda.look(edit self, bench: Bench) {
-  for edit waiter in @conditions {
-    waiter.lookout.see(bench.measure(waiter.lookout.condition.measure))
-  }
+  for place, edit waiters in @conditions { show_place(edit waiters, bench, place) }
+}
+
+pub fn Agenda.look_at(edit self, bench: Bench, place: Int) {
+  if edit @conditions.get(place) is some(waiters) { show_place(edit waiters, bench, place) }
+}
+
+fn show_place(edit waiters: List<Waiter>, bench: Bench, place: Int) {
+  sample = Sample(bench, place)
+  for edit waiter in waiters { waiter.lookout.see(waiter.gauge.read(bench, sample)) }
 }
 
 // Removes a cue that's due. Those that fall due together come in the order that they were added.
@@ -67,24 +78,30 @@ pub fn Agenda.take_due(edit self, now: Int) -> Cue? {
 }
 
 fn Agenda.remove_due(edit self, now: Int) -> Entry? {
-  timer_order: Int? = if @timers.peek() is some(timer) and timer.due_at <= now {
-    timer.entry.order
-  } else {
-    none
+  var first_order: Int? = none, first_waiter: (Int, Int)? = none
+  if @timers.peek() is some(timer) and timer.due_at <= now { first_order = timer.entry.order }
+  for place, waiters in @conditions {
+    at = waiters.find_where(waiter => waiter.lookout.is_due()) else continue
+    if first_order is some(order) and order < waiters[at].entry.order { continue }
+    first_order = waiters[at].entry.order
+    first_waiter = (place, at)
   }
 
-  for at in 0..@conditions.size {
-    if timer_order is some(order) and order < @conditions[at].entry.order { break }
-    if @conditions[at].lookout.is_due() { return @conditions.remove(at).entry }
-  }
-
-  if timer_order is none { none } else { @timers.pop(is_sooner)?.entry }
+  if first_order is none { return none }
+  (place, at) = first_waiter else return @timers.pop(is_sooner)?.entry
+  edit waiters = @conditions.get(place) else panic("it was just seen")
+  waiter = waiters.remove(at)
+  if waiters.is_empty() { _ = @conditions.swap_remove(place) }
+  waiter.entry
 }
 
 // The waiting cues' texts, in the order that they were added.
 pub fn Agenda.texts(self) -> List<Text> {
-  var texts = @conditions.map(waiter => (waiter.entry.order, waiter.entry.cue.text))
-  for timer in @timers.unordered() { texts.push((timer.entry.order, timer.entry.cue.text)) }
+  var texts = @timers.unordered().map(timer => (timer.entry.order, timer.entry.cue.text))
+  for _, waiters in @conditions {
+    for waiter in waiters { texts.push((waiter.entry.order, waiter.entry.cue.text)) }
+  }
+
   texts.sort()
   texts.map(((_, text)) => text)
 }

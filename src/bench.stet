@@ -9,6 +9,17 @@ pub data Band { peak: Amount, center: Amount, width: Amount } where width > 0
 
 pub data Liquid { name: Text, density: Amount = 1_000_000, bands: List<Band> = [] }
 
+// That of the undiluted liquid.
+pub fn Liquid.absorbance(self, wavelength: Int) -> F64 {
+  var total = 0.0
+  for band in @bands {
+    distance = F64(wavelength - band.center) / F64(band.width)
+    total += F64(band.peak) * (-0.5 * distance * distance).exp()
+  }
+
+  total
+}
+
 // Places and liquids are known by their positions in the Layout.
 pub type Kind = floor | vessel | tube(from: Int, to: Int)
 
@@ -41,6 +52,13 @@ pub fn Measure.dimension(self) -> Dimension {
     :mass(_) => :mass
     :share(_, _) => :share
     :absorbance(_, _) => :absorbance
+  }
+}
+
+pub fn Measure.place(self) -> Int {
+  match self {
+    :volume(place) | :mass(place) | :absorbance(place, _) => place
+    :liquid(_, place) | :share(_, place) => place
   }
 }
 
@@ -216,7 +234,7 @@ pub spec fn Bench.billionths(self, liquid: Int, place: Int) -> Int {
   (@contents.liquids.get(liquid)?.at(place) else 0) * 1_000_000_000 / @contents.at(place)
 }
 
-// The true value, in base units. Instruments, cues and goals all look at the bench through this.
+// The true value, in base units. Instruments and goals look at the bench through this.
 pub fn Bench.measure(self, measure: Measure) -> Int {
   claim if measure is :volume(place) { result == @contents.at(place) }
   claim if measure is :liquid(liquid, place) { result == @contents.liquids[liquid].at(place) }
@@ -252,21 +270,29 @@ fn Bench.mass(self, place: Int) -> Int {
 fn Bench.share(self, liquid: Int, place: Int) -> Int {
   claim result == @billionths(liquid, place)
 
-  total = @contents.volume(place)
-  if total == 0 { return 0 }
-  Int(i128(@contents.liquids[liquid].amounts[place]) * units.whole_share / i128(total))
+  share_of(@contents.liquids[liquid].amounts[place], @contents.volume(place))
 }
+
+pub fn share_of(part: Int, total: Int) -> Int {
+  if total == 0 { return 0 }
+  Int(i128(part) * units.whole_share / i128(total))
+}
+
+pub fn fraction(share: Int) -> F64 { F64(share) / F64(units.whole_share) }
 
 // The Beer-Lambert law: each liquid absorbs in proportion to its share of the mixture.
 fn Bench.absorbance(self, place: Int, wavelength: Int) -> Int {
+  volume = @contents.volume(place)
   var total = 0.0
   for at, liquid in @layout.liquids {
-    for band in liquid.bands {
-      distance = F64(wavelength - band.center) / F64(band.width)
-      share = F64(@share(at, place)) / F64(units.whole_share)
-      total += share * F64(band.peak) * (-0.5 * distance * distance).exp()
-    }
+    if liquid.bands.is_empty() { continue }
+    share = share_of(@contents.liquids[at].amounts[place], volume)
+    total += fraction(share) * liquid.absorbance(wavelength)
   }
 
+  round_absorbance(total)
+}
+
+pub fn round_absorbance(total: F64) -> Int {
   total.round().to_int() else panic("a band's peak is limited, and a share is at most 1")
 }

@@ -174,7 +174,7 @@ fn Lab.apply(edit self, action: Action) {
     :spill(vessel, volume) => {
       @bench.spill(vessel, volume)
       watch_goals(edit @watches, @bench, @now, edit @transcript)
-      @waiting_cues.look(@bench)
+      for place in [vessel, bench.floor] { @waiting_cues.look_at(@bench, place) }
     }
     :finish => @finished_at = @finished_at else @now
   }
