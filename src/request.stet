@@ -40,13 +40,15 @@ fn carry_out(line: [u8], scenario: Scenario, edit lab: Lab) -> Text {
 // A cue that's due at once needs no room.
 fn check_room(live_cue: Cue, lab: Lab) {
   if live_cue.is_due(lab.bench, lab.now) { return }
-  (word, limit, waiting) = match live_cue.trigger {
-    :at(_) => ("at", max_live_timers, lab.waiting_cues.live_timers)
-    :when(_) => ("when", max_live_conditions, lab.waiting_cues.live_conditions)
+  (kind, limit, waiting) = match live_cue.trigger {
+    :at(_) => ("`at`", max_live_timers, lab.waiting_cues.live_timers)
+    :when(_) => ("live `when`", max_live_conditions, lab.waiting_cues.live_conditions)
   }
 
-  if waiting + live_cue.weight() > limit {
-    counting = "each counts once for every {cue.actions_per_weight} actions"
-    fail Mistake { message: "at most {limit} live `{word}` cues can wait at once, and {counting}" }
-  }
+  weight = live_cue.weight()
+  if waiting + weight <= limit { return }
+
+  // Answers that are much longer than their requests pile up, and get a fast client cut off.
+  detail = if weight > 1 { ", and this one has the actions of {weight}" } else { "" }
+  fail Mistake { message: "at most {limit} {kind} cues can wait at once{detail}" }
 }

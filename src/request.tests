@@ -22,10 +22,6 @@ test "requests are carried out whole, or not at all" {
   ]
 }
 
-fn refusal(limit: Int, word: Str) -> Text {
-  "error at most {limit} live `{word}` cues can wait at once, and each counts once for every 3 actions"
-}
-
 test "only so many live conditions can wait, and a fault that's due still strikes" {
   waiting = "when spilled > 1mL then garble scale"
   loaded = scenario.parse(
@@ -33,7 +29,7 @@ test "only so many live conditions can wait, and a fault that's due still strike
   )
   var lab = Lab(loaded)
   for _ in 0..256 { expect answer(waiting, loaded, edit lab) == "ok" }
-  expect answer(waiting, loaded, edit lab) == refusal(256, "when")
+  expect answer(waiting, loaded, edit lab) == "error at most 256 live `when` cues can wait at once"
   expect answer("at 1h finish", loaded, edit lab) == "ok"
   expect answer("when spilled = 0mL then spill cup 2mL", loaded, edit lab) == "ok"
   expect lab.fired_cues.size == 258
@@ -47,13 +43,15 @@ test "live cues wait until their kind is full, apart from the scenario's, and fi
   )
   var lab = Lab(loaded)
   finishes = "finish" + " and finish".repeat(actions - 1)
+  detail = if weight > 1 { ", and this one has the actions of {weight}" } else { "" }
   for round in 1..=2 {
-    for (word, limit, line) in [
-      ("at", 1000, "at {round}ms {finishes}"),
-      ("when", 256, "when spilled = {round}mL then {finishes}"),
+    for (kind, limit, line) in [
+      ("`at`", 1000, "at {round}ms {finishes}"),
+      ("live `when`", 256, "when spilled = {round}mL then {finishes}"),
     ] {
       for _ in 0..limit / weight { expect answer(line, loaded, edit lab) == "ok" }
-      expect answer(line, loaded, edit lab) == refusal(limit, word)
+      expect answer(line, loaded, edit lab)
+        == "error at most {limit} {kind} cues can wait at once{detail}"
     }
 
     expect answer("spill cup 1mL and {finishes}", loaded, edit lab) == "ok"

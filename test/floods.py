@@ -91,8 +91,7 @@ def test_a_stream_of_cues_that_have_to_wait():
             return polite.recv(100).decode()
 
         assert_that_the_scale_is_prompt()
-        wait_until(lambda: answer(cues[0]) == "error at most 1000 live `at` cues can wait at once, "
-                                              "and each counts once for every 3 actions\n")
+        wait_until(lambda: answer(cues[0]) == "error at most 1000 `at` cues can wait at once\n")
         assert_that_the_scale_is_prompt()
         assert answer("hangup pump") == "ok\n" and leads_nowhere("pump")
     assert [bench.report.count(f"unused  {cue}\n") for cue in cues] == [1000, 256]
