@@ -53,6 +53,7 @@
   if an earlier cue's spill takes its measure back. Any other `when` has to hold at its turn.
 - A `when` looks at its measure once all the pumps have moved, and after each spill. An empty place
   has a share and an absorbance of 0, so its first drop or its last can cross a range.
+- The transcript and the report leave out the middle of a live cue's number if it's over 100 bytes.
 - Cues still fire in the aftermath, but it ends when the bench is at rest, and doesn't wait for them.
 - Commands that were written before the run ended reach their instruments in the aftermath. It's
   extended by up to 10 min for a pump's, and the run fails if the pump still hasn't heard them.

@@ -11,6 +11,10 @@ import ./words { Mistake, Words }
 const max_live_timers = 1000
 const max_live_conditions = 256
 
+// Only a number can be longer than this. Whole, those of a burst of cues could come to 80 MB of
+// transcript in one millisecond.
+const max_shown_word_bytes = 100
+
 // Carries out a request. The answer begins with `ok` or `error`.
 pub fn answer(line: [u8], scenario: Scenario, edit lab: Lab) -> Text {
   carry_out(line, scenario, edit lab) catch Mistake(mistake) { "error {mistake.message}" }
@@ -30,11 +34,17 @@ fn carry_out(line: [u8], scenario: Scenario, edit lab: Lab) -> Text {
     return "ok {condition.show(measure, lab.bench)}"
   }
 
-  live_cue = cue.read_cue(edit words, scenario)
+  var live_cue = cue.read_cue(edit words, scenario)
   words.finish()
   check_room(live_cue, lab)
+  live_cue.text = live_cue.text.split(' ').map(word => abridge(word)).join(" ")
   lab.add_cue(live_cue)
   "ok"
+}
+
+fn abridge(word: Str) -> Text {
+  if word.size <= max_shown_word_bytes { return word }
+  "{word.first_bytes(max_shown_word_bytes / 2)}...{word.last_bytes(max_shown_word_bytes / 2)}"
 }
 
 // A cue that's due at once needs no room.

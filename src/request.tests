@@ -59,3 +59,12 @@ test "live cues wait until their kind is full, apart from the scenario's, and fi
     expect lab.fired_cues.size == round * (1000 / weight + 256 / weight + 1)
   }
 }
+
+test "a very long number counts in full, and is shown without its middle" {
+  loaded = scenario.parse("liquid water\nvessel cup 9mL holds 5mL water")
+  var lab = Lab(loaded)
+  zeros = "0".repeat(48)
+  expect answer("spill cup 00{zeros}2.0{zeros}mL", loaded, edit lab) == "ok"
+  expect answer("read spilled", loaded, edit lab) == "ok 2 mL"
+  expect lab.fired_cues == [(0, "spill cup 00{zeros}...{zeros}mL")]
+}

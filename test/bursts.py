@@ -59,7 +59,7 @@ CONDITIONS = {
 }
 ACTIONS = {
     "spills": lambda n: f"spill {['left', 'right'][n % 2]} 0.1uL",
-    "long numbers": lambda n: f"spill left 0.{'0' * 20_000}1uL",
+    "long numbers": lambda n: f"spill {['left', 'right'][n % 2]} 0.1{'0' * 21_000}uL",
     "hangups": lambda n: f"{['hangup', 'reconnect'][n % 2]} spare{n // 2 % 300}",
     "other faults": lambda n: ["garble spec", "drop spec 2", "delay pump 1s", "jam pump", "offset spec 1AU"][n % 5],
 }
@@ -87,9 +87,9 @@ def test_all_the_cues_that_must_be_able_to_wait_fire_promptly_and_in_order():
 
 
 def test_cues_with_very_long_numbers():
-    cues = cues_of(1000, 3, "long numbers", lambda _: "at 4s ")
-    accepted, report = assert_that_a_burst_stalls_nothing("long numbers", CROWDED, cues, 4)
-    assert accepted == cues and report.count("(at 4.000 s)") == len(cues)
+    cues = watchers("absorbance") + cues_of(1000, 3, "long numbers", lambda _: "at 8s ")
+    accepted, report = assert_that_a_burst_stalls_nothing("long numbers", CROWDED, cues, 8)
+    assert accepted == cues and report.count("(at 8.000 s)") == 1000
 
 
 def test_waiting_cues_with_any_number_of_actions():
