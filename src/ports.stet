@@ -12,6 +12,9 @@ import ./words { Mistake }
 // More than a pseudo-terminal can hold.
 const max_terminal_bytes = 1 << 17
 
+// How long hangups and reconnections may keep the loop from the other ports.
+const turn = 5ms
+
 // How often every port is taken out of exclusive mode.
 const unlock_period_ms = 10
 
@@ -86,8 +89,17 @@ pub fn Ports.open(folder: Path, edit lab: Lab) -> Ports {
     ports: lab.stations.map(station => Port { link: Link(folder, station.name) }),
   }
 
-  ports.update(edit lab)
+  for at, edit port in ports.ports { port.follow_connection(at, edit lab) }
   ports
+}
+
+// Whether a hangup or a reconnection is still waiting for its turn.
+pub fn Ports.is_behind(self, lab: Lab) -> Bool {
+  for at, port in @ports {
+    if port.is_behind(at, lab) { return true }
+  }
+
+  false
 }
 
 // The terminals whose instruments have room for more input.
@@ -109,11 +121,16 @@ pub fn Ports.read(self, edit lab: Lab, stopwatch: Stopwatch) {
   }
 }
 
-// Hangs up and reconnects as the lab has, and gives each client what has crossed its line.
+// Gives each client what has crossed its line, and hangs up and reconnects as the lab has, for one
+// turn.
 pub fn Ports.update(edit self, edit lab: Lab) {
+  for at, edit port in @ports { port.write(at, edit lab) }
+
+  turn_ends = Clock.monotonic() + turn
   for at, edit port in @ports {
+    if not port.is_behind(at, lab) { continue }
     port.follow_connection(at, edit lab)
-    port.write(at, edit lab)
+    if Clock.monotonic() >= turn_ends { break }
   }
 
   if lab.now >= @unlocked_at + unlock_period_ms {
@@ -131,9 +148,12 @@ pub fn Ports.close(take self, edit lab: Lab, stopwatch: Stopwatch) {
   }
 }
 
+fn Port.is_behind(self, station: Int, lab: Lab) -> Bool {
+  @connection != lab.stations[station].connection()
+}
+
 fn Port.follow_connection(edit self, station: Int, edit lab: Lab) {
   connection = lab.stations[station].connection()
-  if connection == @connection { return }
   @hang_up()
   @connection = connection
   if connection is none { return }
@@ -161,6 +181,8 @@ fn Port.unlock(self) {
 }
 
 fn Port.read(self, station: Int, max_bytes: Int, edit lab: Lab, stopwatch: Stopwatch) {
+  // What's written to a terminal that should have been hung up is lost with it.
+  if @is_behind(station, lab) { return }
   terminal = @terminal else return
   var bytes = List<u8>()
   while Net.read_some(terminal.own_side, edit bytes, max_bytes - bytes.size) is :ok(1..) {}

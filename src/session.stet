@@ -98,17 +98,18 @@ fn run_live(
 }
 
 fn Session.serve(edit self, transcript: io.File, signals: SignalQueue) -> Ending {
-  var is_signaled = false
+  var is_signaled = false, was_behind = false
   loop {
     @ports.read(edit @lab, @stopwatch)
     now = @stopwatch.now()
     @lab.note_lag(now)
     @lab.run_until(min(now, @lab.now + max_catch_up_ms))
-    @control.serve(@scenario, edit @lab, now)
+    if not was_behind { @control.serve(@scenario, edit @lab, now) }
     @ports.update(edit @lab)
     save(edit @lab, transcript)
     if @ending(is_signaled) is some(ending) { return ending }
-    is_signaled = @wait(signals) is not none
+    was_behind = @ports.is_behind(@lab)
+    is_signaled = @wait(signals, was_behind) is not none
   }
 }
 
@@ -138,7 +139,10 @@ fn save(edit lab: Lab, transcript: io.File) {
 }
 
 // Waits until there may be something to do, and returns the signal if that's what came.
-fn Session.wait(edit self, signals: SignalQueue) -> unix.SignalKind? {
+fn Session.wait(edit self, signals: SignalQueue, is_behind: Bool) -> unix.SignalKind? {
+  // The control socket waits for the ports, so that a fault has struck by the time it's answered.
+  if is_behind { return signals.next(1ms) }
+
   is_busy = @lab.stations.any(station => station.wire.has_input() or station.wire.has_output())
   wake_at = @lab.now + if is_busy { 1 } else { idle_pause_ms }
 

@@ -80,6 +80,28 @@ def test_a_pump_is_hung_up_mid_dose_and_comes_back_on_a_fresh_terminal():
         assert Port("pump").ask("STATUS?") == "IDLE FWD 2.5000 0.0000"
 
 
+def test_hundreds_of_hangups_have_all_struck_by_the_time_they_are_answered():
+    names = [f"spare{n}" for n in range(300)]
+    with serving("".join(f"balance {name} under beaker\n" for name in names)), connect() as client:
+        def tell_all(*verbs):
+            client.sendall(" and ".join(f"{verb} {name}" for name in names for verb in verbs).encode() + b"\n")
+
+        old, device = Port(names[-1]), os.readlink(f"bench/{names[-1]}")
+        tell_all("hangup", "reconnect")
+
+        # The last port's turn comes later than the first's. Its old terminal is dead meanwhile.
+        wait_until(lambda: "reconnect" in transcript())
+        with contextlib.suppress(OSError):
+            os.write(old.fd, b"TARE\r")
+        assert client.recv(100) == b"ok\n"
+        assert os.readlink(f"bench/{names[-1]}") != device and old.is_hung_up()
+        assert Port(names[-1]).ask("ID?") == "PRETEND BALANCE 1" and "TARE" not in transcript()
+
+        tell_all("hangup")
+        assert client.recv(100) == b"ok\n"
+        assert all(leads_nowhere(name) for name in reversed(names))
+
+
 def test_links_stay_true_while_several_instruments_come_and_go():
     def come_and_go(name, identity):
         with connect() as client, client.makefile() as answers:
