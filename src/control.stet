@@ -39,11 +39,18 @@ pub type Control {
   batch: Batch? = none,
   // When the requests that are waiting were read. None is carried out at an earlier time.
   read_at: Int? = none,
+  // A request can't be cut short, so a turn that runs over is followed by as long a rest.
+  rests_until: MonotonicTime,
 }
 
 pub fn Control.open(folder: Path) -> Control {
   listener = net.listen_at(socket_in(folder)) catch e { fail Mistake { message: "{e}" } }
-  Control { file: Leftover(socket_in(folder)), listener, clients: Conns<Int>.new(limits) }
+  Control {
+    file: Leftover(socket_in(folder)),
+    listener,
+    clients: Conns<Int>.new(limits),
+    rests_until: Clock.monotonic(),
+  }
 }
 
 // Whether requests that have been read may still be waiting for their turn.
@@ -52,14 +59,18 @@ pub fn Control.is_busy(self) -> Bool { @read_at is not none }
 // Sends answers, until a client has something to say or the wait is canceled. No more is read while
 // requests are waiting, so a client that floods the socket has to wait.
 pub fn Control.wait(edit self) {
-  if not @is_busy() { @clients.wait_and_accept([@listener.id()]) }
+  if not @is_busy() {
+    @clients.wait_and_accept([@listener.id()])
+  } else if Clock.monotonic() < @rests_until {
+    _ = tasks.sleep(@rests_until - Clock.monotonic())
+  }
 }
 
 // Handles whatever `wait` found, for one turn, once the lab has caught up with when it was read.
 pub fn Control.serve(edit self, scenario: Scenario, edit lab: Lab, read_by: Int) {
   read_at = @read_at else read_by
   @read_at = read_at
-  if lab.now < read_at { return }
+  if lab.now < read_at or Clock.monotonic() < @rests_until { return }
 
   turn_ends = Clock.monotonic() + turn
   while Clock.monotonic() < turn_ends {
@@ -68,6 +79,9 @@ pub fn Control.serve(edit self, scenario: Scenario, edit lab: Lab, read_by: Int)
       return
     }
   }
+
+  ended_at = Clock.monotonic()
+  @rests_until = ended_at + (ended_at - turn_ends)
 }
 
 // Answers one request, or handles one event. Returns false if there were none left.
