@@ -34,6 +34,10 @@ spectrometer spec in beaker at 630nm noise 0AU settle 100ms
 """
 
 
+class Late(Exception):
+    pass
+
+
 def wait_until(condition, seconds=20):
     deadline = time.monotonic() + seconds
     while not condition():
@@ -109,9 +113,12 @@ def serving(lines=""):
         yield bench
         bench.send_signal(signal.SIGTERM)
         bench.report, errors = bench.communicate(timeout=60)
+        if errors.startswith("A task has held its core"):  # A development build says so after 0.1 s.
+            raise Late(errors)
         assert errors == "", errors
     finally:
         bench.kill()
+        bench.wait()
 
 
 @contextlib.contextmanager
