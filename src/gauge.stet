@@ -6,6 +6,11 @@ import ./bench { Bench, Layout, Measure, fraction, round_absorbance, share_of }
 pub type Sample { volume: Int, mass: Int, shares: List<Int>, fractions: List<F64> }
 
 pub fn Sample.new(bench: Bench, place: Int) -> Sample {
+  claim result.volume == bench.measure(:volume(place))
+    and result.mass == bench.measure(:mass(place))
+  claim result.shares.size == bench.layout.liquids.size
+  claim every liquid, share in result.shares { share == bench.billionths(liquid, place) }
+
   volume = bench.measure(:volume(place))
   shares = bench.contents.liquids.map(spread => share_of(spread.amounts[place], volume))
   fractions = shares.map(share => fraction(share))
