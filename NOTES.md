@@ -19,8 +19,6 @@
   gets the unread replies.
 - **Should a run remove all of a killed run's links?** It only replaces those of its own instruments,
   since the folder may hold other people's links. One that's left can lead to another instrument.
-- **Should cues that fall due together take turns with the ports?** They all fire in their
-  millisecond. 100,000 pause the ports for about 0.1 s, or 1.5 s while 256 `when` cues are waiting.
 - **Should the control socket be fair to its own clients?** Behind 150 that flood it, `send` gives up
   after 10 s, and its request is still carried out later.
 
@@ -34,7 +32,8 @@
 4. A run passes only if the vessels really meet every goal, within the tolerance that README.md
    gives, whatever the instruments said.
 5. A client that stops reading, or floods a port or the control socket, never stalls another port or
-   the bench, except by very many cues that fall due together (see above).
+   the bench. However many live cues fall due together, and however many actions each has, they make
+   no other port's reply more than 0.1 s late. They still fire in their own millisecond, in order.
 6. Replies never arrive faster than the line's baud rate allows, by the bench's clock.
 7. During a run, an instrument's link leads to its own live terminal, or nowhere. Opening it never
    makes a file.
@@ -68,6 +67,8 @@
 - Without `unknown` or `refused`, a command set says nothing to such a command.
 - A hangup loses what was on the line. The instrument keeps its settings, tare and pending faults.
   `reconnect` does nothing to an instrument that isn't hung up.
+- When hundreds of terminals are hung up or replaced at once, that takes turns with the other ports.
+  What's written to an old one meanwhile is lost, and the control socket waits.
 - A new `garble`, `drop`, `delay`, `hangup`, `jam` or `offset` replaces the last of its kind on that
   instrument. Garbling flips the top bit of some bytes, and spares the line ending.
 - A running pump that has liquid to draw counts as moving it, even while it's jammed or if it

@@ -139,7 +139,7 @@ that has been read. None says that the program never panics.
 | A pump's stroke takes its volume from the source, or all that's there, fills the tube, and delivers the rest to the target. Only a full target spills, and no other place changes. | This is about volumes. The proportions in which a mixture moves are only tested. |
 | A pump counts at its rate, and never past its dose, which only ends by itself once all is counted. Unless it's jammed, its stroke is its `delivers` share of that count. | What each command does to a pump, and giving it the scenario's tube and numbers, are only tested. |
 | In each millisecond every pump makes its stroke, connected or not. A disconnected pump keeps its pace and direction for as long as the lab runs. A fault on a line changes neither the liquid nor any device. | A `jam` still stops the liquid, as it should. Closing the real terminal is only tested. |
-| Volumes, masses and shares are measured exactly from that one bench. | Absorbance, and all that an instrument reads and replies, are only tested. |
+| Volumes, masses and shares are measured exactly from that one bench. | Absorbance, giving each cue its own measure, and all that an instrument reads and replies, are only tested. |
 | A line carries its bytes in order, none before its time. Over any stretch, it delivers no more of a reply than the scenario's baud rate pays for, apart from one byte that was already under way. | That a command gets a reply, and writing it to the terminal, are only tested. |
 | `run` exits with 0 only if every goal of the scenario holds at the end, and each `always` goal held in every millisecond and after every spill. No pump's next stroke would then change any volume. | Reading the goals, running on until the bench is at rest, and the report's text are only tested. |
 | A run that's judged exits with 0 just when the rule in bold above holds. | Finding out how the control software ended is only tested. So is that a pump at rest isn't taken for a moving one. |
@@ -155,3 +155,7 @@ Only tested, besides that:
 - That nothing is dated before it was written. test/held_up.py stops the bench's process to see.
 - That no client stalls the others. test/floods.py floods 8 ports, or the socket from 150 clients,
   and expects 95% of another port's replies to be under 0.1 s late, and all of them under 1 s.
+- That live cues which fall due together make no reply more than 0.1 s late. test/bursts.py tries
+  each kind of burst on a bench of 5 dyes and 300 instruments, and needs one try in five to be on
+  time, since the machine may be busy. A spill takes longer with more liquids and goals: an
+  optimized build stayed within the 0.1 s with 20 dyes, and didn't with 100.
