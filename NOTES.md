@@ -2,25 +2,9 @@
 
 ## Open questions
 
-- **Does the control software's exit code count?** The spec says that pass or fail depends on what
-  ended up in the vessels, so it doesn't, and neither does a crash or a kill by someone else. It's
-  shown in the report.
-- **When has the liquid "ended up" anywhere?** A pump may outlive the control software. So the bench
-  runs on until it's at rest, and is judged then. A run fails if a pump is still moving liquid when
-  the scenario's `aftermath` is over, or if the control software had to be stopped by the time limit
-  or a signal.
-- **Should a run count if the bench's process was held up?** A terminal doesn't say when a command
-  was written, so one that's written during a hold-up is dated at its end. That can change a verdict
-  either way, as when both RUN and STOP wait for the bench. The run is still judged by its vessels,
-  and the report and the transcript name each hold-up of over 250 ms. Software that overruns the
-  limit and exits during a hold-up can pass too.
-- **Should a run pass if a cue never fired?** It does, and the report lists the cue as unused.
-- **Should a port forget its last client, as a real one does on closing?** It doesn't. The next client
-  gets the unread replies.
-- **Should a run remove all of a killed run's links?** It only replaces those of its own instruments,
-  since the folder may hold other people's links. One that's left can lead to another instrument.
-- **Should the control socket be fair to its own clients?** Behind 150 that flood it, `send` gives up
-  after 10 s, and its request is still carried out later.
+- **Should a scenario's size be limited, so that rule 5 holds for every bench?** It isn't. Each spill
+  is checked against every liquid and goal, so the worst burst of live cues grows with those. With
+  about 50 dyes, or ten goals that change at every spill, it can come to 0.1 s.
 
 ## Rules that must always hold
 
@@ -44,6 +28,14 @@
 
 ## Other rules
 
+- The control software's exit code doesn't count, and neither does a crash or a kill by someone else.
+  It's shown in the report.
+- A run is judged once the bench is at rest. It fails if a pump is still moving liquid when the
+  `aftermath` is over, or if the control software had to be stopped by the limit or a signal.
+- A run that was held up is still judged by its vessels, and the report and the transcript name each
+  hold-up of over 250 ms. A command that's written during one is dated at its end, which can change a
+  verdict either way. Software that overruns the limit and exits during one can pass.
+- A run can pass though a cue never fired. The report lists the cue as unused.
 - A run with no goals passes, unless a pump is left moving liquid or the software is cut short.
 - With no control software, the limit and a signal are ordinary ends, and don't fail the run.
 - Of the limit and a `finish`, the earlier one ends the run, and `finish` wins a tie. The software's
@@ -81,8 +73,10 @@
   with real time answers later and later.
 - The transcript is overwritten by each run, and only one run at a time can use a folder.
 - A run that gets SIGKILL leaves its links. The next replaces a link into /dev/pts that has one of
-  its instruments' names, but no other file or link.
+  its instruments' names, but no other file or link. One that's left can lead to another instrument.
 - A control client that leaves a megabyte of answers unread is cut off. 256 are served at once, and
   a request is at most 64 KB. Requests take turns with the instruments, so a client that floods the
   socket waits, and makes the socket's other clients wait. A request that's sent just as the run
   ends may be dropped, unanswered.
+- The control socket needn't be fair to its own clients. Behind a flood, `send` gives up after 10 s,
+  and its request is still carried out later.

@@ -31,6 +31,9 @@ didn't have to stop the program for the limit or a signal.** A program that cras
 For each goal that's missed, the report quotes the transcript where it was lost. It also says if the
 bench's own process was held up, since commands sent then may be dated late.
 
+**Discard waiting input when you open a port,** with `tcflush(fd, TCIFLUSH)` or the like. Unlike a real
+port, it keeps the replies that its last client didn't read.
+
 The bench ignores exclusive mode (TIOCEXCL). It lifts it before each reply and about every 10 ms, so
 a port never stays locked after its client has gone, but nothing stops two clients from sharing one.
 
