@@ -2,9 +2,7 @@
 
 ## Open questions
 
-- **Should a scenario's size be limited, so that rule 5 holds for every bench?** It isn't. Each spill
-  is checked against every liquid and goal, so the worst burst of live cues grows with those. With
-  about 50 dyes, or ten goals that change at every spill, it can come to 0.1 s.
+None.
 
 ## Rules that must always hold
 
@@ -15,16 +13,19 @@
 3. A fault on a serial line never touches the bench. A disconnected pump keeps pumping.
 4. A run passes only if the vessels really meet every goal, within the tolerance that README.md
    gives, whatever the instruments said.
-5. A client that stops reading, or floods a port or the control socket, never stalls another port or
-   the bench. However many live cues fall due together, and however many actions each has, they make
-   no other port's reply more than 0.1 s late. They still fire in their own millisecond, in order.
-6. Replies never arrive faster than the line's baud rate allows, by the bench's clock.
+5. A client that stops reading, even from a stream, or floods a port or the control socket, never
+   stalls another port or the bench. On a bench of the size that README.md gives, however many live
+   cues fall due together, and however many actions each has, they make no other port's reply more
+   than 0.1 s late. On any bench, they still fire in their own millisecond, in order.
+6. Replies and readings never arrive faster than the line's baud rate allows, by the bench's clock.
 7. During a run, an instrument's link leads to its own live terminal, or nowhere. Opening it never
    makes a file.
 8. No command or request is dated before it was written, even if the bench's process is held up.
 9. A `when` with `=` never stays unused once its measure has reached or crossed its range.
 10. Exclusive mode (TIOCEXCL) never keeps out a later client. If the last client got a reply after
     setting it, the port opens at once, and otherwise within 0.1 s of being closed.
+11. Every wait ends at most once, and its reply, verbs and stream never come before its state holds.
+12. A stream never builds a backlog: a reply waits behind one reading at most, and never mixes with it.
 
 ## Other rules
 
@@ -50,13 +51,26 @@
   extended by up to 10 min for a pump's, and the run fails if the pump still hasn't heard them.
 - The control software shares the bench's output, has no input, and leaves no process behind.
 - Terminals start raw. The speed that a client sets is ignored, and a byte takes ten bits each way.
-- Unread replies wait in the terminal, even for the next client. Once it's full, more are lost.
+- Unread replies and readings wait in the terminal, even for the next client. Once it's full, more
+  are lost, even from the middle of one. Rule 12 is about the line, and not the terminal.
 - A client that writes faster than the baud rate waits. An instrument with 4 KB of replies still to
   send takes no commands until it catches up.
-- Empty commands are ignored, case matters, and a command of over 256 bytes is unknown.
+- Empty commands are ignored, case matters, and a command of over 256 bytes is unknown, even to `{*}`.
 - If one command ending begins another, as CR does CR LF, the command is obeyed at the first, and the
   rest is skipped if it follows. A command set with one ending in the middle of another is refused.
 - Without `unknown` or `refused`, a command set says nothing to such a command.
+- In each millisecond, an instrument first ends the waits whose state holds, then takes its commands,
+  each followed by the waits that it ends, then ends the waits whose time is up, and last takes a
+  reading. So a stop that arrives just as a wait's time is up wins the tie.
+- A command whose state holds once its numbers and first verbs have taken effect doesn't wait, so it's
+  never the 17th. Nor is one whose first verbs have `cancel`. One with `for 0s` can be.
+- `cancel` spares its own command's wait and stream, and a reading that's already on the line. After
+  `await`, it cancels the later waits that would have ended along with it.
+- A wait's time counts from when its command was heard, and its reply has the usual `latency`.
+- Readings keep to the times that their stream began with, however late one is taken. Streams and
+  waits go on in the aftermath, and the transcript names any waits that are left at its end.
+- A setting is rounded to six places before its range is checked, and halves round away from zero,
+  there and in a reply. It can't have the name of a number or a flag of any kind of instrument.
 - A hangup loses what was on the line. The instrument keeps its settings, tare and pending faults.
   `reconnect` does nothing to an instrument that isn't hung up.
 - When hundreds of terminals are hung up or replaced at once, that takes turns with the other ports.
@@ -67,10 +81,11 @@
   `delivers 0%`, so leaving one that way fails the run.
 - A pump starts at its `max` rate. A tube has at most one pump, and nothing flows without one.
 - A tare or a blank takes effect at once, settled or not. A blank applies at every wavelength.
-- A bench holds at most 1,000 L, and a flow is at most 1,000 L/h. Volumes are exact to a picoliter.
+- A scenario's size isn't limited. A bench holds at most 1,000 L, and a flow is at most 1,000 L/h.
+  Volumes are exact to a picoliter.
 - If the bench's process is held up, it catches up afterward, even if the run has ended meanwhile.
-  Cues fire at their own times, and replies may come in a burst. A bench that's too large to keep up
-  with real time answers later and later.
+  Cues fire at their own times, and replies and readings may come in a burst. A bench that's too
+  large to keep up with real time answers later and later.
 - The transcript is overwritten by each run, and only one run at a time can use a folder.
 - A run that gets SIGKILL leaves its links. The next replaces a link into /dev/pts that has one of
   its instruments' names, but no other file or link. One that's left can lead to another instrument.

@@ -99,7 +99,8 @@ A tube needs a `volume` before a share or an absorbance can be measured in it, e
 request is an action, an `at` or `when` line, `read MEASURE`, or `note TEXT` for the transcript.
 Up to **1,000 live `at` cues and 256 live `when` cues** can wait together, and more are refused. A cue
 counts once for every three actions, rounded up. The scenario's own cues don't count, and a cue that's
-due at once is never refused.
+due at once is never refused. On a bench of up to **20 liquids, 300 instruments and a few goals**, live
+cues that fall due together make no reply more than 0.1 s late. A larger one is allowed, but may be later.
 
 **The physics** advances each millisecond. Liquids mix at once, and their volumes add. A tube fills
 before it delivers, and a full vessel overflows onto the floor. Absorbance follows the Beer-Lambert
