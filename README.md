@@ -125,6 +125,10 @@ The first rule that matches a whole command sets its numbers, does its verbs and
 command, `{NAME:UNIT}` takes a number. In a reply, write `{NAME:UNIT:PLACES}`,
 `{NAME:UNIT:PLACES:WIDTH}` or `{FLAG:YES:NO}`. `{{` is a brace.
 
+A WIDTH pads with spaces. It may begin with `+` to always show a sign, and then `0` to pad with zeros
+after the sign, so `{weight:g:3:+09}` gives `+0012.500`. What rounds to zero is positive, and a number
+is never cut short.
+
 | | Verbs | Numbers to set or report | Numbers to report | Flags |
 |-|-|-|-|-|
 | pump | run, dispense, stop, forward, reverse, clear | rate, dose | pumped, remaining | running, reversed |

@@ -85,9 +85,27 @@ pub fn Pattern.settings_in(self, command: [u8]) -> List<Setting>? {
   if at == command.size { settings } else { none }
 }
 
+// How a number fills its field in a reply.
+type Width { size: Int = 0, shows_plus: Bool = false, has_zeros: Bool = false }
+
+fn Width.new(text: Str) -> Width {
+  Width {
+    size: field_size(text),
+    shows_plus: text.starts_with("+"),
+    has_zeros: text.trim_prefix("+").starts_with("0"),
+  }
+}
+
+fn Width.pad(self, number: Str) -> Text {
+  sign = if number.starts_with("-") { "-" } else if @shows_plus { "+" } else { "" }
+  digits = number.trim_prefix("-")
+  if @has_zeros { return sign + digits.pad_start(@size - sign.size, '0') }
+  (sign + digits).pad_start(@size)
+}
+
 type ReplyPiece =
   | literal(List<u8>)
-  | number(Number, Unit, places: Int, width: Int)
+  | number(Number, Unit, places: Int, Width)
   | flag(Flag, if_set: Text, if_clear: Text)
 
 pub type Template { pieces: List<ReplyPiece> }
@@ -120,7 +138,7 @@ fn reply_hole(fields: [Text], kind: Kind) -> ReplyPiece {
   }
 
   (number, unit) = find_number(kind, fields[0], fields[1])
-  width = if fields.size == 4 { field_size(fields[3]) } else { 0 }
+  width = if fields.size == 4 { Width(fields[3]) } else { Width {} }
   :number(number, unit, field_size(fields[2]), width)
 }
 
@@ -139,7 +157,7 @@ pub fn Template.fill(self, edit device: Device, bench: Bench) -> List<u8> {
     match piece {
       :literal(bytes) => reply.extend(bytes)
       :number(number, unit, places, width) =>
-        reply.extend(unit.digits(device.read(number), places).pad_start(width))
+        reply.extend(width.pad(unit.digits(device.read(number), places)))
       :flag(flag, if_set, if_clear) =>
         reply.extend(if device.shows(flag, bench) { if_set } else { if_clear })
     }

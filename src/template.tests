@@ -35,3 +35,30 @@ expect Template(
   each(`{weight:g}`, `{weight:g:x}`, `{weight:g:2:65}`, `{rate:mL/h:1}`, `{}`),
   :balance,
 ) fails Mistake { .. }
+
+// What a balance that reads this many milligrams puts in a field of this width.
+fn weight_field(milligrams: F64, width: Str) -> Text {
+  bench = dye_bench()
+  var sensor = Sensor(bench, :mass(beaker), 0, 0, random.new(1))
+  sensor.set_zero()
+  sensor.offset = Unit.milligram.amount(milligrams) else panic("it's small")
+  sensor.tick(bench)
+  var balance = Device.balance(sensor)
+  Template("\{weight:g:3:{width}}", :balance).fill(edit balance, bench).utf8_lossy()
+}
+
+test "a width can ask for a sign, and for zeros after it" {
+  (milligrams, fields) = each(
+    (12_500.0, "   12.500|  +12.500|00012.500|+0012.500"),
+    (-12_500.0, "  -12.500|  -12.500|-0012.500|-0012.500"),
+    (-0.4, "    0.000|   +0.000|00000.000|+0000.000"),
+  )
+  expect ["9", "+9", "09", "+09"].map(width => weight_field(milligrams, width)).join("|") == fields
+}
+
+// A number is never cut short.
+expect weight_field(12_500.0, each("0", "00", "2", "02", "06")) == "12.500"
+expect weight_field(12_500.0, each("+0", "+00", "+2", "+02", "+07")) == "+12.500"
+expect weight_field(-12_500.0, each("0", "+0", "02", "+02")) == "-12.500"
+
+expect weight_field(0.0, each("", "+", "0+9", "++9", "-9", "+-9", "+065")) fails Mistake { .. }
