@@ -122,8 +122,9 @@ law, where PEAK is that of the undiluted liquid. Readings trail the truth, with 
     end
 
 The first rule that matches a whole command sets its numbers, does its verbs and replies. In a
-command, `{NAME:UNIT}` takes a number. In a reply, write `{NAME:UNIT:PLACES}`,
-`{NAME:UNIT:PLACES:WIDTH}` or `{FLAG:YES:NO}`. `{{` is a brace.
+command, `{NAME:UNIT}` takes a number, and `{*}`, only at the end, matches whatever is left, even
+nothing. In a reply, write `{NAME:UNIT:PLACES}`, `{NAME:UNIT:PLACES:WIDTH}` or `{FLAG:YES:NO}`. `{{` is
+a brace.
 
 A WIDTH pads with spaces. It may begin with `+` to always show a sign, and then `0` to pad with zeros
 after the sign, so `{weight:g:3:+09}` gives `+0012.500`. What rounds to zero is positive, and a number

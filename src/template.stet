@@ -40,15 +40,21 @@ fn find_number(kind: Kind, name: Str, symbol: Str) -> (Number, Unit) {
   (number, unit)
 }
 
-type PatternPiece = literal(List<u8>) | setting(Number, Unit)
+type PatternPiece = literal(List<u8>) | setting(Number, Unit) | rest
 
 pub type Pattern { pieces: List<PatternPiece> }
 
 pub fn Pattern.new(text: [u8], kind: Kind) -> Pattern {
   var pieces = List<PatternPiece>()
   for part in split(text) {
+    if pieces.last() is some(:rest) and part != :literal([]) {
+      fail Mistake { message: "`\{*}` can only come at the end of a command" }
+    }
+
     match part {
+      :literal([]) => {}
       :literal(bytes) => pieces.push(:literal(bytes))
+      :hole(["*"]) => pieces.push(:rest)
       :hole(fields) => {
         [name, symbol] = fields
           else fail Mistake { message: `a command's hole is {NAME:UNIT}, as in {rate:mL/min}` }
@@ -79,6 +85,7 @@ pub fn Pattern.settings_in(self, command: [u8]) -> List<Setting>? {
         settings.push(Setting { number, value: unit.amount(value) })
         at += size
       }
+      :rest => at = command.size
     }
   }
 

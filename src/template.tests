@@ -16,6 +16,15 @@ expect settings(`D {dose:mL}`, each("D ", "D x", "D nan", "D 1x")) is none
 expect settings(`D {dose:mL}`, "D 1e30") == [Setting { number: :dose, value: none }]
 expect settings(`{{"d":{dose:mL}}`, `{"d":1}`) == [Setting { number: :dose, value: ml }]
 
+expect settings(`BUZ{*}`, each("BUZ", "BUZ 1 x", "BUZZ")) == []
+expect settings(`BUZ{*}`, each("BU", " BUZ")) is none
+expect settings(`D{dose:mL}{*}`, each("D1", "D1 mL")) == [Setting { number: :dose, value: ml }]
+expect settings(`{{*}`, "x") is none
+
+expect Pattern(each(`{*} `, `{*}{*}`, `{*}{dose:mL}`, `{*}{{`), :pump) fails Mistake {
+  message: "`\{*}` can only come at the end of a command",
+}
+
 expect Pattern(`{pumped:mL}`, :pump) fails Mistake { message: "a command can't set `pumped`" }
 expect Pattern(`{rate:g}`, :pump) fails Mistake { message: "`g` isn't a unit of flow" }
 expect Pattern(each(`{rate}`, `{rate:mL/h`, `{wavelength:nm}`), :pump) fails Mistake { .. }
@@ -32,7 +41,7 @@ expect Template(`{running:Y:N}`, :balance) fails Mistake {
 }
 
 expect Template(
-  each(`{weight:g}`, `{weight:g:x}`, `{weight:g:2:65}`, `{rate:mL/h:1}`, `{}`),
+  each(`{weight:g}`, `{weight:g:x}`, `{weight:g:2:65}`, `{rate:mL/h:1}`, `{}`, `{*}`),
   :balance,
 ) fails Mistake { .. }
 
