@@ -136,6 +136,13 @@ is never cut short.
 | balance | tare | | weight | stable |
 | spectrometer | blank | wavelength | absorbance | stable |
 
+**Settings.** In a command set, `setting diameter 14.43 from 0.1 to 50` declares a plain number, with
+its starting value and its range, ends included. It's kept to six places, within a million either way,
+and its name can't be another setting's, a number's or a flag's. On later lines, `{diameter}` in a
+command sets it, and `{diameter:PLACES}` or `{diameter:PLACES:WIDTH}` reports it. Each instrument has
+its own values, which outlast a hangup and never affect the physics. If any number in a command is out
+of range, the whole command is refused, and changes nothing.
+
 ## What's proved, and what's tested
 
 The proofs are about calls that return, and about the bench's own clock. They start from a scenario

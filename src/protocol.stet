@@ -1,7 +1,8 @@
 // A command set: what an instrument does and says for each command.
 import ./bench { Bench }
 import ./device { Device, Kind, Verb }
-import ./template { Pattern, Setting, Template }
+import ./setting { Setting, Value, read_setting }
+import ./template { Given, Pattern, Template }
 import ./words { Mistake, Words, quote }
 
 // An instrument has no room for a longer command.
@@ -15,6 +16,7 @@ pub type Protocol {
   // Any one of these ends a command.
   pub readonly command_ends: List<List<u8>> = [['\r'], ['\n']],
   pub readonly reply_end: List<u8> = ['\r', '\n'],
+  settings: List<Setting> = [],
   rules: List<Rule> = [],
   if_unknown: Template? = none,
   if_refused: Template? = none,
@@ -25,11 +27,13 @@ pub fn Protocol.new(name: Str, kind: Kind) -> Protocol { Protocol { name, kind }
 // Reads one of the lines between `protocol` and `end`.
 pub fn Protocol.add_line(edit self, edit words: Words) {
   if words.accept("on") {
-    @rules.push(read_rule(edit words, @kind))
+    @rules.push(@read_rule(edit words))
+  } else if words.accept("setting") {
+    @settings.push(read_setting(edit words, @settings))
   } else if words.accept("unknown") {
-    @if_unknown = Template(words.quoted(), @kind)
+    @if_unknown = @read_template(edit words)
   } else if words.accept("refused") {
-    @if_refused = Template(words.quoted(), @kind)
+    @if_refused = @read_template(edit words)
   } else if words.accept("replies") {
     words.need("end")
     @reply_end = words.quoted()
@@ -37,7 +41,9 @@ pub fn Protocol.add_line(edit self, edit words: Words) {
     words.need("end")
     @command_ends = read_command_ends(edit words)
   } else {
-    fail words.unexpected("`on`, `unknown`, `refused`, `commands end`, `replies end` or `end`")
+    fail words.unexpected(
+      "`on`, `setting`, `unknown`, `refused`, `commands end`, `replies end` or `end`"
+    )
   }
 }
 
@@ -60,18 +66,22 @@ fn read_command_end(edit words: Words) -> List<u8> {
   fail Mistake { message: "a command's ending has to be 1 to {max_command_bytes} bytes long" }
 }
 
-fn read_rule(edit words: Words, kind: Kind) -> Rule {
-  pattern = Pattern(words.quoted(), kind)
+fn Protocol.read_template(self, edit words: Words) -> Template {
+  Template(words.quoted(), @kind, @settings)
+}
+
+fn Protocol.read_rule(self, edit words: Words) -> Rule {
+  pattern = Pattern(words.quoted(), @kind, @settings)
   var verbs = List<Verb>()
   if words.accept("do") {
-    known = Verb.all.filter(verb => verb.kind == kind)
-    wanted = "something that a {kind.name} does ({known.map(verb => verb.name).join(", ")})"
+    known = Verb.all.filter(verb => verb.kind == @kind)
+    wanted = "something that a {@kind.name} does ({known.map(verb => verb.name).join(", ")})"
     while verbs.is_empty() or words.accept("and") {
       verbs.push(words.choose(wanted, word => known.first_where(verb => verb.name == word)))
     }
   }
 
-  reply: Template? = if words.accept("reply") { Template(words.quoted(), kind) } else { none }
+  reply: Template? = if words.accept("reply") { @read_template(edit words) } else { none }
   Rule { pattern, verbs, reply }
 }
 
@@ -80,45 +90,77 @@ pub type Outcome = obeyed | unknown | refused
 // The reply doesn't have its ending yet.
 pub data Response { outcome: Outcome, reply: List<u8>? }
 
+// What one instrument keeps from command to command, besides its device.
+pub type Memory {
+  // These are in the order of the command set's.
+  settings: List<Value>,
+}
+
+pub fn Memory.new(protocol: Protocol) -> Memory {
+  Memory { settings: protocol.settings.map(each => each.start) }
+}
+
 // Carries out a command, by the first rule that matches it. The command is none if it was too long.
-pub fn Protocol.respond(self, command: [u8]?, edit device: Device, bench: Bench) -> Response {
-  // Only a command that's obeyed can change a pump.
+pub fn Protocol.respond(
+  self,
+  command: [u8]?,
+  edit device: Device,
+  edit memory: Memory,
+  bench: Bench,
+) -> Response {
+  // Only a command that's obeyed can change a pump or a setting.
   claim result.outcome is :obeyed or old device is not :pump(_) or identical(device, old device)
+  claim result.outcome is :obeyed or identical(memory, old memory)
 
   if command is some(bytes) {
     for rule in @rules {
-      settings = rule.pattern.settings_in(bytes) else continue
-      if not carry_out(edit device, settings, rule.verbs) {
-        return answer(:refused, @if_refused, edit device, bench)
+      numbers = rule.pattern.numbers_in(bytes) else continue
+      if not carry_out(edit device, edit memory.settings, numbers, rule.verbs) {
+        return answer(:refused, @if_refused, edit device, memory, bench)
       }
 
-      return answer(:obeyed, rule.reply, edit device, bench)
+      return answer(:obeyed, rule.reply, edit device, memory, bench)
     }
   }
 
-  answer(:unknown, @if_unknown, edit device, bench)
+  answer(:unknown, @if_unknown, edit device, memory, bench)
 }
 
-fn carry_out(edit device: Device, settings: [Setting], verbs: [Verb]) -> Bool {
+fn carry_out(
+  edit device: Device,
+  edit settings: List<Value>,
+  numbers: [Given],
+  verbs: [Verb],
+) -> Bool {
   // A command that's refused changes nothing, even if only its last number was out of range.
-  claim result or identical(device, old device)
+  claim result or (identical(device, old device) and settings == old settings)
 
-  var changed = copy device
-  for setting in settings {
-    value = setting.value else return false
-    if not changed.set(setting.number, value) { return false }
+  var changed = copy device, values = copy settings
+  for given in numbers {
+    match given {
+      :number(number, some(value)) => if not changed.set(number, value) { return false }
+      :setting(at, some(value)) => values[at] = value
+      :number(_, none) | :setting(_, none) => return false
+    }
   }
 
   for verb in verbs { changed.obey(verb) }
   device = changed
+  settings = values
   true
 }
 
-fn answer(outcome: Outcome, template: Template?, edit device: Device, bench: Bench) -> Response {
+fn answer(
+  outcome: Outcome,
+  template: Template?,
+  edit device: Device,
+  memory: Memory,
+  bench: Bench,
+) -> Response {
   claim result.outcome == outcome and (old device is not :pump(_) or identical(device, old device))
 
   if template is some(reply) {
-    Response { outcome, reply: reply.fill(edit device, bench) }
+    Response { outcome, reply: reply.fill(edit device, memory.settings, bench) }
   } else {
     Response { outcome, reply: none }
   }

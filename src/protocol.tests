@@ -13,7 +13,8 @@ fn pump_protocol(lines: [Str]) -> Protocol {
 }
 
 fn ask(protocol: Protocol, edit pump: Device, command: Str) -> (Outcome, Text?) {
-  response = protocol.respond(command.bytes, edit pump, dye_bench())
+  var memory = Memory(protocol)
+  response = protocol.respond(command.bytes, edit pump, edit memory, dye_bench())
   (response.outcome, response.reply.map(bytes => bytes.utf8_lossy()))
 }
 
@@ -51,3 +52,20 @@ expect pump_protocol([`commands end "\r\n>" or "\r\n" or "\r" or ">"`]).command_
 expect pump_protocol([
   each(`on "T" do tare`, `on "T" do`, `commands end ""`, `on T`, `off`),
 ]) fails Mistake { .. }
+
+test "a setting is declared before it's used, and its holes have no unit" {
+  declared = "setting n 1 from 0 to 9"
+  _ = pump_protocol([declared, `on "{n}" reply "{n:0}"`, `unknown "{n:1:+04}"`])
+  expect pump_protocol([each(`on "{n}"`, `on "?" reply "{n:0}"`), declared]) fails Mistake { .. }
+  expect pump_protocol([
+    declared,
+    each(
+      declared,
+      `on "{n:0}"`,
+      `on "{n:mL}"`,
+      `unknown "{n}"`,
+      `unknown "{n:mL:1}"`,
+      `unknown "{n:1:2:3}"`,
+    ),
+  ]) fails Mistake { .. }
+}

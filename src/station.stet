@@ -3,7 +3,7 @@ import random
 import ./bench { Bench, Layout }
 import ./cue { DeviceFault, LineFault }
 import ./device { Device }
-import ./protocol { Protocol, max_command_bytes }
+import ./protocol { Memory, Protocol, max_command_bytes }
 import ./pump { Pump }
 import ./scenario { Instrument }
 import ./sensor { Sensor }
@@ -29,6 +29,7 @@ pub type Station {
   pub readonly device: Device,
   pub readonly wire: Wire,
   protocol: Protocol,
+  memory: Memory,
   latency_ms: Int,
   // While the line is hung up, this is when it comes back.
   down_until: Int? = none,
@@ -82,6 +83,7 @@ pub fn Station.new(instrument: Instrument, bench: Bench, seed: u64) -> Station {
     device,
     wire: Wire(instrument.baud),
     protocol: instrument.protocol,
+    memory: Memory(instrument.protocol),
     latency_ms: instrument.latency_ms,
     line_noise: random.stream(seed, 1),
   }
@@ -195,8 +197,10 @@ pub fn Station.serve(edit self, bench: Bench, now: Int, edit transcript: Transcr
 
 fn Station.answer(edit self, heard: Heard, bench: Bench, now: Int, edit transcript: Transcript) {
   (response, shown) = match heard {
-    :command(bytes) => (@protocol.respond(bytes[..], edit @device, bench), quote(bytes))
-    :too_long => (@protocol.respond(none, edit @device, bench), "over {max_command_bytes} bytes")
+    :command(bytes) =>
+      (@protocol.respond(bytes[..], edit @device, edit @memory, bench), quote(bytes))
+    :too_long =>
+      (@protocol.respond(none, edit @device, edit @memory, bench), "over {max_command_bytes} bytes")
   }
 
   remark = if response.outcome is :obeyed { "" } else { " ({response.outcome.name})" }

@@ -2,6 +2,7 @@
 // "RATE {rate:mL/min}", and a template for a reply, such as "{stable:S:D} {weight:g:3} g".
 import ./bench { Bench }
 import ./device { Device, Flag, Kind, Number }
+import ./setting { Range, Setting, Value }
 import ./units { Unit }
 import ./words { Mistake }
 
@@ -40,11 +41,15 @@ fn find_number(kind: Kind, name: Str, symbol: Str) -> (Number, Unit) {
   (number, unit)
 }
 
-type PatternPiece = literal(List<u8>) | setting(Number, Unit) | rest
+fn find_setting(settings: [Setting], name: Str) -> Int? {
+  settings.find_where(each => each.name == name)
+}
+
+type PatternPiece = literal(List<u8>) | number(Number, Unit) | setting(at: Int, Range) | rest
 
 pub type Pattern { pieces: List<PatternPiece> }
 
-pub fn Pattern.new(text: [u8], kind: Kind) -> Pattern {
+pub fn Pattern.new(text: [u8], kind: Kind, settings: [Setting] = []) -> Pattern {
   var pieces = List<PatternPiece>()
   for part in split(text) {
     if pieces.last() is some(:rest) and part != :literal([]) {
@@ -54,42 +59,56 @@ pub fn Pattern.new(text: [u8], kind: Kind) -> Pattern {
     match part {
       :literal([]) => {}
       :literal(bytes) => pieces.push(:literal(bytes))
-      :hole(["*"]) => pieces.push(:rest)
-      :hole(fields) => {
-        [name, symbol] = fields
-          else fail Mistake { message: `a command's hole is {NAME:UNIT}, as in {rate:mL/min}` }
-        (number, unit) = find_number(kind, name, symbol)
-        if not number.is_settable { fail Mistake { message: "a command can't set `{name}`" } }
-        pieces.push(:setting(number, unit))
-      }
+      :hole(fields) => pieces.push(command_hole(fields, kind, settings))
     }
   }
 
   Pattern { pieces }
 }
 
-// A number that a command gave. Its value is none if it's too large for any instrument.
-pub data Setting { number: Number, value: Int? }
+fn command_hole(fields: [Text], kind: Kind, settings: [Setting]) -> PatternPiece {
+  if fields is ["*"] { return :rest }
+  if fields is [name] and find_setting(settings, name) is some(at) {
+    return :setting(at, settings[at].range)
+  }
+
+  [name, symbol] = fields else fail Mistake {
+    message: `a command's hole is {NAME:UNIT}, as in {rate:mL/min}, an earlier {SETTING} or {*}`,
+  }
+
+  (number, unit) = find_number(kind, name, symbol)
+  if not number.is_settable { fail Mistake { message: "a command can't set `{name}`" } }
+  :number(number, unit)
+}
+
+// A number that a command gave. Its value is none if it's too large for any instrument, or is out
+// of its setting's range.
+pub type Given = number(Number, value: Int?) | setting(at: Int, value: Value?)
 
 // Returns the numbers in a command, or none unless the whole command matches.
-pub fn Pattern.settings_in(self, command: [u8]) -> List<Setting>? {
-  var settings = List<Setting>(), at = 0
+pub fn Pattern.numbers_in(self, command: [u8]) -> List<Given>? {
+  var numbers = List<Given>(), at = 0
   for piece in @pieces {
     match piece {
       :literal(bytes) => {
         if not command[at..].starts_with(bytes) { return none }
         at += bytes.size
       }
-      :setting(number, unit) => {
+      :number(number, unit) => {
         (value, size) = try units.leading_number(command[at..])
-        settings.push(Setting { number, value: unit.amount(value) })
+        numbers.push(:number(number, unit.amount(value)))
+        at += size
+      }
+      :setting(which, range) => {
+        (value, size) = try units.leading_number(command[at..])
+        numbers.push(:setting(which, range.admit(value)))
         at += size
       }
       :rest => at = command.size
     }
   }
 
-  if at == command.size { settings } else { none }
+  if at == command.size { numbers } else { none }
 }
 
 // How a number fills its field in a reply.
@@ -113,23 +132,24 @@ fn Width.pad(self, number: Str) -> Text {
 type ReplyPiece =
   | literal(List<u8>)
   | number(Number, Unit, places: Int, Width)
+  | setting(at: Int, places: Int, Width)
   | flag(Flag, if_set: Text, if_clear: Text)
 
 pub type Template { pieces: List<ReplyPiece> }
 
-pub fn Template.new(text: [u8], kind: Kind) -> Template {
+pub fn Template.new(text: [u8], kind: Kind, settings: [Setting] = []) -> Template {
   var pieces = List<ReplyPiece>()
   for part in split(text) {
     pieces.push(match part {
       :literal(bytes) => :literal(bytes)
-      :hole(fields) => reply_hole(fields, kind)
+      :hole(fields) => reply_hole(fields, kind, settings)
     })
   }
 
   Template { pieces }
 }
 
-fn reply_hole(fields: [Text], kind: Kind) -> ReplyPiece {
+fn reply_hole(fields: [Text], kind: Kind, settings: [Setting]) -> ReplyPiece {
   if fields is [name, if_set, if_clear] and Flag.from_name(name) is some(flag) {
     if not device.has_flag(kind, flag) {
       fail Mistake { message: "a {kind.name} has no flag called `{name}`" }
@@ -138,10 +158,14 @@ fn reply_hole(fields: [Text], kind: Kind) -> ReplyPiece {
     return :flag(flag, if_set, if_clear)
   }
 
+  if fields.size is 2 | 3 and find_setting(settings, fields[0]) is some(at) {
+    width = if fields.size == 3 { Width(fields[2]) } else { Width {} }
+    return :setting(at, field_size(fields[1]), width)
+  }
+
   if fields.size is not 3 | 4 {
-    fail Mistake {
-      message: `a reply's hole is {NAME:UNIT:PLACES}, {NAME:UNIT:PLACES:WIDTH} or {FLAG:YES:NO}`,
-    }
+    forms = `{NAME:UNIT:PLACES[:WIDTH]}, {FLAG:YES:NO} or an earlier {SETTING:PLACES[:WIDTH]}`
+    fail Mistake { message: "a reply's hole is {forms}" }
   }
 
   (number, unit) = find_number(kind, fields[0], fields[1])
@@ -156,7 +180,7 @@ fn field_size(digits: Str) -> Int {
   }
 }
 
-pub fn Template.fill(self, edit device: Device, bench: Bench) -> List<u8> {
+pub fn Template.fill(self, edit device: Device, settings: [Value], bench: Bench) -> List<u8> {
   claim old device is not :pump(_) or identical(device, old device)
 
   var reply = List<u8>()
@@ -165,6 +189,7 @@ pub fn Template.fill(self, edit device: Device, bench: Bench) -> List<u8> {
       :literal(bytes) => reply.extend(bytes)
       :number(number, unit, places, width) =>
         reply.extend(width.pad(unit.digits(device.read(number), places)))
+      :setting(at, places, width) => reply.extend(width.pad(setting.digits(settings[at], places)))
       :flag(flag, if_set, if_clear) =>
         reply.extend(if device.shows(flag, bench) { if_set } else { if_clear })
     }

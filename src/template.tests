@@ -2,24 +2,24 @@ import random
 import ./samples { beaker, dye_bench, ml }
 import ./sensor { Sensor }
 
-fn settings(pattern: Str, command: Str) -> List<Setting>? {
-  Pattern(pattern, :pump).settings_in(command)
+fn numbers(pattern: Str, command: Str) -> List<Given>? {
+  Pattern(pattern, :pump).numbers_in(command)
 }
 
-expect settings("STOP", "STOP") == []
-expect settings("STOP", each("STOP ", "stop", "STO", "")) is none
+expect numbers("STOP", "STOP") == []
+expect numbers("STOP", each("STOP ", "stop", "STO", "")) is none
 
-expect settings(`D{dose:mL}R{rate:mL/h};`, "D1.5R2e1;")
-  == [Setting { number: :dose, value: 3 * ml / 2 }, Setting { number: :rate, value: 20 * ml }]
+expect numbers(`D{dose:mL}R{rate:mL/h};`, "D1.5R2e1;")
+  == [:number(:dose, 3 * ml / 2), :number(:rate, 20 * ml)]
 
-expect settings(`D {dose:mL}`, each("D ", "D x", "D nan", "D 1x")) is none
-expect settings(`D {dose:mL}`, "D 1e30") == [Setting { number: :dose, value: none }]
-expect settings(`{{"d":{dose:mL}}`, `{"d":1}`) == [Setting { number: :dose, value: ml }]
+expect numbers(`D {dose:mL}`, each("D ", "D x", "D nan", "D 1x")) is none
+expect numbers(`D {dose:mL}`, "D 1e30") == [:number(:dose, none)]
+expect numbers(`{{"d":{dose:mL}}`, `{"d":1}`) == [:number(:dose, ml)]
 
-expect settings(`BUZ{*}`, each("BUZ", "BUZ 1 x", "BUZZ")) == []
-expect settings(`BUZ{*}`, each("BU", " BUZ")) is none
-expect settings(`D{dose:mL}{*}`, each("D1", "D1 mL")) == [Setting { number: :dose, value: ml }]
-expect settings(`{{*}`, "x") is none
+expect numbers(`BUZ{*}`, each("BUZ", "BUZ 1 x", "BUZZ")) == []
+expect numbers(`BUZ{*}`, each("BU", " BUZ")) is none
+expect numbers(`D{dose:mL}{*}`, each("D1", "D1 mL")) == [:number(:dose, ml)]
+expect numbers(`{{*}`, "x") is none
 
 expect Pattern(each(`{*} `, `{*}{*}`, `{*}{dose:mL}`, `{*}{{`), :pump) fails Mistake {
   message: "`\{*}` can only come at the end of a command",
@@ -33,7 +33,7 @@ test "a reply is filled in from the instrument" {
   bench = dye_bench()
   var balance = Device.balance(Sensor(bench, :mass(beaker), 0, 0, random.new(1)))
   template = Template(`S {stable:S:D} {weight:g:2:8} g, {weight:mg:0}`, :balance)
-  expect template.fill(edit balance, bench) == "S S    50.00 g, 50000".bytes
+  expect template.fill(edit balance, [], bench) == "S S    50.00 g, 50000".bytes
 }
 
 expect Template(`{running:Y:N}`, :balance) fails Mistake {
@@ -53,7 +53,7 @@ fn weight_field(milligrams: F64, width: Str) -> Text {
   sensor.offset = Unit.milligram.amount(milligrams) else panic("it's small")
   sensor.tick(bench)
   var balance = Device.balance(sensor)
-  Template("\{weight:g:3:{width}}", :balance).fill(edit balance, bench).utf8_lossy()
+  Template("\{weight:g:3:{width}}", :balance).fill(edit balance, [], bench).utf8_lossy()
 }
 
 test "a width can ask for a sign, and for zeros after it" {
