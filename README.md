@@ -121,6 +121,10 @@ law, where PEAK is that of the undiluted liquid. Readings trail the truth, with 
       refused "?OOR"           # when a number is out of range
     end
 
+A rule is:
+
+    on "COMMAND" [do VERBS] [await STATE [for TIME else "TEXT"] [do VERBS]] [reply "TEXT"]
+
 The first rule that matches a whole command sets its numbers, does its verbs and replies. In a
 command, `{NAME:UNIT}` takes a number, and `{*}`, only at the end, matches whatever is left, even
 nothing. In a reply, write `{NAME:UNIT:PLACES}`, `{NAME:UNIT:PLACES:WIDTH}` or `{FLAG:YES:NO}`. `{{` is
@@ -135,6 +139,18 @@ is never cut short.
 | pump | run, dispense, stop, forward, reverse, clear | rate, dose | pumped, remaining | running, reversed |
 | balance | tare | | weight | stable |
 | spectrometer | blank | wavelength | absorbance | stable |
+
+**Waiting.** STATE is `idle` (not running) for a pump, which has no verbs after `await`, and otherwise
+`stable`. The numbers and first verbs take effect at once. The rest happens as soon as STATE holds,
+perhaps at once, with that moment's values. If TIME passes first, only the `else` reply is sent. STATE
+wins a tie.
+
+    on "T" await stable for 5s else "T I" do tare reply "T S {weight:g:3:10} g"
+
+- Other commands are obeyed and answered meanwhile. One that ends a wait, such as a stop, is answered
+  first. Waits that end together end in the order given.
+- A command that would be an instrument's 17th to wait is refused, and changes nothing.
+- A wait outlasts a hangup. If it ends during one, only its reply is lost, which uses up no fault.
 
 **Settings.** In a command set, `setting diameter 14.43 from 0.1 to 50` declares a plain number, with
 its starting value and its range, ends included. It's kept to six places, within a million either way,

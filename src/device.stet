@@ -30,6 +30,12 @@ pub table Number | kind: Kind    | dimension: Dimension | is_settable: Bool {
 
 pub type Flag = running | reversed | stable
 
+// What a command can wait for.
+pub table awaited_state(kind: Kind) -> Str {
+  :pump                     => "idle"
+  :balance or :spectrometer => "stable"
+}
+
 pub table has_flag(kind: Kind, flag: Flag) -> Bool {
   :pump                     | :running or :reversed => true
   :balance or :spectrometer | :stable               => true
@@ -110,5 +116,12 @@ pub fn Device.shows(self, flag: Flag, bench: Bench) -> Bool {
     :pump(pump) if flag is :reversed => pump.is_reversed
     :balance(sensor) | :spectrometer(sensor) if flag is :stable => sensor.is_stable(bench)
     else => panic(wrong_kind)
+  }
+}
+
+pub fn Device.is_in_awaited_state(self, bench: Bench) -> Bool {
+  match self {
+    :pump(pump) => not pump.is_running()
+    :balance(sensor) | :spectrometer(sensor) => sensor.is_stable(bench)
   }
 }

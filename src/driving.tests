@@ -25,6 +25,17 @@ pub fn wait(edit lab: Lab, ms: Int) {
   for _ in 0..ms { lab.tick() }
 }
 
+// Lets time pass, and returns the whole replies that have come, without their endings.
+pub fn replies(edit lab: Lab, station: Int, ms: Int) -> List<Text> {
+  wait(edit lab, ms)
+  lab.take_output(station).utf8_lossy().lines().map(line => copy line)
+}
+
+// Writes commands, without waiting for their replies.
+pub fn say(edit lab: Lab, station: Int, commands: [Str]) {
+  for command in commands { lab.receive(station, "{command}\r", lab.now) }
+}
+
 // Sends a command, and returns the reply without its ending, or none after half a second.
 pub fn ask(edit lab: Lab, station: Int, command: Str) -> Text? {
   lab.receive(station, "{command}\r", lab.now)

@@ -1,14 +1,21 @@
 // A command set: what an instrument does and says for each command.
 import ./bench { Bench }
-import ./device { Device, Kind, Verb }
+import ./device { Device, Kind, Verb, awaited_state }
 import ./setting { Setting, Value, read_setting }
 import ./template { Given, Pattern, Template }
+import ./units { Amount }
+import ./waits { EndedWait, Wait, Waits }
 import ./words { Mistake, Words, quote }
 
 // An instrument has no room for a longer command.
 pub const max_command_bytes = 256
 
-type Rule { pattern: Pattern, verbs: List<Verb>, reply: Template? }
+type Timeout { ms: Amount, reply: Template }
+
+// A pump has no verbs to do after a wait, so nothing moves liquid unless a command has just come.
+type Awaiting { timeout: Timeout?, verbs: List<Verb> } where verbs.all(verb => verb.kind != :pump)
+
+type Rule { pattern: Pattern, verbs: List<Verb>, awaiting: Awaiting?, reply: Template? }
 
 pub type Protocol {
   pub readonly name: Text,
@@ -72,6 +79,14 @@ fn Protocol.read_template(self, edit words: Words) -> Template {
 
 fn Protocol.read_rule(self, edit words: Words) -> Rule {
   pattern = Pattern(words.quoted(), @kind, @settings)
+  verbs = @read_verbs(edit words)
+  awaiting: Awaiting? = if words.accept("await") { @read_awaiting(edit words) } else { none }
+  reply: Template? = if words.accept("reply") { @read_template(edit words) } else { none }
+  Rule { pattern, verbs, awaiting, reply }
+}
+
+// Reads `[do VERBS]`.
+fn Protocol.read_verbs(self, edit words: Words) -> List<Verb> {
   var verbs = List<Verb>()
   if words.accept("do") {
     known = Verb.all.filter(verb => verb.kind == @kind)
@@ -81,19 +96,36 @@ fn Protocol.read_rule(self, edit words: Words) -> Rule {
     }
   }
 
-  reply: Template? = if words.accept("reply") { @read_template(edit words) } else { none }
-  Rule { pattern, verbs, reply }
+  verbs
 }
 
-pub type Outcome = obeyed | unknown | refused
+// Reads `STATE [for TIME else "TEXT"] [do VERBS]`.
+fn Protocol.read_awaiting(self, edit words: Words) -> Awaiting {
+  words.need(awaited_state(@kind))
+  var timeout: Timeout? = none
+  if words.accept("for") {
+    ms = words.amount(:time)
+    words.need("else")
+    timeout = Timeout { ms, reply: @read_template(edit words) }
+  }
+
+  if @kind is :pump and words.peek() == "do" {
+    fail Mistake { message: "a pump has no verbs after `await`" }
+  }
+
+  Awaiting { timeout, verbs: @read_verbs(edit words) }
+}
+
+pub type Outcome = obeyed | waiting | unknown | refused
 
 // The reply doesn't have its ending yet.
-pub data Response { outcome: Outcome, reply: List<u8>? }
+pub data Response { outcome: Outcome, reply: List<u8>? = none, ended: List<EndedWait> = [] }
 
 // What one instrument keeps from command to command, besides its device.
 pub type Memory {
   // These are in the order of the command set's.
   settings: List<Value>,
+  pub readonly waits: Waits = Waits(),
 }
 
 pub fn Memory.new(protocol: Protocol) -> Memory {
@@ -107,47 +139,88 @@ pub fn Protocol.respond(
   edit device: Device,
   edit memory: Memory,
   bench: Bench,
+  now: Int,
 ) -> Response {
-  // Only a command that's obeyed can change a pump or a setting.
-  claim result.outcome is :obeyed or old device is not :pump(_) or identical(device, old device)
-  claim result.outcome is :obeyed or identical(memory, old memory)
+  // A command that's refused or unknown changes no pump, setting or wait.
+  claim if result.outcome is :refused | :unknown {
+    identical(memory, old memory) and (old device is not :pump(_) or identical(device, old device))
+  }
 
   if command is some(bytes) {
-    for rule in @rules {
+    for at, rule in @rules {
       numbers = rule.pattern.numbers_in(bytes) else continue
-      if not carry_out(edit device, edit memory.settings, numbers, rule.verbs) {
+      (changed, settings) = try_out(device, memory.settings, numbers, rule.verbs)
+        else return answer(:refused, @if_refused, edit device, memory, bench)
+
+      has_to_wait = rule.awaiting is not none and not changed.is_in_awaited_state(bench)
+      if has_to_wait and memory.waits.is_full() {
         return answer(:refused, @if_refused, edit device, memory, bench)
       }
 
-      return answer(:obeyed, rule.reply, edit device, memory, bench)
+      device = changed
+      memory.settings = settings
+      if not has_to_wait { return rule.conclude(edit device, edit memory, bench) }
+      deadline = rule.awaiting?.timeout.map(timeout => now + timeout.ms)
+      memory.waits.add(Wait { command: bytes, rule: at, deadline })
+      return Response { outcome: :waiting }
     }
   }
 
   answer(:unknown, @if_unknown, edit device, memory, bench)
 }
 
-fn carry_out(
-  edit device: Device,
-  edit settings: List<Value>,
+// The device and the settings as a command's numbers and first verbs would leave them, or none if
+// any number is out of range.
+fn try_out(
+  device: Device,
+  settings: [Value],
   numbers: [Given],
   verbs: [Verb],
-) -> Bool {
-  // A command that's refused changes nothing, even if only its last number was out of range.
-  claim result or (identical(device, old device) and settings == old settings)
-
+) -> (Device, List<Value>)? {
   var changed = copy device, values = copy settings
   for given in numbers {
     match given {
-      :number(number, some(value)) => if not changed.set(number, value) { return false }
-      :setting(at, some(value)) => values[at] = value
-      :number(_, none) | :setting(_, none) => return false
+      :number(number, value) => if not changed.set(number, try value) { return none }
+      :setting(at, value) => values[at] = try value
     }
   }
 
   for verb in verbs { changed.obey(verb) }
-  device = changed
-  settings = values
-  true
+  (changed, values)
+}
+
+// Ends the first wait that's over, if any is. A wait's time is up if its deadline is `due_by` or
+// earlier.
+pub fn Protocol.end_wait(
+  self,
+  edit device: Device,
+  edit memory: Memory,
+  bench: Bench,
+  due_by: Int,
+) -> Response? {
+  if memory.waits.waiting.is_empty() { return none }
+  ended = try memory.waits.end_next(device.is_in_awaited_state(bench), due_by)
+  rule = @rules[ended.wait.rule]
+  var response = if ended.cause is :state_holds {
+    rule.conclude(edit device, edit memory, bench)
+  } else {
+    timeout = rule.awaiting?.timeout else panic("only a rule with a timeout gives a deadline")
+    answer(:obeyed, timeout.reply, edit device, memory, bench)
+  }
+
+  response.ended.insert(0, ended)
+  response
+}
+
+// Does all that comes after a rule's state.
+fn Rule.conclude(self, edit device: Device, edit memory: Memory, bench: Bench) -> Response {
+  proved require @awaiting is none or device.is_in_awaited_state(bench)
+
+  if @awaiting is some(awaiting) {
+    for verb in awaiting.verbs { device.obey(verb) }
+  }
+
+  answer(:obeyed, @reply, edit device, memory, bench)
 }
 
 fn answer(
@@ -162,6 +235,6 @@ fn answer(
   if template is some(reply) {
     Response { outcome, reply: reply.fill(edit device, memory.settings, bench) }
   } else {
-    Response { outcome, reply: none }
+    Response { outcome }
   }
 }

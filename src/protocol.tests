@@ -14,7 +14,7 @@ fn pump_protocol(lines: [Str]) -> Protocol {
 
 fn ask(protocol: Protocol, edit pump: Device, command: Str) -> (Outcome, Text?) {
   var memory = Memory(protocol)
-  response = protocol.respond(command.bytes, edit pump, edit memory, dye_bench())
+  response = protocol.respond(command.bytes, edit pump, edit memory, dye_bench(), 0)
   (response.outcome, response.reply.map(bytes => bytes.utf8_lossy()))
 }
 
@@ -69,3 +69,20 @@ test "a setting is declared before it's used, and its holes have no unit" {
     ),
   ]) fails Mistake { .. }
 }
+
+expect pump_protocol([`on "B" do dispense await idle do reverse reply "DONE"`]) fails Mistake {
+  message: "a pump has no verbs after `await`",
+}
+
+expect pump_protocol([
+  each(
+    `on "W" await`,
+    `on "W" await stable`,
+    `on "W" await idle for 1s`,
+    `on "W" await idle else "LATE"`,
+    `on "W" await idle for -1s else "LATE"`,
+    `on "W" await idle for 1s else "{weight:g:1}"`,
+    `on "W" await idle await idle`,
+    `on "W" reply "OK" await idle`,
+  ),
+]) fails Mistake { .. }

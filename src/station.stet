@@ -2,8 +2,8 @@
 import random
 import ./bench { Bench, Layout }
 import ./cue { DeviceFault, LineFault }
-import ./device { Device }
-import ./protocol { Memory, Protocol, max_command_bytes }
+import ./device { Device, awaited_state }
+import ./protocol { Memory, Protocol, Response, max_command_bytes }
 import ./pump { Pump }
 import ./scenario { Instrument }
 import ./sensor { Sensor }
@@ -190,23 +190,53 @@ pub fn Station.serve(edit self, bench: Bench, now: Int, edit transcript: Transcr
   }
 
   @wire.speak(now, edit @arrived)
+
+  // A wait's time isn't up until the commands of its last millisecond have had their chance to end
+  // it.
+  @end_waits(bench, now - 1, now, edit transcript)
   for heard in @wire.listen(now, @protocol.command_ends) {
     @answer(heard, bench, now, edit transcript)
+    @end_waits(bench, now - 1, now, edit transcript)
   }
+
+  @end_waits(bench, now, now, edit transcript)
 }
 
 fn Station.answer(edit self, heard: Heard, bench: Bench, now: Int, edit transcript: Transcript) {
-  (response, shown) = match heard {
-    :command(bytes) =>
-      (@protocol.respond(bytes[..], edit @device, edit @memory, bench), quote(bytes))
-    :too_long =>
-      (@protocol.respond(none, edit @device, edit @memory, bench), "over {max_command_bytes} bytes")
+  (command, shown): ([u8]?, Text) = match heard {
+    :command(bytes) => (bytes[..], quote(bytes))
+    :too_long => (none, "over {max_command_bytes} bytes")
   }
 
+  response = @protocol.respond(command, edit @device, edit @memory, bench, now)
   remark = if response.outcome is :obeyed { "" } else { " ({response.outcome.name})" }
   transcript.add(now, @name, "<- {shown}{remark}")
+  @deliver(response, now, edit transcript)
+}
 
-  if response.reply is some(reply) { @send(reply, now, edit transcript) }
+fn Station.end_waits(edit self, bench: Bench, due_by: Int, now: Int, edit transcript: Transcript) {
+  while @protocol.end_wait(edit @device, edit @memory, bench, due_by) is some(response) {
+    @deliver(response, now, edit transcript)
+  }
+}
+
+fn Station.deliver(edit self, response: Response, now: Int, edit transcript: Transcript) {
+  for ended in response.ended {
+    cause = match ended.cause {
+      :state_holds => awaited_state(@device.kind())
+      :time_is_up => "timed out"
+      :canceled => "canceled"
+    }
+
+    transcript.add(now, @name, "ends the wait for {quote(ended.wait.command)} ({cause})")
+  }
+
+  reply = response.reply else return
+  if @down_until is none {
+    @send(reply, now, edit transcript)
+  } else {
+    transcript.add(now, @name, "-> nothing (lost {quote(reply)} in the hangup)")
+  }
 }
 
 // Sends a reply through whatever faults are in store for it.
