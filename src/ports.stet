@@ -130,6 +130,7 @@ pub fn Ports.update(edit self, edit lab: Lab) {
   for at, edit port in @ports {
     if not port.is_behind(at, lab) { continue }
     port.follow_connection(at, edit lab)
+    port.write(at, edit lab)
     if Clock.monotonic() >= turn_ends { break }
   }
 
@@ -193,6 +194,8 @@ fn Port.read(self, station: Int, max_bytes: Int, edit lab: Lab, stopwatch: Stopw
 
 // A serial line doesn't wait for its reader, so what doesn't fit in the terminal is lost.
 fn Port.write(edit self, station: Int, edit lab: Lab) {
+  // A line can speak as soon as it's back, and what it says is for its new terminal.
+  if @is_behind(station, lab) { return }
   output = lab.take_output(station)
   if output.is_empty() { return }
   terminal = @terminal else panic("a line that's hung up has no output")

@@ -14,7 +14,7 @@ import ./stopwatch { Stopwatch }
 import ./verdict { Ending }
 import ./words { Mistake }
 
-// How long the loop sleeps while no bytes are on their way.
+// How long the loop sleeps while no line is busy.
 const idle_pause_ms = 10
 
 // After a stall, the lab catches up by this much in each round, so that the loop still responds.
@@ -143,7 +143,7 @@ fn Session.wait(edit self, signals: SignalQueue, is_behind: Bool) -> unix.Signal
   // The control socket waits for the ports, so that a fault has struck by the time it's answered.
   if is_behind { return signals.next(1ms) }
 
-  is_busy = @lab.stations.any(station => station.wire.has_input() or station.wire.has_output())
+  is_busy = @lab.stations.any(station => station.is_busy())
   wake_at = @lab.now + if is_busy { 1 } else { idle_pause_ms }
 
   // A wait of under a millisecond returns at once, which would make the loop spin.

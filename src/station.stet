@@ -137,6 +137,11 @@ pub fn Station.take_output(edit self) -> List<u8> {
   replace(edit @arrived, [])
 }
 
+// Whether bytes are on their way, or could be at any moment.
+pub fn Station.is_busy(self) -> Bool {
+  @wire.has_input() or @wire.has_output() or not @memory.waits.waiting.is_empty()
+}
+
 pub fn Station.is_moving_liquid(self, bench: Bench) -> Bool {
   @device is :pump(pump) and pump.is_moving_liquid(bench)
 }

@@ -53,8 +53,17 @@ class Port:
         assert select.select([self.fd], [], [], 20)[0], "no reply"
         return os.read(self.fd, 1)
 
-    def ask(self, command):
+    def say(self, command):
         os.write(self.fd, command.encode() + b"\r")
+
+    def ask(self, command):
+        self.say(command)
+        return self.line()
+
+    def is_silent(self, seconds):
+        return not select.select([self.fd], [], [], seconds)[0]
+
+    def line(self):
         reply = b""
         while not reply.endswith(b"\r\n"):
             byte = self.read_byte()
