@@ -140,6 +140,8 @@ is never cut short.
 | balance | tare | | weight | stable |
 | spectrometer | blank | wavelength | absorbance | stable |
 
+Every instrument also has the verb `cancel`, which silently ends its waits. It doesn't stop a pump.
+
 **Waiting.** STATE is `idle` (not running) for a pump, which has no verbs after `await`, and otherwise
 `stable`. The numbers and first verbs take effect at once. The rest happens as soon as STATE holds,
 perhaps at once, with that moment's values. If TIME passes first, only the `else` reply is sent. STATE

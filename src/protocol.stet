@@ -13,7 +13,8 @@ pub const max_command_bytes = 256
 type Timeout { ms: Amount, reply: Template }
 
 // A pump has no verbs to do after a wait, so nothing moves liquid unless a command has just come.
-type Awaiting { timeout: Timeout?, verbs: List<Verb> } where verbs.all(verb => verb.kind != :pump)
+type Awaiting { timeout: Timeout?, verbs: List<Verb> }
+  claim every verb in @verbs { verb.kind != :pump }
 
 type Rule { pattern: Pattern, verbs: List<Verb>, awaiting: Awaiting?, reply: Template? }
 
@@ -89,7 +90,7 @@ fn Protocol.read_rule(self, edit words: Words) -> Rule {
 fn Protocol.read_verbs(self, edit words: Words) -> List<Verb> {
   var verbs = List<Verb>()
   if words.accept("do") {
-    known = Verb.all.filter(verb => verb.kind == @kind)
+    known = Verb.all.filter(verb => verb.kind is none or verb.kind == @kind)
     wanted = "something that a {@kind.name} does ({known.map(verb => verb.name).join(", ")})"
     while verbs.is_empty() or words.accept("and") {
       verbs.push(words.choose(wanted, word => known.first_where(verb => verb.name == word)))
@@ -132,6 +133,11 @@ pub fn Memory.new(protocol: Protocol) -> Memory {
   Memory { settings: protocol.settings.map(each => each.start) }
 }
 
+// Does its own part of some verbs, and returns the waits that they ended.
+fn Memory.obey(edit self, verbs: [Verb]) -> List<EndedWait> {
+  if verbs.has(:cancel) { @waits.cancel() } else { [] }
+}
+
 // Carries out a command, by the first rule that matches it. The command is none if it was too long.
 pub fn Protocol.respond(
   self,
@@ -153,16 +159,17 @@ pub fn Protocol.respond(
         else return answer(:refused, @if_refused, edit device, memory, bench)
 
       has_to_wait = rule.awaiting is not none and not changed.is_in_awaited_state(bench)
-      if has_to_wait and memory.waits.is_full() {
+      if has_to_wait and memory.waits.is_full() and not rule.verbs.has(:cancel) {
         return answer(:refused, @if_refused, edit device, memory, bench)
       }
 
       device = changed
       memory.settings = settings
-      if not has_to_wait { return rule.conclude(edit device, edit memory, bench) }
+      ended = memory.obey(rule.verbs)
+      if not has_to_wait { return rule.conclude(ended, edit device, edit memory, bench) }
       deadline = rule.awaiting?.timeout.map(timeout => now + timeout.ms)
       memory.waits.add(Wait { command: bytes, rule: at, deadline })
-      return Response { outcome: :waiting }
+      return Response { outcome: :waiting, ended }
     }
   }
 
@@ -201,26 +208,30 @@ pub fn Protocol.end_wait(
   if memory.waits.waiting.is_empty() { return none }
   ended = try memory.waits.end_next(device.is_in_awaited_state(bench), due_by)
   rule = @rules[ended.wait.rule]
-  var response = if ended.cause is :state_holds {
-    rule.conclude(edit device, edit memory, bench)
-  } else {
-    timeout = rule.awaiting?.timeout else panic("only a rule with a timeout gives a deadline")
-    answer(:obeyed, timeout.reply, edit device, memory, bench)
+  if ended.cause is :state_holds {
+    return rule.conclude([ended], edit device, edit memory, bench)
   }
 
-  response.ended.insert(0, ended)
-  response
+  timeout = rule.awaiting?.timeout else panic("only a rule with a timeout gives a deadline")
+  Response { ..answer(:obeyed, timeout.reply, edit device, memory, bench), ended: [ended] }
 }
 
-// Does all that comes after a rule's state.
-fn Rule.conclude(self, edit device: Device, edit memory: Memory, bench: Bench) -> Response {
+// Does all that comes after a rule's state. `ended` has the waits that have just ended.
+fn Rule.conclude(
+  self,
+  take ended: List<EndedWait>,
+  edit device: Device,
+  edit memory: Memory,
+  bench: Bench,
+) -> Response {
   proved require @awaiting is none or device.is_in_awaited_state(bench)
 
   if @awaiting is some(awaiting) {
     for verb in awaiting.verbs { device.obey(verb) }
+    ended.append(memory.obey(awaiting.verbs))
   }
 
-  answer(:obeyed, @reply, edit device, memory, bench)
+  Response { ..answer(:obeyed, @reply, edit device, memory, bench), ended }
 }
 
 fn answer(

@@ -70,9 +70,9 @@ test "a setting is declared before it's used, and its holes have no unit" {
   ]) fails Mistake { .. }
 }
 
-expect pump_protocol([`on "B" do dispense await idle do reverse reply "DONE"`]) fails Mistake {
-  message: "a pump has no verbs after `await`",
-}
+expect pump_protocol([
+  each(`on "B" do dispense await idle do reverse`, `on "B" await idle do cancel`),
+]) fails Mistake { message: "a pump has no verbs after `await`" }
 
 expect pump_protocol([
   each(

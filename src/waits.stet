@@ -29,3 +29,7 @@ pub fn Waits.end_next(edit self, state_holds: Bool, now: Int) -> EndedWait? {
     cause: if state_holds { :state_holds } else { :time_is_up },
   }
 }
+
+pub fn Waits.cancel(edit self) -> List<EndedWait> {
+  replace(edit @waiting, []).map(wait => EndedWait { wait, cause: :canceled })
+}

@@ -17,6 +17,9 @@ const instruments = """
     on "X" do stop reply "STOPPED"
     on "XW" do stop await idle reply "HALTED"
     on "?" reply "\{running:I:S} \{dose:mL:1} \{n:0}"
+    on "@" do cancel reply "CANCELED"
+    on "@X" do stop and cancel
+    on "@W" do cancel await idle reply "ALONE"
     refused "FULL"
   end
   protocol sics for balance
@@ -24,6 +27,7 @@ const instruments = """
     on "SI" reply "S \{stable:S:D} \{weight:g:3}"
     on "T" await stable do tare reply "T S \{weight:g:3}"
     on "TQ" await stable for 300ms else "T I" do tare reply "T S"
+    on "LAST" await stable do cancel reply "END"
   end
   protocol scanning for spectrometer
     on "A \{wavelength:nm}" await stable reply "\{absorbance:AU:2}"
@@ -129,4 +133,31 @@ test "the transcript shows how each wait ended" {
     `    0.201  syringe    ends the wait for "W" (idle)`,
     `    0.201  syringe    -> nothing (lost "IDLE" in the hangup)`,
   ]
+}
+
+test "`cancel` silently ends the waits, and doesn't stop a pump" {
+  var lab = waiting_lab()
+  say(edit lab, syringe, ["D 0.5 1", "Q 0.5", "@", "?"])
+  expect replies(edit lab, syringe, 1000) == ["CANCELED", "I 0.5 1"]
+  expect ask(edit lab, syringe, "?") == "S 0.5 1"
+  expect lab.take_transcript().contains(`ends the wait for "Q 0.5" (canceled)`)
+
+  say(edit lab, syringe, ["R", "W", "@X"])
+  expect replies(edit lab, syringe, 10) == []
+}
+
+test "a command that cancels makes room for its own wait" {
+  var lab = waiting_lab()
+  say(edit lab, syringe, ["R"])
+  for _ in 0..16 { say(edit lab, syringe, ["W"]) }
+  say(edit lab, syringe, ["@W", "X"])
+  expect replies(edit lab, syringe, 10) == ["STOPPED", "ALONE"]
+}
+
+test "`cancel` after a wait ends the later waits, and not the earlier ones" {
+  var lab = waiting_lab()
+  _ = ask(edit lab, pump, "DOSE 1")
+  say(edit lab, sics, ["S", "LAST", "T"])
+  expect replies(edit lab, sics, 3000) == ["S S 51.200", "END"]
+  expect ask(edit lab, sics, "SI") == "S S 51.200"
 }
