@@ -123,7 +123,7 @@ law, where PEAK is that of the undiluted liquid. Readings trail the truth, with 
 
 A rule is:
 
-    on "COMMAND" [do VERBS] [await STATE [for TIME else "TEXT"] [do VERBS]] [reply "TEXT"]
+    on "COMMAND" [do VERBS] [await STATE [for TIME else "TEXT"] [do VERBS]] [reply "TEXT"] [stream "TEXT" every TIME]
 
 The first rule that matches a whole command sets its numbers, does its verbs and replies. In a
 command, `{NAME:UNIT}` takes a number, and `{*}`, only at the end, matches whatever is left, even
@@ -140,7 +140,8 @@ is never cut short.
 | balance | tare | | weight | stable |
 | spectrometer | blank | wavelength | absorbance | stable |
 
-Every instrument also has the verb `cancel`, which silently ends its waits. It doesn't stop a pump.
+Every instrument also has the verb `cancel`, which silently ends its stream and its waits. It doesn't
+stop a pump.
 
 **Waiting.** STATE is `idle` (not running) for a pump, which has no verbs after `await`, and otherwise
 `stable`. The numbers and first verbs take effect at once. The rest happens as soon as STATE holds,
@@ -153,6 +154,19 @@ wins a tie.
   first. Waits that end together end in the order given.
 - A command that would be an instrument's 17th to wait is refused, and changes nothing.
 - A wait outlasts a hangup. If it ends during one, only its reply is lost, which uses up no fault.
+
+**Streams.** A reading is due at once, and then every TIME, which is at least 1 ms.
+
+    on "SIR" stream "S {stable:S:D} {weight:g:3:10} g" every 100ms
+
+- It's only taken when the line is connected and has nothing else to send. Readings that fall due
+  meanwhile become one.
+- An instrument has one stream, which the next replaces. It outlasts a hangup.
+- One `stream "TEXT" every TIME` line of its own in a command set streams from the start of the run.
+- Readings have the reply ending, ignore `latency`, and count as replies for `garble`, `drop` and `delay`.
+
+Neither a wait nor a stream keeps the bench from coming to rest. The transcript shows how each wait
+ended, and every reading. The report's quotes leave out readings that no fault struck.
 
 **Settings.** In a command set, `setting diameter 14.43 from 0.1 to 50` declares a plain number, with
 its starting value and its range, ends included. It's kept to six places, within a million either way,

@@ -2,6 +2,7 @@
 import ./bench { Bench }
 import ./device { Device, Kind, Verb, awaited_state }
 import ./setting { Setting, Value, read_setting }
+import ./stream { Stream, Streaming }
 import ./template { Given, Pattern, Template }
 import ./units { Amount }
 import ./waits { EndedWait, Wait, Waits }
@@ -16,7 +17,13 @@ type Timeout { ms: Amount, reply: Template }
 type Awaiting { timeout: Timeout?, verbs: List<Verb> }
   claim every verb in @verbs { verb.kind != :pump }
 
-type Rule { pattern: Pattern, verbs: List<Verb>, awaiting: Awaiting?, reply: Template? }
+type Rule {
+  pattern: Pattern,
+  verbs: List<Verb>,
+  awaiting: Awaiting?,
+  reply: Template?,
+  stream: Stream?,
+}
 
 pub type Protocol {
   pub readonly name: Text,
@@ -28,6 +35,8 @@ pub type Protocol {
   rules: List<Rule> = [],
   if_unknown: Template? = none,
   if_refused: Template? = none,
+  // This one runs from the start.
+  first_stream: Stream? = none,
 }
 
 pub fn Protocol.new(name: Str, kind: Kind) -> Protocol { Protocol { name, kind } }
@@ -38,6 +47,9 @@ pub fn Protocol.add_line(edit self, edit words: Words) {
     @rules.push(@read_rule(edit words))
   } else if words.accept("setting") {
     @settings.push(read_setting(edit words, @settings))
+  } else if words.accept("stream") {
+    if @first_stream is not none { fail Mistake { message: "`stream` is given twice" } }
+    @first_stream = @read_stream(edit words)
   } else if words.accept("unknown") {
     @if_unknown = @read_template(edit words)
   } else if words.accept("refused") {
@@ -50,7 +62,7 @@ pub fn Protocol.add_line(edit self, edit words: Words) {
     @command_ends = read_command_ends(edit words)
   } else {
     fail words.unexpected(
-      "`on`, `setting`, `unknown`, `refused`, `commands end`, `replies end` or `end`"
+      "`on`, `setting`, `stream`, `unknown`, `refused`, `commands end`, `replies end` or `end`"
     )
   }
 }
@@ -83,7 +95,15 @@ fn Protocol.read_rule(self, edit words: Words) -> Rule {
   verbs = @read_verbs(edit words)
   awaiting: Awaiting? = if words.accept("await") { @read_awaiting(edit words) } else { none }
   reply: Template? = if words.accept("reply") { @read_template(edit words) } else { none }
-  Rule { pattern, verbs, awaiting, reply }
+  stream: Stream? = if words.accept("stream") { @read_stream(edit words) } else { none }
+  Rule { pattern, verbs, awaiting, reply, stream }
+}
+
+// Reads `"TEXT" every TIME`.
+fn Protocol.read_stream(self, edit words: Words) -> Stream {
+  reading = @read_template(edit words)
+  words.need("every")
+  Stream { reading, period_ms: words.period() }
 }
 
 // Reads `[do VERBS]`.
@@ -127,15 +147,28 @@ pub type Memory {
   // These are in the order of the command set's.
   settings: List<Value>,
   pub readonly waits: Waits = Waits(),
+  pub readonly streaming: Streaming?,
 }
 
 pub fn Memory.new(protocol: Protocol) -> Memory {
-  Memory { settings: protocol.settings.map(each => each.start) }
+  Memory {
+    settings: protocol.settings.map(each => each.start),
+    streaming: protocol.first_stream.map(stream => Streaming(stream, 0)),
+  }
 }
 
 // Does its own part of some verbs, and returns the waits that they ended.
 fn Memory.obey(edit self, verbs: [Verb]) -> List<EndedWait> {
-  if verbs.has(:cancel) { @waits.cancel() } else { [] }
+  if not verbs.has(:cancel) { return [] }
+  @streaming = none
+  @waits.cancel()
+}
+
+// Returns the stream's reading, if one is due. It doesn't have its ending yet.
+pub fn Memory.take_reading(edit self, edit device: Device, bench: Bench, now: Int) -> List<u8>? {
+  edit streaming = @streaming else return none
+  if not streaming.take_due(now) { return none }
+  streaming.stream.reading.fill(edit device, @settings, bench)
 }
 
 // Carries out a command, by the first rule that matches it. The command is none if it was too long.
@@ -166,7 +199,10 @@ pub fn Protocol.respond(
       device = changed
       memory.settings = settings
       ended = memory.obey(rule.verbs)
-      if not has_to_wait { return rule.conclude(ended, edit device, edit memory, bench) }
+      if not has_to_wait {
+        return rule.conclude(ended, edit device, edit memory, bench, now)
+      }
+
       deadline = rule.awaiting?.timeout.map(timeout => now + timeout.ms)
       memory.waits.add(Wait { command: bytes, rule: at, deadline })
       return Response { outcome: :waiting, ended }
@@ -204,12 +240,13 @@ pub fn Protocol.end_wait(
   edit memory: Memory,
   bench: Bench,
   due_by: Int,
+  now: Int,
 ) -> Response? {
   if memory.waits.waiting.is_empty() { return none }
   ended = try memory.waits.end_next(device.is_in_awaited_state(bench), due_by)
   rule = @rules[ended.wait.rule]
   if ended.cause is :state_holds {
-    return rule.conclude([ended], edit device, edit memory, bench)
+    return rule.conclude([ended], edit device, edit memory, bench, now)
   }
 
   timeout = rule.awaiting?.timeout else panic("only a rule with a timeout gives a deadline")
@@ -223,6 +260,7 @@ fn Rule.conclude(
   edit device: Device,
   edit memory: Memory,
   bench: Bench,
+  now: Int,
 ) -> Response {
   proved require @awaiting is none or device.is_in_awaited_state(bench)
 
@@ -231,6 +269,7 @@ fn Rule.conclude(
     ended.append(memory.obey(awaiting.verbs))
   }
 
+  if @stream is some(stream) { memory.streaming = Streaming(stream, now) }
   Response { ..answer(:obeyed, @reply, edit device, memory, bench), ended }
 }
 

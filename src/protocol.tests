@@ -86,3 +86,22 @@ expect pump_protocol([
     `on "W" reply "OK" await idle`,
   ),
 ]) fails Mistake { .. }
+
+expect pump_protocol([each(`stream "A" every 1ms`, `on "S" stream "A" every 0.001 s`)]).name
+  == "test"
+
+expect pump_protocol([`stream "A" every 1s`, `stream "B" every 1s`]) fails Mistake {
+  message: "`stream` is given twice",
+}
+
+expect pump_protocol([
+  each(
+    `stream "A"`,
+    `stream "A" every 0s`,
+    `stream "A" every 0.9ms`,
+    `stream "A" every 1e99h`,
+    `stream "{*}" every 1s`,
+    `on "S" stream "A" every -1s`,
+    `on "S" stream "A" every 1s reply "OK"`,
+  ),
+]) fails Mistake { .. }

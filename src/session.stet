@@ -143,7 +143,7 @@ fn Session.wait(edit self, signals: SignalQueue, is_behind: Bool) -> unix.Signal
   // The control socket waits for the ports, so that a fault has struck by the time it's answered.
   if is_behind { return signals.next(1ms) }
 
-  is_busy = @lab.stations.any(station => station.is_busy())
+  is_busy = @lab.stations.any(station => station.is_busy(@lab.now + idle_pause_ms))
   wake_at = @lab.now + if is_busy { 1 } else { idle_pause_ms }
 
   // A wait of under a millisecond returns at once, which would make the loop spin.

@@ -137,9 +137,13 @@ pub fn Station.take_output(edit self) -> List<u8> {
   replace(edit @arrived, [])
 }
 
-// Whether bytes are on their way, or could be at any moment.
-pub fn Station.is_busy(self) -> Bool {
-  @wire.has_input() or @wire.has_output() or not @memory.waits.waiting.is_empty()
+// Whether bytes are on their way, or could be by that time without a command.
+pub fn Station.is_busy(self, by_time: Int) -> Bool {
+  if @down_until is not none { return false }
+  @wire.has_input()
+    or @wire.has_output()
+    or not @memory.waits.waiting.is_empty()
+    or (@memory.streaming is some(streaming) and streaming.due_at <= by_time)
 }
 
 pub fn Station.is_moving_liquid(self, bench: Bench) -> Bool {
@@ -205,6 +209,13 @@ pub fn Station.serve(edit self, bench: Bench, now: Int, edit transcript: Transcr
   }
 
   @end_waits(bench, now, now, edit transcript)
+  @stream(bench, now, edit transcript)
+}
+
+fn Station.stream(edit self, bench: Bench, now: Int, edit transcript: Transcript) {
+  if @down_until is not none or @wire.has_output() { return }
+  reading = @memory.take_reading(edit @device, bench, now) else return
+  @send(:reading, reading, now, edit transcript)
 }
 
 fn Station.answer(edit self, heard: Heard, bench: Bench, now: Int, edit transcript: Transcript) {
@@ -220,7 +231,7 @@ fn Station.answer(edit self, heard: Heard, bench: Bench, now: Int, edit transcri
 }
 
 fn Station.end_waits(edit self, bench: Bench, due_by: Int, now: Int, edit transcript: Transcript) {
-  while @protocol.end_wait(edit @device, edit @memory, bench, due_by) is some(response) {
+  while @protocol.end_wait(edit @device, edit @memory, bench, due_by, now) is some(response) {
     @deliver(response, now, edit transcript)
   }
 }
@@ -238,17 +249,20 @@ fn Station.deliver(edit self, response: Response, now: Int, edit transcript: Tra
 
   reply = response.reply else return
   if @down_until is none {
-    @send(reply, now, edit transcript)
+    @send(:reply, reply, now, edit transcript)
   } else {
     transcript.add(now, @name, "-> nothing (lost {quote(reply)} in the hangup)")
   }
 }
 
-// Sends a reply through whatever faults are in store for it.
-fn Station.send(edit self, reply: [u8], now: Int, edit transcript: Transcript) {
+type Output = reply | reading
+
+// Sends a reply or a reading through whatever faults are in store for it.
+fn Station.send(edit self, kind: Output, reply: [u8], now: Int, edit transcript: Transcript) {
+  (label, latency_ms) = if kind is :reading { (" (reading)", 0) } else { ("", @latency_ms) }
   if @reply_faults.to_drop > 0 {
     @reply_faults.to_drop -= 1
-    transcript.add(now, @name, "-> nothing (dropped {quote(reply)})")
+    transcript.add(now, @name, "-> nothing (dropped {quote(reply)}){label}")
     return
   }
 
@@ -261,8 +275,13 @@ fn Station.send(edit self, reply: [u8], now: Int, edit transcript: Transcript) {
 
   delay_ms = replace(edit @reply_faults.delay_ms, 0)
   if delay_ms > 0 { remarks.add(" (delayed by {seconds(delay_ms)} s)") }
-  transcript.add(now, @name, "-> {quote(sent)}{remarks}")
-  @wire.send(concat([sent, @protocol.reply_end]), now + @latency_ms + delay_ms + 1)
+  transcript.add(
+    now,
+    @name,
+    "-> {quote(sent)}{remarks}{label}",
+    is_routine: kind is :reading and remarks.is_empty(),
+  )
+  @wire.send(concat([sent, @protocol.reply_end]), now + latency_ms + delay_ms + 1)
 }
 
 // Flips the top bit of about a third of the bytes, and of one at least, so that the reply is always

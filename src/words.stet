@@ -1,5 +1,5 @@
 // Reads one line of the scenario language a word at a time.
-import ./units { Amount, Dimension }
+import ./units { Amount, Dimension, Unit }
 
 // Something wrong with a line, in words for the person who wrote it.
 pub data Mistake { message: Text }
@@ -142,17 +142,35 @@ pub fn Words.whole(edit self, low: Int, high: Int) -> Int {
   })
 }
 
-// Takes a number and its unit, with or without a space between them, and returns it in base units.
-pub fn Words.between(edit self, dimension: Dimension, low: Int, high: Int) -> Int {
+data Quantity { number: F64, unit: Unit, text: Text }
+
+// Takes a number and its unit, with or without a space between them.
+fn Words.quantity(edit self, dimension: Dimension) -> Quantity {
   word = @peek() else fail @unexpected(dimension.example)
   (number, size) = units.leading_number(word) else fail @unexpected(dimension.example)
   if size == word.size { _ = @tokens.pop_front() }
   symbol_at = if size == word.size { 0 } else { size }
   unit = @choose(dimension.example, text => dimension.unit(text[symbol_at..]))
-  if unit.amount(number) is some(amount) and low <= amount <= high { return amount }
+  Quantity { number, unit, text: "{word[..size]}{unit.symbol}" }
+}
 
-  range = "{dimension.show(low)} to {dimension.show(high)}"
-  fail Mistake { message: "{word[..size]}{unit.symbol} is outside the range {range}" }
+fn Quantity.between(self, low: Int, high: Int) -> Int {
+  if @unit.amount(@number) is some(amount) and low <= amount <= high { return amount }
+
+  range = "{@unit.dimension.show(low)} to {@unit.dimension.show(high)}"
+  fail Mistake { message: "{@text} is outside the range {range}" }
+}
+
+// Takes a quantity, and returns it in base units.
+pub fn Words.between(edit self, dimension: Dimension, low: Int, high: Int) -> Int {
+  @quantity(dimension).between(low, high)
+}
+
+// Takes a time that's at least a millisecond even before it's rounded.
+pub fn Words.period(edit self) -> Amount {
+  time = @quantity(:time)
+  if time.number * F64(time.unit.scale) >= 1.0 { return time.between(1, units.max_amount) }
+  fail Mistake { message: "{time.text} is less than 1ms" }
 }
 
 pub fn Words.amount(edit self, dimension: Dimension) -> Amount {
