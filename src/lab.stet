@@ -229,6 +229,15 @@ pub fn Lab.note_lag(edit self, real_time: Int) {
   }
 }
 
+// Records the waits that the end of the run has cut short.
+pub fn Lab.note_unfinished_waits(edit self) {
+  for station in @stations {
+    commands = station.waiting_commands()
+    if commands.is_empty() { continue }
+    @transcript.add(@now, station.name, "never ends the wait for {commands.join(", ")}")
+  }
+}
+
 pub fn Lab.run_until(edit self, until: Int) {
   claim @now == max(old @now, until)
   claim have_carried_on(@stations, old @stations, @now - old @now)

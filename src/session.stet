@@ -61,6 +61,7 @@ pub fn run(scenario: Scenario, folder: Path, command: CommandLine?) -> (Lab, End
     save(edit lab, transcript)
   }
 
+  lab.note_unfinished_waits()
   save(edit lab, transcript)
   (lab, ending)
 }

@@ -146,6 +146,11 @@ pub fn Station.is_busy(self, by_time: Int) -> Bool {
     or (@memory.streaming is some(streaming) and streaming.due_at <= by_time)
 }
 
+// The commands that are waiting, as the transcript shows them.
+pub fn Station.waiting_commands(self) -> List<Text> {
+  @memory.waits.waiting.map(wait => quote(wait.command))
+}
+
 pub fn Station.is_moving_liquid(self, bench: Bench) -> Bool {
   @device is :pump(pump) and pump.is_moving_liquid(bench)
 }

@@ -161,3 +161,15 @@ test "`cancel` after a wait ends the later waits, and not the earlier ones" {
   expect replies(edit lab, sics, 3000) == ["S S 51.200", "END"]
   expect ask(edit lab, sics, "SI") == "S S 51.200"
 }
+
+test "the transcript names the waits that are left when the run is judged" {
+  var lab = waiting_lab()
+  say(edit lab, syringe, ["D 1 0"])
+  lab.receive(sics, "S\rT\r", 500)
+  lab.run_on(600_000)
+  lab.note_unfinished_waits()
+  expect lab.take_transcript().lines().last_items(2) == [
+    `    1.001  syringe    -> "DONE 1.000"`,
+    `    1.001  sics       never ends the wait for "S", "T"`,
+  ]
+}
