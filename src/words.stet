@@ -63,14 +63,14 @@ fn read_escape(line: [u8], edit at: Int) -> u8 {
 pub fn quote(bytes: [u8]) -> Text {
   var text = "\""
   for c in bytes {
-    text.add(match c {
-      '\r' => `\r`
-      '\n' => `\n`
-      '\t' => `\t`
-      '"' | '\\' => "\\{Char(c)}"
-      ' '..='~' => "{Char(c)}"
-      else => "\\x{Int(c).hex(2)}"
-    })
+    match c {
+      '\r' => text.add(`\r`)
+      '\n' => text.add(`\n`)
+      '\t' => text.add(`\t`)
+      '"' | '\\' => text.add("\\{Char(c)}")
+      ' '..='~' => text.push(c)  // This mustn't allocate, since every reading is quoted.
+      else => text.add("\\x{Int(c).hex(2)}")
+    }
   }
 
   text + "\""

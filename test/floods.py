@@ -74,6 +74,15 @@ def test_clients_that_flood_ports_and_never_read():
         assert_that_the_scale_is_prompt()
 
 
+def test_streams_that_nobody_reads():
+    names = [f"fast{n}" for n in range(8)]
+    lines = f'protocol chatty for balance\nstream "{"{weight:g:3:64}" * 6}" every 1ms\nend\n'
+    lines += "".join(f"balance {name} under beaker speaks chatty baud 4000000\n" for name in names)
+    with serving(lines):
+        wait_until(lambda: transcript().count("isn't reading") >= len(names))
+        assert_that_the_scale_is_prompt()
+
+
 def test_many_clients_that_flood_the_socket():
     with serving(), flooding(flood_socket, ["read spilled"] * 150) as floods:
         assert_that_the_scale_is_prompt()
