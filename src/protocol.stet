@@ -185,6 +185,17 @@ pub fn Protocol.respond(
     identical(memory, old memory) and (old device is not :pump(_) or identical(device, old device))
   }
 
+  // One that waits has no reply yet, and hasn't started a stream.
+  claim if result.outcome is :waiting {
+    result.reply is none
+      and not device.is_in_awaited_state(bench)
+      and (memory.streaming is none or identical(memory.streaming, old memory.streaming))
+  }
+
+  // Each wait that it ends is gone, and only its own is new.
+  claim result.ended.size + memory.waits.waiting.size
+    == (old memory).waits.waiting.size + if result.outcome is :waiting { 1 } else { 0 }
+
   if command is some(bytes) {
     for at, rule in @rules {
       numbers = rule.pattern.numbers_in(bytes) else continue
@@ -242,6 +253,19 @@ pub fn Protocol.end_wait(
   due_by: Int,
   now: Int,
 ) -> Response? {
+  claim old device is not :pump(_) or identical(device, old device)
+
+  // Each wait that ends is gone, and none comes back.
+  claim if result is some(response) {
+    response.ended.size >= 1
+      and response.ended.size + memory.waits.waiting.size == (old memory).waits.waiting.size
+  }
+
+  // A wait that times out starts no stream, and cancels nothing.
+  claim if not (old device).is_in_awaited_state(bench) and result is some(response) {
+    response.ended.size == 1 and identical(memory.streaming, old memory.streaming)
+  }
+
   if memory.waits.waiting.is_empty() { return none }
   ended = try memory.waits.end_next(device.is_in_awaited_state(bench), due_by)
   rule = @rules[ended.wait.rule]

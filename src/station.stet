@@ -43,6 +43,8 @@ pub type Station {
 }
   // No command is on its way to an instrument that's hung up.
   claim @down_until is none or not @wire.has_input()
+  // Nor does it say anything, even if a wait ends or a reading falls due.
+  claim @down_until is none or (not @wire.has_output() and @arrived.is_empty())
 
 // Whether a pump has gone on as it was set, in the `ms` milliseconds since it was `was`. This is
 // only asked of one that had no command on its way.
@@ -218,6 +220,11 @@ pub fn Station.serve(edit self, bench: Bench, now: Int, edit transcript: Transcr
 }
 
 fn Station.stream(edit self, bench: Bench, now: Int, edit transcript: Transcript) {
+  // A reading never joins anything on the line, so a reply waits behind one at most.
+  claim if (old self).wire.has_output() or (old self).connection() is none {
+    identical(self, old self)
+  }
+
   if @down_until is not none or @wire.has_output() { return }
   reading = @memory.take_reading(edit @device, bench, now) else return
   @send(:reading, reading, now, edit transcript)
@@ -264,6 +271,8 @@ type Output = reply | reading
 
 // Sends a reply or a reading through whatever faults are in store for it.
 fn Station.send(edit self, kind: Output, reply: [u8], now: Int, edit transcript: Transcript) {
+  proved require @down_until is none
+
   (label, latency_ms) = if kind is :reading { (" (reading)", 0) } else { ("", @latency_ms) }
   if @reply_faults.to_drop > 0 {
     @reply_faults.to_drop -= 1

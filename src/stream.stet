@@ -13,6 +13,13 @@ pub fn Streaming.new(stream: Stream, now: Int) -> Streaming { Streaming { stream
 
 // Returns whether a reading is due, and if so counts it as taken.
 pub fn Streaming.take_due(edit self, now: Int) -> Bool {
+  claim result == (now >= old @due_at) and (result or @due_at == old @due_at)
+
+  // All the readings that were due have become this one, and the next keeps to the stream's times.
+  claim if result {
+    now < @due_at <= now + @stream.period_ms and (@due_at - old @due_at) % @stream.period_ms == 0
+  }
+
   if now < @due_at { return false }
   @due_at = now + @stream.period_ms - (now - @due_at) % @stream.period_ms
   true
