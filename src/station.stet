@@ -144,7 +144,7 @@ pub fn Station.is_busy(self, by_time: Int) -> Bool {
   if @down_until is not none { return false }
   @wire.has_input()
     or @wire.has_output()
-    or not @memory.waits.waiting.is_empty()
+    or @has_waits()
     or (@memory.streaming is some(streaming) and streaming.due_at <= by_time)
 }
 
@@ -208,16 +208,18 @@ pub fn Station.serve(edit self, bench: Bench, now: Int, edit transcript: Transcr
   @wire.speak(now, edit @arrived)
 
   // A wait's time isn't up until the commands of its last millisecond have had their chance to end
-  // it.
-  @end_waits(bench, now - 1, now, edit transcript)
+  // it. The tests before these calls keep a quiet instrument's millisecond cheap.
+  if @has_waits() { @end_waits(bench, now - 1, now, edit transcript) }
   for heard in @wire.listen(now, @protocol.command_ends) {
     @answer(heard, bench, now, edit transcript)
     @end_waits(bench, now - 1, now, edit transcript)
   }
 
-  @end_waits(bench, now, now, edit transcript)
-  @stream(bench, now, edit transcript)
+  if @has_waits() { @end_waits(bench, now, now, edit transcript) }
+  if @memory.streaming is not none { @stream(bench, now, edit transcript) }
 }
+
+fn Station.has_waits(self) -> Bool { not @memory.waits.waiting.is_empty() }
 
 fn Station.stream(edit self, bench: Bench, now: Int, edit transcript: Transcript) {
   // A reading never joins anything on the line, so a reply waits behind one at most.
