@@ -185,6 +185,11 @@ pub fn Protocol.respond(
     identical(memory, old memory) and (old device is not :pump(_) or identical(device, old device))
   }
 
+  // Nor does it change a sensor, unless its reply draws some noise.
+  claim if result.outcome is :refused | :unknown and result.reply is none {
+    identical(device, old device)
+  }
+
   // One that waits has no reply yet, and hasn't started a stream.
   claim if result.outcome is :waiting {
     result.reply is none
@@ -305,6 +310,7 @@ fn answer(
   bench: Bench,
 ) -> Response {
   claim result.outcome == outcome and (old device is not :pump(_) or identical(device, old device))
+  claim result.reply is not none or identical(device, old device)
 
   if template is some(reply) {
     Response { outcome, reply: reply.fill(edit device, memory.settings, bench) }
