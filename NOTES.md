@@ -2,7 +2,10 @@
 
 ## Open questions
 
-None.
+- **Should rule 12 reach into the terminal?** It doesn't. Readings that nobody reads pile up there, as
+  replies do, and a full terminal can cut one short, so that what comes next is joined to it.
+- **Should streams be limited, so that rule 5 holds for every bench?** They aren't. Hundreds that each
+  fill the fastest line, read or not, make a bench too large to keep up. README.md has the numbers.
 
 ## Rules that must always hold
 
@@ -52,7 +55,7 @@ None.
 - The control software shares the bench's output, has no input, and leaves no process behind.
 - Terminals start raw. The speed that a client sets is ignored, and a byte takes ten bits each way.
 - Unread replies and readings wait in the terminal, even for the next client. Once it's full, more
-  are lost, even from the middle of one. Rule 12 is about the line, and not the terminal.
+  are lost, even from the middle of one.
 - A client that writes faster than the baud rate waits. An instrument with 4 KB of replies still to
   send takes no commands until it catches up.
 - Empty commands are ignored, case matters, and a command of over 256 bytes is unknown, even to `{*}`.

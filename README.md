@@ -21,7 +21,7 @@ The exit code is 0 for a pass, 1 for a fail, and 2 if the command couldn't do it
 
 DIR is `$LABBENCH_DIR` or `./bench` by default. It has a link for each instrument, such as
 `bench/pump`, and `control.sock`. Afterward only `transcript.txt` is left, with every command, reply,
-fault, overflow and change in a goal. The program finds DIR in `$LABBENCH_DIR`.
+reading, fault, overflow and change in a goal. The program finds DIR in `$LABBENCH_DIR`.
 
 A run ends when the program exits, at `finish`, at the `limit`, or at Ctrl-C. A program that's still
 running gets SIGTERM and two more seconds with the instruments. Then the bench runs on, faster than
@@ -32,7 +32,7 @@ For each goal that's missed, the report quotes the transcript where it was lost.
 bench's own process was held up, since commands sent then may be dated late.
 
 **Discard waiting input when you open a port,** with `tcflush(fd, TCIFLUSH)` or the like. Unlike a real
-port, it keeps the replies that its last client didn't read.
+port, it keeps the replies and readings that no client has read.
 
 The bench ignores exclusive mode (TIOCEXCL). It lifts it before each reply and about every 10 ms, so
 a port never stays locked after its client has gone, but nothing stops two clients from sharing one.
@@ -188,21 +188,28 @@ that has been read. None says that the program never panics.
 | A pump counts at its rate, and never past its dose, which only ends by itself once all is counted. Unless it's jammed, its stroke is its `delivers` share of that count. | What each command does to a pump, and giving it the scenario's tube and numbers, are only tested. |
 | In each millisecond every pump makes its stroke, connected or not. A disconnected pump keeps its pace and direction for as long as the lab runs. A fault on a line changes neither the liquid nor any device. | A `jam` still stops the liquid, as it should. Closing the real terminal is only tested. |
 | Volumes, masses and shares are measured exactly from that one bench. | Absorbance, giving each cue its own measure, and all that an instrument reads and replies, are only tested. |
-| A line carries its bytes in order, none before its time. Over any stretch, it delivers no more of a reply than the scenario's baud rate pays for, apart from one byte that was already under way. | That a command gets a reply, and writing it to the terminal, are only tested. |
+| A line carries its bytes in order, none before its time. Over any stretch, it delivers no more replies and readings than the scenario's baud rate pays for, apart from one byte that was already under way. | That a command gets a reply, and writing it to the terminal, are only tested. |
 | `run` exits with 0 only if every goal of the scenario holds at the end, and each `always` goal held in every millisecond and after every spill. No pump's next stroke would then change any volume. | Reading the goals, running on until the bench is at rest, and the report's text are only tested. |
 | A run that's judged exits with 0 just when the rule in bold above holds. | Finding out how the control software ended is only tested. So is that a pump at rest isn't taken for a moving one. |
 | A waiting `when` with `=` is due just if the values that it has been shown reached or crossed its range. | Reading the cue, showing it each change to the bench, and firing it are only tested. |
-| A command that's refused or unknown leaves a pump as it was. | Which commands those are is only tested, and so is the same rule for a spectrometer. |
+| A command that's refused or unknown leaves a pump, and any instrument's settings, waits and stream, as they were. | Which commands those are is only tested, and so is the same rule for a balance or a spectrometer that replies. |
+| An instrument has at most 16 waits, and one that ends is gone from them, so it can't end again. The step that does a rule's later verbs, reply and stream is only taken while its state holds. A wait never times out while its state holds, or changes a pump as it ends. | What `stable` means, ending a wait on time, and the order of the replies are only tested. |
+| A stream takes no reading while its line has anything to send, and those that fell due meanwhile become one. An instrument that's hung up sends nothing. | That readings do come, and that each is put on the line whole, are only tested. |
 
 Only tested, besides that:
 - The instruments' readings, against a plain model of three pumps in a ring, with faults. When cues
   fire, and in what order, against a plain list that remembers every value of their measures.
+- All that a pump says, byte by byte, against a plain model of waits, streams, `cancel` and faults.
+  Settings, `{*}` and padding have examples.
 - All that touches the system: the terminals and links, hangups, the socket and the control software.
   The scripts in test/ drive the built program through real terminals, with up to 300 instruments.
 - That no client leaves a port locked. test/exclusive.py tries several ways to behave and to end.
 - That nothing is dated before it was written. test/held_up.py stops the bench's process to see.
 - That no client stalls the others. test/floods.py floods 8 ports, or the socket from 150 clients,
-  and expects 95% of another port's replies to be under 0.1 s late, and all of them under 1 s.
+  or leaves 8 full-speed streams unread, and expects 95% of another port's replies to be under 0.1 s
+  late, and all of them under 1 s. Streams take processor time, read or not: an optimized build kept
+  up with 300 that each sent a short reading every millisecond, and with 100 that each filled a
+  4,000,000 baud line, but not with 300 of those.
 - That live cues which fall due together make no reply more than 0.1 s late. test/bursts.py tries
   each kind of burst on a bench of 5 dyes and 300 instruments, and needs one try in five to be on
   time, since the machine may be busy. A spill takes longer with more liquids and goals: an
