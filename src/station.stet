@@ -222,6 +222,9 @@ pub fn Station.serve(edit self, bench: Bench, now: Int, edit transcript: Transcr
 fn Station.has_waits(self) -> Bool { not @memory.waits.waiting.is_empty() }
 
 fn Station.stream(edit self, bench: Bench, now: Int, edit transcript: Transcript) {
+  claim @has_carried_on(old self, 0) and @has_kept_to_baud(old self, 0)
+  claim @wire.has_input() == (old self).wire.has_input()
+
   // A reading never joins anything on the line, so a reply waits behind one at most.
   claim if (old self).wire.has_output() or (old self).connection() is none {
     identical(self, old self)
@@ -245,6 +248,9 @@ fn Station.answer(edit self, heard: Heard, bench: Bench, now: Int, edit transcri
 }
 
 fn Station.end_waits(edit self, bench: Bench, due_by: Int, now: Int, edit transcript: Transcript) {
+  claim @has_carried_on(old self, 0) and @has_kept_to_baud(old self, 0)
+  claim @wire.has_input() == (old self).wire.has_input()
+
   while @protocol.end_wait(edit @device, edit @memory, bench, due_by, now) is some(response) {
     @deliver(response, now, edit transcript)
   }
