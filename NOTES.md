@@ -2,10 +2,10 @@
 
 ## Open questions
 
-- **Should rule 12 reach into the terminal?** It doesn't. Readings that nobody reads pile up there, as
-  replies do, and a full terminal can cut one short, so that what comes next is joined to it.
-- **Should streams be limited, so that rule 5 holds for every bench?** They aren't. Hundreds that each
-  fill the fastest line, read or not, make a bench too large to keep up. README.md has the numbers.
+- **What should a pour do if the second vessel hasn't room?** The ticket says that all of it ends up
+  there, but rule 1 forbids that. So all of it mixes in, and the excess overflows onto the floor, as
+  it does from a pump, and counts as `spilled`. The other choice is to pour only what fits, which
+  would never spill, but would quietly pour less than the cue says.
 
 ## Rules that must always hold
 
@@ -19,7 +19,8 @@
 5. A client that stops reading, even from a stream, or floods a port or the control socket, never
    stalls another port or the bench. On a bench of the size that README.md gives, however many live
    cues fall due together, and however many actions each has, they make no other port's reply more
-   than 0.1 s late. On any bench, they still fire in their own millisecond, in order.
+   than 0.1 s late. On any bench, they still fire in their own millisecond, in order. Streams have no
+   limit, so a bench with too many to keep up may answer late. README.md has the numbers.
 6. Replies and readings never arrive faster than the line's baud rate allows, by the bench's clock.
 7. During a run, an instrument's link leads to its own live terminal, or nowhere. Opening it never
    makes a file.
@@ -29,6 +30,10 @@
     setting it, the port opens at once, and otherwise within 0.1 s of being closed.
 11. Every wait ends at most once, and its reply, verbs and stream never come before its state holds.
 12. A stream never builds a backlog: a reply waits behind one reading at most, and never mixes with it.
+    This is about the line. A full terminal may cut output short, as a real port does when it overruns.
+13. A pour takes each liquid in the proportion that the first vessel holds it, in whole picoliters. All
+    that it takes goes into the second vessel, and nothing is spilled unless that one overflows.
+14. A pour does nothing to an instrument itself: a running pump keeps running, and a tare stays.
 
 ## Other rules
 
@@ -45,9 +50,11 @@
 - Of the limit and a `finish`, the earlier one ends the run, and `finish` wins a tie. The software's
   exit and the limit are each noticed within about 10 ms, and the exit wins if they're seen together.
 - Cues that fall due together fire in the order that they were given. A `when` with `=` stays due
-  if an earlier cue's spill takes its measure back. Any other `when` has to hold at its turn.
-- A `when` looks at its measure once all the pumps have moved, and after each spill. An empty place
-  has a share and an absorbance of 0, so its first drop or its last can cross a range.
+  if an earlier cue's spill or pour takes its measure back. Any other `when` has to hold at its turn.
+- A `when` or a goal looks at its measure once all the pumps have moved, and after each spill or pour,
+  even between the actions of one cue. A pour and its overflow are one change. An empty place has a
+  share and an absorbance of 0, so its first drop or its last can cross a range.
+- A pour that overflows still gets `ok` on the socket. The floor isn't a vessel, so a pour can't name it.
 - The transcript and the report leave out the middle of a live cue's number if it's over 100 bytes.
 - Cues still fire in the aftermath, but it ends when the bench is at rest, and doesn't wait for them.
 - Commands that were written before the run ended reach their instruments in the aftermath. It's
