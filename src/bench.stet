@@ -221,6 +221,17 @@ pub fn Bench.spill(edit self, vessel: Int, volume: Amount) {
   _ = @contents.pour(vessel, floor, volume)
 }
 
+// Tips `volume` out of one vessel into another, or all that there is. It mixes in before any excess
+// overflows. Returns whether some did.
+pub fn Bench.pour(edit self, from: Int, into: Int, volume: Amount) -> Bool {
+  require from != into and from != floor and into != floor
+  claim @contents.supplied() == (old @contents).supplied()
+  claim @layout == old @layout
+
+  _ = @contents.pour(from, into, volume)
+  @contents.pour(into, floor, excess(@contents, @layout, into)) > 0
+}
+
 // The mass of the first `count` liquids in a place, in millionths of a nanogram.
 pub spec fn Bench.scaled_mass(self, place: Int, count: Int) -> Int {
   range_list(0, count).sum(at => {

@@ -34,7 +34,32 @@ test "a full vessel overflows onto the floor" {
   expect bench.measure(:volume(floor)) == 1 * ml
 }
 
-type Step = drive(u16, Bool) | spill(u16)
+// How much water and how much dye a place holds.
+fn mixture(bench: Bench, place: Int) -> (Int, Int) {
+  (bench.measure(:liquid(water, place)), bench.measure(:liquid(dye, place)))
+}
+
+test "a pour takes a mixture in proportion, or all that there is, and passes by the tube" {
+  var bench = dye_bench(2 * ml)
+  expect not bench.pour(stock, beaker, 30 * ml)
+  expect not bench.pour(beaker, stock, 10 * ml)
+  expect mixture(bench, beaker) == (16 * ml, 24 * ml)
+  expect not bench.pour(beaker, stock, 0)
+  expect mixture(bench, stock) == (4 * ml, 76 * ml)
+  bench.spill(stock, 40 * ml)
+  expect not bench.pour(beaker, stock, 1000 * ml)
+  expect mixture(bench, stock) == (18 * ml, 62 * ml)
+  expect mixture(bench, each(beaker, feed)) == (0, 0)
+}
+
+test "a pour that doesn't fit mixes in, and then overflows" {
+  var bench = dye_bench()
+  expect bench.pour(stock, beaker, 80 * ml)
+  expect mixture(bench, stock) == (0, 20 * ml)
+  expect mixture(bench, each(beaker, floor)) == (10 * ml, 40 * ml)
+}
+
+type Step = drive(u16, Bool) | spill(u16) | fill(u16) | pour_back(u16)
 
 test "liquid is conserved, and nothing holds more than fits" (tube: u8, steps: List<Step>) {
   microliter = ml / 1000
@@ -43,6 +68,8 @@ test "liquid is conserved, and nothing holds more than fits" (tube: u8, steps: L
     match step {
       :drive(volume, is_reversed) => _ = bench.drive(feed, Int(volume) * microliter, is_reversed)
       :spill(volume) => bench.spill(beaker, Int(volume) * microliter)
+      :fill(volume) => _ = bench.pour(stock, beaker, Int(volume) * microliter)
+      :pour_back(volume) => _ = bench.pour(beaker, stock, Int(volume) * microliter)
     }
 
     everywhere = [floor, stock, beaker, feed]
