@@ -93,6 +93,7 @@ A tube needs a `volume` before a share or an absorbance can be measured in it, e
 | `jam PUMP [for TIME]`, `unjam PUMP` | The pump turns and counts, but moves nothing |
 | `offset SENSOR AMOUNT` | A balance or a spectrometer reads that much too high |
 | `spill VESSEL VOLUME` | Tips liquid onto the floor |
+| `pour VOLUME from VESSEL into VESSEL` | Moves that much of the mixture to another vessel, at once and with no tube. VOLUME may be zero or `all`, and a vessel with less gives all that it has. It mixes in, and then what doesn't fit overflows |
 | `finish` | Ends the run |
 
 **The control socket** takes a request on each line, and answers `ok`, `ok VALUE` or `error WHY`. A

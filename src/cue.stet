@@ -4,7 +4,7 @@ import ./condition { Condition }
 import ./layout
 import ./scenario { Scenario }
 import ./units { Amount }
-import ./words { Words }
+import ./words { Mistake, Words }
 
 // A fault with no duration lasts until it's undone.
 pub type LineFault =
@@ -20,6 +20,7 @@ pub type Action =
   | line(station: Int, fault: LineFault)
   | device(station: Int, fault: DeviceFault)
   | spill(vessel: Int, volume: Amount)
+  | pour(from: Int, into: Int, volume: Amount)
   | finish
 
 pub type Trigger = at(ms: Amount) | when(Condition)
@@ -59,7 +60,18 @@ pub fn read_cue(edit words: Words, scenario: Scenario) -> Cue {
   Cue { text, trigger, actions }
 }
 
-type Verb = garble | drop | delay | hangup | reconnect | jam | unjam | offset | spill | finish
+type Verb =
+  | garble
+  | drop
+  | delay
+  | hangup
+  | reconnect
+  | jam
+  | unjam
+  | offset
+  | spill
+  | pour
+  | finish
 
 fn read_action(edit words: Words, scenario: Scenario) -> Action {
   wanted = "one of {Verb.all.map(verb => verb.name).join(", ")}"
@@ -73,6 +85,7 @@ fn read_action(edit words: Words, scenario: Scenario) -> Action {
     :unjam => :device(read_pump(edit words, scenario), :unjam)
     :offset => read_offset(edit words, scenario)
     :spill => :spill(layout.read_vessel(edit words, scenario.layout), words.amount(:volume))
+    :pour => read_pour(edit words, scenario)
     :finish => :finish
   }
 }
@@ -100,6 +113,21 @@ fn read_offset(edit words: Words, scenario: Scenario) -> Action {
   })
 
   :device(station, :offset(words.between(dimension, -units.max_amount, units.max_amount)))
+}
+
+// pour VOLUME from VESSEL into VESSEL
+fn read_pour(edit words: Words, scenario: Scenario) -> Action {
+  // No bench holds more than the largest amount, so that empties any vessel.
+  volume = if words.accept("all") { units.max_amount } else { words.amount(:volume) }
+  words.need("from")
+  from = layout.read_vessel(edit words, scenario.layout)
+  words.need("into")
+  into = layout.read_vessel(edit words, scenario.layout)
+  if from == into {
+    fail Mistake { message: "{scenario.layout.places[from].name} can't be poured into itself" }
+  }
+
+  :pour(from, into, volume)
 }
 
 fn read_count(edit words: Words) -> Size {

@@ -157,7 +157,7 @@ fn Lab.apply(edit self, action: Action) {
   claim @bench.contents.supplied() == (old @bench).contents.supplied()
   claim have_carried_on(@stations, old @stations, 0)
   claim have_kept_to_baud(@stations, old @stations, 0)
-  claim action is :spill(_, _) or identical(@bench, old @bench)
+  claim action is :spill(_, _) | :pour(_, _, _) or identical(@bench, old @bench)
 
   // A fault on a line leaves the liquid and every device as they were.
   claim if action is :line(_, _) {
@@ -175,6 +175,14 @@ fn Lab.apply(edit self, action: Action) {
       @bench.spill(vessel, volume)
       watch_goals(edit @watches, @bench, @now, edit @transcript)
       for place in [vessel, bench.floor] { @waiting_cues.look_at(@bench, place) }
+    }
+    :pour(from, into, volume) => {
+      if @bench.pour(from, into, volume) {
+        @transcript.add(@now, "pour", "makes {@bench.layout.places[into].name} overflow")
+      }
+
+      watch_goals(edit @watches, @bench, @now, edit @transcript)
+      for place in [from, into, bench.floor] { @waiting_cues.look_at(@bench, place) }
     }
     :finish => @finished_at = @finished_at else @now
   }
