@@ -35,11 +35,20 @@ table Watched   | words: Str                      | unit: Str {
 type Comparison = exactly | about | at_least | below
 type Tenths = Int where 0 <= it <= 10
 type Vessel = stock | beaker
-type Spills = List<Vessel> where it.size <= 3
+type Move = spill(Vessel) | pour(from: Vessel)
+type Moves = List<Move> where it.size <= 3
 type Trigger = at(Tenths) | when(Watched, Comparison, Tenths)
-type Step = give(Trigger, Spills) | stroke(is_reversed: Bool)
+type Step = give(Trigger, Moves) | stroke(is_reversed: Bool)
 
-fn line_for(trigger: Trigger, spills: Spills) -> Text {
+fn action_for(move: Move) -> Text {
+  match move {
+    :spill(vessel) => "spill {vessel.name} 0.15mL"
+    :pour(:stock) => "pour 0.45mL from stock into beaker"
+    :pour(:beaker) => "pour all from beaker into stock"
+  }
+}
+
+fn line_for(trigger: Trigger, moves: Moves) -> Text {
   start = match trigger {
     :at(ms) => "at {ms}ms"
     :when(watched, comparison, tenths) => {
@@ -53,7 +62,7 @@ fn line_for(trigger: Trigger, spills: Spills) -> Text {
     }
   }
 
-  "{start} {spills.map(vessel => "spill {vessel.name} 0.15mL and ").join("")}unjam pump"
+  "{start} {moves.map(move => "{action_for(move)} and ").join("")}unjam pump"
 }
 
 data Waiting { cue: Cue, values: List<Int> = [] }
@@ -90,16 +99,17 @@ fn Model.fire(edit self) {
     @fired.push((@now, due.text))
     for action in due.actions {
       if action is :spill(vessel, volume) { @bench.spill(vessel, volume) }
+      if action is :pour(from, into, volume) { _ = @bench.pour(from, into, volume) }
       @remember()
     }
   }
 }
 
 test "each cue fires just when it should, whatever moves its measure" (
-  given: List<(Trigger, Spills)>,
+  given: List<(Trigger, Moves)>,
   steps: List<Step>,
 ) {
-  lines = given.map(((trigger, spills)) => line_for(trigger, spills))
+  lines = given.map(((trigger, moves)) => line_for(trigger, moves))
   loaded = scenario.parse(small_bench + lines.join("\n"))
   var lab = Lab(loaded)
   var model = Model {
@@ -111,8 +121,8 @@ test "each cue fires just when it should, whatever moves its measure" (
 
   for step in steps {
     match step {
-      :give(trigger, spills) => {
-        line = line_for(trigger, spills)
+      :give(trigger, moves) => {
+        line = line_for(trigger, moves)
         expect request.answer(line, loaded, edit lab) == "ok"
         var words = Words(line)
         model.waiting.push(Waiting { cue: cue.read_cue(edit words, loaded) })

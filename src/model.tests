@@ -47,19 +47,36 @@ fn Vessel.draw(edit self, wanted: F64) -> Vessel {
   drawn
 }
 
+fn Model.transfer(edit self, from: Int, to: Int, wanted: F64) {
+  drawn = @vessels[from].draw(wanted)
+  edit target = @vessels[to]
+  target = Vessel { water: target.water + drawn.water, dye: target.dye + drawn.dye }
+  if target.volume() > 10.0 { _ = target.draw(target.volume() - 10.0) }
+}
+
 fn Model.tick(edit self) {
-  for n, motor in @motors {
+  for n, motor in copy @motors {
     if not motor.is_running or motor.is_jammed { continue }
     (from, to) = if motor.is_reversed { ((n + 1) % 3, n) } else { (n, (n + 1) % 3) }
-    drawn = @vessels[from].draw(0.08 * F64(n + 1))
-    edit target = @vessels[to]
-    target = Vessel { water: target.water + drawn.water, dye: target.dye + drawn.dye }
-    if target.volume() > 10.0 { _ = target.draw(target.volume() - 10.0) }
+    @transfer(from, to, 0.08 * F64(n + 1))
   }
 }
 
 type Which = Int where 0 <= it <= 2
-type Event = run | stop | forward | reverse | jam | unjam | hangup | reconnect | spill
+
+type Event =
+  | run
+  | stop
+  | forward
+  | reverse
+  | jam
+  | unjam
+  | hangup
+  | reconnect
+  | spill
+  | pour
+  | empty
+
 type Pause = Int where 0 <= it <= 40
 type Steps = List<(Event, Which, Pause)> where it.size <= 20
 
@@ -72,6 +89,19 @@ fn Model.apply(edit self, event: Event, n: Which) {
     :jam | :unjam => motor.is_jammed = event is :jam
     :hangup | :reconnect => motor.is_hung_up = event is :hangup
     :spill => _ = @vessels[n].draw(1.0)
+    :pour => @transfer(n, (n + 2) % 3, 3.0)
+    :empty => @transfer(n, (n + 1) % 3, @vessels[n].volume())
+  }
+}
+
+// What's sent to the control socket, unless the event is a command for the pump.
+fn request_for(event: Event, n: Which) -> Text? {
+  match event {
+    :run | :stop | :forward | :reverse => none
+    :jam | :unjam | :hangup | :reconnect => "{event.name} p{n}"
+    :spill => "spill v{n} 1mL"
+    :pour => "pour 3mL from v{n} into v{(n + 2) % 3}"
+    :empty => "pour all from v{n} into v{(n + 1) % 3}"
   }
 }
 
@@ -86,7 +116,9 @@ fn reading(edit lab: Lab, station: Int) -> F64? {
   (try reply.split(' ').get(1)).to_float()
 }
 
-test "balances and spectrometers show what the pumps did, through any faults" (steps: Steps) {
+test "balances and spectrometers show what the pumps did, through any faults and pours" (
+  steps: Steps,
+) {
   loaded = scenario.parse(ring_scenario())
   var lab = Lab(loaded)
   var model = Model {
@@ -108,10 +140,7 @@ test "balances and spectrometers show what the pumps did, through any faults" (s
     }
 
     pass_time(edit lab, edit model, 1)
-    if event is :jam | :unjam | :hangup | :reconnect | :spill {
-      line = if event is :spill { "spill v{n} 1mL" } else { "{event.name} p{n}" }
-      expect request.answer(line, loaded, edit lab) == "ok"
-    }
+    if request_for(event, n) is some(line) { expect request.answer(line, loaded, edit lab) == "ok" }
 
     model.apply(event, n)
     pass_time(edit lab, edit model, pause)

@@ -72,6 +72,7 @@ CONDITIONS = {
 ACTIONS = {
     "spills": lambda n: f"spill {['left', 'right'][n % 2]} 0.1uL",
     "long numbers": lambda n: f"spill {['left', 'right'][n % 2]} 0.1{'0' * 21_000}uL",
+    "pours": lambda n: ["pour 2uL from left into cup", "pour 2uL from right into cup", "pour all from cup into left"][n % 3],
     "hangups": lambda n: f"{['hangup', 'reconnect'][n % 2]} spare{n // 2 % 300}",
     "other faults": lambda n: ["garble spec", "drop spec 2", "delay pump 1s", "jam pump", "offset spec 1AU"][n % 5],
 }
@@ -96,6 +97,16 @@ def test_all_the_cues_that_must_be_able_to_wait_fire_promptly_and_in_order():
         cues = watchers(condition, action) + timers
         accepted, report = assert_that_a_burst_stalls_nothing(f"{action} and {condition}", CROWDED, cues, 1)
         assert accepted == cues and fired(report) == [f"{cue} (at 1.000 s)" for cue in timers]
+
+
+def test_cues_that_pour():
+    # Most of the pours overflow the cup, and the goal is won and lost in each three.
+    lines = CROWDED + "vessel cup 1uL\ngoal volume of cup = 0mL\n"
+    for count, size, trigger, due in [(1000, 3, "at 1s ", 1), (8, 1800, "", 0)]:
+        pours = cues_of(count, size, "pours", lambda _: trigger)
+        cues = watchers("absorbance", "pours") + pours
+        accepted, report = assert_that_a_burst_stalls_nothing(f"{trigger}{size} pours", lines, cues, due)
+        assert accepted == cues and [line.rpartition(" (at ")[0] for line in fired(report)] == pours
 
 
 def test_cues_with_very_long_numbers():

@@ -82,4 +82,28 @@ def test_many_clients_at_once_beside_one_that_never_reads():
         assert send("read", "spilled") == (0, "2 mL\n")
 
 
+def test_a_pour_leaves_a_tare_and_a_running_pump():
+    with serving("vessel waste 1L"):
+        pump, scale = Port("pump"), Port("scale")
+        assert scale.ask("TARE") == "OK" and pump.ask("RATE 0.0001") == "OK" and pump.ask("RUN") == "OK"
+        assert send("pour all from beaker into waste") == (0, "")
+        assert send("read water in waste") == (0, "20 mL\n")
+        wait_until(lambda: scale.ask("READ?") == "ST -20.000 g")
+        assert pump.ask("STATUS?").startswith("RUN FWD") and pump.ask("STOP") == "OK"
+        assert send("pour 1mL from waste into waste") == (2, "labbench: waste can't be poured into itself\n")
+
+
+def test_many_clients_pour_at_once():
+    def pour_a_little(n):
+        with connect() as client, client.makefile() as answers:
+            for _ in range(25):
+                client.sendall([b"pour 30uL from stock into beaker\n", b"pour 10uL from beaker into waste\n"][n % 2])
+                assert answers.readline() == "ok\n"
+
+    with serving("vessel waste 1L"), concurrent.futures.ThreadPoolExecutor(8) as pool:
+        list(pool.map(pour_a_little, range(8)))
+        for place, volume in [("stock", 97), ("beaker", 22), ("waste", 1), ("floor", 0)]:
+            assert send("read volume of", place) == (0, f"{volume} mL\n")
+
+
 run_tests(globals())
