@@ -228,6 +228,25 @@ pub fn Bench.pour(edit self, from: Int, into: Int, volume: Amount) -> Bool {
   claim @contents.supplied() == (old @contents).supplied()
   claim @layout == old @layout
 
+  spec was = old @contents
+  spec poured = min(volume, was.at(from))
+  spec spilled = max(was.at(into) + poured - (old @layout).places[into].capacity, 0)
+
+  // All that leaves the first vessel goes into the second, apart from what it has no room for.
+  claim @contents.at(from) == was.at(from) - poured
+  claim @contents.at(into) == was.at(into) + poured - spilled
+  claim @contents.at(floor) == was.at(floor) + spilled and result == (spilled > 0)
+
+  // No liquid reaches or leaves any other place, and none reaches the floor while there's room.
+  claim every liquid, spread in @contents.liquids {
+    every place in 0..@layout.places.size {
+      place == from
+        or place == into
+        or (place == floor and result)
+        or spread.at(place) == was.liquids[liquid].at(place)
+    }
+  }
+
   _ = @contents.pour(from, into, volume)
   @contents.pour(into, floor, excess(@contents, @layout, into)) > 0
 }

@@ -168,6 +168,15 @@ fn Lab.apply(edit self, action: Action) {
       }
   }
 
+  // A pour moves its volume between the vessels that it names, and does nothing to any instrument.
+  claim if action is :pour(from, into, volume) {
+    was = old @bench.contents
+    identical(@stations, old @stations)
+      and @bench.contents.at(from) == max(was.at(from) - volume, 0)
+      and @bench.contents.at(into)
+        == min(was.at(into) + min(volume, was.at(from)), @bench.layout.places[into].capacity)
+  }
+
   match action {
     :line(station, fault) => @stations[station].disturb_line(fault, @now)
     :device(station, fault) => @stations[station].disturb_device(fault, @now)
