@@ -237,6 +237,9 @@ pub fn Bench.pour(edit self, from: Int, into: Int, volume: Amount) -> Bool {
   claim @contents.at(into) == was.at(into) + poured - spilled
   claim @contents.at(floor) == was.at(floor) + spilled and result == (spilled > 0)
 
+  // It takes each liquid in the proportion that the first vessel holds it.
+  claim @contents.is_drawn_evenly(was, from)
+
   // No liquid reaches or leaves any other place, and none reaches the floor while there's room.
   claim every liquid, spread in @contents.liquids {
     every place in 0..@layout.places.size {

@@ -52,6 +52,21 @@ pub fn Contents.volume(self, place: Int) -> Int {
   @liquids.sum(liquid => liquid.amounts[place])
 }
 
+// Whether `part` is within `slack` of the exact fraction `held / total` of what's `poured`.
+pub spec fn is_in_proportion(part: Int, poured: Int, held: Int, total: Int, slack: Int) -> Bool {
+  -slack * total <= part * total - poured * held <= slack * total
+}
+
+// Whether each liquid has made up the same share of what left a place as of what was there.
+// Rounding may put each one out by a picoliter for every liquid on the bench.
+pub spec fn Contents.is_drawn_evenly(self, was: Contents, from: Int) -> Bool {
+  @liquids.size == was.liquids.size and every at, liquid in @liquids {
+    held = was.liquids[at].at(from)
+    poured = was.at(from) - @at(from)
+    is_in_proportion(held - liquid.at(from), poured, held, was.at(from), @liquids.size)
+  }
+}
+
 // Moves `wanted` of the mixture at one place to another, or all of it if there's less. Returns the
 // volume that moved.
 pub fn Contents.pour(edit self, from: Int, to: Int, wanted: Int) -> Int {
@@ -65,9 +80,11 @@ pub fn Contents.pour(edit self, from: Int, to: Int, wanted: Int) -> Int {
 
   claim @liquids.size == old @liquids.size
   claim every at, liquid in @liquids { liquid.is_shifted((old @liquids)[at], from, to) }
+  claim @is_drawn_evenly(old self, from)
 
   spec was = @liquids
   var unseen = @volume(from)
+  spec total = unseen
   moved = min(wanted, unseen)
   var left = moved
   for at, edit liquid in @liquids {
@@ -75,11 +92,26 @@ pub fn Contents.pour(edit self, from: Int, to: Int, wanted: Int) -> Int {
     invariant unseen == was[at..].sum(each => each.at(from))
     invariant @at(from) == (old self).at(from) - (moved - left)
     invariant @at(to) == (old self).at(to) + (moved - left)
+    invariant is_in_proportion(left, moved, unseen, total, at)
+    invariant every done in 0..at {
+      had = was[done].at(from)
+      is_in_proportion(had - @liquids[done].at(from), moved, had, total, was.size)
+    }
 
-    if left == 0 { break }
+    if left == 0 {
+      prove every rest in at..was.size {
+        is_in_proportion(0, moved, was[rest].at(from), total, was.size)
+      } by {
+        none_is_owed(moved, was[rest].at(from), unseen, total, at, was.size)
+      }
+
+      break
+    }
+
     held = liquid.amounts[from]
     @dither = @dither +% golden_step
     part = fair_part(left, held, unseen, @dither)
+    proof rounding_adds_up(part, left, held, unseen, moved, total, at, was.size)
     liquid.shift(from, to, part)
     left -= part
     unseen -= held
@@ -97,7 +129,63 @@ fn fair_part(poured: Int, held: Int, total: Int, dither: u32) -> Int {
   require 0 < poured <= total and 0 <= held <= total
   claim 0 <= result <= min(poured, held)
   claim poured - result <= total - held
+  claim is_in_proportion(result, poured, held, total, 1)
 
   nudge = (i128(total) * i128(dither)) >> 32
   Int((i128(poured) * i128(held) + nudge) / i128(total))
+}
+
+// A part that's fair for what's left of a pour is nearly fair for the whole pour, and so is the
+// rest.
+proof fn rounding_adds_up(
+  part: Int,
+  left: Int,
+  held: Int,
+  unseen: Int,
+  moved: Int,
+  total: Int,
+  done: Int,
+  count: Int,
+) {
+  require 0 <= held <= unseen and 0 < unseen and 0 <= total and 0 <= done < count
+  require is_in_proportion(left, moved, unseen, total, done)
+  require is_in_proportion(part, left, held, unseen, 1)
+  claim is_in_proportion(part, moved, held, total, count)
+  claim is_in_proportion(left - part, moved, unseen - held, total, done + 1)
+
+  drift = left * total - moved * unseen
+  rounding = part * unseen - left * held
+  error = part * total - moved * held
+  prove unseen * error == held * drift + rounding * total
+  prove unseen * (drift - error) == (unseen - held) * drift - rounding * total
+  stays_small(error, drift, rounding, held, unseen, total, done)
+  stays_small(drift - error, drift, -rounding, unseen - held, unseen, total, done)
+  mul_monotonic(done + 1, count, total)
+}
+
+proof fn stays_small(
+  error: Int,
+  drift: Int,
+  rounding: Int,
+  held: Int,
+  unseen: Int,
+  total: Int,
+  done: Int,
+) {
+  require 0 <= held <= unseen and 0 < unseen and 0 <= total and 0 <= done
+  require -done * total <= drift <= done * total and -unseen <= rounding <= unseen
+  require unseen * error == held * drift + rounding * total
+  claim -(done + 1) * total <= error <= (done + 1) * total
+
+  prove -unseen * done * total <= held * drift <= unseen * done * total
+  prove -unseen * total <= rounding * total <= unseen * total
+}
+
+proof fn none_is_owed(moved: Int, held: Int, unseen: Int, total: Int, done: Int, count: Int) {
+  require 0 <= held <= unseen and 0 <= moved and 0 <= total and done <= count
+  require is_in_proportion(0, moved, unseen, total, done)
+  claim is_in_proportion(0, moved, held, total, count)
+
+  mul_monotonic(held, unseen, moved)
+  mul_monotonic(done, count, total)
 }
