@@ -92,6 +92,8 @@ pub fn Contents.pour(edit self, from: Int, to: Int, wanted: Int) -> Int {
     invariant unseen == was[at..].sum(each => each.at(from))
     invariant @at(from) == (old self).at(from) - (moved - left)
     invariant @at(to) == (old self).at(to) + (moved - left)
+
+    // Each liquid's rounding puts what's left out by a picoliter at most.
     invariant is_in_proportion(left, moved, unseen, total, at)
     invariant every done in 0..at {
       had = was[done].at(from)
@@ -156,11 +158,10 @@ proof fn rounding_adds_up(
   drift = left * total - moved * unseen
   rounding = part * unseen - left * held
   error = part * total - moved * held
-  prove unseen * error == held * drift + rounding * total
-  prove unseen * (drift - error) == (unseen - held) * drift - rounding * total
+
+  // This liquid and those after it share the drift so far, and each side gets one more rounding.
   stays_small(error, drift, rounding, held, unseen, total, done)
   stays_small(drift - error, drift, -rounding, unseen - held, unseen, total, done)
-  mul_monotonic(done + 1, count, total)
 }
 
 proof fn stays_small(
@@ -176,16 +177,10 @@ proof fn stays_small(
   require -done * total <= drift <= done * total and -unseen <= rounding <= unseen
   require unseen * error == held * drift + rounding * total
   claim -(done + 1) * total <= error <= (done + 1) * total
-
-  prove -unseen * done * total <= held * drift <= unseen * done * total
-  prove -unseen * total <= rounding * total <= unseen * total
 }
 
 proof fn none_is_owed(moved: Int, held: Int, unseen: Int, total: Int, done: Int, count: Int) {
   require 0 <= held <= unseen and 0 <= moved and 0 <= total and done <= count
   require is_in_proportion(0, moved, unseen, total, done)
   claim is_in_proportion(0, moved, held, total, count)
-
-  mul_monotonic(held, unseen, moved)
-  mul_monotonic(done, count, total)
 }
