@@ -186,11 +186,12 @@ that has been read. None says that the program never panics.
 | The bench starts with each liquid where the scenario put it, and always has just that much of each. | Reading the scenario is only tested. |
 | No vessel or tube ever holds more than its capacity. | That it starts that way is checked at run time. Refusing a scenario that overfills one is only tested. |
 | A pump's stroke takes its volume from the source, or all that's there, fills the tube, and delivers the rest to the target. Only a full target spills, and no other place changes. | This is about volumes. The proportions in which a mixture moves are only tested. |
+| A pour takes its volume from the first vessel, or all that's there, and the second gains all of it that fits. Only the rest is spilled, and no other place and no instrument changes. Each liquid leaves in the proportion that the first vessel held it, to within a picoliter for every liquid on the bench. | Reading the action, `all` included, the mixture that overflows, and how the readings settle afterward are only tested. |
 | A pump counts at its rate, and never past its dose, which only ends by itself once all is counted. Unless it's jammed, its stroke is its `delivers` share of that count. | What each command does to a pump, and giving it the scenario's tube and numbers, are only tested. |
 | In each millisecond every pump makes its stroke, connected or not. A disconnected pump keeps its pace and direction for as long as the lab runs. A fault on a line changes neither the liquid nor any device. | A `jam` still stops the liquid, as it should. Closing the real terminal is only tested. |
 | Volumes, masses and shares are measured exactly from that one bench. | Absorbance, giving each cue its own measure, and all that an instrument reads and replies, are only tested. |
 | A line carries its bytes in order, none before its time. Over any stretch, it delivers no more replies and readings than the scenario's baud rate pays for, apart from one byte that was already under way. | That a command gets a reply, and writing it to the terminal, are only tested. |
-| `run` exits with 0 only if every goal of the scenario holds at the end, and each `always` goal held in every millisecond and after every spill. No pump's next stroke would then change any volume. | Reading the goals, running on until the bench is at rest, and the report's text are only tested. |
+| `run` exits with 0 only if every goal of the scenario holds at the end, and each `always` goal held in every millisecond and after every spill or pour. No pump's next stroke would then change any volume. | Reading the goals, running on until the bench is at rest, and the report's text are only tested. |
 | A run that's judged exits with 0 just when the rule in bold above holds. | Finding out how the control software ended is only tested. So is that a pump at rest isn't taken for a moving one. |
 | A waiting `when` with `=` is due just if the values that it has been shown reached or crossed its range. | Reading the cue, showing it each change to the bench, and firing it are only tested. |
 | A command that's refused or unknown leaves a pump, and any instrument's settings, waits and stream, as they were. | Which commands those are is only tested, and so is the same rule for a balance or a spectrometer that replies. |
@@ -198,8 +199,8 @@ that has been read. None says that the program never panics.
 | A stream takes no reading while its line has anything to send, and those that fell due meanwhile become one. An instrument that's hung up sends nothing. | That readings do come, and that each is put on the line whole, are only tested. |
 
 Only tested, besides that:
-- The instruments' readings, against a plain model of three pumps in a ring, with faults. When cues
-  fire, and in what order, against a plain list that remembers every value of their measures.
+- The instruments' readings, against a plain model of three pumps in a ring, with faults and pours.
+  When cues fire, and in what order, against a plain list that remembers every value of their measures.
 - All that a pump says, byte by byte, against a plain model of waits, streams, `cancel` and faults.
   Settings, `{*}` and padding have examples.
 - All that touches the system: the terminals and links, hangups, the socket and the control software.
@@ -213,5 +214,5 @@ Only tested, besides that:
   4,000,000 baud line, but not with 300 of those.
 - That live cues which fall due together make no reply more than 0.1 s late. test/bursts.py tries
   each kind of burst on a bench of 5 dyes and 300 instruments, and needs one try in five to be on
-  time, since the machine may be busy. A spill takes longer with more liquids and goals: an
-  optimized build stayed within the 0.1 s with 20 dyes, and didn't with 100.
+  time, since the machine may be busy. A spill or a pour takes longer with more liquids and goals:
+  an optimized build stayed within the 0.1 s with 20 dyes, and didn't with 100.
