@@ -178,24 +178,27 @@ of range, the whole command is refused, and changes nothing.
 
 ## What's proved, and what's tested
 
-The proofs are about calls that return, and about the bench's own clock. They start from a scenario
-that has been read. None says that the program never panics.
+The proofs are about the simulated bench, by its own clock. None says that the program never crashes.
+They all rely on these jobs, which are only tested:
+- Reading the scenario and the socket's requests.
+- Firing each cue at its time, and carrying out each of its actions once.
+- Working out an absorbance, and all that an instrument reads and replies.
 
 | Proved | Where the proof stops |
 |-|-|
-| The bench starts with each liquid where the scenario put it, and always has just that much of each. | Reading the scenario is only tested. |
-| No vessel or tube ever holds more than its capacity. | That it starts that way is checked at run time. Refusing a scenario that overfills one is only tested. |
-| A pump's stroke takes its volume from the source, or all that's there, fills the tube, and delivers the rest to the target. Only a full target spills, and no other place changes. | This is about volumes. The proportions in which a mixture moves are only tested. |
-| A pour takes its volume from the first vessel, or all that's there, and the second gains all of it that fits. Only the rest is spilled, and no other place and no instrument changes. Each liquid leaves in the proportion that the first vessel held it, to within a picoliter for every liquid on the bench. | Reading the action, `all` included, the mixture that overflows, and how the readings settle afterward are only tested. |
-| A pump counts at its rate, and never past its dose, which only ends by itself once all is counted. Unless it's jammed, its stroke is its `delivers` share of that count. | What each command does to a pump, and giving it the scenario's tube and numbers, are only tested. |
-| In each millisecond every pump makes its stroke, connected or not. A disconnected pump keeps its pace and direction for as long as the lab runs. A fault on a line changes neither the liquid nor any device. | A `jam` still stops the liquid, as it should. Closing the real terminal is only tested. |
-| Volumes, masses and shares are measured exactly from that one bench. | Absorbance, giving each cue its own measure, and all that an instrument reads and replies, are only tested. |
-| A line carries its bytes in order, none before its time. Over any stretch, it delivers no more replies and readings than the scenario's baud rate pays for, apart from one byte that was already under way. | That a command gets a reply, and writing it to the terminal, are only tested. |
-| `run` exits with 0 only if every goal of the scenario holds at the end, and each `always` goal held in every millisecond and after every spill or pour. No pump's next stroke would then change any volume. | Reading the goals, running on until the bench is at rest, and the report's text are only tested. |
-| A run that's judged exits with 0 just when the rule in bold above holds. | Finding out how the control software ended is only tested. So is that a pump at rest isn't taken for a moving one. |
-| A waiting `when` with `=` is due just if the values that it has been shown reached or crossed its range. | Reading the cue, showing it each change to the bench, and firing it are only tested. |
-| A command that's refused or unknown leaves a pump, and any instrument's settings, waits and stream, as they were. | Which commands those are is only tested, and so is the same rule for a balance or a spectrometer that replies. |
-| An instrument has at most 16 waits, and one that ends is gone from them, so it can't end again. The step that does a rule's later verbs, reply and stream is only taken while its state holds. A wait never times out while its state holds, or changes a pump as it ends. | What `stable` means, ending a wait on time, and the order of the replies are only tested. |
+| The bench starts with each liquid where the scenario put it, and always has just that much of each. | |
+| No vessel or tube ever holds more than its capacity. | That it starts that way is checked at run time. |
+| Each millisecond, a pump's stroke takes its volume from the source, or all that's there, fills the tube, and delivers the rest to the target. Only a full target spills, and no other place changes. | This is about volumes. The proportions in which a mixture moves are only tested. |
+| A pour takes its volume from the first vessel, or all that's there. The second overflows only by what it has no room for, and no other vessel, tube or instrument changes. Each liquid leaves in the proportion that the first vessel held it, to within N picoliters on a bench of N liquids. | Which mixture overflows is only tested. |
+| A pump counts at its rate, and never past its dose. A dose only ends by itself once all of it is counted. Unless the pump is jammed, its stroke is its `delivers` share of that count. | What each command does to a pump, and giving it the scenario's tube and numbers, are only tested. |
+| In each millisecond every pump makes its stroke, connected or not, one pump after another. A disconnected pump keeps its pace and direction for as long as the bench runs. A fault on a line, as it strikes, changes no liquid, pump or sensor. | A jammed pump's stroke moves nothing. That only `jam` jams a pump is only tested. |
+| Volumes, masses and shares all come from that one bench. A volume is exact, a mass is rounded down to a nanogram, and a share is rounded down to 0.001 ppm. | So a smaller share counts as 0%, even in a goal. |
+| Over any stretch of time, a line delivers no more bytes of replies and readings than its baud rate allows, apart from one that was already under way. Its queue passes bytes on in order, and none early. | Putting the right bytes in that queue, with their `latency` or `delay`, and taking them to the terminal, are only tested. |
+| `run` exits with 0 only if every goal of the scenario holds at the end, and each `always` goal held in every millisecond, once the pumps had moved. No pump's next stroke would then change any volume. | Goals are also looked at after every spill or pour, but that a loss within one millisecond fails the run is only tested. So are the moment at which the run ends, running on until the bench is at rest, and the report's text. |
+| A run that's judged exits with 0 if it passes by the rule in bold under "Commands", and never otherwise. | Finding out how the control software ended is only tested. So is that a pump at rest isn't taken for a moving one. |
+| A waiting `when` with `=` is due once the values that it has seen have reached or crossed its range, and not before. | That it sees its own measure, after every change to the bench, is only tested. |
+| A command that's refused or unknown leaves a pump, and any instrument's settings, waits and stream, as they were. | Which commands those are is only tested. So is that one which gets a reply leaves a tare, a blank and a wavelength alone. |
+| An instrument has at most 16 waits, and none ends twice. A rule only goes on past its `await` while the state holds. A wait never times out while its state holds, or changes a pump as it ends. | What `stable` means, ending a wait on time, what the rule then does, and the order of the replies are only tested. |
 | A stream takes no reading while its line has anything to send, and those that fell due meanwhile become one. An instrument that's hung up sends nothing. | That readings do come, and that each is put on the line whole, are only tested. |
 
 Only tested, besides that:
