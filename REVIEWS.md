@@ -110,3 +110,100 @@ could hurt a user.
 No page rules on these smaller things:
 - A rate of 1.005 or 2.675 is reported to two places as 1.00 or 2.67, and a setting as 1.01 or 2.68.
 - `V10E1` is unknown to the rule `on "V{dose:uL}E{k}"`, since a command's number may have an exponent.
+
+## 2027-01-06, of afb023d
+
+A second review of the same code, where the first didn't look: pumped mixtures, tubes with a volume,
+command sets, and what a client can do to its terminal. These went right:
+- 3,000 scenarios with extreme numbers or stray characters, with no panic. 2,000 settings that end
+  in a half, against exact decimals. The example, with 24 seeds.
+- Control software behind a wrapper script, or with a child in the background. `nohup`, SIGKILL of
+  the bench, and 60 signals while it was busy.
+- A request written during a flood and a hold-up, and 200,000 from a client that reads no answer.
+  A flood at 4,000,000 baud against 1,000 rules, and a port piped into itself.
+- A folder whose path is too long for a socket, a transcript that's a link or is emptied in mid-run,
+  and a full or non-blocking output.
+
+### Bugs, worst first
+
+**1. A tube that isn't full delivers as soon as its source runs dry.**
+
+    liquid dye
+    vessel stock 10mL holds 1mL dye
+    vessel beaker 50mL
+    tube feed from stock to beaker volume 5mL
+    pump pump on feed
+    goal dye in beaker = 1mL
+
+Send `DOSE 2`. README.md says that a tube fills before it delivers, in "The physics" and again in its
+table of what's proved. Even counting air, 2 mL can't cross an empty 5 mL tube. So the beaker should
+stay empty, and the run should fail. But the beaker got the whole 1 mL, and the run passed.
+`DOSE 1.1` delivered 0.1 mL. With 10 mL in the stock, `DOSE 2` rightly delivered nothing. So a routine
+that chases a sample with too little air passes here, and would leave it in the tube in a lab.
+
+**2. A pump separates a mixture, so a perfect dose fails.**
+
+    liquid water
+    liquid red
+    liquid blue
+    vessel stock 30mL holds 10mL water and 10mL red and 10mL blue
+    vessel beaker 50mL
+    tube feed from stock to beaker
+    pump pump on feed max 1mL/min
+    goal red in beaker = 1mL
+
+Send `DOSE 3`. The beaker should get 1 mL of each, within the 0.001 uL that README.md allows for
+rounding. The run failed with 0.999983507 mL of red, which is 16 times as far off. It failed at 5 and
+10mL/min too. It passed with the first two lines swapped, or with a `pour` of 3 mL.
+
+The error grows as the pump slows. With `max 1uL/min`, `DOSE 0.003` gave 1.7% too little red. With
+`max 3uL/h`, it gave 1.309 uL of red and 0.618 uL of blue, in place of 1 uL each. At that rate, a
+stock of just 20 mL of water and 10 mL of red gave 7% too little red.
+
+**3. A command is lost if its client flushes the port after `tcdrain`.** Take the bench of
+test/harness.py, with `goal spilled = 0mL`. The software sends each command like this:
+
+    tcflush(fd, TCIOFLUSH); write(fd, command); tcdrain(fd)
+
+It sends `RUN`, waits 0.1 s, and sends `STOP` and then `STATUS?`. On a serial port, a command has gone
+once `tcdrain` returns, and NOTES.md says that commands written before the run ends reach their
+instruments. So the pump should stop. But 50 runs of 50 failed, with no `STOP` in the transcript. With
+TCIFLUSH, all 50 passed. README.md advises a flush "or the like" on opening a port: with a write,
+`tcdrain`, close, open and TCIOFLUSH, one trial lost 169 commands of 200, and another none of 50.
+This may be a limit of pseudo-terminals, but no page warns of it.
+
+**4. A spectrometer with `settle 0ms` reads and blanks at the previous wavelength.** Put one with
+`settle 0ms noise 0AU`, at 630nm, in a pure dye that `absorbs 10AU at 630nm`, and give it these rules:
+
+    on "A{wavelength:nm}" reply "{absorbance:AU:3}"
+    on "Z{wavelength:nm}" do blank reply "OK"
+    on "R" reply "{stable:ST:US} {absorbance:AU:3}"
+
+A rule sets its numbers before it does its verbs and replies, and this instrument takes no time to
+settle. So `A400`, `A630`, `A400` should give 0.000, 10.000, 0.000. They gave 10.000, 0.000, 10.000.
+Then `Z630` and `R` should give `ST 0.000`, and gave `ST 10.000`.
+
+### For the owner to decide
+
+README.md or NOTES.md allows each of these, or doesn't rule on it. I saw each one, and each could
+hurt a user.
+- **A terminal's modes go on working after its client has closed it.** After
+  `stty -F bench/pump sane 9600` and `echo RUN > bench/pump`, the pump kept answering its own echoed
+  replies, with no client there. A later `STOP` was heard as `ERR COMMANDSTOP`, and 3 runs of 20
+  spilled 70 mL. After a client called `tcflow(fd, TCOOFF)` and exited, the next one's write hung.
+- **A 7-bit client never sees a `garble`.** With ISTRIP set, it read a perfect `ST 50.000 g`, while the
+  transcript said that the reply was garbled. Asking for 7 bits with parity failed with EINVAL.
+- **`goal share of dye in beaker = 1ppm` is met with no dye at all,** since the allowance is 1 ppm.
+- **The report may not show where a dose overshot.** With `goal dye in beaker = 0.5mL`, `RATE 47` and
+  `DOSE 1` stepped over the range. The transcript had no line for that, and the report said "It never
+  held" and quoted only the balance's last readings.
+- **A primed tube gives no delay.** With 5 mL of water in a 5 mL tube, `DOSE 1` of dye put 0.094 mL of
+  dye in the beaker, since a tube mixes at once, as a vessel does.
+- **A run passes though its fault never struck.** With `at 5s hangup pump`, software that was done
+  sooner passed, and only the report's `unused` line tells of it.
+
+Smaller things:
+- A flag's text can't have a colon, even as `\x3a`, so a pump's prompt can't be `>` or `:` by its
+  state. `{running:>:\x3a}` is refused with "a pump has no number called `running`".
+- Two weights in one reply get different noise, as in `50.004 g 50002 mg`.
+- A run whose software can't be started still empties the last run's transcript.
