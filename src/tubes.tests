@@ -1,7 +1,8 @@
 // How a tube's slug of liquid moves along it.
+import ./bench { Bench }
 import ./driving { pump, say }
 import ./lab { Lab }
-import ./samples { beaker, feed, ml }
+import ./samples { beaker, feed, ml, stock }
 import ./scenario
 
 test "a sample only arrives once it has crossed its tube" {
@@ -26,4 +27,69 @@ test "a sample only arrives once it has crossed its tube" {
   expect lab.bench.measure(:volume(beaker)) == arrived
   expect lab.bench.measure(:volume(feed)) == (in_stock + in_tube) * ml - arrived
   expect not lab.is_moving_liquid()
+}
+
+// A plain model, in which a tube is a row of cells. Each holds a milliliter of liquid or of air.
+type Cell = liquid | air
+
+// Draws a cell in at the start of the row, and returns the one that's pushed out.
+fn draw_in(edit row: List<Cell>, drawn: Cell) -> Cell {
+  if drawn is :liquid and row.find(:liquid) is some(slug) and slug > 0 {
+    return replace(edit row[slug - 1], drawn)
+  }
+
+  row.insert(0, drawn)
+  row.remove(row.size - 1)
+}
+
+type Cells = Int where 0 <= it <= 6
+
+// 0 is the tube's `from` vessel, and 1 is its `to`.
+type End = Int where 0 <= it <= 1
+
+// A step is made in one stroke, or in 2, 4 or 8.
+type Halvings = Int where 0 <= it <= 3
+
+type Step = draw(End, Cells, Halvings) | top_up(End, Cells) | empty(End)
+
+test "liquid leaves a tube just when its slug has reached that end" (
+  slug: Cells,
+  room: Cells,
+  in_stock: Cells,
+  steps: List<Step>,
+) {
+  loaded = scenario.parse("""
+    liquid dye
+    vessel stock 10L holds {in_stock}mL dye
+    vessel beaker 10L
+    tube feed from stock to beaker volume {slug + room}mL holds {slug}mL dye
+    vessel carboy 9L holds 9L dye
+    """)
+  (vessels, carboy) = ([stock, beaker], 4)
+  var bench = Bench(loaded.layout), held: List<Int> = [in_stock, 0]
+  var row = List.filled(slug, Cell.liquid) + List.filled(room, Cell.air)
+  for step in steps {
+    match step {
+      :draw(end, cells, halvings) => {
+        strokes = 1 << halvings
+        for _ in 0..strokes { _ = bench.drive(feed, cells * ml / strokes, end == 1) }
+        if end == 1 { row.reverse() }
+        for _ in 0..cells {
+          drawn: Cell = if held[end] > 0 { :liquid } else { :air }
+          if drawn is :liquid { held[end] -= 1 }
+          if draw_in(edit row, drawn) is :liquid { held[1 - end] += 1 }
+        }
+
+        if end == 1 { row.reverse() }
+      }
+      :top_up(end, cells) => {
+        _ = bench.pour(carboy, vessels[end], cells * ml)
+        held[end] += cells
+      }
+      :empty(end) => bench.spill(vessels[end], replace(edit held[end], 0) * ml)
+    }
+
+    expect vessels.map(vessel => bench.measure(:volume(vessel))) == held.map(cells => cells * ml)
+    expect bench.measure(:volume(feed)) == row.count(cell => cell is :liquid) * ml
+  }
 }
