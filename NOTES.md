@@ -34,6 +34,7 @@
 13. A pour takes each liquid in the proportion that the first vessel holds it, in whole picoliters. All
     that it takes goes into the second vessel, and nothing is spilled unless that one overflows.
 14. A pour does nothing to an instrument itself: a running pump keeps running, and a tare stays.
+15. No liquid leaves a tube until its slug has reached that end.
 
 ## Other rules
 
@@ -87,8 +88,8 @@
   What's written to an old one meanwhile is lost, and the control socket waits.
 - A new `garble`, `drop`, `delay`, `hangup`, `jam` or `offset` replaces the last of its kind on that
   instrument. Garbling flips the top bit of some bytes, and spares the line ending.
-- A running pump that has liquid to draw counts as moving it, even while it's jammed or if it
-  `delivers 0%`, so leaving one that way fails the run.
+- A running pump that has liquid to draw, or any in its tube, counts as moving it, even while it's
+  jammed or if it `delivers 0%`, so leaving one that way fails the run.
 - A pump starts at its `max` rate. A tube has at most one pump, and nothing flows without one.
 - A tare or a blank takes effect at once, settled or not. A blank applies at every wavelength.
 - A scenario's size isn't limited. A bench holds at most 1,000 L, and a flow is at most 1,000 L/h.

@@ -103,9 +103,16 @@ counts once for every three actions, rounded up. The scenario's own cues don't c
 due at once is never refused. On a bench of up to **20 liquids, 300 instruments and a few goals**, live
 cues that fall due together make no reply more than 0.1 s late. A larger one is allowed, but may be later.
 
-**The physics** advances each millisecond. Liquids mix at once, and their volumes add. A tube fills
-before it delivers, and a full vessel overflows onto the floor. Absorbance follows the Beer-Lambert
-law, where PEAK is that of the undiluted liquid. Readings trail the truth, with Gaussian noise.
+**The physics** advances each millisecond. Liquids mix at once, and their volumes add. A full vessel
+overflows onto the floor. Absorbance follows the Beer-Lambert law, where PEAK is that of the undiluted
+liquid. Readings trail the truth, with Gaussian noise.
+
+A tube's liquid is one mixed slug, with air on either side. So a 1 mL sample in an empty 5 mL tube
+starts to arrive after 5 mL have been pumped, and has all arrived by 6 mL.
+- The slug starts at the end where it entered the empty tube, or for `holds`, at the `from` end.
+- Air that's drawn in moves it along by that volume, in either direction. Only what passes the far end
+  is delivered.
+- Liquid that's drawn in joins it, first replacing the air behind it, and then pushing it along.
 
 ## Command sets
 
@@ -188,13 +195,13 @@ They all rely on these jobs, which are only tested:
 |-|-|
 | The bench starts with each liquid where the scenario put it, and always has just that much of each. | |
 | No vessel or tube ever holds more than its capacity. | That it starts that way is checked at run time. |
-| Each millisecond, a pump's stroke takes its volume from the source, or all that's there, fills the tube, and delivers the rest to the target. Only a full target spills, and no other place changes. | This is about volumes. The proportions in which a mixture moves are only tested. |
+| Each millisecond, a pump's stroke takes its volume from the source, or all that's there and then air. It moves the tube's slug by the rules above, and delivers just what passes the far end. Only a full target spills, and no other place changes. | This is about volumes. The proportions in which a mixture moves are only tested. |
 | A pour takes its volume from the first vessel, or all that's there. The second overflows only by what it has no room for, and no other vessel, tube or instrument changes. Each liquid leaves in the proportion that the first vessel held it, to within N picoliters on a bench of N liquids. | Which mixture overflows is only tested. |
 | A pump counts at its rate, and never past its dose. A dose only ends by itself once all of it is counted. Unless the pump is jammed, its stroke is its `delivers` share of that count. | What each command does to a pump, and giving it the scenario's tube and numbers, are only tested. |
 | In each millisecond every pump makes its stroke, connected or not, one pump after another. A disconnected pump keeps its pace and direction for as long as the bench runs. A fault on a line, as it strikes, changes no liquid, pump or sensor. | A jammed pump's stroke moves nothing. That only `jam` jams a pump is only tested. |
 | Volumes, masses and shares all come from that one bench. A volume is exact, a mass is rounded down to a nanogram, and a share is rounded down to 0.001 ppm. | So a smaller share counts as 0%, even in a goal. |
 | Over any stretch of time, a line delivers no more bytes of replies and readings than its baud rate allows, apart from one that was already under way. Its queue passes bytes on in order, and none early. | Putting the right bytes in that queue, with their `latency` or `delay`, and taking them to the terminal, are only tested. |
-| `run` exits with 0 only if every goal of the scenario holds at the end, and each `always` goal held in every millisecond, once the pumps had moved. No pump's next stroke would then change any volume. | Goals are also looked at after every spill or pour, but that a loss within one millisecond fails the run is only tested. So are the moment at which the run ends, running on until the bench is at rest, and the report's text. |
+| `run` exits with 0 only if every goal of the scenario holds at the end, and each `always` goal held in every millisecond, once the pumps had moved. No pump's next stroke would then change any volume or move any slug. | Goals are also looked at after every spill or pour, but that a loss within one millisecond fails the run is only tested. So are the moment at which the run ends, running on until the bench is at rest, and the report's text. |
 | A run that's judged exits with 0 if it passes by the rule in bold under "Commands", and never otherwise. | Finding out how the control software ended is only tested. So is that a pump at rest isn't taken for a moving one. |
 | A waiting `when` with `=` is due once the values that it has seen have reached or crossed its range, and not before. | That it sees its own measure, after every change to the bench, is only tested. |
 | A command that's refused or unknown leaves a pump, and any instrument's settings, waits and stream, as they were. | Which commands those are is only tested. So is that one which gets a reply leaves a tare, a blank and a wavelength alone. |

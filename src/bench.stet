@@ -67,7 +67,12 @@ pub spec fn Place.declared(self, liquid: Int) -> Int {
   @holds.sum(((held, volume)) => if held == liquid { volume } else { 0 })
 }
 
-pub type Bench { pub readonly layout: Layout, pub readonly contents: Contents }
+pub type Bench {
+  pub readonly layout: Layout,
+  pub readonly contents: Contents,
+  // By place. A tube's liquid is one slug, and this is the air between that and its `from` end.
+  gaps: List<Amount>,
+}
   claim @layout.places.size > floor and @layout.places[floor].kind is :floor
   claim @contents.liquids.size == @layout.liquids.size
   claim every spread in @contents.liquids { spread.amounts.size == @layout.places.size }
@@ -77,11 +82,16 @@ pub type Bench { pub readonly layout: Layout, pub readonly contents: Contents }
   }
   // Only the floor can hold more than its capacity.
   claim every at, place in @layout.places { at == floor or @contents.at(at) <= place.capacity }
+  claim @gaps.size == @layout.places.size
+  // All of a slug is inside its tube.
+  claim every at, place in @layout.places {
+    place.kind is not :tube(_, _) or @gaps[at] + @contents.at(at) <= place.capacity
+  }
 
 // The layout may hold at most `units.max_amount` of liquid in all, and no more than fits.
 pub fn Bench.new(take layout: Layout) -> Bench {
   require layout.places.size > floor and layout.places[floor].kind is :floor
-  claim result.layout == layout
+  claim result.layout == layout and every gap in result.levels().gaps { gap == 0 }
 
   // Each liquid starts out where the scenario put it.
   claim every liquid, spread in result.contents.liquids {
@@ -95,7 +105,8 @@ pub fn Bench.new(take layout: Layout) -> Bench {
     }
   }
 
-  Bench { layout, contents }
+  gaps = List<Amount>.filled(layout.places.size, 0)
+  Bench { layout, contents, gaps }
 }
 
 fn spread_of(layout: Layout, liquid: Int) -> Spread {
@@ -110,33 +121,51 @@ fn spread_of(layout: Layout, liquid: Int) -> Spread {
   Spread.of(amounts) else panic("a scenario with too much liquid is refused")
 }
 
-// The volume in each place.
-pub spec fn Bench.volumes(self) -> [Int] {
-  range_list(0, @layout.places.size).map(place => @contents.at(place))
+// The volume in each place, and for a tube, how far that is from its `from` end.
+pub spec data Levels { volumes: List<Int>, gaps: List<Int> }
+
+pub spec fn Bench.levels(self) -> Levels {
+  places = range_list(0, @layout.places.size)
+  Levels {
+    volumes: places.map(place => @contents.at(place)),
+    gaps: places.map(place => @gaps.get(place) else 0),
+  }
 }
 
-// The volume in each place, once `volume` has been driven through a tube.
+// The levels once `volume` has been driven through a tube.
 pub spec fn Layout.driven(
   self,
-  volumes: [Int],
+  levels: Levels,
   tube: Int,
   volume: Int,
   is_reversed: Bool,
-) -> [Int] {
-  some(:tube(from, to)) = @places.get(tube)?.kind else return volumes
+) -> Levels {
+  some(:tube(from, to)) = @places.get(tube)?.kind else return levels
+  Levels { volumes, gaps } = levels
   (source, target) = if is_reversed { (to, from) } else { (from, to) }
+  (length, held, gap) = (@places[tube].capacity, volumes.get(tube) else 0, gaps.get(tube) else 0)
   drawn = min(volume, volumes.get(source) else 0)
-  in_tube = (volumes.get(tube) else 0) + drawn
-  delivered = min(in_tube, max(in_tube - @places[tube].capacity, 0) + (volume - drawn))
+
+  // How far the front of the slug is from the source's end, before the stroke and after it.
+  old_front = if held == 0 { 0 } else if is_reversed { length - gap } else { gap + held }
+  front = max(old_front, held + drawn) + (volume - drawn)
+  delivered = min(held + drawn, max(front - length, 0))
+  new_gap = if is_reversed { max(length - front, 0) } else { front - held - drawn }
+
   in_target = (volumes.get(target) else 0) + delivered - if source == target { drawn } else { 0 }
   spilled = max(in_target - (@places.get(target)?.capacity else 0), 0)
-  range_list(0, volumes.size).map(place => {
-    volumes[place]
-      - (if place == source { drawn } else { 0 })
-      + (if place == tube { drawn - delivered } else { 0 })
-      + (if place == target { delivered - spilled } else { 0 })
-      + (if place == floor { spilled } else { 0 })
-  })
+  Levels {
+    volumes: range_list(0, volumes.size).map(place => {
+      volumes[place]
+        - (if place == source { drawn } else { 0 })
+        + (if place == tube { drawn - delivered } else { 0 })
+        + (if place == target { delivered - spilled } else { 0 })
+        + (if place == floor { spilled } else { 0 })
+    }),
+    gaps: range_list(0, gaps.size).map(place => {
+      if place == tube and delivered < held + drawn { new_gap } else { gaps[place] }
+    }),
+  }
 }
 
 // Whether a tube draws from `source`, and delivers to somewhere else.
@@ -158,12 +187,32 @@ pub fn Bench.ends(self, tube: Int, is_reversed: Bool) -> (Int, Int) {
   if is_reversed { (to, from) } else { (from, to) }
 }
 
-// Drives a volume through a tube. The tube fills before it delivers, and once the source is dry,
-// air pushes out what's left in it.
+// The air between a tube's slug and the end that it's driven from. In an empty tube, a slug starts
+// at that end.
+fn Bench.air_behind(self, tube: Int, is_reversed: Bool) -> Int {
+  slug = @contents.volume(tube)
+  if slug == 0 { return 0 }
+  if is_reversed { @layout.places[tube].capacity - slug - @gaps[tube] } else { @gaps[tube] }
+}
+
+// The air that has to leave a tube before any liquid does.
+pub spec fn Bench.air_ahead(self, tube: Int, is_reversed: Bool) -> Int {
+  room = @layout.places[tube].capacity - @contents.at(tube)
+  if @contents.at(tube) == 0 {
+    room
+  } else if is_reversed {
+    @gaps[tube]
+  } else {
+    room - @gaps[tube]
+  }
+}
+
+// Drives a volume through a tube: the source's liquid, and then air once that's dry.
 pub fn Bench.drive(edit self, tube: Int, volume: Amount, is_reversed: Bool) -> Flow {
+  require @layout.places[@ends(tube, is_reversed).1].kind is :vessel
   claim @contents.supplied() == (old @contents).supplied()
   claim @layout == old @layout
-  claim @volumes() == @layout.driven((old self).volumes(), tube, volume, is_reversed)
+  claim @levels() == @layout.driven((old self).levels(), tube, volume, is_reversed)
 
   spec was = old @contents
   spec ends = (old self).ends(tube, is_reversed)
@@ -184,13 +233,29 @@ pub fn Bench.drive(edit self, tube: Int, volume: Amount, is_reversed: Bool) -> F
     @contents.at(ends.0) == max(was.at(ends.0) - volume, 0)
   }
 
+  // A tube keeps all its liquid until the air ahead of its slug has gone.
+  claim if volume <= (old self).air_ahead(tube, is_reversed) {
+    @contents.at(tube) == was.at(tube) + min(volume, was.at(ends.0))
+  }
+
   // Nothing is spilled while the target has room.
   claim @contents.at(floor) <= was.at(floor)
     or @contents.at(ends.1) == @layout.places[ends.1].capacity
 
   (source, target) = @ends(tube, is_reversed)
-  air = volume - @contents.pour(source, tube, volume)
-  _ = @contents.pour(tube, target, excess(@contents, @layout, tube) + air)
+  capacity = @layout.places[tube].capacity
+  was_behind = @air_behind(tube, is_reversed)
+  drawn = @contents.pour(source, tube, volume)
+  air = volume - drawn
+
+  // Liquid replaces the air behind the slug before it pushes the slug along.
+  behind = max(was_behind - drawn, 0) + air
+  _ = @contents.pour(tube, target, max(behind + @contents.volume(tube) - capacity, 0))
+  slug = @contents.volume(tube)
+  if slug > 0 {
+    @gaps[tube] = if is_reversed { capacity - slug - behind } else { behind }
+  }
+
   spilled = @contents.pour(target, floor, excess(@contents, @layout, target))
   Flow { drew_air: air > 0, overflowed: spilled > 0 }
 }
@@ -202,7 +267,7 @@ fn excess(contents: Contents, layout: Layout, place: Int) -> Int {
 // Whether driving this tube would move any liquid.
 pub fn Bench.can_flow(self, tube: Int, is_reversed: Bool) -> Bool {
   claim result or every volume: Size {
-    @layout.driven(@volumes(), tube, volume, is_reversed) == @volumes()
+    @layout.driven(@levels(), tube, volume, is_reversed) == @levels()
   }
 
   (source, _) = @ends(tube, is_reversed)
@@ -224,7 +289,7 @@ pub fn Bench.spill(edit self, vessel: Int, volume: Amount) {
 // Tips `volume` out of one vessel into another, or all that there is. It mixes in before any excess
 // overflows. Returns whether some did.
 pub fn Bench.pour(edit self, from: Int, into: Int, volume: Amount) -> Bool {
-  require from != into and from != floor and into != floor
+  require from != into and from != floor and @layout.places[into].kind is :vessel
   claim @contents.supplied() == (old @contents).supplied()
   claim @layout == old @layout
 

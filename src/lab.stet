@@ -88,8 +88,7 @@ pub fn Lab.tick(edit self) {
 
   // Every pump makes its stroke, connected or not, and only a cue can move any other liquid.
   claim @history[..@now] == old @history
-  claim @history[@now].volumes()
-    == pumped(old @stations, @bench.layout, (old @bench).volumes(), @now)
+  claim @history[@now].levels() == pumped(old @stations, @bench.layout, (old @bench).levels(), @now)
   claim @fired_cues.size > old @fired_cues.size or @bench == @history[@now]
 
   @now += 1
@@ -111,13 +110,13 @@ fn run_pumps(
 ) {
   claim bench.contents.supplied() == (old bench).contents.supplied()
   claim bench.layout == (old bench).layout
-  claim bench.volumes() == pumped(old stations, bench.layout, (old bench).volumes(), now)
+  claim bench.levels() == pumped(old stations, bench.layout, (old bench).levels(), now)
   claim have_carried_on(stations, old stations, 1)
   claim have_kept_to_baud(stations, old stations, 0)
 
   for at, edit station in stations {
-    invariant bench.volumes()
-      == pumped((old stations)[..at], bench.layout, (old bench).volumes(), now)
+    invariant bench.levels()
+      == pumped((old stations)[..at], bench.layout, (old bench).levels(), now)
 
     station.work(edit bench, now, edit transcript)
   }
@@ -210,9 +209,9 @@ fn watch_goals(edit watches: List<Watch>, bench: Bench, now: Int, edit transcrip
 
 pub fn Lab.meets_goals(self) -> Bool { @watches.all(watch => watch.is_met(@bench)) }
 
-// Whether the pumps' next strokes would leave every volume as it is.
+// Whether the pumps' next strokes would leave every volume and every slug as it is.
 pub spec fn Lab.is_still(self) -> Bool {
-  pumped(@stations, @bench.layout, @bench.volumes(), @now + 1) == @bench.volumes()
+  pumped(@stations, @bench.layout, @bench.levels(), @now + 1) == @bench.levels()
 }
 
 pub fn Lab.is_moving_liquid(self) -> Bool {

@@ -1,6 +1,6 @@
 // A pump's motor and counter. It knows nothing about its serial line, so it runs until it's told to
 // stop or its dose is done.
-import ./bench { Bench, Flow, Layout }
+import ./bench { Bench, Flow, Layout, Levels }
 import ./units { Amount }
 
 const ms_per_hour = 3_600_000
@@ -69,9 +69,7 @@ pub fn Pump.remaining(self) -> Int {
 
 pub fn Pump.is_moving_liquid(self, bench: Bench) -> Bool {
   // A pump that's said to be at rest really would leave the liquid where it is.
-  claim result or every now: Int {
-    @pumped(bench.layout, bench.volumes(), now) == bench.volumes()
-  }
+  claim result or every now: Int { @pumped(bench.layout, bench.levels(), now) == bench.levels() }
 
   @is_running() and @rate > 0 and bench.can_flow(@tube, @is_reversed)
 }
@@ -93,9 +91,9 @@ pub spec fn Pump.next_stroke(self, now: Int) -> Int {
   (@next_count() * @calibration + @calibration_carry) / 1_000_000_000
 }
 
-// The volume in each place after that stroke.
-pub spec fn Pump.pumped(self, layout: Layout, volumes: [Int], now: Int) -> [Int] {
-  layout.driven(volumes, @tube, @next_stroke(now), @is_reversed)
+// The levels after that stroke.
+pub spec fn Pump.pumped(self, layout: Layout, levels: Levels, now: Int) -> Levels {
+  layout.driven(levels, @tube, @next_stroke(now), @is_reversed)
 }
 
 // Whether this is the pump `was`, after `ms` milliseconds in which it was given no command. It has
@@ -145,7 +143,7 @@ pub fn Pump.tick(edit self, edit bench: Bench, now: Int) -> Flow? {
   claim bench.contents.supplied() == (old bench).contents.supplied()
   claim bench.layout == (old bench).layout
   claim @has_run(old self, 1) and @counted == old @counted + (old self).next_count()
-  claim bench.volumes() == (old self).pumped(bench.layout, (old bench).volumes(), now)
+  claim bench.levels() == (old self).pumped(bench.layout, (old bench).levels(), now)
 
   // Unless it's jammed, it drives its share of all that it counts, and no fraction is lost.
   claim if now >= old @jammed_until {

@@ -1,6 +1,6 @@
 // One instrument at work: its device, its command set and its serial line.
 import random
-import ./bench { Bench, Layout }
+import ./bench { Bench, Layout, Levels }
 import ./cue { DeviceFault, LineFault }
 import ./device { Device, awaited_state }
 import ./protocol { Memory, Protocol, Response, max_command_bytes }
@@ -62,10 +62,10 @@ pub spec fn Station.has_kept_to_baud(self, was: Station, ms: Int) -> Bool {
       <= @wire.baud * ms
 }
 
-// The volume in each place, once each pump has made its next stroke, whatever its line is doing.
-pub spec fn pumped(stations: [Station], layout: Layout, volumes: [Int], now: Int) -> [Int] {
-  last = stations.last() else return volumes
-  before = pumped(stations[..stations.size - 1], layout, volumes, now)
+// The levels once each pump has made its next stroke, whatever its line is doing.
+pub spec fn pumped(stations: [Station], layout: Layout, levels: Levels, now: Int) -> Levels {
+  last = stations.last() else return levels
+  before = pumped(stations[..stations.size - 1], layout, levels, now)
   if last.device is :pump(pump) { pump.pumped(layout, before, now) } else { before }
 }
 
@@ -164,11 +164,11 @@ pub fn Station.is_pump_with_input(self) -> Bool { @device is :pump(_) and @wire.
 pub fn Station.work(edit self, edit bench: Bench, now: Int, edit transcript: Transcript) {
   claim bench.contents.supplied() == (old bench).contents.supplied()
   claim bench.layout == (old bench).layout
-  claim bench.volumes()
+  claim bench.levels()
     == if old @device is :pump(before) {
-      before.pumped(bench.layout, (old bench).volumes(), now)
+      before.pumped(bench.layout, (old bench).levels(), now)
     } else {
-      (old bench).volumes()
+      (old bench).levels()
     }
 
   claim @has_carried_on(old self, 1) and @has_kept_to_baud(old self, 0)
