@@ -1,4 +1,5 @@
 // Pumping never separates a mixture.
+import ./bench { Bench, Layout, Liquid, Place }
 import ./driving { pump, say }
 import ./lab { Lab }
 import ./scenario
@@ -20,4 +21,75 @@ test "a perfect dose of three liquids meets its goals, however slow" {
   say(edit lab, pump, ["DOSE {dose}"])
   lab.run_on(600_000)
   expect lab.meets_goals()
+}
+
+// In picoliters. The smallest leave rounding the least room.
+const volumes = [0, 1, 2, 3, 7, 16_667, 1_000_003, 10_000_000_000, 40_000_000_000_001]
+
+type Volume = Int where 0 <= it <= 8
+type Mixture = List<Volume> where it.size <= 18
+
+// The first vessel is the stock.
+type Vessel = Int where 1 <= it <= 4
+type Period = Int where 1 <= it <= 3
+
+// A tube, whose pump makes a stroke once in each period.
+data Line { from: Vessel, to: Vessel, length: Volume, stroke: Volume, period: Period }
+
+type Lines = List<Line> where it.size <= 6
+
+// The rule allows 0.001 uL. But an error that grows would get there in a long enough run, so this
+// allows only the picoliter to which a measure is rounded.
+fn expect_in_proportion(amounts: [Int], capacities: [Int], lines: [Line], ms: Int) {
+  total = amounts.sum()
+  var layout = Layout { liquids: amounts.map(_ => Liquid { name: "" }) }
+  var stock = Place { name: "", kind: :vessel, capacity: total }
+  for liquid, amount in amounts { stock.holds.push((liquid, amount)) }
+  layout.places.push(stock)
+  for capacity in capacities {
+    layout.places.push(Place { name: "", kind: :vessel, capacity })
+  }
+
+  first_tube = layout.places.size
+  for line in lines {
+    capacity = volumes[line.length]
+    layout.places.push(Place { name: "", kind: :tube(line.from, line.to), capacity })
+  }
+
+  var bench = Bench(layout)
+  for is_reversed in [false, true] {
+    for now in 0..ms {
+      for at, line in lines {
+        if now % line.period == 0 {
+          _ = bench.drive(first_tube + at, volumes[line.stroke], is_reversed)
+        }
+      }
+    }
+
+    for place in 0..bench.layout.places.size {
+      for liquid, amount in amounts {
+        due = F64(bench.measure(:volume(place))) * F64(amount) / F64(total)
+        expect (F64(bench.measure(:liquid(liquid, place))) - due).abs() < 1.0
+      }
+    }
+  }
+}
+
+test "a mixture stays in proportion everywhere, whatever the plumbing and the pumps" (
+  others: Mixture,
+  capacities: [Volume; 3],
+  lines: Lines,
+) {
+  amounts = [10_000_000_000] + others.map(at => volumes[at]) + [20_000_000_000]
+  expect_in_proportion(amounts, capacities.map(at => volumes[at]), lines, 500)
+}
+
+test "two pumps that take turns at a junction don't sort its picoliters" {
+  lines = [
+    Line { from: 1, to: 2, length: 0, stroke: 1, period: 1 },
+    Line { from: 2, to: 3, length: 1, stroke: 1, period: 3 },
+    Line { from: 2, to: 4, length: 0, stroke: 5, period: 1 },
+  ]
+  amounts = List.filled(each(3, 20), 10_000_000_000)
+  expect_in_proportion(amounts, [1, 1_000_000, 7], lines, 100_000)
 }
