@@ -2,6 +2,10 @@
 
 ## Open questions
 
+- **Should a liquid's amount be shown more finely than a picoliter?** Rule 16 can't hold in whole
+  picoliters: two slow pumps that take turns at a nearly empty vessel would sort them. So the bench
+  keeps fractions, which it conserves exactly, and each measure rounds to the nearest picoliter. Three
+  thirds of 1 mL then show as 0.333333333 mL each, and don't quite add up.
 - **What should a pour do if the second vessel hasn't room?** The ticket says that all of it ends up
   there, but rule 1 forbids that. So all of it mixes in, and the excess overflows onto the floor, as
   it does from a pump, and counts as `spilled`. The other choice is to pour only what fits, which
@@ -31,10 +35,13 @@
 11. Every wait ends at most once, and its reply, verbs and stream never come before its state holds.
 12. A stream never builds a backlog: a reply waits behind one reading at most, and never mixes with it.
     This is about the line. A full terminal may cut output short, as a real port does when it overruns.
-13. A pour takes each liquid in the proportion that the first vessel holds it, in whole picoliters. All
-    that it takes goes into the second vessel, and nothing is spilled unless that one overflows.
+13. A pour takes each liquid in the proportion that the first vessel holds it, in whole picoliters
+    unless pumping has left fractions of one there. All that it takes goes into the second vessel, and
+    nothing is spilled unless that one overflows.
 14. A pour does nothing to an instrument itself: a running pump keeps running, and a tare stays.
 15. No liquid leaves a tube until its slug has reached that end.
+16. Pumping never separates a mixture. When one unchanging mixture is pumped, each liquid stays within
+    0.001 uL of its true proportion wherever it goes, whatever other pumps do.
 
 ## Other rules
 
@@ -93,7 +100,7 @@
 - A pump starts at its `max` rate. A tube has at most one pump, and nothing flows without one.
 - A tare or a blank takes effect at once, settled or not. A blank applies at every wavelength.
 - A scenario's size isn't limited. A bench holds at most 1,000 L, and a flow is at most 1,000 L/h.
-  Volumes are exact to a picoliter.
+  A place's volume is exact to a picoliter.
 - If the bench's process is held up, it catches up afterward, even if the run has ended meanwhile.
   Cues fire at their own times, and replies and readings may come in a burst. A bench that's too
   large to keep up with real time answers later and later.

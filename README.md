@@ -78,7 +78,8 @@ tolerance, as in `dye in beaker = 5mL +- 0.1mL`. The measures are `LIQUID in PLA
 A goal has to hold at the end, or with `always`, throughout. An `at` or a `when` fires once.
 A `when` with `=` fires as soon as its measure is within its range, or has passed from one side of it
 to the other since the cue was given. Passing over a goal's range doesn't meet the goal.
-Mixing rounds to whole picoliters, so an `=` without `+-` allows **0.001 uL, 0.001 mg, 1 ppm or
+A liquid is measured to the nearest picoliter, so less than half of one counts as none.
+Because of such rounding, an `=` without `+-` allows **0.001 uL, 0.001 mg, 1 ppm or
 0.001 mAU** either way, ends included. If its quantity is zero, it's exact. A written tolerance counts
 as written, so `+- 0mL` is exact, and so are the other comparisons.
 A tube needs a `volume` before a share or an absorbance can be measured in it, even by a spectrometer.
@@ -113,6 +114,9 @@ starts to arrive after 5 mL have been pumped, and has all arrived by 6 mL.
 - Air that's drawn in moves it along by that volume, in either direction. Only what passes the far end
   is delivered.
 - Liquid that's drawn in joins it, first replacing the air behind it, and then pushing it along.
+
+Pumping never separates a mixture. Each liquid stays within 0.001 uL of its true proportion wherever
+it goes, at any rate and for any length of time.
 
 ## Command sets
 
@@ -193,13 +197,14 @@ They all rely on these jobs, which are only tested:
 
 | Proved | Where the proof stops |
 |-|-|
-| The bench starts with each liquid where the scenario put it, and always has just that much of each. | |
+| The bench starts with each liquid where the scenario put it, and always has just that much of each. | A pump splits picoliters, so a liquid's rounded figures may add up to a little more or less: half a picoliter for each, at most. |
 | No vessel or tube ever holds more than its capacity. | That it starts that way is checked at run time. |
-| Each millisecond, a pump's stroke takes its volume from the source, or all that's there and then air. It moves the tube's slug by the rules above, and delivers just what passes the far end. Only a full target spills, and no other place changes. | This is about volumes. The proportions in which a mixture moves are only tested. |
-| A pour takes its volume from the first vessel, or all that's there. The second overflows only by what it has no room for, and no other vessel, tube or instrument changes. Each liquid leaves in the proportion that the first vessel held it, to within N picoliters on a bench of N liquids. | Which mixture overflows is only tested. |
+| Each millisecond, a pump's stroke takes its volume from the source, or all that's there and then air. It moves the tube's slug by the rules above, and delivers just what passes the far end. Only a full target spills, and no other place changes. | |
+| A stroke between two vessels takes each liquid from its source in proportion, to within a trillionth of a picoliter. | That a mixture stays in proportion over many strokes, and in every place, is only tested. |
+| A pour takes its volume from the first vessel, or all that's there. The second overflows only by what it has no room for, and no other vessel, tube or instrument changes. Each liquid leaves in the proportion that the first vessel held it, to within a picoliter. | Which mixture overflows is only tested. |
 | A pump counts at its rate, and never past its dose. A dose only ends by itself once all of it is counted. Unless the pump is jammed, its stroke is its `delivers` share of that count. | What each command does to a pump, and giving it the scenario's tube and numbers, are only tested. |
 | In each millisecond every pump makes its stroke, connected or not, one pump after another. A disconnected pump keeps its pace and direction for as long as the bench runs. A fault on a line, as it strikes, changes no liquid, pump or sensor. | A jammed pump's stroke moves nothing. That only `jam` jams a pump is only tested. |
-| Volumes, masses and shares all come from that one bench. A volume is exact, a mass is rounded down to a nanogram, and a share is rounded down to 0.001 ppm. | So a smaller share counts as 0%, even in a goal. |
+| Volumes, masses and shares all come from that one bench. A place's volume is exact, a liquid's is rounded to the nearest picoliter, a mass is rounded down to a nanogram, and a share is rounded down to 0.001 ppm. | So a smaller share counts as 0%, even in a goal. |
 | Over any stretch of time, a line delivers no more bytes of replies and readings than its baud rate allows, apart from one that was already under way. Its queue passes bytes on in order, and none early. | Putting the right bytes in that queue, with their `latency` or `delay`, and taking them to the terminal, are only tested. |
 | `run` exits with 0 only if every goal of the scenario holds at the end, and each `always` goal held in every millisecond, once the pumps had moved. No pump's next stroke would then change any volume or move any slug. | Goals are also looked at after every spill or pour, but that a loss within one millisecond fails the run is only tested. So are the moment at which the run ends, running on until the bench is at rest, and the report's text. |
 | A run that's judged exits with 0 if it passes by the rule in bold under "Commands", and never otherwise. | Finding out how the control software ended is only tested. So is that a pump at rest isn't taken for a moving one. |

@@ -1,13 +1,18 @@
 // The physical bench: vessels joined by tubes, and what can be measured of them. It knows nothing
 // about instruments or serial lines.
-import ./contents { Contents, Spread }
+import ./contents { Contents, Grains, Spread, picoliter }
 import ./units { Amount, Dimension }
 
 // A bell-shaped absorption band. `peak` is the undiluted liquid's absorbance at `center`, and
 // `width` is the bell's standard deviation.
 pub data Band { peak: Amount, center: Amount, width: Amount } where width > 0
 
-pub data Liquid { name: Text, density: Amount = 1_000_000, bands: List<Band> = [] }
+// 25 g/mL is denser than any liquid.
+pub const max_density = 25_000_000
+
+pub type Density = Int where 0 <= it <= max_density
+
+pub data Liquid { name: Text, density: Density = 1_000_000, bands: List<Band> = [] }
 
 // That of the undiluted liquid.
 pub fn Liquid.absorbance(self, wavelength: Int) -> F64 {
@@ -78,7 +83,7 @@ pub type Bench {
   claim every spread in @contents.liquids { spread.amounts.size == @layout.places.size }
   // The bench has just as much of each liquid as the scenario declared.
   claim every liquid, spread in @contents.liquids {
-    spread.amounts.sum() == @layout.places.sum(place => place.declared(liquid))
+    spread.amounts.sum() == @layout.places.sum(place => place.declared(liquid)) * picoliter
   }
   // Only the floor can hold more than its capacity.
   claim every at, place in @layout.places { at == floor or @contents.at(at) <= place.capacity }
@@ -95,10 +100,11 @@ pub fn Bench.new(take layout: Layout) -> Bench {
 
   // Each liquid starts out where the scenario put it.
   claim every liquid, spread in result.contents.liquids {
-    every at, place in layout.places { spread.amounts[at] == place.declared(liquid) }
+    every at, place in layout.places { spread.amounts[at] == place.declared(liquid) * picoliter }
   }
 
-  contents = Contents(List.filled_by(layout.liquids.size, liquid => spread_of(layout, liquid)))
+  spreads = List.filled_by(layout.liquids.size, liquid => spread_of(layout, liquid))
+  contents = Contents(spreads, layout.places.size)
   for at, place in layout.places {
     if at != floor and contents.volume(at) > place.capacity {
       panic("a scenario that overfills a place is refused")
@@ -110,7 +116,11 @@ pub fn Bench.new(take layout: Layout) -> Bench {
 }
 
 fn spread_of(layout: Layout, liquid: Int) -> Spread {
-  claim result.amounts == layout.places.map(place => place.declared(liquid))
+  claim result.amounts.size == layout.places.size
+  claim every at, place in layout.places {
+    result.amounts[at] == place.declared(liquid) * picoliter
+  }
+
   claim result.supplied == layout.places.sum(place => place.declared(liquid))
 
   var amounts = List<Amount>()
@@ -233,6 +243,9 @@ pub fn Bench.drive(edit self, tube: Int, volume: Amount, is_reversed: Bool) -> F
     @contents.at(ends.0) == max(was.at(ends.0) - volume, 0)
   }
 
+  // It loses each liquid in proportion, to within a grain.
+  claim if ends.0 != ends.1 and ends.0 != floor { @contents.is_drawn_evenly(was, ends.0, 1) }
+
   // A tube keeps all its liquid until the air ahead of its slug has gone.
   claim if volume <= (old self).air_ahead(tube, is_reversed) {
     @contents.at(tube) == was.at(tube) + min(volume, was.at(ends.0))
@@ -245,18 +258,18 @@ pub fn Bench.drive(edit self, tube: Int, volume: Amount, is_reversed: Bool) -> F
   (source, target) = @ends(tube, is_reversed)
   capacity = @layout.places[tube].capacity
   was_behind = @air_behind(tube, is_reversed)
-  drawn = @contents.pour(source, tube, volume)
+  drawn = @contents.pour(source, tube, volume, :to_grains)
   air = volume - drawn
 
   // Liquid replaces the air behind the slug before it pushes the slug along.
   behind = max(was_behind - drawn, 0) + air
-  _ = @contents.pour(tube, target, max(behind + @contents.volume(tube) - capacity, 0))
+  _ = @contents.pour(tube, target, max(behind + @contents.volume(tube) - capacity, 0), :to_grains)
   slug = @contents.volume(tube)
   if slug > 0 {
     @gaps[tube] = if is_reversed { capacity - slug - behind } else { behind }
   }
 
-  spilled = @contents.pour(target, floor, excess(@contents, @layout, target))
+  spilled = @contents.pour(target, floor, excess(@contents, @layout, target), :to_grains)
   Flow { drew_air: air > 0, overflowed: spilled > 0 }
 }
 
@@ -283,7 +296,7 @@ pub fn Bench.spill(edit self, vessel: Int, volume: Amount) {
     place == vessel or place == floor or @contents.at(place) == (old @contents).at(place)
   }
 
-  _ = @contents.pour(vessel, floor, volume)
+  _ = @contents.pour(vessel, floor, volume, :to_picoliters)
 }
 
 // Tips `volume` out of one vessel into another, or all that there is. It mixes in before any excess
@@ -303,7 +316,7 @@ pub fn Bench.pour(edit self, from: Int, into: Int, volume: Amount) -> Bool {
   claim @contents.at(floor) == was.at(floor) + spilled and result == (spilled > 0)
 
   // It takes each liquid in the proportion that the first vessel holds it.
-  claim @contents.is_drawn_evenly(was, from)
+  claim @contents.is_drawn_evenly(was, from, picoliter)
 
   // No liquid reaches or leaves any other place, and none reaches the floor while there's room.
   claim every liquid, spread in @contents.liquids {
@@ -315,11 +328,14 @@ pub fn Bench.pour(edit self, from: Int, into: Int, volume: Amount) -> Bool {
     }
   }
 
-  _ = @contents.pour(from, into, volume)
-  @contents.pour(into, floor, excess(@contents, @layout, into)) > 0
+  _ = @contents.pour(from, into, volume, :to_picoliters)
+  @contents.pour(into, floor, excess(@contents, @layout, into), :to_picoliters) > 0
 }
 
-// The mass of the first `count` liquids in a place, in millionths of a nanogram.
+// A picoliter at 1 g/mL weighs a nanogram.
+const mass_scale = picoliter * 1_000_000
+
+// The mass of the first `count` liquids in a place, times `mass_scale`.
 pub spec fn Bench.scaled_mass(self, place: Int, count: Int) -> Int {
   range_list(0, count).sum(at => {
     (@contents.liquids.get(at)?.at(place) else 0) * (@layout.liquids.get(at)?.density else 0)
@@ -329,15 +345,19 @@ pub spec fn Bench.scaled_mass(self, place: Int, count: Int) -> Int {
 // A liquid's share of what's in a place, which is 0 if that's empty.
 pub spec fn Bench.billionths(self, liquid: Int, place: Int) -> Int {
   if @contents.at(place) <= 0 { return 0 }
-  (@contents.liquids.get(liquid)?.at(place) else 0) * 1_000_000_000 / @contents.at(place)
+  (@contents.liquids.get(liquid)?.at(place) else 0) * 1_000_000_000 / picoliter
+    / @contents.at(place)
 }
 
 // The true value, in base units. Instruments and goals look at the bench through this.
 pub fn Bench.measure(self, measure: Measure) -> Int {
   claim if measure is :volume(place) { result == @contents.at(place) }
-  claim if measure is :liquid(liquid, place) { result == @contents.liquids[liquid].at(place) }
+  claim if measure is :liquid(liquid, place) {
+    -picoliter < 2 * (result * picoliter - @contents.liquids[liquid].at(place)) <= picoliter
+  }
+
   claim if measure is :mass(place) {
-    result == @layout.places[place].tare + @scaled_mass(place, @layout.liquids.size) / 1_000_000
+    result == @layout.places[place].tare + @scaled_mass(place, @layout.liquids.size) / mass_scale
   }
 
   claim if measure is :share(liquid, place) { result == @billionths(liquid, place) }
@@ -345,24 +365,24 @@ pub fn Bench.measure(self, measure: Measure) -> Int {
   match measure {
     :volume(place) => @contents.volume(place)
     :mass(place) => @mass(place)
-    :liquid(liquid, place) => @contents.liquids[liquid].amounts[place]
+    :liquid(liquid, place) => @contents.liquids[liquid].volume(place)
     :share(liquid, place) => @share(liquid, place)
     :absorbance(place, wavelength) => @absorbance(place, wavelength)
   }
 }
 
-// A picoliter at 1 g/mL weighs a nanogram.
 fn Bench.mass(self, place: Int) -> Int {
-  claim result == @layout.places[place].tare + @scaled_mass(place, @layout.liquids.size) / 1_000_000
+  claim result
+    == @layout.places[place].tare + @scaled_mass(place, @layout.liquids.size) / mass_scale
 
   var scaled: i128 = 0
   for at, liquid in @layout.liquids {
     invariant scaled == @scaled_mass(place, at)
 
-    scaled += i128(@contents.liquids[at].amounts[place]) * i128(liquid.density)
+    scaled += @contents.liquids[at].amounts[place] * i128(liquid.density)
   }
 
-  @layout.places[place].tare + Int(scaled / 1_000_000)
+  @layout.places[place].tare + Int(scaled / mass_scale)
 }
 
 fn Bench.share(self, liquid: Int, place: Int) -> Int {
@@ -371,9 +391,9 @@ fn Bench.share(self, liquid: Int, place: Int) -> Int {
   share_of(@contents.liquids[liquid].amounts[place], @contents.volume(place))
 }
 
-pub fn share_of(part: Int, total: Int) -> Int {
-  if total == 0 { return 0 }
-  Int(i128(part) * units.whole_share / i128(total))
+pub fn share_of(part: Grains, volume: Size) -> Int {
+  if volume == 0 { return 0 }
+  Int(part * units.whole_share / picoliter / volume)
 }
 
 pub fn fraction(share: Int) -> F64 { F64(share) / F64(units.whole_share) }

@@ -63,8 +63,9 @@ type Step = drive(u16, Bool) | spill(u16) | fill(u16) | pour_back(u16)
 
 test "liquid is conserved, and nothing holds more than fits" (tube: u8, steps: List<Step>) {
   microliter = ml / 1000
-  var bench = dye_bench(Int(tube) * 10 * microliter)
+  var bench = dye_bench(Int(tube) * 10 * microliter), has_pumped = false
   for step in steps {
+    if step is :drive(_, _) { has_pumped = true }
     match step {
       :drive(volume, is_reversed) => _ = bench.drive(feed, Int(volume) * microliter, is_reversed)
       :spill(volume) => bench.spill(beaker, Int(volume) * microliter)
@@ -73,8 +74,14 @@ test "liquid is conserved, and nothing holds more than fits" (tube: u8, steps: L
     }
 
     everywhere = [floor, stock, beaker, feed]
-    expect everywhere.sum(place => bench.measure(:liquid(dye, place))) == 100 * ml
-    expect everywhere.sum(place => bench.measure(:liquid(water, place))) == 20 * ml
+    for (liquid, supplied) in [(dye, 100 * ml), (water, 20 * ml)] {
+      expect bench.contents.liquids[liquid].amounts.sum() == i128(supplied) * picoliter
+
+      // Only a pump leaves fractions of a picoliter, which a measure rounds.
+      expect has_pumped
+        or everywhere.sum(place => bench.measure(:liquid(liquid, place))) == supplied
+    }
+
     for place in [stock, beaker, feed] {
       expect bench.measure(:volume(place)) <= bench.layout.places[place].capacity
     }

@@ -1,20 +1,38 @@
-// Where all the liquid is, in picoliters. This is the only module that can move any, and there's no
-// way to add or remove some once the bench is set up.
+// Where all the liquid is. This is the only module that can move any, and there's no way to add or
+// remove some once the bench is set up.
 import ./units { Amount }
 
+// A place's volume is in whole picoliters, but each liquid's part of it is in grains, of which this
+// many make a picoliter. So even a stroke of one picoliter is a true mixture, and a pump that
+// rounded the same way in every millisecond would take thousands of years to be 0.001 uL out.
+pub const picoliter = 1 << 40
+
+pub type Grains = i128 where 0 <= it <= i128(units.max_amount) * picoliter
+
 // How one liquid is spread over the places on the bench.
-pub type Spread { pub readonly amounts: List<Amount>, pub readonly supplied: Amount }
+pub type Spread { pub readonly amounts: List<Grains>, pub readonly supplied: Amount }
   // Every drop that was supplied is somewhere.
-  claim @amounts.sum() == @supplied
+  claim @amounts.sum() == @supplied * picoliter
 
-// Returns none if the amounts add up to more than an Amount.
-pub fn Spread.of(amounts: [Amount]) -> Spread? {
-  claim if result is some(spread) { spread.amounts == amounts }
+// Returns none if the volumes add up to more than an Amount.
+pub fn Spread.of(volumes: [Amount]) -> Spread? {
+  claim if result is some(spread) {
+    spread.supplied == volumes.sum()
+      and spread.amounts.size == volumes.size
+      and every place, volume in volumes { spread.amounts[place] == volume * picoliter }
+  }
 
-  Spread { amounts, supplied: try Amount.of(amounts.sum()) }
+  supplied = try Amount.of(volumes.sum())
+  var amounts = List<Grains>()
+  for volume in volumes { amounts.push(i128(volume) * picoliter) }
+  Spread { amounts, supplied }
 }
 
+// In grains.
 pub spec fn Spread.at(self, place: Int) -> Int { @amounts.get(place) else 0 }
+
+// To the nearest picoliter.
+pub fn Spread.volume(self, place: Int) -> Int { Int((@amounts[place] + picoliter / 2) / picoliter) }
 
 // Whether some of this liquid, or none, went from one place to the other, and nothing else changed.
 pub spec fn Spread.is_shifted(self, was: Spread, from: Int, to: Int) -> Bool {
@@ -27,7 +45,7 @@ pub spec fn Spread.is_shifted(self, was: Spread, from: Int, to: Int) -> Bool {
     }
 }
 
-fn Spread.shift(edit self, from: Int, to: Int, amount: Int) {
+fn Spread.shift(edit self, from: Int, to: Int, amount: i128) {
   require 0 <= from < @amounts.size and 0 <= to < @amounts.size and from != to
   require 0 <= amount <= @amounts[from]
   claim @is_shifted(old self, from, to) and @at(from) == (old self).at(from) - amount
@@ -36,40 +54,59 @@ fn Spread.shift(edit self, from: Int, to: Int, amount: Int) {
   @amounts[to] += amount
 }
 
-pub type Contents { pub readonly liquids: List<Spread>, dither: u32 = 0 }
+pub type Contents { pub readonly liquids: List<Spread>, volumes: List<Amount>, dither: u32 = 0 }
+  // The liquids in a place make up just its volume.
+  claim every place, volume in @volumes {
+    @liquids.sum(liquid => liquid.at(place)) == volume * picoliter
+  }
 
-pub fn Contents.new(take liquids: List<Spread>) -> Contents { Contents { liquids } }
+pub fn Contents.new(take liquids: List<Spread>, places: Size) -> Contents {
+  claim result.liquids == liquids
+
+  var volumes = List<Amount>()
+  for place in 0..places {
+    grains = liquids.sum(liquid => liquid.amounts[place])
+    if grains % picoliter != 0 { panic("a new Spread has only whole picoliters") }
+    volumes.push(Int(grains / picoliter))
+  }
+
+  Contents { liquids, volumes }
+}
 
 // What was put on the bench, of each liquid.
 pub spec fn Contents.supplied(self) -> [Int] { @liquids.map(liquid => liquid.supplied) }
 
 // The volume at a place, of all the liquids together.
-pub spec fn Contents.at(self, place: Int) -> Int { @liquids.sum(liquid => liquid.at(place)) }
+pub spec fn Contents.at(self, place: Int) -> Int { @volumes.get(place) else 0 }
 
 pub fn Contents.volume(self, place: Int) -> Int {
   claim result == @at(place)
 
-  @liquids.sum(liquid => liquid.amounts[place])
+  @volumes[place]
 }
 
-// Whether `part` is within `slack` of the exact fraction `held / total` of what's `poured`.
+// Whether `part` is within `slack` of the exact fraction `poured / total` of what's `held`.
 pub spec fn is_in_proportion(part: Int, poured: Int, held: Int, total: Int, slack: Int) -> Bool {
   -slack * total <= part * total - poured * held <= slack * total
 }
 
-// Whether each liquid has made up the same share of what left a place as of what was there.
-// Rounding may put each one out by a picoliter for every liquid on the bench.
-pub spec fn Contents.is_drawn_evenly(self, was: Contents, from: Int) -> Bool {
+// Whether each liquid has made up the same share of what left a place as of what was there, to
+// within `slack` grains.
+pub spec fn Contents.is_drawn_evenly(self, was: Contents, from: Int, slack: Int) -> Bool {
   @liquids.size == was.liquids.size and every at, liquid in @liquids {
     held = was.liquids[at].at(from)
     poured = was.at(from) - @at(from)
-    is_in_proportion(held - liquid.at(from), poured, held, was.at(from), @liquids.size)
+    is_in_proportion(held - liquid.at(from), poured, held, was.at(from), slack)
   }
 }
 
+// What each liquid's part of a move is rounded to. It's only a whole picoliter if the place that it
+// leaves holds no fractions of one.
+pub type Rounding = to_grains | to_picoliters
+
 // Moves `wanted` of the mixture at one place to another, or all of it if there's less. Returns the
 // volume that moved.
-pub fn Contents.pour(edit self, from: Int, to: Int, wanted: Int) -> Int {
+pub fn Contents.pour(edit self, from: Int, to: Int, wanted: Int, rounding: Rounding) -> Int {
   require from != to and wanted >= 0
   claim @supplied() == (old self).supplied()
   claim result == min(wanted, (old self).at(from)) and result >= 0
@@ -80,107 +117,77 @@ pub fn Contents.pour(edit self, from: Int, to: Int, wanted: Int) -> Int {
 
   claim @liquids.size == old @liquids.size
   claim every at, liquid in @liquids { liquid.is_shifted((old @liquids)[at], from, to) }
-  claim @is_drawn_evenly(old self, from)
+
+  spec slack = if rounding is :to_grains { 1 } else { picoliter }
+  claim @is_drawn_evenly(old self, from, slack)
 
   spec was = @liquids
-  var unseen = @volume(from)
-  spec total = unseen
-  moved = min(wanted, unseen)
-  var left = moved
-  for at, edit liquid in @liquids {
-    invariant @liquids.size == was.size and 0 <= left <= unseen
-    invariant unseen == was[at..].sum(each => each.at(from))
-    invariant @at(from) == (old self).at(from) - (moved - left)
-    invariant @at(to) == (old self).at(to) + (moved - left)
+  total = @volume(from)
+  moved = min(wanted, total)
+  if moved == 0 { return 0 }
+  is_whole =
+    rounding is :to_picoliters and @liquids.all(liquid => liquid.amounts[from] % picoliter == 0)
+  if is_whole { @dither = @dither +% golden_step }
+  dither: u32? = if is_whole { @dither } else { none }
 
-    // Each liquid's rounding puts what's left out by a picoliter at most.
-    invariant is_in_proportion(left, moved, unseen, total, at)
+  // Rounding a running total, and not each part, makes the parts add up exactly.
+  var seen: Grains = 0, taken: Grains = 0
+  for at, edit liquid in @liquids {
+    invariant @liquids.size == was.size and seen == was[..at].sum(each => each.at(from))
+    invariant taken == rounded(seen * moved / total, dither)
+    invariant every place, volume in @volumes {
+      gained = if place == from { -taken } else if place == to { taken } else { 0 }
+      @liquids.sum(each => each.at(place)) == volume * picoliter + gained
+    }
+
     invariant every done in 0..at {
       had = was[done].at(from)
-      is_in_proportion(had - @liquids[done].at(from), moved, had, total, was.size)
+      is_in_proportion(had - @liquids[done].at(from), moved, had, total, slack)
     }
 
-    if left == 0 {
-      prove every rest in at..was.size {
-        is_in_proportion(0, moved, was[rest].at(from), total, was.size)
-      } by {
-        none_is_owed(moved, was[rest].at(from), unseen, total, at, was.size)
-      }
-
-      break
-    }
-
-    held = liquid.amounts[from]
-    @dither = @dither +% golden_step
-    part = fair_part(left, held, unseen, @dither)
-    proof rounding_adds_up(part, left, held, unseen, moved, total, at, was.size)
-    liquid.shift(from, to, part)
-    left -= part
-    unseen -= held
+    if liquid.amounts[from] == 0 { continue }
+    seen += liquid.amounts[from]
+    due = rounded(fraction_of(seen, moved, total), dither)
+    proof part_is_fair(seen, liquid.at(from), moved, total, dither)
+    liquid.shift(from, to, due - taken)
+    taken = due
   }
 
+  prove seen == total * picoliter
+  prove seen * moved / total == moved * picoliter
+  prove taken == moved * picoliter
+  @volumes[from] -= moved
+  @volumes[to] += moved
   moved
+}
+
+// `grains * moved / total`, rounded down.
+fn fraction_of(grains: Grains, moved: Amount, total: Amount) -> Grains {
+  require 0 < moved <= total
+  claim result == grains * moved / total
+
+  if moved == total { return grains }
+  if u32.of(moved) is some(small) { return grains * small / total }
+
+  // The product may not fit in an i128.
+  grains / total * moved + grains % total * moved / total
 }
 
 // Adding this again and again spreads a u32 evenly over its range.
 const golden_step: u32 = 0x9e37_79b9
 
-// One liquid's part of a pour, when it makes up `held` of the `total`. The dither decides which way
-// to round, since always rounding down would leave a trace of dye behind a slow pump for ever.
-fn fair_part(poured: Int, held: Int, total: Int, dither: u32) -> Int {
-  require 0 < poured <= total and 0 <= held <= total
-  claim 0 <= result <= min(poured, held)
-  claim poured - result <= total - held
-  claim is_in_proportion(result, poured, held, total, 1)
-
-  nudge = (i128(total) * i128(dither)) >> 32
-  Int((i128(poured) * i128(held) + nudge) / i128(total))
+// With a dither, rounds to whole picoliters. It decides which way, since always rounding down would
+// leave a trace of dye behind for ever, however many small pours there were.
+fn rounded(grains: Grains, dither: u32?) -> Grains {
+  nudge = dither else return grains
+  (grains + i128(nudge) * (picoliter >> 32)) / picoliter * picoliter
 }
 
-// A part that's fair for what's left of a pour is nearly fair for the whole pour, and so is the
-// rest.
-proof fn rounding_adds_up(
-  part: Int,
-  left: Int,
-  held: Int,
-  unseen: Int,
-  moved: Int,
-  total: Int,
-  done: Int,
-  count: Int,
-) {
-  require 0 <= held <= unseen and 0 < unseen and 0 <= total and 0 <= done < count
-  require is_in_proportion(left, moved, unseen, total, done)
-  require is_in_proportion(part, left, held, unseen, 1)
-  claim is_in_proportion(part, moved, held, total, count)
-  claim is_in_proportion(left - part, moved, unseen - held, total, done + 1)
+// Both ends of a liquid's part are rounded the same way, so it's out by one rounding at most.
+proof fn part_is_fair(seen: Grains, held: Int, moved: Int, total: Int, dither: u32?) {
+  require 0 <= held <= seen and 0 < moved <= total
 
-  drift = left * total - moved * unseen
-  rounding = part * unseen - left * held
-  error = part * total - moved * held
-
-  // This liquid and those after it share the drift so far, and each side gets one more rounding.
-  stays_small(error, drift, rounding, held, unseen, total, done)
-  stays_small(drift - error, drift, -rounding, unseen - held, unseen, total, done)
-}
-
-proof fn stays_small(
-  error: Int,
-  drift: Int,
-  rounding: Int,
-  held: Int,
-  unseen: Int,
-  total: Int,
-  done: Int,
-) {
-  require 0 <= held <= unseen and 0 < unseen and 0 <= total and 0 <= done
-  require -done * total <= drift <= done * total and -unseen <= rounding <= unseen
-  require unseen * error == held * drift + rounding * total
-  claim -(done + 1) * total <= error <= (done + 1) * total
-}
-
-proof fn none_is_owed(moved: Int, held: Int, unseen: Int, total: Int, done: Int, count: Int) {
-  require 0 <= held <= unseen and 0 <= moved and 0 <= total and done <= count
-  require is_in_proportion(0, moved, unseen, total, done)
-  claim is_in_proportion(0, moved, held, total, count)
+  spec part = rounded(seen * moved / total, dither) - rounded((seen - held) * moved / total, dither)
+  claim is_in_proportion(part, moved, held, total, picoliter)
+  claim dither is not none or is_in_proportion(part, moved, held, total, 1)
 }

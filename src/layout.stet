@@ -1,11 +1,10 @@
 // Reads the lines of a scenario that describe liquids, vessels and tubes.
-import ./bench { Band, Layout, Liquid, Place }
+import ./bench { Band, Layout, Liquid, Place, max_density }
 import ./device { max_wavelength, min_wavelength }
 import ./units
 import ./words { Mistake, Words }
 
-// 25 g/mL is denser than any liquid, and no dye absorbs a million AU.
-const max_density = 25_000_000
+// No dye absorbs a million AU.
 const max_peak = 1_000_000_000_000
 
 // An instrument's name is also the name of its link, so it can't have a dot or a slash.

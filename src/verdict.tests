@@ -160,7 +160,7 @@ test "a perfect dose of a mixture meets its goals, and doesn't keep losing them"
     """
   var lab = outcome(text, "DOSE 5")
   expect passes(lab, :exited(0))
-  expect report(lab, :exited(0)).contains("met     dye in beaker = 0.5mL (ended at 0.499999997 mL)")
+  expect report(lab, :exited(0)).contains("met     dye in beaker = 0.5mL (ended at 0.5 mL)")
   expect not lab.take_transcript().contains("lost at")
 }
 
