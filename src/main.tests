@@ -28,3 +28,25 @@ test "check accepts a good scenario, and points at the mistake in a bad one" wit
       == CommandResult { exit_code: 2, stderr: "labbench: gone.lab: no such file or folder\n" }
   })
 }
+
+// The report of a run with no control software, which has to pass.
+fn report_of(lines: Str) -> Text {
+  text = "liquid water\nvessel beaker 50mL holds 20mL water\nvessel waste 1L\n{lines}"
+  var report = ""
+  scenarios.run(main, autostart: false, files: [("s.lab", text)], () => {
+    outcome = run_command("run s.lab")
+    expect outcome.stdout.ends_with("PASS\n") and outcome.exit_code == 0
+    report = outcome.stdout
+  })
+
+  report
+}
+
+test "a pour just after the end stays unused" with scenarios {
+  report = report_of("""
+    {each("at 1.003s finish", "limit 1.003s", "at 1s finish", "limit 1s")}
+    at 1.004s pour all from beaker into waste
+    goal volume of beaker = 20mL
+    """)
+  expect report.contains("unused  at 1.004s pour")
+}
