@@ -50,3 +50,24 @@ test "a pour just after the end stays unused" with scenarios {
     """)
   expect report.contains("unused  at 1.004s pour")
 }
+
+type Ms = Int where 0 <= it <= 40
+
+test "a run ends in the millisecond of its finish or limit, and fires just the cues up to then" (
+  limit: Ms,
+  finishes: List<Ms>,
+  spill: Ms?,
+  pours: List<Ms>,
+) with scenarios {
+  var lines = "limit {limit}ms\nwhen spilled > 0mL then finish\n"
+  if spill is some(ms) { lines.add("at {ms}ms spill beaker 1mL\n") }
+  for ms in finishes { lines.add("at {ms}ms finish\n") }
+  for ms in pours { lines.add("at {ms}ms pour 1uL from beaker into waste\n") }
+
+  end = min(limit, min(finishes.min() else limit, spill else limit))
+  report = report_of(lines)
+  expect report.contains("The bench at 0.{end.zero_pad(3)} s,")
+  for ms in pours {
+    expect report.contains("{if ms <= end { "fired " } else { "unused" }}  at {ms}ms pour")
+  }
+}

@@ -1,5 +1,6 @@
 #!/usr/bin/env python3
 """A bench whose process is held up catches up, and dates nothing before it was written."""
+import itertools
 import os
 import signal
 import time
@@ -62,6 +63,38 @@ def test_a_cue_fires_on_time_though_the_software_has_exited_meanwhile():
         time.sleep(0.1)
     assert bench.wait(20) == 1
     assert time_of("spill beaker") == 2 <= time_of("exited with 0"), transcript()
+
+
+POURS = "".join(f"at {when}s pour 1mL from stock into beaker\n" for when in ["1", "1.001", "1.4"])
+
+
+def test_a_run_with_no_software_ends_on_time():
+    for ending, is_signaled in itertools.product(["at 1s finish", "limit 1s"], [False, True]):
+        with serving(POURS + ending) as bench:
+            with held_up(bench):
+                time.sleep(1.5)
+                if is_signaled:
+                    bench.send_signal(signal.SIGTERM)
+            bench.wait(20)
+        assert "The bench at 1.000 s" in bench.report and bench.report.count("unused") == 2, bench.report
+        assert time_of("pour") == time_of("was finished") == 1, transcript()
+
+
+def test_a_live_finish_ends_the_run_in_its_own_millisecond():
+    with serving() as bench, connect() as client:
+        client.sendall(b"finish\n" + b"read spilled\n" * 2000)
+        bench.wait(20)
+    assert time_of("cue ") == time_of("was finished"), transcript()
+
+
+def test_a_command_that_is_dated_after_the_end_still_has_its_aftermath():
+    with serving("at 2s finish\naftermath 200ms\ngoal dye in beaker = 0.1mL") as bench:
+        with held_up(bench):
+            Port("pump").say("DOSE 0.1")
+            time.sleep(2.5)
+        bench.wait(20)
+    assert bench.returncode == 0, bench.report
+    assert time_of("was finished") == 2 and time_of('<- "DOSE 0.1"') >= 2.4, transcript()
 
 
 run_tests(globals())
