@@ -42,6 +42,7 @@
 15. No liquid leaves a tube until its slug has reached that end.
 16. Pumping never separates a mixture. When one unchanging mixture is pumped, each liquid stays within
     0.001 uL of its true proportion wherever it goes, whatever other pumps do.
+17. With no control software, no later cue fires once the run has ended and the bench is at rest.
 
 ## Other rules
 
@@ -55,8 +56,9 @@
 - A run can pass though a cue never fired. The report lists the cue as unused.
 - A run with no goals passes, unless a pump is left moving liquid or the software is cut short.
 - With no control software, the limit and a signal are ordinary ends, and don't fail the run.
-- Of the limit and a `finish`, the earlier one ends the run, and `finish` wins a tie. The software's
-  exit and the limit are each noticed within about 10 ms, and the exit wins if they're seen together.
+- Of the limit and a `finish`, the earlier one ends the run, and `finish` wins a tie. With control
+  software, its exit and the limit are each noticed within about 10 ms, and the exit wins if they're
+  seen together.
 - Cues that fall due together fire in the order that they were given. A `when` with `=` stays due
   if an earlier cue's spill or pour takes its measure back. Any other `when` has to hold at its turn.
 - A `when` or a goal looks at its measure once all the pumps have moved, and after each spill or pour,
@@ -67,6 +69,8 @@
 - Cues still fire in the aftermath, but it ends when the bench is at rest, and doesn't wait for them.
 - Commands that were written before the run ended reach their instruments in the aftermath. It's
   extended by up to 10 min for a pump's, and the run fails if the pump still hasn't heard them.
+- A hold-up can date a command after the end of a run with no control software. The bench isn't at
+  rest until it's heard, so cues up to then fire, and the `aftermath` time counts from its date.
 - The control software shares the bench's output, has no input, and leaves no process behind.
 - Terminals start raw. The speed that a client sets is ignored, and a byte takes ten bits each way.
 - Unread replies and readings wait in the terminal, even for the next client. Once it's full, more
@@ -101,9 +105,10 @@
 - A tare or a blank takes effect at once, settled or not. A blank applies at every wavelength.
 - A scenario's size isn't limited. A bench holds at most 1,000 L, and a flow is at most 1,000 L/h.
   A place's volume is exact to a picoliter.
-- If the bench's process is held up, it catches up afterward, even if the run has ended meanwhile.
-  Cues fire at their own times, and replies and readings may come in a burst. A bench that's too
-  large to keep up with real time answers later and later.
+- If the bench's process is held up, it catches up afterward, even if the run has ended meanwhile,
+  but with no control software, only as far as a `finish` or the limit. Cues fire at their own times,
+  and replies and readings may come in a burst. A bench that's too large to keep up with real time
+  answers later and later.
 - The transcript is overwritten by each run, and only one run at a time can use a folder.
 - A run that gets SIGKILL leaves its links. The next replaces a link into /dev/pts that has one of
   its instruments' names, but no other file or link. One that's left can lead to another instrument.

@@ -31,6 +31,9 @@ didn't have to stop the program for the limit or a signal.** A program that cras
 For each goal that's missed, the report quotes the transcript where it was lost. It also says if the
 bench's own process was held up, since commands sent then may be dated late.
 
+With no program, a run ends in the very millisecond of its `finish` or limit, even if it's held up.
+That millisecond's cues all fire. Later ones fire only while the bench is still coming to rest.
+
 **Discard waiting input when you open a port,** with `tcflush(fd, TCIFLUSH)` or the like. Unlike a real
 port, it keeps the replies and readings that no client has read.
 
@@ -221,6 +224,8 @@ Only tested, besides that:
 - All that touches the system: the terminals and links, hangups, the socket and the control software.
   The scripts in test/ drive the built program through real terminals, with up to 300 instruments.
 - That no client leaves a port locked. test/exclusive.py tries several ways to behave and to end.
+- That a run with no program ends in the millisecond of its `finish` or limit, with drawn times on a
+  simulated machine, and with hold-ups on a real one.
 - That nothing is dated before it was written. test/held_up.py stops the bench's process to see.
 - That no client stalls the others. test/floods.py floods 8 ports, or the socket from 150 clients,
   or leaves 8 full-speed streams unread, and expects 95% of another port's replies to be under 0.1 s

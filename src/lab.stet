@@ -29,6 +29,8 @@ pub type Lab {
   pub readonly hold_ups: List<(Int, Int)> = [],
   // When a cue first asked for the run to end.
   pub readonly finished_at: Int? = none,
+  // When the latest bytes for an instrument were read. After a hold-up, that's ahead of `now`.
+  pub readonly last_read_at: Int = 0,
   pub readonly now: Int = 0,
   pub readonly transcript: Transcript,
   // For proofs: the bench in each millisecond so far, once its pumps had moved.
@@ -86,6 +88,7 @@ pub fn Lab.tick(edit self) {
   claim @bench.contents.supplied() == (old @bench).contents.supplied()
   claim @now == old @now + 1 and have_carried_on(@stations, old @stations, 1)
   claim have_kept_to_baud(@stations, old @stations, 1)
+  claim @finished_at == old @finished_at or @finished_at == @now
 
   // Every pump makes its stroke, connected or not, and only a cue can move any other liquid.
   claim @history[..@now] == old @history
@@ -145,11 +148,18 @@ fn Lab.fire_cues(edit self) {
   claim have_carried_on(@stations, old @stations, 0)
   claim have_kept_to_baud(@stations, old @stations, 0)
   claim @fired_cues.size > old @fired_cues.size or identical(@bench, old @bench)
+  claim @finished_at == old @finished_at or @finished_at == @now
 
   while @waiting_cues.take_due(@now) is some(cue) {
+    invariant @finished_at == old @finished_at or @finished_at == @now
+
     @record("cue", cue.text)
     @fired_cues.push((@now, cue.text))
-    for action in cue.actions { @apply(action) }
+    for action in cue.actions {
+      invariant @finished_at == old @finished_at or @finished_at == @now
+
+      @apply(action)
+    }
   }
 }
 
@@ -277,6 +287,15 @@ pub fn Lab.run_until(edit self, until: Int) {
   while @now < until { @tick() }
 }
 
+// Like `run_until`, but goes no further than the millisecond of a `finish` or of the limit.
+pub fn Lab.run_until_end(edit self, until: Int, limit_ms: Int?) {
+  claim if limit_ms is some(limit) { @now <= max(old @now, limit) }
+  claim if old @finished_at is not none { identical(self, old self) }
+  claim if old @finished_at is none and @finished_at is some(at) { @now == at }
+
+  while @finished_at is none and @now < min(until, limit_ms else until) { @tick() }
+}
+
 // Runs with nobody listening, until the run can be judged or it's time to pause.
 pub fn Lab.run_on(edit self, aftermath_ends: Int, pause_at: Int = Int.max_value()) {
   claim have_carried_on(@stations, old @stations, @now - old @now)
@@ -290,6 +309,7 @@ pub fn Lab.run_on(edit self, aftermath_ends: Int, pause_at: Int = Int.max_value(
 // they were read, they wait on the line until it has caught up.
 pub fn Lab.receive(edit self, station: Int, bytes: [u8], read_at: Int) {
   @stations[station].receive(bytes, read_at)
+  @last_read_at = read_at
 }
 
 // The bytes that have reached the client's end of an instrument's line since the last call.

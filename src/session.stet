@@ -45,17 +45,18 @@ pub fn run(scenario: Scenario, folder: Path, command: CommandLine?) -> (Lab, End
 
   transcript = io.open_to_write(transcript_in(folder), durable: false)
   transcript.resize(0)
-  var (lab, ending, ended_at) = sockets.receive_signals([:int, :term, :hup], signals => {
+  var (lab, ending, closed_at) = sockets.receive_signals([:int, :term, :hup], signals => {
     run_live(scenario, folder, command, transcript, signals)
   })
 
   // If the lab is behind, it catches up here, where another signal can stop it.
-  lab.note_lag(ended_at)
-  lab.run_until(ended_at)
+  lab.note_lag(closed_at)
+  catch_up(edit lab, closed_at, scenario, has_controller: command is not none)
   lab.record("run", ending.text())
 
-  // The pumps don't know that the run is over. This part needn't wait for the clock.
-  aftermath_ends = lab.now + scenario.aftermath_ms
+  // The pumps don't know that the run is over. This part needn't wait for the clock. A hold-up can
+  // date a command after the end, and that mustn't use up the time that it has to take effect.
+  aftermath_ends = max(lab.now, lab.last_read_at) + scenario.aftermath_ms
   while lab.is_settling(aftermath_ends) {
     lab.run_on(aftermath_ends, pause_at: lab.now + aftermath_piece_ms)
     save(edit lab, transcript)
@@ -66,7 +67,13 @@ pub fn run(scenario: Scenario, folder: Path, command: CommandLine?) -> (Lab, End
   (lab, ending)
 }
 
-// Returns the lab, and how and when the run ended.
+// Control software is served past a `finish` or the limit, until it has exited. With none, the run
+// ends there, however late that's noticed.
+fn catch_up(edit lab: Lab, until: Int, scenario: Scenario, has_controller: Bool) {
+  if has_controller { lab.run_until(until) } else { lab.run_until_end(until, scenario.limit_ms) }
+}
+
+// Returns the lab, how the run ended, and when its ports had closed.
 fn run_live(
   scenario: Scenario,
   folder: Path,
@@ -104,7 +111,8 @@ fn Session.serve(edit self, transcript: io.File, signals: SignalQueue) -> Ending
     @ports.read(edit @lab, @stopwatch)
     now = @stopwatch.now()
     @lab.note_lag(now)
-    @lab.run_until(min(now, @lab.now + max_catch_up_ms))
+    until = min(now, @lab.now + max_catch_up_ms)
+    catch_up(edit @lab, until, @scenario, has_controller: @controller is not none)
     if not was_behind { @control.serve(@scenario, edit @lab, now) }
     @ports.update(edit @lab)
     save(edit @lab, transcript)
