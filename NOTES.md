@@ -43,6 +43,7 @@
 16. Pumping never separates a mixture. When one unchanging mixture is pumped, each liquid stays within
     0.001 uL of its true proportion wherever it goes, whatever other pumps do.
 17. With no control software, no later cue fires once the run has ended and the bench is at rest.
+18. A run never touches the links or socket of another that's under way.
 
 ## Other rules
 
@@ -110,6 +111,8 @@
   and replies and readings may come in a burst. A bench that's too large to keep up with real time
   answers later and later.
 - The transcript is overwritten by each run, and only one run at a time can use a folder.
+- A run whose folder was moved takes its links and socket out of the moved one as it ends. Its control
+  software only knows the path, so that software can still reach a new run there.
 - A run that gets SIGKILL leaves its links. The next replaces a link into /dev/pts that has one of
   its instruments' names, but no other file or link. One that's left can lead to another instrument.
 - A control client that leaves a megabyte of answers unread is cut off. 256 are served at once, and

@@ -21,7 +21,9 @@ The exit code is 0 for a pass, 1 for a fail, and 2 if the command couldn't do it
 
 DIR is `$LABBENCH_DIR` or `./bench` by default. It has a link for each instrument, such as
 `bench/pump`, and `control.sock`. Afterward only `transcript.txt` is left, with every command, reply,
-reading, fault, overflow and change in a goal. The program finds DIR in `$LABBENCH_DIR`.
+reading, fault, overflow and change in a goal. The program finds DIR in `$LABBENCH_DIR`. If DIR is
+removed, moved or replaced, the run leaves any new one alone. It goes on until it has to change a
+link, and then stops with exit code 2.
 
 A run ends when the program exits, at `finish`, at the `limit`, or at Ctrl-C. A program that's still
 running gets SIGTERM and two more seconds with the instruments. Then the bench runs on, faster than
@@ -223,6 +225,7 @@ Only tested, besides that:
   Settings, `{*}` and padding have examples.
 - All that touches the system: the terminals and links, hangups, the socket and the control software.
   The scripts in test/ drive the built program through real terminals, with up to 300 instruments.
+- That a run leaves a folder that has replaced its own alone. test/folders.py removes and moves it.
 - That no client leaves a port locked. test/exclusive.py tries several ways to behave and to end.
 - That a run with no program ends in the millisecond of its `finish` or limit, with drawn times on a
   simulated machine, and with hold-ups on a real one.

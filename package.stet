@@ -11,4 +11,6 @@ limits src/main.stet
   may connect to anything
   only src/control may use net.connect_at
   only src/controller may use exec.any_program
-  only src/ports may use system.any_path
+  only src/run_folder may use system.any_path
+  // A path may have come to lead into another run's folder.
+  nobody may use io.remove, io.rename, file_details.make_symlink

@@ -5,8 +5,8 @@ import net
 import streams { LineReader }
 import tasks
 import ./lab { Lab }
-import ./leftover { Leftover }
 import ./request
+import ./run_folder { socket_in }
 import ./scenario { Scenario }
 import ./words { Mistake }
 
@@ -25,13 +25,10 @@ const limits = conns.Limits {
   write_timeout: forever,
 }
 
-fn socket_in(folder: Path) -> Path { "{folder}/control.sock" }
-
 // What one read from a client brought, and the answers to it so far.
 type Batch { client: Int, unread: List<u8>, is_last: Bool, answers: Text = "" }
 
 pub type Control {
-  file: Leftover,
   listener: net.Conn,
   clients: Conns<Int>,
   readers: Map<Int, LineReader> = Map(),
@@ -43,14 +40,8 @@ pub type Control {
   rests_until: MonotonicTime,
 }
 
-pub fn Control.open(folder: Path) -> Control {
-  listener = net.listen_at(socket_in(folder)) catch e { fail Mistake { message: "{e}" } }
-  Control {
-    file: Leftover(socket_in(folder)),
-    listener,
-    clients: Conns<Int>.new(limits),
-    rests_until: Clock.monotonic(),
-  }
+pub fn Control.new(take listener: net.Conn) -> Control {
+  Control { listener, clients: Conns<Int>.new(limits), rests_until: Clock.monotonic() }
 }
 
 // Whether requests that have been read may still be waiting for their turn.

@@ -5,6 +5,7 @@ import settings
 import system
 import ./control
 import ./controller { CommandLine }
+import ./run_folder
 import ./scenario { BadLine, Scenario }
 import ./session
 import ./verdict
@@ -90,7 +91,7 @@ fn run(file: cli.File, command: CommandLine?, options: RunOptions) -> u8 {
   folder = run_folder(options.dir)
   (lab, ending) = session.run(loaded, folder, command)
   io.write_stdout(
-    "The transcript is in {session.transcript_in(folder)}.\n{verdict.report(lab, ending)}"
+    "The transcript is in {run_folder.transcript_in(folder)}.\n{verdict.report(lab, ending)}"
   )
   if verdict.passes(lab, ending) { 0 } else { failed }
 }

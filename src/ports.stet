@@ -1,11 +1,8 @@
 // The pseudo-terminals, and the links that lead to them. Nothing here ever waits for a client.
 import exec
-import file_details
-import io
 import net
-import system
 import ./lab { Lab }
-import ./leftover { Leftover }
+import ./run_folder { RunFolder }
 import ./stopwatch { Stopwatch }
 import ./words { Mistake }
 
@@ -45,33 +42,9 @@ fn open_terminal() -> (Terminal, Text) {
   (Terminal { own_side, client_side }, device)
 }
 
-// An instrument's link, which keeps its name for the whole run.
-type Link { name: Leftover, spare: Path }
-
-// It starts out leading nowhere.
-fn Link.new(folder: Path, instrument: Str) -> Link {
-  path: Path = "{folder}/{instrument}"
-  spare: Path = "{folder}/.{instrument}.link"
-  remove_stale_link(path)
-  remove_stale_link(spare)
-  file_details.make_symlink(system.any_path(nowhere), path)
-  Link { name: Leftover(path), spare }
-}
-
-// A run that was killed leaves its links behind. Anything else with the name isn't ours.
-fn remove_stale_link(link: Path) {
-  if file_details.metadata(link, false)?.kind != :link { return }
-  if file_details.link_target(link).starts_with("/dev/pts/") { io.remove(link, durable: false) }
-}
-
-// A rename leaves no moment at which the name is free.
-fn Link.point_at(self, device: Str) {
-  file_details.make_symlink(system.any_path(device), @spare)
-  io.rename(@spare, @name.path, durable: false)
-}
-
 type Port {
-  link: Link,
+  // The name of the instrument's link, which it keeps for the whole run.
+  link: Text,
   // The station's connection that `terminal` serves. Both are none while the line is hung up.
   connection: Int? = none,
   terminal: Terminal? = none,
@@ -84,13 +57,13 @@ type Port {
 // These are in the order of the lab's stations.
 pub type Ports { ports: List<Port>, unlocked_at: Int = 0 }
 
-pub fn Ports.open(folder: Path, edit lab: Lab) -> Ports {
-  var ports = Ports {
-    ports: lab.stations.map(station => Port { link: Link(folder, station.name) }),
-  }
+pub fn Ports.new(lab: Lab) -> Ports {
+  Ports { ports: lab.stations.map(station => Port { link: station.name }) }
+}
 
-  for at, edit port in ports.ports { port.follow_connection(at, edit lab) }
-  ports
+pub fn Ports.open(edit self, edit folder: RunFolder, edit lab: Lab) {
+  for port in @ports { folder.add_link(port.link, nowhere) }
+  for at, edit port in @ports { port.follow_connection(at, folder, edit lab) }
 }
 
 // Whether a hangup or a reconnection is still waiting for its turn.
@@ -123,13 +96,13 @@ pub fn Ports.read(self, edit lab: Lab, stopwatch: Stopwatch) {
 
 // Gives each client what has crossed its line, and hangs up and reconnects as the lab has, for one
 // turn.
-pub fn Ports.update(edit self, edit lab: Lab) {
+pub fn Ports.update(edit self, folder: RunFolder, edit lab: Lab) {
   for at, edit port in @ports { port.write(at, edit lab) }
 
   turn_ends = Clock.monotonic() + turn
   for at, edit port in @ports {
     if not port.is_behind(at, lab) { continue }
-    port.follow_connection(at, edit lab)
+    port.follow_connection(at, folder, edit lab)
     port.write(at, edit lab)
     if Clock.monotonic() >= turn_ends { break }
   }
@@ -143,31 +116,28 @@ pub fn Ports.update(edit self, edit lab: Lab) {
 // Takes in what the clients have already written, room or not, and closes the terminals. So a
 // command that was written just before its sender exited still reaches its instrument.
 pub fn Ports.close(take self, edit lab: Lab, stopwatch: Stopwatch) {
-  for at, port in take @ports {
-    port.read(at, max_terminal_bytes, edit lab, stopwatch)
-    _ = take port.link  // It goes before its terminal does.
-  }
+  for at, port in take @ports { port.read(at, max_terminal_bytes, edit lab, stopwatch) }
 }
 
 fn Port.is_behind(self, station: Int, lab: Lab) -> Bool {
   @connection != lab.stations[station].connection()
 }
 
-fn Port.follow_connection(edit self, station: Int, edit lab: Lab) {
+fn Port.follow_connection(edit self, station: Int, folder: RunFolder, edit lab: Lab) {
   connection = lab.stations[station].connection()
-  @hang_up()
+  @hang_up(folder)
   @connection = connection
   if connection is none { return }
   (terminal, device) = open_terminal()
-  @link.point_at(device)
+  folder.point_link(@link, device)
   @terminal = terminal
   lab.record(lab.stations[station].name, "is on {device}")
 }
 
 // The link is turned away first, so that it never leads to a dead terminal.
-fn Port.hang_up(edit self) {
+fn Port.hang_up(edit self, folder: RunFolder) {
   terminal = @terminal.take() else return
-  @link.point_at(nowhere)
+  folder.point_link(@link, nowhere)
   Terminal { own_side, client_side } = take terminal
   _ = take own_side
   @retired = client_side

@@ -9,10 +9,11 @@ import ./control { Control }
 import ./controller { CommandLine, Controller }
 import ./lab { Lab }
 import ./ports { Ports }
+import ./run_folder { RunFolder }
 import ./scenario { Scenario }
 import ./stopwatch { Stopwatch }
 import ./verdict { Ending }
-import ./words { Mistake }
+import ./words
 
 // How long the loop sleeps while no line is busy.
 const idle_pause_ms = 10
@@ -32,21 +33,14 @@ type Session {
   scenario: read Scenario,
 }
 
-pub fn transcript_in(folder: Path) -> Path { "{folder}/transcript.txt" }
-
 // Runs a scenario, with the control software if there is any, and returns the lab as it ended up.
-pub fn run(scenario: Scenario, folder: Path, command: CommandLine?) -> (Lab, Ending) {
+pub fn run(scenario: Scenario, path: Path, command: CommandLine?) -> (Lab, Ending) {
   claim if succeeds { result.0.is_of(scenario) }
 
-  io.make_private_folders(folder, durable: false)
-  _lock = io.lock("{folder}/", 0s) catch io.Error { reason: :busy, .. } {
-    fail Mistake { message: "another run is using {folder}" }
-  }
-
-  transcript = io.open_to_write(transcript_in(folder), durable: false)
-  transcript.resize(0)
+  var folder = RunFolder.open(path)
+  transcript = folder.open_transcript()
   var (lab, ending, closed_at) = sockets.receive_signals([:int, :term, :hup], signals => {
-    run_live(scenario, folder, command, transcript, signals)
+    run_live(scenario, edit folder, command, transcript, signals)
   })
 
   // If the lab is behind, it catches up here, where another signal can stop it.
@@ -76,36 +70,60 @@ fn catch_up(edit lab: Lab, until: Int, scenario: Scenario, has_controller: Bool)
 // Returns the lab, how the run ended, and when its ports had closed.
 fn run_live(
   scenario: Scenario,
-  folder: Path,
+  edit folder: RunFolder,
   command: CommandLine?,
   transcript: io.File,
   signals: SignalQueue,
 ) -> (Lab, Ending, Int) {
   claim if succeeds { result.0.is_of(scenario) }
 
-  var lab = Lab(scenario)
-  ports = Ports.open(folder, edit lab)
-  control = Control.open(folder)
-  stopwatch = Stopwatch()
-  var controller: Controller? = none
-  if command is some(line) {
-    controller = Controller.start(line, folder)
-    lab.record("run", "started {words.quote(line.program)}")
-  } else {
-    io.print_error("labbench: the instruments are ready in {folder}")
+  // However the run ends, the links go before their terminals do.
+  var lab = Lab(scenario), ports = Ports(lab)
+  (control, controller, stopwatch) = start(edit folder, edit ports, edit lab, command) catch e {
+    folder.clear()
+    fail e
   }
 
   var session = Session { lab, ports, control, controller, stopwatch, scenario }
+  ending = session.serve(folder, transcript, signals) catch e {
+    folder.clear()
+    fail e
+  }
 
-  ending = session.serve(transcript, signals)
-
+  folder.clear()
   lab = take session.lab
   (take session.ports).close(edit lab, stopwatch)
   (take session.control).close(scenario, edit lab)
   (lab, ending, stopwatch.now())
 }
 
-fn Session.serve(edit self, transcript: io.File, signals: SignalQueue) -> Ending {
+// Opens the terminals and the socket, and starts the clock and the control software.
+fn start(
+  edit folder: RunFolder,
+  edit ports: Ports,
+  edit lab: Lab,
+  command: CommandLine?,
+) -> (Control, Controller?, Stopwatch) {
+  ports.open(edit folder, edit lab)
+  control = Control(folder.listen())
+  stopwatch = Stopwatch()
+  var controller: Controller? = none
+  if command is some(line) {
+    controller = Controller.start(line, folder.path)
+    lab.record("run", "started {words.quote(line.program)}")
+  } else {
+    io.print_error("labbench: the instruments are ready in {folder.path}")
+  }
+
+  (control, controller, stopwatch)
+}
+
+fn Session.serve(
+  edit self,
+  folder: RunFolder,
+  transcript: io.File,
+  signals: SignalQueue,
+) -> Ending {
   var is_signaled = false, was_behind = false
   loop {
     @ports.read(edit @lab, @stopwatch)
@@ -114,7 +132,7 @@ fn Session.serve(edit self, transcript: io.File, signals: SignalQueue) -> Ending
     until = min(now, @lab.now + max_catch_up_ms)
     catch_up(edit @lab, until, @scenario, has_controller: @controller is not none)
     if not was_behind { @control.serve(@scenario, edit @lab, now) }
-    @ports.update(edit @lab)
+    @ports.update(folder, edit @lab)
     save(edit @lab, transcript)
     if @ending(is_signaled) is some(ending) { return ending }
     was_behind = @ports.is_behind(@lab)
