@@ -83,7 +83,8 @@ tolerance, as in `dye in beaker = 5mL +- 0.1mL`. The measures are `LIQUID in PLA
 A goal has to hold at the end, or with `always`, throughout. An `at` or a `when` fires once.
 A `when` with `=` fires as soon as its measure is within its range, or has passed from one side of it
 to the other since the cue was given. Passing over a goal's range doesn't meet the goal.
-A liquid is measured to the nearest picoliter, so less than half of one counts as none.
+A condition takes a liquid to the nearest picoliter, so less than half of one counts as none. The
+report's list of contents and `read` may round it the other way, so that its figures add up exactly.
 Because of such rounding, an `=` without `+-` allows **0.001 uL, 0.001 mg, 1 ppm or
 0.001 mAU** either way, ends included. If its quantity is zero, it's exact. A written tolerance counts
 as written, so `+- 0mL` is exact, and so are the other comparisons.
@@ -202,7 +203,7 @@ They all rely on these jobs, which are only tested:
 
 | Proved | Where the proof stops |
 |-|-|
-| The bench starts with each liquid where the scenario put it, and always has just that much of each. | A pump splits picoliters, so a liquid's rounded figures may add up to a little more or less: half a picoliter for each, at most. |
+| The bench starts with each liquid where the scenario put it, and always has just that much of each. | That the figures in the report and from `read` add up to it is only tested. |
 | No vessel or tube ever holds more than its capacity. | That it starts that way is checked at run time. |
 | Each millisecond, a pump's stroke takes its volume from the source, or all that's there and then air. It moves the tube's slug by the rules above, and delivers just what passes the far end. Only a full target spills, and no other place changes. | |
 | A stroke between two vessels takes each liquid from its source in proportion, to within a trillionth of a picoliter. | That a mixture stays in proportion over many strokes, and in every place, is only tested. |

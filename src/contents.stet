@@ -34,6 +34,24 @@ pub spec fn Spread.at(self, place: Int) -> Int { @amounts.get(place) else 0 }
 // To the nearest picoliter.
 pub fn Spread.volume(self, place: Int) -> Int { Int((@amounts[place] + picoliter / 2) / picoliter) }
 
+// The picoliters in each place, for someone who may add them up. Each is rounded up or down so that
+// the running total is right.
+pub fn Spread.account(self) -> List<Int> {
+  claim result.size == @amounts.size and result.sum() == @supplied
+  claim every place, volume in result { -picoliter < volume * picoliter - @at(place) < picoliter }
+
+  var volumes = List<Int>(), carry: i128 = picoliter / 2
+  for place, amount in @amounts {
+    invariant 0 <= carry < picoliter
+    invariant volumes.sum() * picoliter + carry == @amounts[..place].sum() + picoliter / 2
+
+    volumes.push(Int((amount + carry) / picoliter))
+    carry = (amount + carry) % picoliter
+  }
+
+  volumes
+}
+
 // Whether some of this liquid, or none, went from one place to the other, and nothing else changed.
 pub spec fn Spread.is_shifted(self, was: Spread, from: Int, to: Int) -> Bool {
   @amounts.size == was.amounts.size

@@ -2,7 +2,9 @@
 import ./bench { Bench, Layout, Liquid, Place }
 import ./driving { pump, say }
 import ./lab { Lab }
+import ./request
 import ./scenario
+import ./verdict
 
 test "a perfect dose of three liquids meets its goals, however slow" {
   (rate, dose, third) = each(("1mL/min", "3", "1mL"), ("3uL/h", "0.0003", "0.1uL"))
@@ -21,6 +23,28 @@ test "a perfect dose of three liquids meets its goals, however slow" {
   say(edit lab, pump, ["DOSE {dose}"])
   lab.run_on(600_000)
   expect lab.meets_goals()
+}
+
+test "a liquid's figures add up exactly, though a pump has split its picoliters" {
+  loaded = scenario.parse("""
+    liquid water
+    liquid red
+    vessel stock 3mL holds 2mL water and 1mL red
+    vessel beaker 3mL
+    tube feed from stock to beaker volume 1mL
+    pump pump on feed
+    """)
+  var lab = Lab(loaded)
+  say(edit lab, pump, ["DOSE 2"])
+  lab.run_on(600_000)
+  for (place, red) in [
+    ("stock", "0.333333333"),
+    ("beaker", "0.333333334"),
+    ("feed", "0.333333333"),
+  ] {
+    expect request.answer("read red in {place}", loaded, edit lab) == "ok {red} mL"
+    expect verdict.report(lab, :finished).contains("{red} mL of red")
+  }
 }
 
 // In picoliters. The smallest leave rounding the least room.

@@ -31,7 +31,12 @@ fn carry_out(line: [u8], scenario: Scenario, edit lab: Lab) -> Text {
   if words.accept("read") {
     measure = condition.read_measure(edit words, scenario.layout)
     words.finish()
-    return "ok {condition.show(measure, lab.bench)}"
+    value = match measure {
+      :liquid(liquid, place) => lab.bench.contents.liquids[liquid].account()[place]
+      else => lab.bench.measure(measure)
+    }
+
+    return "ok {measure.dimension().show(value)}"
   }
 
   var live_cue = cue.read_cue(edit words, scenario)

@@ -108,11 +108,12 @@ pub fn report(lab: Lab, ending: Ending) -> Text {
 
 // What's in each vessel, and in the tubes and on the floor unless they're dry.
 fn inventory(lab: Lab) -> List<Text> {
+  accounts = lab.bench.contents.liquids.map(spread => spread.account())
   var lines = List<Text>()
   for at, place in lab.bench.layout.places {
     var parts = List<Text>()
     for index, liquid in lab.bench.layout.liquids {
-      volume = lab.bench.measure(:liquid(index, at))
+      volume = accounts[index][at]
       if volume > 0 {
         parts.push("{units.Dimension.volume.show(volume)} of {liquid.name}")
       }
