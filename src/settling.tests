@@ -1,6 +1,9 @@
 // An instrument with `settle 0ms` never trails the truth, even within one command.
+import ./cue { Cue }
 import ./driving { ask, lab_with }
 import ./lab { Lab }
+import ./samples { beaker, ml, stock }
+import ./units { Unit }
 
 const scanner = 3
 
@@ -34,4 +37,35 @@ test "a command reads and blanks at the wavelength that it sets" {
 test "an instrument that takes any time to settle still trails" {
   var lab = lab_with_scanner("stock", "1ms")
   expect ask(edit lab, scanner, "A300") == "US 10.000000"
+}
+
+table Rule       | letter: Str | blanks: Bool {
+  measure        | "A"         | false
+  wait           | "W"         | false
+  blank          | "Z"         | true
+  wait_and_blank | "B"         | true
+  stream         | "S"         | false
+}
+
+type Nanometers = Int where 500 <= it <= 760
+type Step = command(Rule, Nanometers) | add_dye | offset(i16)
+
+test "every reading is the truth less the blank, and is stable" (steps: List<Step>) {
+  var lab = lab_with_scanner("beaker", "0ms"), offset = 0, blank = 0
+  for step in steps {
+    match step {
+      :add_dye =>
+        lab.add_cue(Cue { text: "", trigger: :at(0), actions: [:pour(stock, beaker, ml)] })
+      :offset(amount) => {
+        offset = amount
+        lab.add_cue(Cue { text: "", trigger: :at(0), actions: [:device(scanner, :offset(offset))] })
+      }
+      :command(rule, nanometers) => {
+        truth = lab.bench.measure(:absorbance(beaker, nanometers * 1000)) + offset
+        if rule.blanks { blank = truth }
+        expect ask(edit lab, scanner, "{rule.letter}{nanometers}")
+          == "ST {Unit.absorbance_unit.digits(truth - blank, 6)}"
+      }
+    }
+  }
 }
