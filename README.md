@@ -112,7 +112,8 @@ cues that fall due together make no reply more than 0.1 s late. A larger one is 
 
 **The physics** advances each millisecond. Liquids mix at once, and their volumes add. A full vessel
 overflows onto the floor. Absorbance follows the Beer-Lambert law, where PEAK is that of the undiluted
-liquid. Readings trail the truth, with Gaussian noise.
+liquid. Readings trail the truth, with Gaussian noise. An instrument with `settle 0ms` never trails it,
+even within one command, and is always stable.
 
 A tube's liquid is one mixed slug, with air on either side. So a 1 mL sample in an empty 5 mL tube
 starts to arrive after 5 mL have been pumped, and has all arrived by 6 mL.
@@ -222,6 +223,7 @@ They all rely on these jobs, which are only tested:
 Only tested, besides that:
 - The instruments' readings, against a plain model of three pumps in a ring, with faults and pours.
   When cues fire, and in what order, against a plain list that remembers every value of their measures.
+- That a spectrometer with `settle 0ms` never trails, for each way that a rule can read or blank.
 - All that a pump says, byte by byte, against a plain model of waits, streams, `cancel` and faults.
   Settings, `{*}` and padding have examples.
 - All that touches the system: the terminals and links, hangups, the socket and the control software.

@@ -59,7 +59,7 @@ pub fn Device.kind(self) -> Kind {
 // A command set is checked against its kind of instrument as it's read.
 const wrong_kind = "a command set only names what its kind of instrument has"
 
-pub fn Device.obey(edit self, verb: Verb) {
+pub fn Device.obey(edit self, verb: Verb, bench: Bench) {
   if verb is :cancel { return }  // It's about the line, and the device doesn't notice.
   match edit self {
     :pump(pump) => match verb {
@@ -73,7 +73,7 @@ pub fn Device.obey(edit self, verb: Verb) {
     }
     :balance(sensor) | :spectrometer(sensor) => {
       if verb is not :tare | :blank { panic(wrong_kind) }
-      sensor.set_zero()
+      sensor.set_zero(bench)
     }
   }
 }
@@ -94,7 +94,7 @@ pub fn Device.set(edit self, number: Number, value: Int) -> Bool {
 }
 
 // This edits the device because a reading draws its noise.
-pub fn Device.read(edit self, number: Number) -> Int {
+pub fn Device.read(edit self, number: Number, bench: Bench) -> Int {
   claim old self is not :pump(_) or identical(self, old self)
 
   match edit self {
@@ -106,7 +106,7 @@ pub fn Device.read(edit self, number: Number) -> Int {
       :weight | :wavelength | :absorbance => panic(wrong_kind)
     }
     :balance(sensor) | :spectrometer(sensor) => match (number, sensor.measure) {
-      (:weight | :absorbance, _) => sensor.read()
+      (:weight | :absorbance, _) => sensor.read(bench)
       (:wavelength, :absorbance(_, wavelength)) => wavelength
       else => panic(wrong_kind)
     }

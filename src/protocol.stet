@@ -204,7 +204,7 @@ pub fn Protocol.respond(
   if command is some(bytes) {
     for at, rule in @rules {
       numbers = rule.pattern.numbers_in(bytes) else continue
-      (changed, settings) = try_out(device, memory.settings, numbers, rule.verbs)
+      (changed, settings) = try_out(device, memory.settings, numbers, rule.verbs, bench)
         else return answer(:refused, @if_refused, edit device, memory, bench)
 
       has_to_wait = rule.awaiting is not none and not changed.is_in_awaited_state(bench)
@@ -235,6 +235,7 @@ fn try_out(
   settings: [Value],
   numbers: [Given],
   verbs: [Verb],
+  bench: Bench,
 ) -> (Device, List<Value>)? {
   var changed = copy device, values = copy settings
   for given in numbers {
@@ -244,7 +245,7 @@ fn try_out(
     }
   }
 
-  for verb in verbs { changed.obey(verb) }
+  for verb in verbs { changed.obey(verb, bench) }
   (changed, values)
 }
 
@@ -294,7 +295,7 @@ fn Rule.conclude(
   proved require @awaiting is none or device.is_in_awaited_state(bench)
 
   if @awaiting is some(awaiting) {
-    for verb in awaiting.verbs { device.obey(verb) }
+    for verb in awaiting.verbs { device.obey(verb, bench) }
     ended.append(memory.obey(awaiting.verbs))
   }
 

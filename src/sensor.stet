@@ -6,14 +6,16 @@ import ./units { Amount }
 // After a step, the reading is within a thousandth of it once its settling time has passed.
 const time_constants_to_settle = 7.0
 
+// `pull` is the share of the gap from `level` to the truth that closes in each millisecond.
+type Lag { level: F64, pull: F64 }
+
 pub type Sensor {
   pub measure: Measure,
   // An error that the sensor adds to the truth, as a fault.
   pub offset: Int = 0,
   noise: Amount,
-  // The share of the gap to the truth that closes in each millisecond.
-  pull: F64,
-  level: F64,
+  // A sensor that takes no time to settle has none, so it keeps no reading that could go stale.
+  lag: Lag?,
   zero: F64 = 0.0,
   rng: random.Rng,
 }
@@ -26,24 +28,31 @@ pub fn Sensor.new(
   noise: Amount,
   take rng: random.Rng,
 ) -> Sensor {
-  pull = if settle_ms == 0 { 1.0 } else { 1.0 - (-time_constants_to_settle / F64(settle_ms)).exp() }
-  Sensor { measure, noise, pull, level: F64(bench.measure(measure)), rng }
+  if settle_ms == 0 { return Sensor { measure, noise, lag: none, rng } }
+  pull = 1.0 - (-time_constants_to_settle / F64(settle_ms)).exp()
+  Sensor { measure, noise, lag: Lag { level: F64(bench.measure(measure)), pull }, rng }
 }
 
-fn Sensor.gap(self, bench: Bench) -> F64 { F64(bench.measure(@measure) + @offset) - @level }
+fn Sensor.settled_level(self, bench: Bench) -> F64 { F64(bench.measure(@measure) + @offset) }
 
-pub fn Sensor.tick(edit self, bench: Bench) { @level += @gap(bench) * @pull }
+fn Sensor.level(self, bench: Bench) -> F64 { @lag?.level else @settled_level(bench) }
+
+pub fn Sensor.tick(edit self, bench: Bench) {
+  lag = @lag else return
+  @lag = Lag { ..lag, level: lag.level + (@settled_level(bench) - lag.level) * lag.pull }
+}
 
 // Whether the reading has caught up with the truth, to within its noise or else 0.1 mg or 0.1 mAU.
 pub fn Sensor.is_stable(self, bench: Bench) -> Bool {
+  lag = @lag else return true
   finest = if @measure.dimension() is :mass { 100_000 } else { 100 }
-  @gap(bench).abs() <= F64(max(@noise, finest))
+  (@settled_level(bench) - lag.level).abs() <= F64(max(@noise, finest))
 }
 
 // Tares a balance or blanks a spectrometer, at once, even if it hasn't settled.
-pub fn Sensor.set_zero(edit self) { @zero = @level }
+pub fn Sensor.set_zero(edit self, bench: Bench) { @zero = @level(bench) }
 
-pub fn Sensor.read(edit self) -> Int {
-  reading = @level - @zero + F64(@noise) * @rng.normal()
+pub fn Sensor.read(edit self, bench: Bench) -> Int {
+  reading = @level(bench) - @zero + F64(@noise) * @rng.normal()
   reading.round().to_int() else panic("measures, offsets and noise are all limited")
 }

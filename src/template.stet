@@ -188,7 +188,7 @@ pub fn Template.fill(self, edit device: Device, settings: [Value], bench: Bench)
     match piece {
       :literal(bytes) => reply.extend(bytes)
       :number(number, unit, places, width) =>
-        reply.extend(width.pad(unit.digits(device.read(number), places)))
+        reply.extend(width.pad(unit.digits(device.read(number, bench), places)))
       :setting(at, places, width) => reply.extend(width.pad(setting.digits(settings[at], places)))
       :flag(flag, if_set, if_clear) =>
         reply.extend(if device.shows(flag, bench) { if_set } else { if_clear })

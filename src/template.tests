@@ -49,7 +49,7 @@ expect Template(
 fn weight_field(milligrams: F64, width: Str) -> Text {
   bench = dye_bench()
   var sensor = Sensor(bench, :mass(beaker), 0, 0, random.new(1))
-  sensor.set_zero()
+  sensor.set_zero(bench)
   sensor.offset = Unit.milligram.amount(milligrams) else panic("it's small")
   sensor.tick(bench)
   var balance = Device.balance(sensor)
