@@ -7,10 +7,6 @@
   keeps fractions, which it conserves exactly. A goal or a cue rounds to the nearest picoliter, but the
   report's contents and `read` round so that each liquid adds up. So they can differ by a picoliter,
   and the liquids that are shown in one place may not quite add up to its volume.
-- **What should a pour do if the second vessel hasn't room?** The ticket says that all of it ends up
-  there, but rule 1 forbids that. So all of it mixes in, and the excess overflows onto the floor, as
-  it does from a pump, and counts as `spilled`. The other choice is to pour only what fits, which
-  would never spill, but would quietly pour less than the cue says.
 
 ## Rules that must always hold
 
