@@ -97,4 +97,15 @@ def test_a_command_that_is_dated_after_the_end_still_has_its_aftermath():
     assert time_of("was finished") == 2 and time_of('<- "DOSE 0.1"') >= 2.4, transcript()
 
 
+def test_cues_stay_unused_while_the_bench_waits_for_such_a_command():
+    for action, name, command in [("pour all from beaker into stock", "scale", "READ?"), ("hangup pump", "pump", "STOP")]:
+        with serving(f"at 1s finish\nat 1.2s {action}\ngoal volume of beaker = 20mL") as bench:
+            with held_up(bench):
+                Port(name).say(command)
+                time.sleep(1.5)
+            bench.wait(20)
+        assert bench.returncode == 0 and f"unused  at 1.2s {action}" in bench.report, bench.report
+        assert time_of(f'<- "{command}"') >= 1.4, transcript()
+
+
 run_tests(globals())
