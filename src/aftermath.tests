@@ -1,0 +1,42 @@
+// Which cues fire once a run with no control software has ended.
+import ./lab { Lab }
+import ./samples { beaker, ml }
+import ./scenario
+import ./verdict
+
+type Ms = Int where 0 <= it <= 40
+
+// Each has a pump of its own, which hears it in the millisecond after it's read, and then takes
+// `ms` to move it. A hold-up can make it be read long after the end.
+data Dose { read_at: Ms, ms: Ms }
+
+type Doses = List<Dose> where it.size <= 4
+
+fn Dose.is_under_way(self, at: Int) -> Bool { @read_at < at <= @read_at + 1 + @ms }
+
+test "after the end, a cue fires just if a command is on its way or liquid is moving" (
+  end: Ms,
+  doses: Doses,
+) {
+  var text = "liquid dye\nvessel stock 1L holds 1L dye\nvessel beaker 1L\nat {end}ms finish\n"
+  for n in 0..doses.size {
+    text.add("tube t{n} from stock to beaker\npump p{n} on t{n} max 60mL/min baud 4000000\n")
+  }
+
+  for at in 0..100 { text.add("at {at}ms spill stock 1uL\n") }
+
+  var lab = Lab(scenario.parse(text))
+  for n, dose in doses.sorted_by(dose => dose.read_at) {
+    lab.receive(n, "DOSE 0.{dose.ms.zero_pad(3)}\r", dose.read_at)
+  }
+
+  lab.run_until_end(100, none)
+  lab.run_on(600_000)
+  expect lab.bench.measure(:volume(beaker)) == doses.sum(dose => dose.ms) * ml / 1000
+
+  report = verdict.report(lab, :finished)
+  for at in 0..100 {
+    fires = at <= end or doses.any(dose => dose.is_under_way(at))
+    expect report.contains("{if fires { "fired " } else { "unused" }}  at {at}ms spill")
+  }
+}
