@@ -67,8 +67,9 @@
 - Cues still fire in the aftermath, but it ends when the bench is at rest, and doesn't wait for them.
 - Commands that were written before the run ended reach their instruments in the aftermath. It's
   extended by up to 10 min for a pump's, and the run fails if the pump still hasn't heard them.
-- A hold-up can date a command after the end of a run with no control software. The bench isn't at
-  rest until it's heard, so cues up to then fire, and the `aftermath` time counts from its date.
+- A hold-up can date a command after the end of a run with no control software. It's still heard, and
+  the `aftermath` time counts from its date. Cues that fall due while the bench is at rest before that
+  date stay unused. From then on they fire again, until the command is heard and its pump has stopped.
 - The control software shares the bench's output, has no input, and leaves no process behind.
 - Terminals start raw. The speed that a client sets is ignored, and a byte takes ten bits each way.
 - Unread replies and readings wait in the terminal, even for the next client. Once it's full, more

@@ -231,7 +231,8 @@ Only tested, besides that:
 - That a run leaves a folder that has replaced its own alone. test/folders.py removes and moves it.
 - That no client leaves a port locked. test/exclusive.py tries several ways to behave and to end.
 - That a run with no program ends in the millisecond of its `finish` or limit, with drawn times on a
-  simulated machine, and with hold-ups on a real one.
+  simulated machine, and with hold-ups on a real one. That later cues fire only while liquid is moving
+  or a command is on its way, with drawn doses that are read before and after the end.
 - That nothing is dated before it was written. test/held_up.py stops the bench's process to see.
 - That no client stalls the others. test/floods.py floods 8 ports, or the socket from 150 clients,
   or leaves 8 full-speed streams unread, and expects 95% of another port's replies to be under 0.1 s

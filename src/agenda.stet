@@ -18,6 +18,8 @@ pub type Agenda {
   timers: Heap<Timer> = Heap(),
   // By the place that they measure. Each list is in the order that they were added, and not empty.
   conditions: Map<Int, List<Waiter>> = Map(),
+  // These will never fire.
+  passed_over: List<Entry> = [],
   added: Int = 0,
   // How many cues the scenario has. Those that are added after them are live.
   scripted: Int,
@@ -95,9 +97,18 @@ fn Agenda.remove_due(edit self, now: Int) -> Entry? {
   waiter.entry
 }
 
-// The waiting cues' texts, in the order that they were added.
+// Leaves the cues that are due by this time unused.
+pub fn Agenda.pass_over(edit self, time: Int) {
+  while @remove_due(time) is some(entry) {
+    @tally(entry, -1)
+    @passed_over.push(entry)
+  }
+}
+
+// The texts of the cues that haven't fired, in the order that they were added.
 pub fn Agenda.texts(self) -> List<Text> {
   var texts = @timers.unordered().map(timer => (timer.entry.order, timer.entry.cue.text))
+  for entry in @passed_over { texts.push((entry.order, entry.cue.text)) }
   for _, waiters in @conditions {
     for waiter in waiters { texts.push((waiter.entry.order, waiter.entry.cue.text)) }
   }

@@ -235,14 +235,15 @@ pub fn Lab.has_pump_with_input(self) -> Bool {
   @stations.any(station => station.is_pump_with_input())
 }
 
-// Whether the bench will stay as it is: no pump is moving liquid, and no command is on its way.
-fn Lab.is_at_rest(self) -> Bool {
-  not @is_moving_liquid() and not @stations.any(station => station.wire.has_input())
+// Whether the bench will stay as it is until then: no pump is moving liquid, and no command is on
+// its way.
+fn Lab.is_at_rest(self, until: Int) -> Bool {
+  not @is_moving_liquid() and not @stations.any(station => station.wire.has_input_by(until))
 }
 
 // Whether it's too soon to judge a run that has ended.
 pub fn Lab.is_settling(self, aftermath_ends: Int) -> Bool {
-  if @now < aftermath_ends { return not @is_at_rest() }
+  if @now < aftermath_ends { return not @is_at_rest(Int.max_value()) }
   @has_pump_with_input() and @now < aftermath_ends + max_overtime_ms
 }
 
@@ -301,7 +302,12 @@ pub fn Lab.run_on(edit self, aftermath_ends: Int, pause_at: Int = Int.max_value(
   claim have_carried_on(@stations, old @stations, @now - old @now)
   claim have_kept_to_baud(@stations, old @stations, @now - old @now)
 
-  while @now < pause_at and @is_settling(aftermath_ends) { @tick() }
+  while @now < pause_at and @is_settling(aftermath_ends) {
+    // Waiting for the date of a command that was read late doesn't give a cue its chance.
+    if @now < @last_read_at and @is_at_rest(@now + 1) { @waiting_cues.pass_over(@now + 1) }
+    @tick()
+  }
+
   for edit station in @stations { _ = station.take_output() }
 }
 

@@ -105,6 +105,11 @@ pub fn Wire.room(self) -> Int { max(read_ahead_bytes - @inbound.waiting.size, 0)
 
 pub fn Wire.has_input(self) -> Bool { not @inbound.waiting.is_empty() }
 
+// Whether any of that input is dated early enough to be crossing the line at this time.
+pub fn Wire.has_input_by(self, time: Int) -> Bool {
+  @inbound.waiting.first() is some((_, not_before)) and not_before <= time
+}
+
 pub fn Wire.has_output(self) -> Bool { not @outbound.waiting.is_empty() }
 
 pub fn Wire.receive(edit self, bytes: [u8], not_before: Int) { @inbound.add(bytes, not_before) }
