@@ -2,7 +2,7 @@
 import ./bench { Bench }
 import ./driving { pump, say }
 import ./lab { Lab }
-import ./samples { beaker, feed, ml, stock }
+import ./samples { beaker, dye, feed, ml, stock, water }
 import ./scenario
 
 test "a sample only arrives once it has crossed its tube" {
@@ -27,6 +27,37 @@ test "a sample only arrives once it has crossed its tube" {
   expect lab.bench.measure(:volume(beaker)) == arrived
   expect lab.bench.measure(:volume(feed)) == (in_stock + in_tube) * ml - arrived
   expect not lab.is_moving_liquid()
+}
+
+// The slug is 1 mL of dye, with 2 mL of air on either side.
+fn bench_with_slug_halfway() -> Bench {
+  loaded = scenario.parse("""
+    liquid water
+    liquid dye
+    vessel stock 10mL holds 1mL dye
+    vessel beaker 50mL
+    tube feed from stock to beaker volume 5mL
+    vessel carboy 1L holds 3mL water
+    """)
+  var bench = Bench(loaded.layout)
+  _ = bench.drive(feed, 3 * ml, false)
+  bench
+}
+
+const carboy = 4
+
+test "a slug that's drawn back crosses the air behind it first" {
+  var bench = bench_with_slug_halfway()
+  _ = bench.drive(feed, 5 * ml / 2, true)
+  expect [stock, feed, beaker].map(at => bench.measure(:liquid(dye, at))) == [ml / 2, ml / 2, 0]
+}
+
+test "liquid that chases a slug mixes with it" {
+  var bench = bench_with_slug_halfway()
+  _ = bench.pour(carboy, stock, 3 * ml)
+  _ = bench.drive(feed, 5 * ml, false)
+  expect [dye, water].map(liquid => bench.measure(:liquid(liquid, beaker))) == [ml / 4, 3 * ml / 4]
+  expect bench.measure(:volume(feed)) == 3 * ml
 }
 
 // A plain model, in which a tube is a row of cells. Each holds a milliliter of liquid or of air.
@@ -65,7 +96,7 @@ test "liquid leaves a tube just when its slug has reached that end" (
     tube feed from stock to beaker volume {slug + room}mL holds {slug}mL dye
     vessel carboy 9L holds 9L dye
     """)
-  (vessels, carboy) = ([stock, beaker], 4)
+  vessels = [stock, beaker]
   var bench = Bench(loaded.layout), held: List<Int> = [in_stock, 0]
   var row = List.filled(slug, Cell.liquid) + List.filled(room, Cell.air)
   for step in steps {
