@@ -1,13 +1,5 @@
 # Notes
 
-## Open questions
-
-- **Should a liquid's amount be shown more finely than a picoliter?** Rule 16 can't hold in whole
-  picoliters: two slow pumps that take turns at a nearly empty vessel would sort them. So the bench
-  keeps fractions, which it conserves exactly. A goal or a cue rounds to the nearest picoliter, but the
-  report's contents and `read` round so that each liquid adds up. So they can differ by a picoliter,
-  and the liquids that are shown in one place may not quite add up to its volume.
-
 ## Rules that must always hold
 
 1. Liquid is never made or lost. Each liquid is somewhere: in a vessel, in a tube or on the floor.
@@ -44,6 +36,8 @@
 
 ## Other rules
 
+- No amount is shown more finely than a picoliter, though the bench keeps fractions of one. Both
+  roundings stay, so the liquids that are listed in one place may not quite add up to its volume.
 - The control software's exit code doesn't count, and neither does a crash or a kill by someone else.
   It's shown in the report.
 - A run is judged once the bench is at rest. It fails if a pump is still moving liquid when the
