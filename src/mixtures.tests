@@ -33,10 +33,14 @@ test "a liquid's figures add up exactly, though a pump has split its picoliters"
     vessel beaker 3mL
     tube feed from stock to beaker volume 1mL
     pump pump on feed
+    goal red in beaker = 0.333333333mL +- 0mL
     """)
   var lab = Lab(loaded)
   say(edit lab, pump, ["DOSE 2"])
   lab.run_on(600_000)
+
+  // A goal takes the nearest picoliter, where the beaker's figure below is rounded the other way.
+  expect lab.meets_goals()
   for (place, red) in [
     ("stock", "0.333333333"),
     ("beaker", "0.333333334"),

@@ -102,6 +102,19 @@ def test_a_last_command_counts_even_if_the_aftermath_is_short():
     assert code == 0, report
 
 
+def test_cues_and_pumps_go_on_in_the_aftermath_until_its_time_is_up():
+    for lines, command, expected in [
+        ("pump last on spare delivers 90%\nwhen dye in beaker >= 0.5mL then hangup last\n"
+         "goal dye in beaker = 1.8mL +- 0mL", "DOSE 2", 0),
+        ("pump last on spare\nwhen dye in beaker >= 0.25mL then jam last for 500ms\nat 5min spill beaker 1mL\n"
+         "goal dye in beaker = 0.5mL +- 0mL\ngoal always spilled = 0mL", "DOSE 1", 0),
+        ("pump last on spare max 1mL/h\naftermath 10s\ngoal dye in beaker < 1mL", "RUN", 1),
+    ]:
+        script = f"echo '{command}' > bench/last; exit 3"
+        code, report = outcome(start(f"tube spare from stock to beaker\n{lines}", "sh", "-c", script))
+        assert code == expected and ("last was left running" in report) == (expected == 1), report
+
+
 def test_a_finish_that_comes_after_the_limit_is_too_late():
     code, report = outcome(start("limit 305ms\nat 306ms finish", "sleep", "60"))
     assert code == 1 and "MISSED  the control software ran past the time limit" in report, report
