@@ -1,7 +1,6 @@
 // Which cues fire once a run with no control software has ended.
-import ./lab { Lab }
+import ./driving { come_to_rest, lab_of }
 import ./samples { beaker, ml }
-import ./scenario
 import ./verdict
 
 type Ms = Int where 0 <= it <= 40
@@ -25,13 +24,13 @@ test "after the end, a cue fires just if a command is on its way or liquid is mo
 
   for at in 0..100 { text.add("at {at}ms spill stock 1uL\n") }
 
-  var lab = Lab(scenario.parse(text))
+  var lab = lab_of(text)
   for n, dose in doses.sorted_by(dose => dose.read_at) {
     lab.receive(n, "DOSE 0.{dose.ms.zero_pad(3)}\r", dose.read_at)
   }
 
   lab.run_until_end(100, none)
-  lab.run_on(600_000)
+  come_to_rest(edit lab)
   expect lab.bench.measure(:volume(beaker)) == doses.sum(dose => dose.ms) * ml / 1000
 
   report = verdict.report(lab, :finished)

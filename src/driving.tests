@@ -1,4 +1,5 @@
 // Plays the control software's part against a Lab.
+import ./cue { Action, Cue }
 import ./lab { Lab }
 import ./scenario
 
@@ -19,10 +20,20 @@ const quiet_bench = """
 
   """
 
-pub fn lab_with(lines: Str) -> Lab { Lab(scenario.parse(quiet_bench + lines)) }
+pub fn lab_of(text: Str) -> Lab { Lab(scenario.parse(text)) }
 
-pub fn wait(edit lab: Lab, ms: Int) {
-  for _ in 0..ms { lab.tick() }
+pub fn lab_with(lines: Str) -> Lab { lab_of(quiet_bench + lines) }
+
+pub fn wait(edit lab: Lab, ms: Int) { lab.run_until(lab.now + ms) }
+
+// Goes through the aftermath, as if the run had just ended.
+pub fn come_to_rest(edit lab: Lab, aftermath_ms: Int = 600_000) {
+  lab.run_on(max(lab.now, lab.last_read_at) + aftermath_ms)
+}
+
+// Carries out an action at once, as a request on the control socket does.
+pub fn strike(edit lab: Lab, action: Action) {
+  lab.add_cue(Cue { text: "", trigger: :at(0), actions: [action] })
 }
 
 // Lets time pass, and returns the whole replies that have come, without their endings.

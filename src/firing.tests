@@ -2,6 +2,7 @@
 // value that each cue's measure has had.
 import ./bench { Bench }
 import ./cue { Cue }
+import ./driving { lab_of, wait }
 import ./lab { Lab }
 import ./request
 import ./samples { ml }
@@ -149,8 +150,8 @@ test "a range that's crossed and crossed back within a millisecond still fires i
     "when volume of beaker > 0.5mL then spill beaker 1mL\nwhen volume of beaker = 0.5mL",
     "at 0s spill stock 0.1mL and spill beaker 0.4mL\nwhen share of dye in floor = 50%",
   )
-  var lab = Lab(scenario.parse("{small_bench}{cues} then finish"))
+  var lab = lab_of("{small_bench}{cues} then finish")
   lab.receive(0, "DOSE 0.2\r", lab.now)
-  lab.run_until(2)
+  wait(edit lab, 2)
   expect lab.finished_at is not none
 }

@@ -1,4 +1,4 @@
-import ./driving { ask, lab_with, pump, scale, spec, wait }
+import ./driving { ask, lab_of, lab_with, pump, scale, spec, wait }
 
 test "dye is pumped, the balance climbs and settles, and the absorbance rises" {
   var lab = lab_with("")
@@ -137,7 +137,7 @@ const extreme_scenario = """
   """
 
 fn exercise(text: Str, input: [u8]) -> Lab {
-  var lab = Lab(scenario.parse(text))
+  var lab = lab_of(text)
   for station in 0..lab.stations.size {
     lab.receive(station, concat(["RUN\rREAD?\rSTATUS?\r", input, "\rREAD?\r"]), lab.now)
   }

@@ -1,6 +1,6 @@
 // Pumping never separates a mixture.
 import ./bench { Bench, Layout, Liquid, Place }
-import ./driving { pump, say }
+import ./driving { come_to_rest, lab_of, pump, say }
 import ./lab { Lab }
 import ./request
 import ./scenario
@@ -8,7 +8,7 @@ import ./verdict
 
 test "a perfect dose of three liquids meets its goals, however slow" {
   (rate, dose, third) = each(("1mL/min", "3", "1mL"), ("3uL/h", "0.0003", "0.1uL"))
-  var lab = Lab(scenario.parse("""
+  var lab = lab_of("""
     liquid water
     liquid red
     liquid blue
@@ -19,9 +19,9 @@ test "a perfect dose of three liquids meets its goals, however slow" {
     goal water in beaker = {third}
     goal red in beaker = {third}
     goal blue in beaker = {third}
-    """))
+    """)
   say(edit lab, pump, ["DOSE {dose}"])
-  lab.run_on(600_000)
+  come_to_rest(edit lab)
   expect lab.meets_goals()
 }
 
@@ -37,7 +37,7 @@ test "a liquid's figures add up exactly, though a pump has split its picoliters"
     """)
   var lab = Lab(loaded)
   say(edit lab, pump, ["DOSE 2"])
-  lab.run_on(600_000)
+  come_to_rest(edit lab)
 
   // A goal takes the nearest picoliter, where the beaker's figure below is rounded the other way.
   expect lab.meets_goals()

@@ -1,4 +1,5 @@
 // Compares a whole lab, seen through its instruments, with a plain model of README.md's physics.
+import ./driving { wait }
 import ./lab { Lab }
 import ./request
 import ./scenario
@@ -106,7 +107,7 @@ fn request_for(event: Event, n: Which) -> Text? {
 }
 
 fn pass_time(edit lab: Lab, edit model: Model, ms: Int) {
-  lab.run_until(lab.now + ms)
+  wait(edit lab, ms)
   for _ in 0..ms { model.tick() }
 }
 

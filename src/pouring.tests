@@ -1,18 +1,12 @@
 // The `pour` action, from a scenario's line or a request to the verdict.
-import ./driving { ask, lab_with, pump, scale, spec, wait }
+import ./driving { ask, come_to_rest, lab_of, lab_with, pump, scale, spec, wait }
 import ./lab { Lab }
 import ./request
 import ./scenario { BadLine }
 import ./verdict
 
-fn after_100ms(text: Str) -> Lab {
-  var lab = Lab(scenario.parse(text))
-  lab.run_until(100)
-  lab
-}
-
 test "a mixture is poured in proportion, and its cue is shown like any other" {
-  var lab = after_100ms("""
+  var lab = lab_of("""
     liquid water
     liquid dye
     vessel flask 100mL holds 30mL water and 10mL dye
@@ -25,6 +19,7 @@ test "a mixture is poured in proportion, and its cue is shown like any other" {
     goal volume of flask = 32mL +- 0mL
     goal always spilled = 0mL
     """)
+  wait(edit lab, 100)
   report = verdict.report(lab, :finished)
   expect report.ends_with("PASS\n")
   expect report.contains("fired   at 50ms pour 8mL from flask into beaker (at 0.050 s)\n")
@@ -40,7 +35,7 @@ test "pours happen in order, and may be of all, of too much or of nothing" {
     "pour all from a into b",
     "finish",
   ]
-  lab = after_100ms("""
+  var lab = lab_of("""
     liquid water
     liquid dye
     vessel a 100mL holds 10mL dye
@@ -52,22 +47,24 @@ test "pours happen in order, and may be of all, of too much or of nothing" {
     goal dye in c = 10mL +- 0mL
     goal water in c = 20mL +- 0mL
     """)
+  wait(edit lab, 100)
   expect lab.finished_at == 20 and verdict.passes(lab, :finished)
 }
 
 test "`all` empties the largest vessel, and a vessel can have any name" {
-  lab = after_100ms("""
+  var lab = lab_of("""
     liquid water
     vessel all 1000L holds 1000L water
     vessel into 1000L
     at 0s pour all from all into into
     goal water in into = 1000L +- 0L
     """)
+  wait(edit lab, 100)
   expect lab.meets_goals()
 }
 
 test "a stock that runs dry is topped up, and the dose goes on" {
-  var lab = Lab(scenario.parse("""
+  var lab = lab_of("""
     liquid water
     liquid dye
     vessel carboy 1L holds 50mL water
@@ -80,14 +77,14 @@ test "a stock that runs dry is topped up, and the dose goes on" {
     goal water in beaker = 0.7mL
     goal volume of stock = 9.3mL
     goal volume of carboy = 40mL
-    """))
+    """)
   lab.receive(pump, "DOSE 1\n", lab.now)
-  lab.run_on(600_000)
+  come_to_rest(edit lab)
   expect verdict.passes(lab, :exited(0))
 }
 
 test "a poured trace of the wrong liquid fails the run" {
-  lab = after_100ms("""
+  var lab = lab_of("""
     liquid water
     liquid acid
     vessel bottle 100mL holds 50mL acid
@@ -96,6 +93,7 @@ test "a poured trace of the wrong liquid fails the run" {
     at 100ms finish
     goal acid in beaker = 0mL
     """)
+  wait(edit lab, 100)
   expect not verdict.passes(lab, :finished)
 }
 

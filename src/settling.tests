@@ -1,6 +1,5 @@
 // An instrument with `settle 0ms` never trails the truth, even within one command.
-import ./cue { Cue }
-import ./driving { ask, lab_with }
+import ./driving { ask, lab_with, strike }
 import ./lab { Lab }
 import ./samples { beaker, ml, stock }
 import ./units { Unit }
@@ -54,11 +53,10 @@ test "every reading is the truth less the blank, and is stable" (steps: List<Ste
   var lab = lab_with_scanner("beaker", "0ms"), offset = 0, blank = 0
   for step in steps {
     match step {
-      :add_dye =>
-        lab.add_cue(Cue { text: "", trigger: :at(0), actions: [:pour(stock, beaker, ml)] })
+      :add_dye => strike(edit lab, :pour(stock, beaker, ml))
       :offset(amount) => {
         offset = amount
-        lab.add_cue(Cue { text: "", trigger: :at(0), actions: [:device(scanner, :offset(offset))] })
+        strike(edit lab, :device(scanner, :offset(offset)))
       }
       :command(rule, nanometers) => {
         truth = lab.bench.measure(:absorbance(beaker, nanometers * 1000)) + offset

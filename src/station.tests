@@ -1,5 +1,5 @@
 import ./cue { Cue }
-import ./driving { ask, lab_with, pump, scale, wait }
+import ./driving { ask, come_to_rest, lab_with, pump, scale, strike, wait }
 import ./samples { beaker, dye, ml }
 
 test "a pump that's hung up mid-dose keeps pumping, and comes back" {
@@ -69,7 +69,7 @@ test "no faults on the line change what a pump delivers" (faults: List<(u8, Line
   _ = ask(edit calm, pump, "DOSE 0.9")
   var troubled = copy calm
   for (pause, fault) in faults.first_items(10) {
-    troubled.add_cue(Cue { text: "", trigger: :at(0), actions: [:line(pump, fault)] })
+    strike(edit troubled, :line(pump, fault))
     wait(edit calm, pause)
     wait(edit troubled, pause)
     expect troubled.bench.contents.volume(beaker) == calm.bench.contents.volume(beaker)
@@ -80,7 +80,7 @@ test "a command waits until the lab has caught up with the time at which it was 
   var lab = lab_with("")
   lab.receive(pump, "RUN\r", 0)
   lab.receive(pump, "STOP\r", 3000)
-  lab.run_on(60_000)
+  come_to_rest(edit lab)
   expect lab.now == 3006 and lab.bench.measure(:liquid(dye, beaker)) == 3001 * ml / 1000
 }
 
@@ -112,8 +112,8 @@ test "an overflow is recorded just when liquid starts to reach the floor" (steps
       :resume => lab.receive(fast, "RATE 60\r", lab.now)
       :forward => lab.receive(fast, "DIR FWD\r", lab.now)
       :reverse => lab.receive(fast, "DIR REV\r", lab.now)
-      :jam => lab.add_cue(Cue { text: "", trigger: :at(0), actions: [:device(fast, :jam(none))] })
-      :unjam => lab.add_cue(Cue { text: "", trigger: :at(0), actions: [:device(fast, :unjam)] })
+      :jam => strike(edit lab, :device(fast, :jam(none)))
+      :unjam => strike(edit lab, :device(fast, :unjam))
     }
 
     for _ in 0..pause {

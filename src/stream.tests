@@ -1,4 +1,4 @@
-import ./driving { ask, lab_with, pump, replies, say, wait }
+import ./driving { ask, come_to_rest, lab_with, pump, replies, say, wait }
 import ./lab { Lab }
 import ./verdict
 
@@ -99,6 +99,6 @@ test "the transcript has every reading, and the report only those that a fault s
 test "neither a stream nor a wait keeps the bench from coming to rest" {
   var lab = streaming_lab("speaks talkative settle 1h baud 300", "at 1ms spill beaker 1mL")
   say(edit lab, meter, ["B", "T"])
-  lab.run_on(600_000)
+  come_to_rest(edit lab)
   expect lab.now == 134 and verdict.passes(lab, :finished)
 }

@@ -1,7 +1,6 @@
 // How a tube's slug of liquid moves along it.
 import ./bench { Bench }
-import ./driving { pump, say }
-import ./lab { Lab }
+import ./driving { come_to_rest, lab_of, pump, say }
 import ./samples { beaker, dye, feed, ml, stock, water }
 import ./scenario
 
@@ -15,15 +14,15 @@ test "a sample only arrives once it has crossed its tube" {
     (0, 2, "DOSE 4", ml),
     (0, 5, "DOSE 1", ml),
   )
-  var lab = Lab(scenario.parse("""
+  var lab = lab_of("""
     liquid dye
     vessel stock 10mL holds {in_stock}mL dye
     vessel beaker 50mL
     tube feed from stock to beaker volume 5mL holds {in_tube}mL dye
     pump pump on feed
-    """))
+    """)
   say(edit lab, pump, [command])
-  lab.run_on(600_000)
+  come_to_rest(edit lab)
   expect lab.bench.measure(:volume(beaker)) == arrived
   expect lab.bench.measure(:volume(feed)) == (in_stock + in_tube) * ml - arrived
   expect not lab.is_moving_liquid()

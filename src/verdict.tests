@@ -1,7 +1,4 @@
-import ./driving { ask, lab_with, pump, scale }
-import ./scenario
-
-fn come_to_rest(edit lab: Lab, max_ms: Int) { lab.run_on(lab.now + max_ms) }
+import ./driving { ask, come_to_rest, lab_of, lab_with, pump, say, scale, wait }
 
 test "a dose that outlives the control software is judged when it's done" {
   var lab = lab_with("goal dye in beaker = 5mL\ngoal always spilled = 0mL")
@@ -23,7 +20,7 @@ test "a pump that's left running ruins a dose that was right" {
   var lab = lab_with("goal dye in beaker < 5mL")
   _ = ask(edit lab, pump, "RUN")
   expect lab.meets_goals()
-  come_to_rest(edit lab, 600_000)
+  come_to_rest(edit lab)
   expect lab.now == 100_005
   expect not passes(lab, :exited(0))
   expect report(lab, :exited(0)).contains("  floor ")
@@ -71,7 +68,7 @@ test "the report says when the bench was held up" {
   var lab = lab_with("")
   for real_time in [250, 3000, 3001, 3002] {
     lab.note_lag(real_time)
-    lab.run_until(lab.now + 250)
+    wait(edit lab, 250)
   }
 
   lab.run_until(5000)
@@ -102,16 +99,6 @@ test "a run stops for whichever came first, however seldom the lab is looked at"
   }
 }
 
-// Runs a scenario until it's at rest and has reached any `finish`. Its first instrument is the
-// pump.
-fn outcome(text: Str, command: Str = "") -> Lab {
-  var lab = Lab(scenario.parse(text))
-  if not command.is_empty() { lab.receive(pump, "{command}\n", lab.now) }
-  lab.run_until(300)
-  come_to_rest(edit lab, 600_000)
-  lab
-}
-
 const dense_dye = """
   liquid dye density 1.05g/mL
   vessel stock 250mL holds 200mL dye
@@ -126,7 +113,10 @@ test "a `when` strikes though a stroke steps over its range" {
     when mass of beaker = {each("50.2g", "50.2g +- 0.1mg")} then jam pump
     goal dye in beaker = 0.191mL +- 0mL
     """
-  expect passes(outcome(dense_dye + lines, "DOSE 1"), :exited(0))
+  var lab = lab_of(dense_dye + lines)
+  say(edit lab, pump, ["DOSE 1"])
+  come_to_rest(edit lab)
+  expect passes(lab, :exited(0))
 }
 
 test "a `when` strikes if a spill steps over its range, but not for starting beyond it" {
@@ -138,11 +128,15 @@ test "a `when` strikes if a spill steps over its range, but not for starting bey
     at 300ms finish
     goal volume of stock = 189mL +- 0mL
     """
-  expect passes(outcome(dense_dye + lines), :finished)
+  var lab = lab_of(dense_dye + lines)
+  wait(edit lab, 300)
+  expect passes(lab, :finished)
 }
 
 test "passing over a goal's range doesn't meet it" {
-  var lab = outcome(dense_dye + "goal mass of beaker = 50.2g", "DOSE 1")
+  var lab = lab_of(dense_dye + "goal mass of beaker = 50.2g")
+  say(edit lab, pump, ["DOSE 1"])
+  come_to_rest(edit lab)
   expect not passes(lab, :exited(0)) and not lab.take_transcript().contains("met at")
 }
 
@@ -158,7 +152,9 @@ test "a perfect dose of a mixture meets its goals, and doesn't keep losing them"
     goal share of dye in beaker = 10%
     goal absorbance of beaker at 600nm = 0.2AU
     """
-  var lab = outcome(text, "DOSE 5")
+  var lab = lab_of(text)
+  say(edit lab, pump, ["DOSE 5"])
+  come_to_rest(edit lab)
   expect passes(lab, :exited(0))
   expect report(lab, :exited(0)).contains("met     dye in beaker = 0.5mL (ended at 0.5 mL)")
   expect not lab.take_transcript().contains("lost at")
@@ -174,7 +170,9 @@ test "a bare `=` allows a nanoliter or a microgram either way" {
     goal volume of under = 5mL
     goal mass of under = 25g
     """
-  expect passes(outcome(text), :finished)
+  var lab = lab_of(text)
+  wait(edit lab, 300)
+  expect passes(lab, :finished)
 }
 
 test "a bare `=` allows no more than that, and nothing if its quantity is zero" {
@@ -182,7 +180,9 @@ test "a bare `=` allows no more than that, and nothing if its quantity is zero" 
     "liquid dye\nvessel over 10mL holds 5.000001001mL dye\ngoal dye in over = 5mL",
     dense_dye + "at 50ms spill stock 0.000001uL\ngoal spilled = 0mL",
   )
-  expect not passes(outcome("{text}\nat 100ms finish"), :finished)
+  var lab = lab_of("{text}\nat 100ms finish")
+  wait(edit lab, 300)
+  expect not passes(lab, :finished)
 }
 
 type Percent = Int where 1 <= it <= 99
@@ -206,6 +206,10 @@ test "any perfect dose passes, and one that's a microliter over doesn't" (
     goal share of dye in beaker = {percent}%
     goal absorbance of beaker at 600nm = {20 * percent}mAU
     """
-  expect passes(outcome(text, "DOSE {100 * tenths}e-3"), :exited(0))
-  expect not passes(outcome(text, "DOSE {100 * tenths + 1}e-3"), :exited(0))
+  for microliters_over in [0, 1] {
+    var lab = lab_of(text)
+    say(edit lab, pump, ["DOSE {100 * tenths + microliters_over}e-3"])
+    come_to_rest(edit lab)
+    expect passes(lab, :exited(0)) == (microliters_over == 0)
+  }
 }

@@ -1,4 +1,4 @@
-import ./driving { ask, lab_with, pump, replies, say, wait }
+import ./driving { ask, come_to_rest, lab_with, pump, replies, say, wait }
 import ./lab { Lab }
 
 const syringe = 3
@@ -166,7 +166,7 @@ test "the transcript names the waits that are left when the run is judged" {
   var lab = waiting_lab()
   say(edit lab, syringe, ["D 1 0"])
   lab.receive(sics, "S\rT\r", 500)
-  lab.run_on(600_000)
+  come_to_rest(edit lab)
   lab.note_unfinished_waits()
   expect lab.take_transcript().lines().last_items(2) == [
     `    1.001  syringe    -> "DONE 1.000"`,
