@@ -1,5 +1,5 @@
 // Which cues fire once a run with no control software has ended.
-import ./driving { come_to_rest, lab_of }
+import ./driving { come_to_rest, lab_of, write }
 import ./samples { beaker, ml }
 import ./verdict
 
@@ -26,7 +26,7 @@ test "after the end, a cue fires just if a command is on its way or liquid is mo
 
   var lab = lab_of(text)
   for n, dose in doses.sorted_by(dose => dose.read_at) {
-    lab.receive(n, "DOSE 0.{dose.ms.zero_pad(3)}\r", dose.read_at)
+    write(edit lab, "p{n}", "DOSE 0.{dose.ms.zero_pad(3)}\r", read_at: dose.read_at)
   }
 
   lab.run_until_end(100, none)

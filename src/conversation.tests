@@ -1,4 +1,5 @@
 // Compares all that a pump says, byte by byte, with a plain model of README.md's waits and streams.
+import ./driving { output, write }
 import ./lab { Lab }
 import ./request
 import ./scenario
@@ -151,11 +152,11 @@ fn compare(steps: [(Step, Pause)]) -> Text {
   var lab = Lab(loaded), model = Model {}, said = List<u8>()
   for (step, pause) in steps + [(:reconnect, 25), (:stop, 25), (:cancel, 25)] {
     model.apply(step)
-    lab.receive(0, step.commands, lab.now)
+    write(edit lab, "p", step.commands)
     if not step.fault.is_empty() { expect request.answer(step.fault, loaded, edit lab) == "ok" }
     for _ in 0..pause {
       lab.tick()
-      arrived = lab.take_output(0)
+      arrived = output(edit lab, "p")
       expect arrived == model.tick()
       said.extend(arrived)
     }

@@ -1,6 +1,11 @@
 import ./samples { gram, ml }
 import ./words { Mistake }
 
+// The positions that `cue` gives its instruments and its vessel.
+const pump = 0
+const scale = 1
+const beaker = 1
+
 fn cue(line: Str) -> Cue {
   loaded = scenario.parse("""
     vessel beaker 50mL
@@ -17,14 +22,14 @@ fn cue(line: Str) -> Cue {
 expect cue("when mass of beaker >= 5g then hangup pump for 2s and garble scale and drop scale 3")
   == Cue {
     text: "when mass of beaker >= 5g then hangup pump for 2s and garble scale and drop scale 3",
-    trigger: :when(Condition { measure: :mass(1), low: 5 * gram }),
-    actions: [:line(0, :hangup(2000)), :line(1, :garble(1)), :line(1, :drop(3))],
+    trigger: :when(Condition { measure: :mass(beaker), low: 5 * gram }),
+    actions: [:line(pump, :hangup(2000)), :line(scale, :garble(1)), :line(scale, :drop(3))],
   }
 
 expect cue("at 1.5 s jam pump").trigger == :at(1500)
 
 expect cue("offset scale -2g and spill beaker 1mL and finish").actions
-  == [:device(1, :offset(-2 * gram)), :spill(1, ml), :finish]
+  == [:device(scale, :offset(-2 * gram)), :spill(beaker, ml), :finish]
 
 expect cue("jam scale") fails Mistake { message: "expected a pump's name, but found scale" }
 

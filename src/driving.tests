@@ -3,10 +3,6 @@ import ./cue { Action, Cue }
 import ./lab { Lab }
 import ./scenario
 
-pub const pump = 0
-pub const scale = 1
-pub const spec = 2
-
 // The beaker starts at 50 g, and gains 1.2 g a second while the pump runs.
 const quiet_bench = """
   liquid water
@@ -36,24 +32,40 @@ pub fn strike(edit lab: Lab, action: Action) {
   lab.add_cue(Cue { text: "", trigger: :at(0), actions: [action] })
 }
 
-// Lets time pass, and returns the whole replies that have come, without their endings.
-pub fn replies(edit lab: Lab, station: Int, ms: Int) -> List<Text> {
-  wait(edit lab, ms)
-  lab.take_output(station).utf8_lossy().lines().map(line => copy line)
+// An instrument's position among the lab's stations.
+pub fn position(lab: Lab, name: Str) -> Int {
+  lab.stations.find_where(station => station.name == name) else panic("no such instrument")
 }
 
+// Which connection an instrument's line is on, or none while it's hung up.
+pub fn connection(lab: Lab, name: Str) -> Int? { lab.stations[position(lab, name)].connection() }
+
+// Writes bytes to an instrument. They're read now, unless `read_at` says when.
+pub fn write(edit lab: Lab, name: Str, bytes: [u8], read_at: Int? = none) {
+  lab.receive(position(lab, name), bytes, read_at else lab.now)
+}
+
+// The bytes that have come from an instrument since the last call.
+pub fn output(edit lab: Lab, name: Str) -> List<u8> { lab.take_output(position(lab, name)) }
+
 // Writes commands, without waiting for their replies.
-pub fn say(edit lab: Lab, station: Int, commands: [Str]) {
-  for command in commands { lab.receive(station, "{command}\r", lab.now) }
+pub fn say(edit lab: Lab, name: Str, commands: [Str]) {
+  for command in commands { write(edit lab, name, "{command}\r") }
+}
+
+// Lets time pass, and returns the whole replies that have come, without their endings.
+pub fn replies(edit lab: Lab, name: Str, ms: Int) -> List<Text> {
+  wait(edit lab, ms)
+  output(edit lab, name).utf8_lossy().lines().map(line => copy line)
 }
 
 // Sends a command, and returns the reply without its ending, or none after half a second.
-pub fn ask(edit lab: Lab, station: Int, command: Str) -> Text? {
-  lab.receive(station, "{command}\r", lab.now)
+pub fn ask(edit lab: Lab, name: Str, command: Str) -> Text? {
+  say(edit lab, name, [command])
   var reply = List<u8>()
   for _ in 0..500 {
     lab.tick()
-    reply.append(lab.take_output(station))
+    reply.append(output(edit lab, name))
     if reply.strip_suffix("\r\n") is some(text) { return text.utf8_lossy() }
   }
 

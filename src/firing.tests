@@ -2,7 +2,7 @@
 // value that each cue's measure has had.
 import ./bench { Bench }
 import ./cue { Cue }
-import ./driving { lab_of, wait }
+import ./driving { lab_of, wait, write }
 import ./lab { Lab }
 import ./request
 import ./samples { ml }
@@ -130,7 +130,7 @@ test "each cue fires just when it should, whatever moves its measure" (
         model.fire()
       }
       :stroke(is_reversed) => {
-        lab.receive(0, "DIR {if is_reversed { "REV" } else { "FWD" }}\rDOSE 0.2\r", lab.now)
+        write(edit lab, "pump", "DIR {if is_reversed { "REV" } else { "FWD" }}\rDOSE 0.2\r")
         for volume in [0, ml / 5] {
           lab.tick()
           model.now += 1
@@ -151,7 +151,7 @@ test "a range that's crossed and crossed back within a millisecond still fires i
     "at 0s spill stock 0.1mL and spill beaker 0.4mL\nwhen share of dye in floor = 50%",
   )
   var lab = lab_of("{small_bench}{cues} then finish")
-  lab.receive(0, "DOSE 0.2\r", lab.now)
+  write(edit lab, "pump", "DOSE 0.2\r")
   wait(edit lab, 2)
   expect lab.finished_at is not none
 }

@@ -1,4 +1,4 @@
-import ./driving { ask, lab_with, pump, wait }
+import ./driving { ask, lab_with, wait }
 
 test "a goal is judged by where the bench ends up" {
   var lab = lab_with("goal dye in beaker = 2mL +- 0.5mL")
@@ -9,7 +9,7 @@ test "a goal is judged by where the bench ends up" {
     "last",
   ]
 
-  _ = ask(edit lab, pump, "RUN")
+  _ = ask(edit lab, "pump", "RUN")
   wait(edit lab, 2000)
   expect lab.meets_goals()
 
@@ -27,10 +27,10 @@ test "a goal is judged by where the bench ends up" {
 
 test "an `always` goal can't be won back" {
   var lab = lab_with("goal volume of beaker <= 21mL\ngoal always volume of beaker <= 21mL")
-  _ = ask(edit lab, pump, "DOSE 1.001")
+  _ = ask(edit lab, "pump", "DOSE 1.001")
   wait(edit lab, 2000)
-  _ = ask(edit lab, pump, "DIR REV")
-  _ = ask(edit lab, pump, "DOSE 1")
+  _ = ask(edit lab, "pump", "DIR REV")
+  _ = ask(edit lab, "pump", "DOSE 1")
   wait(edit lab, 2000)
   expect lab.watches.map(watch => watch.is_met(lab.bench)) == [true, false]
   expect not lab.meets_goals()
@@ -38,7 +38,7 @@ test "an `always` goal can't be won back" {
 
 test "an `always` goal has to hold from the start" {
   var lab = lab_with("goal always dye in beaker > 0mL")
-  _ = ask(edit lab, pump, "DOSE 1")
+  _ = ask(edit lab, "pump", "DOSE 1")
   wait(edit lab, 2000)
   expect not lab.meets_goals()
 }
@@ -49,14 +49,14 @@ test "an `always` goal sees a lapse that's undone within the millisecond" {
     goal always volume of beaker <= {level}
     when volume of beaker > {level} then spill beaker 1mL
     """)
-  _ = ask(edit lab, pump, "DOSE 0.01")
+  _ = ask(edit lab, "pump", "DOSE 0.01")
   wait(edit lab, 100)
   expect lab.watches[0].goal.condition.holds(lab.bench) and not lab.meets_goals()
 }
 
 test "a goal that's missed by a picoliter says so" {
   var lab = lab_with("goal dye in beaker = 1uL +- 0uL")
-  _ = ask(edit lab, pump, "DOSE 0.000999999")
+  _ = ask(edit lab, "pump", "DOSE 0.000999999")
   expect lab.watches[0].report(lab.bench, [])[0]
     == "MISSED  dye in beaker = 1uL +- 0uL (ended at 0.000999999 mL)"
 }

@@ -1,50 +1,50 @@
-import ./driving { ask, lab_of, lab_with, pump, scale, spec, wait }
+import ./driving { ask, lab_of, lab_with, wait }
 
 test "dye is pumped, the balance climbs and settles, and the absorbance rises" {
   var lab = lab_with("")
-  expect ask(edit lab, scale, "READ?") == "ST 50.000 g"
-  expect ask(edit lab, scale, "TARE") == "OK"
-  expect ask(edit lab, spec, "READ?") == "ST 0.0000 AU"
-  expect ask(edit lab, pump, "DOSE 5") == "OK"
+  expect ask(edit lab, "scale", "READ?") == "ST 50.000 g"
+  expect ask(edit lab, "scale", "TARE") == "OK"
+  expect ask(edit lab, "spec", "READ?") == "ST 0.0000 AU"
+  expect ask(edit lab, "pump", "DOSE 5") == "OK"
   wait(edit lab, 2000)
-  expect ask(edit lab, scale, "READ?") is some(reading) and reading.starts_with("US 2.2")
-  expect ask(edit lab, pump, "STATUS?") is some(status) and status.starts_with("RUN FWD 2.0")
+  expect ask(edit lab, "scale", "READ?") is some(reading) and reading.starts_with("US 2.2")
+  expect ask(edit lab, "pump", "STATUS?") is some(status) and status.starts_with("RUN FWD 2.0")
   wait(edit lab, 5000)
-  expect ask(edit lab, pump, "STATUS?") == "IDLE FWD 5.0000 0.0000"
-  expect ask(edit lab, scale, "READ?") == "ST 6.000 g"
-  expect ask(edit lab, spec, "READ?") == "ST 2.0000 AU"
+  expect ask(edit lab, "pump", "STATUS?") == "IDLE FWD 5.0000 0.0000"
+  expect ask(edit lab, "scale", "READ?") == "ST 6.000 g"
+  expect ask(edit lab, "spec", "READ?") == "ST 2.0000 AU"
 }
 
 test "the rest of the built-in commands" {
   var lab = lab_with("")
-  for (station, command, reply) in [
-    (pump, "ID?", "PRETEND PUMP 1"),
-    (pump, "RATE 61", "ERR RANGE"),
-    (pump, "RATE 30", "OK"),
-    (pump, "RATE?", "30.000"),
-    (pump, "DOSE 0.5", "OK"),
-    (pump, "DIR REV", "OK"),
-    (pump, "STOP", "OK"),
-    (pump, "CLEAR", "OK"),
-    (pump, "STATUS?", "IDLE REV 0.0000 0.0000"),
-    (scale, "RUN", "ERR COMMAND"),
-    (spec, "WAVE 100", "ERR RANGE"),
-    (spec, "WAVE?", "630.0"),
-    (spec, "WAVE 670", "OK"),
-    (spec, "WAVE?", "670.0"),
+  for (name, command, reply) in [
+    ("pump", "ID?", "PRETEND PUMP 1"),
+    ("pump", "RATE 61", "ERR RANGE"),
+    ("pump", "RATE 30", "OK"),
+    ("pump", "RATE?", "30.000"),
+    ("pump", "DOSE 0.5", "OK"),
+    ("pump", "DIR REV", "OK"),
+    ("pump", "STOP", "OK"),
+    ("pump", "CLEAR", "OK"),
+    ("pump", "STATUS?", "IDLE REV 0.0000 0.0000"),
+    ("scale", "RUN", "ERR COMMAND"),
+    ("spec", "WAVE 100", "ERR RANGE"),
+    ("spec", "WAVE?", "630.0"),
+    ("spec", "WAVE 670", "OK"),
+    ("spec", "WAVE?", "670.0"),
   ] {
-    expect ask(edit lab, station, command) == reply
+    expect ask(edit lab, name, command) == reply
   }
 
   wait(edit lab, 2000)
-  expect ask(edit lab, spec, "BLANK") == "OK"
-  expect ask(edit lab, spec, "READ?") == "ST 0.0000 AU"
+  expect ask(edit lab, "spec", "BLANK") == "OK"
+  expect ask(edit lab, "spec", "READ?") == "ST 0.0000 AU"
 }
 
 test "the transcript has the conversation and the accidents" {
   var lab = lab_with("")
-  _ = ask(edit lab, pump, "GO\tON")
-  _ = ask(edit lab, pump, "DOSE 101")
+  _ = ask(edit lab, "pump", "GO\tON")
+  _ = ask(edit lab, "pump", "DOSE 101")
   wait(edit lab, 102_000)
   expect lab.take_transcript().lines() == [
     `    0.007  pump       <- "GO\tON" (unknown)`,
@@ -60,7 +60,7 @@ test "the transcript has the conversation and the accidents" {
 test "each dose that overflows is in the transcript" {
   var lab = lab_with("")
   for dose in ["DOSE 31", "DOSE 1"] {
-    _ = ask(edit lab, pump, dose)
+    _ = ask(edit lab, "pump", dose)
     wait(edit lab, 32_000)
   }
 
@@ -69,7 +69,7 @@ test "each dose that overflows is in the transcript" {
 
 test "a pump that's reversed between two empty vessels draws air from each" {
   var lab = lab_with("at 0s spill stock 1L and spill beaker 1L")
-  for command in ["RUN", "DIR REV"] { _ = ask(edit lab, pump, command) }
+  for command in ["RUN", "DIR REV"] { _ = ask(edit lab, "pump", command) }
   text = lab.take_transcript()
   expect text.count("since stock is empty") == 1 and text.count("since beaker is empty") == 1
 }
@@ -90,20 +90,20 @@ test "whatever looks at a mixture sees the dye that flows through, or else is re
     return
   }
 
-  for station in [pump, 3] { _ = ask(edit lab, station, "RUN") }
-  if line.starts_with("spectrometer") { expect ask(edit lab, 4, "READ?") != "ST 0.0000 AU" }
+  for name in ["pump", "p"] { _ = ask(edit lab, name, "RUN") }
+  if line.starts_with("spectrometer") { expect ask(edit lab, "s", "READ?") != "ST 0.0000 AU" }
   expect lab.take_transcript().contains(seen)
 }
 
 test "latency comes before the reply's first byte" {
   var lab = lab_with("balance slow under beaker latency 100ms baud 10000")
-  expect ask(edit lab, 3, "TARE") == "OK"
+  expect ask(edit lab, "slow", "TARE") == "OK"
   expect lab.now == "TARE\r".size + 100 + "OK\r\n".size
 }
 
 fn noisy_readings(seed: Int) -> List<Text?> {
   var lab = lab_with("balance noisy under beaker noise 50mg\nseed {seed}")
-  List.filled_by(5, _ => ask(edit lab, 3, "READ?"))
+  List.filled_by(5, _ => ask(edit lab, "noisy", "READ?"))
 }
 
 expect noisy_readings(1) == noisy_readings(1)

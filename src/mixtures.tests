@@ -1,6 +1,6 @@
 // Pumping never separates a mixture.
 import ./bench { Bench, Layout, Liquid, Place }
-import ./driving { come_to_rest, lab_of, pump, say }
+import ./driving { come_to_rest, lab_of, say }
 import ./lab { Lab }
 import ./request
 import ./scenario
@@ -20,7 +20,7 @@ test "a perfect dose of three liquids meets its goals, however slow" {
     goal red in beaker = {third}
     goal blue in beaker = {third}
     """)
-  say(edit lab, pump, ["DOSE {dose}"])
+  say(edit lab, "pump", ["DOSE {dose}"])
   come_to_rest(edit lab)
   expect lab.meets_goals()
 }
@@ -36,7 +36,7 @@ test "a liquid's figures add up exactly, though a pump has split its picoliters"
     goal red in beaker = 0.333333333mL +- 0mL
     """)
   var lab = Lab(loaded)
-  say(edit lab, pump, ["DOSE 2"])
+  say(edit lab, "pump", ["DOSE 2"])
   come_to_rest(edit lab)
 
   // A goal takes the nearest picoliter, where the beaker's figure below is rounded the other way.

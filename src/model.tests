@@ -1,5 +1,5 @@
 // Compares a whole lab, seen through its instruments, with a plain model of README.md's physics.
-import ./driving { wait }
+import ./driving { output, wait, write }
 import ./lab { Lab }
 import ./request
 import ./scenario
@@ -112,8 +112,8 @@ fn pass_time(edit lab: Lab, edit model: Model, ms: Int) {
 }
 
 // The number in a reply such as "ST 17.000 g".
-fn reading(edit lab: Lab, station: Int) -> F64? {
-  reply = lab.take_output(station)
+fn reading(edit lab: Lab, name: Str) -> F64? {
+  reply = output(edit lab, name)
   (try reply.split(' ').get(1)).to_float()
 }
 
@@ -133,10 +133,10 @@ test "balances and spectrometers show what the pumps did, through any faults and
 
   for (event, n, pause) in steps {
     match event {
-      :run => lab.receive(3 * n, "RUN\r", lab.now)
-      :stop => lab.receive(3 * n, "STOP\r", lab.now)
-      :forward => lab.receive(3 * n, "DIR FWD\r", lab.now)
-      :reverse => lab.receive(3 * n, "DIR REV\r", lab.now)
+      :run => write(edit lab, "p{n}", "RUN\r")
+      :stop => write(edit lab, "p{n}", "STOP\r")
+      :forward => write(edit lab, "p{n}", "DIR FWD\r")
+      :reverse => write(edit lab, "p{n}", "DIR REV\r")
       else => {}
     }
 
@@ -147,7 +147,7 @@ test "balances and spectrometers show what the pumps did, through any faults and
     pass_time(edit lab, edit model, pause)
 
     for at in 0..3 {
-      for sensor in [3 * at + 1, 3 * at + 2] { lab.receive(sensor, "READ?\r", lab.now) }
+      for sensor in ["b{at}", "s{at}"] { write(edit lab, sensor, "READ?\r") }
     }
 
     pass_time(edit lab, edit model, 1)
@@ -157,11 +157,11 @@ test "balances and spectrometers show what the pumps did, through any faults and
     // A reading is rounded to its last digit.
     for at, vessel in seen {
       grams = 5.0 + vessel.water + 1.5 * vessel.dye
-      expect reading(edit lab, 3 * at + 1) is some(shown) and (shown - grams).abs() < 0.000_501
+      expect reading(edit lab, "b{at}") is some(shown) and (shown - grams).abs() < 0.000_501
 
       // The model's rounding may leave a trace in a vessel that's really empty.
       absorbance = if vessel.volume() < 1e-9 { 0.0 } else { 2.0 * vessel.dye / vessel.volume() }
-      expect reading(edit lab, 3 * at + 2) is some(shown) and (shown - absorbance).abs() < 0.000_051
+      expect reading(edit lab, "s{at}") is some(shown) and (shown - absorbance).abs() < 0.000_051
     }
   }
 }

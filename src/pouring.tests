@@ -1,5 +1,5 @@
 // The `pour` action, from a scenario's line or a request to the verdict.
-import ./driving { ask, come_to_rest, lab_of, lab_with, pump, scale, spec, wait }
+import ./driving { ask, come_to_rest, lab_of, lab_with, wait, write }
 import ./lab { Lab }
 import ./request
 import ./scenario { BadLine }
@@ -78,7 +78,7 @@ test "a stock that runs dry is topped up, and the dose goes on" {
     goal volume of stock = 9.3mL
     goal volume of carboy = 40mL
     """)
-  lab.receive(pump, "DOSE 1\n", lab.now)
+  write(edit lab, "pump", "DOSE 1\n")
   come_to_rest(edit lab)
   expect verdict.passes(lab, :exited(0))
 }
@@ -108,11 +108,11 @@ test "a live pour keeps a balance's tare, and one that's refused moves nothing" 
     goal dye in waste = 9mL
     """)
   var lab = Lab(loaded)
-  expect ask(edit lab, 0, "TARE") == "OK"
+  expect ask(edit lab, "scale", "TARE") == "OK"
   expect request.answer("pour all from beaker into waste", loaded, edit lab) == "ok"
   expect request.answer("read volume of beaker", loaded, edit lab) == "ok 0 mL"
   wait(edit lab, 600)
-  expect ask(edit lab, 0, "READ?") == "ST -10.500 g"
+  expect ask(edit lab, "scale", "READ?") == "ST -10.500 g"
 
   refused = "pour 1mL from waste into flask and pour 1mL from waste into waste"
   expect request.answer(refused, loaded, edit lab) == "error waste can't be poured into itself"
@@ -123,11 +123,11 @@ test "a live pour keeps a balance's tare, and one that's refused moves nothing" 
 test "readings settle after a pour" {
   var lab = lab_with("at 10ms pour 5mL from stock into beaker")
   wait(edit lab, 20)
-  expect ask(edit lab, scale, "READ?") is some(weight) and weight.starts_with("US 50.")
-  expect ask(edit lab, spec, "READ?") is some(color) and color.starts_with("US 0.")
+  expect ask(edit lab, "scale", "READ?") is some(weight) and weight.starts_with("US 50.")
+  expect ask(edit lab, "spec", "READ?") is some(color) and color.starts_with("US 0.")
   wait(edit lab, 2000)
-  expect ask(edit lab, scale, "READ?") == "ST 56.000 g"
-  expect ask(edit lab, spec, "READ?") == "ST 2.0000 AU"
+  expect ask(edit lab, "scale", "READ?") == "ST 56.000 g"
+  expect ask(edit lab, "spec", "READ?") == "ST 2.0000 AU"
 }
 
 test "a pour that doesn't fit is a spill, which the transcript explains" {

@@ -1,3 +1,5 @@
+import ./driving { connection }
+
 test "requests are carried out whole, or not at all" {
   loaded = scenario.parse("liquid water\nvessel cup 9mL holds 5mL water\nbalance scale under cup")
   var lab = Lab(loaded)
@@ -14,7 +16,7 @@ test "requests are carried out whole, or not at all" {
   }
 
   expect answer([0xff], loaded, edit lab) == "error a request has to be UTF-8"
-  expect lab.stations[0].connection() is none and lab.finished_at is none
+  expect connection(lab, "scale") is none and lab.finished_at is none
   expect lab.take_transcript().lines() == [
     "    0.000  cue        spill cup 2mL",
     "    0.000  cue        when spilled >= 2mL then hangup scale",

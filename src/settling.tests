@@ -1,10 +1,8 @@
 // An instrument with `settle 0ms` never trails the truth, even within one command.
-import ./driving { ask, lab_with, strike }
+import ./driving { ask, lab_with, position, strike }
 import ./lab { Lab }
 import ./samples { beaker, ml, stock }
 import ./units { Unit }
-
-const scanner = 3
 
 fn lab_with_scanner(place: Str, settle: Str) -> Lab {
   lab_with("""
@@ -29,13 +27,13 @@ test "a command reads and blanks at the wavelength that it sets" {
     ("A630", "ST 0.000000"),
     ("A300", "ST -10.000000"),
   ] {
-    expect ask(edit lab, scanner, command) == reply
+    expect ask(edit lab, "scanner", command) == reply
   }
 }
 
 test "an instrument that takes any time to settle still trails" {
   var lab = lab_with_scanner("stock", "1ms")
-  expect ask(edit lab, scanner, "A300") == "US 10.000000"
+  expect ask(edit lab, "scanner", "A300") == "US 10.000000"
 }
 
 table Rule       | letter: Str | blanks: Bool {
@@ -56,12 +54,12 @@ test "every reading is the truth less the blank, and is stable" (steps: List<Ste
       :add_dye => strike(edit lab, :pour(stock, beaker, ml))
       :offset(amount) => {
         offset = amount
-        strike(edit lab, :device(scanner, :offset(offset)))
+        strike(edit lab, :device(position(lab, "scanner"), :offset(offset)))
       }
       :command(rule, nanometers) => {
         truth = lab.bench.measure(:absorbance(beaker, nanometers * 1000)) + offset
         if rule.blanks { blank = truth }
-        expect ask(edit lab, scanner, "{rule.letter}{nanometers}")
+        expect ask(edit lab, "scanner", "{rule.letter}{nanometers}")
           == "ST {Unit.absorbance_unit.digits(truth - blank, 6)}"
       }
     }

@@ -1,37 +1,37 @@
 import ./cue { Cue }
-import ./driving { ask, come_to_rest, lab_with, pump, scale, strike, wait }
+import ./driving { ask, come_to_rest, connection, lab_with, position, strike, wait, write }
 import ./samples { beaker, dye, ml }
 
 test "a pump that's hung up mid-dose keeps pumping, and comes back" {
   var lab = lab_with("when mass of beaker >= 51.2g then hangup pump for 2s")
-  expect ask(edit lab, pump, "DOSE 5") == "OK"
+  expect ask(edit lab, "pump", "DOSE 5") == "OK"
   wait(edit lab, 1000)
-  expect lab.stations[pump].connection() is none
-  expect ask(edit lab, pump, "STOP") is none
+  expect connection(lab, "pump") is none
+  expect ask(edit lab, "pump", "STOP") is none
   wait(edit lab, 1500)
-  expect lab.stations[pump].connection() == 1
-  expect ask(edit lab, pump, "STATUS?") is some(status) and status.starts_with("RUN FWD 3.0")
+  expect connection(lab, "pump") == 1
+  expect ask(edit lab, "pump", "STATUS?") is some(status) and status.starts_with("RUN FWD 3.0")
   wait(edit lab, 3000)
   expect lab.bench.measure(:liquid(dye, beaker)) == 5 * ml
 }
 
 test "a hangup loses half a command, and a later one outlasts an earlier one" {
   var lab = lab_with("at 50ms hangup pump for 1s\nat 60ms hangup pump\nat 5s reconnect pump")
-  lab.receive(pump, "RU", lab.now)
+  write(edit lab, "pump", "RU")
   wait(edit lab, 4999)
-  expect lab.stations[pump].connection() is none
+  expect connection(lab, "pump") is none
   wait(edit lab, 1)
-  expect ask(edit lab, pump, "N") == "ERR COMMAND"
+  expect ask(edit lab, "pump", "N") == "ERR COMMAND"
 }
 
 test "a command is obeyed even if its reply is dropped or garbled" {
   var lab = lab_with("at 0s drop pump and garble pump 2")
-  expect ask(edit lab, pump, "RATE 1") is none
+  expect ask(edit lab, "pump", "RATE 1") is none
   for _ in 0..2 {
-    expect ask(edit lab, pump, "RATE?") is some(reply) and reply != "1.000"
+    expect ask(edit lab, "pump", "RATE?") is some(reply) and reply != "1.000"
   }
 
-  expect ask(edit lab, pump, "RATE?") == "1.000"
+  expect ask(edit lab, "pump", "RATE?") == "1.000"
   text = lab.take_transcript()
   expect text.contains(`-> nothing (dropped "OK")`) and text.count(`(garbled from "1.000")`) == 2
 }
@@ -44,16 +44,16 @@ test "a garbled reply always differs" (reply: List<u8>, seed: u8) {
 
 test "only the next reply is delayed" {
   var lab = lab_with("at 0s delay scale 300ms")
-  expect ask(edit lab, scale, "TARE") == "OK" and lab.now == 311
-  expect ask(edit lab, scale, "TARE") == "OK" and lab.now == 322
+  expect ask(edit lab, "scale", "TARE") == "OK" and lab.now == 311
+  expect ask(edit lab, "scale", "TARE") == "OK" and lab.now == 322
 }
 
 test "instruments that lie don't fool the judge" {
   var lab = lab_with("at 1s jam pump for 1s and offset scale 1.2g\ngoal dye in beaker = 3mL")
-  _ = ask(edit lab, pump, "DOSE 3")
+  _ = ask(edit lab, "pump", "DOSE 3")
   wait(edit lab, 6000)
-  expect ask(edit lab, pump, "STATUS?") == "IDLE FWD 3.0000 0.0000"
-  expect ask(edit lab, scale, "READ?") == "ST 53.600 g"
+  expect ask(edit lab, "pump", "STATUS?") == "IDLE FWD 3.0000 0.0000"
+  expect ask(edit lab, "scale", "READ?") == "ST 53.600 g"
   expect lab.bench.measure(:liquid(dye, beaker)) == 2 * ml
   expect not lab.meets_goals()
 }
@@ -66,10 +66,10 @@ test "a spill can set off another cue, and break a goal" {
 
 test "no faults on the line change what a pump delivers" (faults: List<(u8, LineFault)>) {
   var calm = lab_with("")
-  _ = ask(edit calm, pump, "DOSE 0.9")
+  _ = ask(edit calm, "pump", "DOSE 0.9")
   var troubled = copy calm
   for (pause, fault) in faults.first_items(10) {
-    strike(edit troubled, :line(pump, fault))
+    strike(edit troubled, :line(position(troubled, "pump"), fault))
     wait(edit calm, pause)
     wait(edit troubled, pause)
     expect troubled.bench.contents.volume(beaker) == calm.bench.contents.volume(beaker)
@@ -78,17 +78,17 @@ test "no faults on the line change what a pump delivers" (faults: List<(u8, Line
 
 test "a command waits until the lab has caught up with the time at which it was read" {
   var lab = lab_with("")
-  lab.receive(pump, "RUN\r", 0)
-  lab.receive(pump, "STOP\r", 3000)
+  write(edit lab, "pump", "RUN\r", read_at: 0)
+  write(edit lab, "pump", "STOP\r", read_at: 3000)
   come_to_rest(edit lab)
   expect lab.now == 3006 and lab.bench.measure(:liquid(dye, beaker)) == 3001 * ml / 1000
 }
 
 test "a command is lost if its terminal turns out to have been hung up by then" {
   var lab = lab_with("at 1s hangup pump for 1s")
-  lab.receive(pump, "RUN\r", 3000)
+  write(edit lab, "pump", "RUN\r", read_at: 3000)
   wait(edit lab, 4000)
-  expect ask(edit lab, pump, "STATUS?") == "IDLE FWD 0.0000 0.0000"
+  expect ask(edit lab, "pump", "STATUS?") == "IDLE FWD 0.0000 0.0000"
 }
 
 type Step = run | stop | dose | stall | resume | forward | reverse | jam | unjam
@@ -101,19 +101,18 @@ test "an overflow is recorded just when liquid starts to reach the floor" (steps
     tube spout from stock to thimble
     pump fast on spout baud 4000000
     """)
-  fast = 3
   var was_spilling = false
   for (step, pause) in steps {
     match step {
-      :run => lab.receive(fast, "RUN\r", lab.now)
-      :stop => lab.receive(fast, "STOP\r", lab.now)
-      :dose => lab.receive(fast, "DOSE 0.003\r", lab.now)
-      :stall => lab.receive(fast, "RATE 0\r", lab.now)
-      :resume => lab.receive(fast, "RATE 60\r", lab.now)
-      :forward => lab.receive(fast, "DIR FWD\r", lab.now)
-      :reverse => lab.receive(fast, "DIR REV\r", lab.now)
-      :jam => strike(edit lab, :device(fast, :jam(none)))
-      :unjam => strike(edit lab, :device(fast, :unjam))
+      :run => write(edit lab, "fast", "RUN\r")
+      :stop => write(edit lab, "fast", "STOP\r")
+      :dose => write(edit lab, "fast", "DOSE 0.003\r")
+      :stall => write(edit lab, "fast", "RATE 0\r")
+      :resume => write(edit lab, "fast", "RATE 60\r")
+      :forward => write(edit lab, "fast", "DIR FWD\r")
+      :reverse => write(edit lab, "fast", "DIR REV\r")
+      :jam => strike(edit lab, :device(position(lab, "fast"), :jam(none)))
+      :unjam => strike(edit lab, :device(position(lab, "fast"), :unjam))
     }
 
     for _ in 0..pause {
@@ -148,34 +147,33 @@ const two_syringes = """
 
 test "each instrument has its own settings, and a number that's out of range changes none" {
   var lab = lab_with(two_syringes)
-  (one, two) = (3, 4)
-  for (station, command, reply) in [
-    (one, "DIA?", "14.43"),
-    (one, "DIA 50", "OK"),
-    (one, "DIA 50.000001", "?OOR"),
-    (one, "DIA wide", "?"),
-    (one, "SET 51 30 1", "?OOR"),
-    (one, "SET 20 61 1", "?OOR"),
-    (one, "SET 20 30 11", "?OOR"),
-    (one, "SET?", "50.00 60 0 S"),
-    (one, "SET 20 30 1", "OK"),
-    (one, "SET?", "20.00 30 1 I"),
-    (two, "DIA?", "14.43"),
-    (one, "TRIM -1.5", "-001.50|  -1.50|-001.50|-1.50"),
-    (one, "TRIM 1.5", "0001.50|  +1.50|+001.50|1.50"),
-    (one, "TRIM -0.001", "0000.00|  +0.00|+000.00|0.00"),
-    (one, "BUZ", "BEEP"),
-    (one, "BUZ 1 x", "BEEP"),
-    (one, "BU", "?"),
-    (one, "BUZ" + "Z".repeat(254), "?"),
+  for (name, command, reply) in [
+    ("one", "DIA?", "14.43"),
+    ("one", "DIA 50", "OK"),
+    ("one", "DIA 50.000001", "?OOR"),
+    ("one", "DIA wide", "?"),
+    ("one", "SET 51 30 1", "?OOR"),
+    ("one", "SET 20 61 1", "?OOR"),
+    ("one", "SET 20 30 11", "?OOR"),
+    ("one", "SET?", "50.00 60 0 S"),
+    ("one", "SET 20 30 1", "OK"),
+    ("one", "SET?", "20.00 30 1 I"),
+    ("two", "DIA?", "14.43"),
+    ("one", "TRIM -1.5", "-001.50|  -1.50|-001.50|-1.50"),
+    ("one", "TRIM 1.5", "0001.50|  +1.50|+001.50|1.50"),
+    ("one", "TRIM -0.001", "0000.00|  +0.00|+000.00|0.00"),
+    ("one", "BUZ", "BEEP"),
+    ("one", "BUZ 1 x", "BEEP"),
+    ("one", "BU", "?"),
+    ("one", "BUZ" + "Z".repeat(254), "?"),
   ] {
-    expect ask(edit lab, station, command) == reply
+    expect ask(edit lab, name, command) == reply
   }
 }
 
 test "a setting outlasts a hangup" {
   var lab = lab_with(two_syringes + "at 100ms hangup one for 100ms")
-  expect ask(edit lab, 3, "DIA 20") == "OK"
+  expect ask(edit lab, "one", "DIA 20") == "OK"
   wait(edit lab, 300)
-  expect lab.stations[3].connection() == 1 and ask(edit lab, 3, "DIA?") == "20.00"
+  expect connection(lab, "one") == 1 and ask(edit lab, "one", "DIA?") == "20.00"
 }

@@ -1,8 +1,6 @@
-import ./driving { ask, come_to_rest, lab_with, pump, replies, say, wait }
+import ./driving { ask, come_to_rest, lab_with, replies, say, wait, write }
 import ./lab { Lab }
 import ./verdict
-
-const meter = 3
 
 const talkative = """
   protocol talkative for balance
@@ -31,7 +29,7 @@ const fast = "speaks talkative baud 4000000"
 fn timeline(edit lab: Lab, until: Int) -> Text {
   var seen = List<Text>()
   while lab.now < until {
-    for line in replies(edit lab, meter, 1) { seen.push("{lab.now} {line}") }
+    for line in replies(edit lab, "meter", 1) { seen.push("{lab.now} {line}") }
   }
 
   seen.join(", ")
@@ -40,7 +38,7 @@ fn timeline(edit lab: Lab, until: Int) -> Text {
 test "a reading is due at once and then on time, until the next stream or `cancel`" {
   var lab = streaming_lab(fast)
   for (command, at) in [("A", 0), ("B", 250), ("@", 320), ("A", 500), ("@A", 510)] {
-    lab.receive(meter, "{command}\r", at)
+    write(edit lab, "meter", "{command}\r", read_at: at)
   }
 
   expect timeline(edit lab, 1000)
@@ -49,28 +47,28 @@ test "a reading is due at once and then on time, until the next stream or `cance
 
 test "readings ignore latency, and those that fall due behind a reply become one" {
   var lab = streaming_lab("{fast} latency 100ms")
-  say(edit lab, meter, ["B"])
+  say(edit lab, "meter", ["B"])
   expect timeline(edit lab, 160) == "102 OK, 103 b, 122 b, 152 b"
 }
 
 test "a stream outlasts a hangup, and takes no reading and no fault during it" {
   var lab = streaming_lab(fast, "at 50ms hangup meter for 300ms and delay meter 5ms")
-  say(edit lab, meter, ["A"])
+  say(edit lab, "meter", ["A"])
   expect timeline(edit lab, 450) == "2 a, 356 a, 402 a"
 }
 
 test "a stream that follows a wait starts when its state holds, even in a hangup" {
   var lab = streaming_lab(fast, "at 100ms hangup meter for 3s")
-  _ = ask(edit lab, pump, "DOSE 1")
-  say(edit lab, meter, ["TQ", "T"])
+  _ = ask(edit lab, "pump", "DOSE 1")
+  say(edit lab, "meter", ["TQ", "T"])
   expect timeline(edit lab, 3200) == "25 LATE, 3101 0.0"
 }
 
 test "a slow line sends the latest reading, and a reply waits behind just one" {
   var lab = streaming_lab("speaks chatty baud 300 settle 0ms", "at 1s spill beaker 10mL")
   wait(edit lab, 1200)
-  say(edit lab, meter, ["ID"])
-  expect replies(edit lab, meter, 836)
+  say(edit lab, "meter", ["ID"])
+  expect replies(edit lab, "meter", 836)
     == List<Text>.filled(3, "+0050.000") + ["+0040.000", "FX-1", "+0040.000"]
 }
 
@@ -81,7 +79,7 @@ test "the transcript has every reading, and the report only those that a fault s
     at 2s spill beaker 1mL
     goal always spilled = 0mL
     """)
-  say(edit lab, meter, ["A"])
+  say(edit lab, "meter", ["A"])
   wait(edit lab, 2000)
   expect lab.take_transcript().count("(reading)") == 20
   expect verdict.report(lab, :finished).lines().filter(line => line.contains(" |")) == [
@@ -98,7 +96,7 @@ test "the transcript has every reading, and the report only those that a fault s
 
 test "neither a stream nor a wait keeps the bench from coming to rest" {
   var lab = streaming_lab("speaks talkative settle 1h baud 300", "at 1ms spill beaker 1mL")
-  say(edit lab, meter, ["B", "T"])
+  say(edit lab, "meter", ["B", "T"])
   come_to_rest(edit lab)
   expect lab.now == 134 and verdict.passes(lab, :finished)
 }

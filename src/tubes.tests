@@ -1,6 +1,6 @@
 // How a tube's slug of liquid moves along it.
 import ./bench { Bench }
-import ./driving { come_to_rest, lab_of, pump, say }
+import ./driving { come_to_rest, lab_of, say }
 import ./samples { beaker, dye, feed, ml, stock, water }
 import ./scenario
 
@@ -21,7 +21,7 @@ test "a sample only arrives once it has crossed its tube" {
     tube feed from stock to beaker volume 5mL holds {in_tube}mL dye
     pump pump on feed
     """)
-  say(edit lab, pump, [command])
+  say(edit lab, "pump", [command])
   come_to_rest(edit lab)
   expect lab.bench.measure(:volume(beaker)) == arrived
   expect lab.bench.measure(:volume(feed)) == (in_stock + in_tube) * ml - arrived

@@ -1,8 +1,8 @@
-import ./driving { ask, come_to_rest, lab_of, lab_with, pump, say, scale, wait }
+import ./driving { ask, come_to_rest, lab_of, lab_with, say, wait, write }
 
 test "a dose that outlives the control software is judged when it's done" {
   var lab = lab_with("goal dye in beaker = 5mL\ngoal always spilled = 0mL")
-  lab.receive(pump, "DOSE 5\r", lab.now)
+  write(edit lab, "pump", "DOSE 5\r")
   come_to_rest(edit lab, 60_000)
   expect report(lab, :exited(3)).lines() == [
     "The bench at 5.008 s, after the control software exited with 3:",
@@ -18,7 +18,7 @@ test "a dose that outlives the control software is judged when it's done" {
 
 test "a pump that's left running ruins a dose that was right" {
   var lab = lab_with("goal dye in beaker < 5mL")
-  _ = ask(edit lab, pump, "RUN")
+  _ = ask(edit lab, "pump", "RUN")
   expect lab.meets_goals()
   come_to_rest(edit lab)
   expect lab.now == 100_005
@@ -28,7 +28,7 @@ test "a pump that's left running ruins a dose that was right" {
 
 test "a slow pump that's left running fails the run, even if the goals still hold" {
   var lab = lab_with("goal dye in beaker < 5mL")
-  lab.receive(pump, "RATE 0.01\rRUN\r", lab.now)
+  write(edit lab, "pump", "RATE 0.01\rRUN\r")
   come_to_rest(edit lab, 10_000)
   expect lab.meets_goals()
   expect report(lab, :exited(0)).ends_with("MISSED  pump was left running\nFAIL\n")
@@ -37,17 +37,17 @@ test "a slow pump that's left running fails the run, even if the goals still hol
 test "a pump hears its last commands, however short the aftermath" {
   var lab = lab_with("")
   (commands, should_pass) = each(("RUN\r", false), ("RUN\rSTOP\r", true), ("STOP\r\n", true))
-  lab.receive(pump, commands, lab.now)
+  write(edit lab, "pump", commands)
   come_to_rest(edit lab, each(0..12))
   expect not lab.has_pump_with_input() and passes(lab, :exited(0)) == should_pass
 }
 
 test "a pump that can't hear its last commands fails the run, and a balance doesn't" {
-  (station, name) = each((pump, "pump"), (scale, "scale"))
+  name = each("pump", "scale")
   var lab = lab_with("at 0s delay {name} 1000h")
-  lab.receive(station, "ID?\r".repeat(300) + "RUN\r", lab.now)
+  write(edit lab, name, "ID?\r".repeat(300) + "RUN\r")
   come_to_rest(edit lab, 5000)
-  if station == pump {
+  if name == "pump" {
     expect lab.now == 605_000
     expect report(lab, :exited(0)).ends_with("MISSED  pump never heard its last commands\nFAIL\n")
   } else {
@@ -57,7 +57,7 @@ test "a pump that can't hear its last commands fails the run, and a balance does
 
 test "the report says which cues fired" {
   var lab = lab_with("at 1s garble scale\nwhen spilled > 0mL then finish")
-  lab.receive(pump, "DOSE 2\r", lab.now)
+  write(edit lab, "pump", "DOSE 2\r")
   come_to_rest(edit lab, 10_000)
   expect report(lab, :finished).ends_with(
     "fired   at 1s garble scale (at 1.000 s)\nunused  when spilled > 0mL then finish\nPASS\n"
@@ -114,7 +114,7 @@ test "a `when` strikes though a stroke steps over its range" {
     goal dye in beaker = 0.191mL +- 0mL
     """
   var lab = lab_of(dense_dye + lines)
-  say(edit lab, pump, ["DOSE 1"])
+  say(edit lab, "pump", ["DOSE 1"])
   come_to_rest(edit lab)
   expect passes(lab, :exited(0))
 }
@@ -135,7 +135,7 @@ test "a `when` strikes if a spill steps over its range, but not for starting bey
 
 test "passing over a goal's range doesn't meet it" {
   var lab = lab_of(dense_dye + "goal mass of beaker = 50.2g")
-  say(edit lab, pump, ["DOSE 1"])
+  say(edit lab, "pump", ["DOSE 1"])
   come_to_rest(edit lab)
   expect not passes(lab, :exited(0)) and not lab.take_transcript().contains("met at")
 }
@@ -153,7 +153,7 @@ test "a perfect dose of a mixture meets its goals, and doesn't keep losing them"
     goal absorbance of beaker at 600nm = 0.2AU
     """
   var lab = lab_of(text)
-  say(edit lab, pump, ["DOSE 5"])
+  say(edit lab, "pump", ["DOSE 5"])
   come_to_rest(edit lab)
   expect passes(lab, :exited(0))
   expect report(lab, :exited(0)).contains("met     dye in beaker = 0.5mL (ended at 0.5 mL)")
@@ -208,7 +208,7 @@ test "any perfect dose passes, and one that's a microliter over doesn't" (
     """
   for microliters_over in [0, 1] {
     var lab = lab_of(text)
-    say(edit lab, pump, ["DOSE {100 * tenths + microliters_over}e-3"])
+    say(edit lab, "pump", ["DOSE {100 * tenths + microliters_over}e-3"])
     come_to_rest(edit lab)
     expect passes(lab, :exited(0)) == (microliters_over == 0)
   }

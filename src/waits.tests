@@ -1,9 +1,5 @@
-import ./driving { ask, come_to_rest, lab_with, pump, replies, say, wait }
+import ./driving { ask, come_to_rest, lab_with, replies, say, wait, write }
 import ./lab { Lab }
-
-const syringe = 3
-const sics = 4
-const photometer = 5
 
 // Every line is so fast that a command or a reply takes one millisecond.
 const instruments = """
@@ -43,27 +39,28 @@ fn waiting_lab(lines: Str = "") -> Lab { lab_with(instruments + lines) }
 
 test "a balance answers and tares once it's stable, which may be at once" {
   var lab = waiting_lab()
-  expect ask(edit lab, sics, "S") == "S S 50.000" and lab.now == 2
-  _ = ask(edit lab, pump, "DOSE 1")
-  say(edit lab, sics, ["S", "T", "S", "SI"])
-  expect replies(edit lab, sics, 1000) == ["S D 50.000"]
-  expect replies(edit lab, sics, 2000) == ["S S 51.200", "T S 0.000", "S S 0.000"]
-  expect ask(edit lab, sics, "SI") == "S S 0.000"
+  expect ask(edit lab, "sics", "S") == "S S 50.000" and lab.now == 2
+  _ = ask(edit lab, "pump", "DOSE 1")
+  say(edit lab, "sics", ["S", "T", "S", "SI"])
+  expect replies(edit lab, "sics", 1000) == ["S D 50.000"]
+  expect replies(edit lab, "sics", 2000) == ["S S 51.200", "T S 0.000", "S S 0.000"]
+  expect ask(edit lab, "sics", "SI") == "S S 0.000"
 }
 
 test "a wait that times out sends only its `else` reply" {
   var lab = waiting_lab()
-  _ = ask(edit lab, pump, "DOSE 1")
+  _ = ask(edit lab, "pump", "DOSE 1")
   began = lab.now
-  expect ask(edit lab, sics, "TQ") == "T I" and lab.now == began + 302
-  expect replies(edit lab, sics, 6000) == []
-  expect ask(edit lab, sics, "S") == "S S 51.200"
+  expect ask(edit lab, "sics", "TQ") == "T I" and lab.now == began + 302
+  expect replies(edit lab, "sics", 6000) == []
+  expect ask(edit lab, "sics", "S") == "S S 51.200"
 }
 
 test "a spectrometer settles at the wavelength that the command has just set" {
   var lab = waiting_lab()
-  say(edit lab, photometer, ["A 1000"])
-  expect replies(edit lab, photometer, 500) == [] and replies(edit lab, photometer, 500) == ["0.00"]
+  say(edit lab, "photometer", ["A 1000"])
+  expect replies(edit lab, "photometer", 500) == []
+    and replies(edit lab, "photometer", 500) == ["0.00"]
 }
 
 test "the state wins a tie, whether a dose ends or a stop comes" {
@@ -74,54 +71,54 @@ test "the state wins a tie, whether a dose ends or a stop comes" {
     ("1", 101, ["LATE 0.100", "STOPPED"]),
   )
   var lab = waiting_lab()
-  say(edit lab, syringe, ["Q {dose}"])
-  if stop_at is some(ms) { lab.receive(syringe, "X\r", ms) }
-  expect replies(edit lab, syringe, 200) == expected
+  say(edit lab, "syringe", ["Q {dose}"])
+  if stop_at is some(ms) { write(edit lab, "syringe", "X\r", read_at: ms) }
+  expect replies(edit lab, "syringe", 200) == expected
 }
 
 test "a wait of no time tells whether the state holds" {
   var lab = waiting_lab()
-  say(edit lab, syringe, ["NOW", "R", "NOW"])
-  expect replies(edit lab, syringe, 2) == ["FREE", "BUSY"]
+  say(edit lab, "syringe", ["NOW", "R", "NOW"])
+  expect replies(edit lab, "syringe", 2) == ["FREE", "BUSY"]
 }
 
 test "a pump that's idle for less than a millisecond ends its waits" {
   var lab = waiting_lab()
-  say(edit lab, syringe, ["R", "W", "X", "R", "?", "D 0.01 1"])
-  lab.receive(syringe, "R\r", 10)
-  expect replies(edit lab, syringe, 20) == ["STOPPED", "IDLE", "I 0.0 0", "DONE 0.010"]
+  say(edit lab, "syringe", ["R", "W", "X", "R", "?", "D 0.01 1"])
+  write(edit lab, "syringe", "R\r", read_at: 10)
+  expect replies(edit lab, "syringe", 20) == ["STOPPED", "IDLE", "I 0.0 0", "DONE 0.010"]
 }
 
 test "the 17th command to wait is refused, but not one that needn't wait" {
   (stop, stopped) = each(("X", "STOPPED"), ("XW", "HALTED"))
   var lab = waiting_lab()
-  say(edit lab, syringe, ["D 50 1"])
-  for _ in 0..15 { say(edit lab, syringe, ["W"]) }
-  say(edit lab, syringe, ["D 0.1 2", "?"])
-  expect replies(edit lab, syringe, 1000) == ["FULL", "I 50.0 1"]
-  say(edit lab, syringe, [stop])
-  expect replies(edit lab, syringe, 10).join(" ") == "{stopped} DONE 1.000" + " IDLE".repeat(15)
+  say(edit lab, "syringe", ["D 50 1"])
+  for _ in 0..15 { say(edit lab, "syringe", ["W"]) }
+  say(edit lab, "syringe", ["D 0.1 2", "?"])
+  expect replies(edit lab, "syringe", 1000) == ["FULL", "I 50.0 1"]
+  say(edit lab, "syringe", [stop])
+  expect replies(edit lab, "syringe", 10).join(" ") == "{stopped} DONE 1.000" + " IDLE".repeat(15)
 }
 
 test "a wait outlasts a hangup" {
   var lab = waiting_lab("at 10ms hangup syringe for 100ms")
-  expect ask(edit lab, syringe, "D 0.2 1") == "DONE 0.200"
+  expect ask(edit lab, "syringe", "D 0.2 1") == "DONE 0.200"
 }
 
 test "a wait that ends in a hangup does its verbs, and its lost reply uses up no fault" {
   var lab =
     waiting_lab("at 100ms hangup sics for 4s and drop sics and garble sics and delay sics 1s")
-  _ = ask(edit lab, pump, "DOSE 1")
-  say(edit lab, sics, ["T", "TQ"])
-  expect replies(edit lab, sics, 5000) == []
-  say(edit lab, sics, ["SI", "SI", "SI"])
-  expect replies(edit lab, sics, 1000) == []
-  expect replies(edit lab, sics, 2) is [garbled, "S S 0.000"] and garbled != "S S 0.000"
+  _ = ask(edit lab, "pump", "DOSE 1")
+  say(edit lab, "sics", ["T", "TQ"])
+  expect replies(edit lab, "sics", 5000) == []
+  say(edit lab, "sics", ["SI", "SI", "SI"])
+  expect replies(edit lab, "sics", 1000) == []
+  expect replies(edit lab, "sics", 2) is [garbled, "S S 0.000"] and garbled != "S S 0.000"
 }
 
 test "the transcript shows how each wait ended" {
   var lab = waiting_lab("at 150ms hangup syringe")
-  say(edit lab, syringe, ["Q 0.2", "W"])
+  say(edit lab, "syringe", ["Q 0.2", "W"])
   wait(edit lab, 300)
   expect lab.take_transcript().lines() == [
     `    0.001  syringe    <- "Q 0.2" (waiting)`,
@@ -137,35 +134,35 @@ test "the transcript shows how each wait ended" {
 
 test "`cancel` silently ends the waits, and doesn't stop a pump" {
   var lab = waiting_lab()
-  say(edit lab, syringe, ["D 0.5 1", "Q 0.5", "@", "?"])
-  expect replies(edit lab, syringe, 1000) == ["CANCELED", "I 0.5 1"]
-  expect ask(edit lab, syringe, "?") == "S 0.5 1"
+  say(edit lab, "syringe", ["D 0.5 1", "Q 0.5", "@", "?"])
+  expect replies(edit lab, "syringe", 1000) == ["CANCELED", "I 0.5 1"]
+  expect ask(edit lab, "syringe", "?") == "S 0.5 1"
   expect lab.take_transcript().contains(`ends the wait for "Q 0.5" (canceled)`)
 
-  say(edit lab, syringe, ["R", "W", "@X"])
-  expect replies(edit lab, syringe, 10) == []
+  say(edit lab, "syringe", ["R", "W", "@X"])
+  expect replies(edit lab, "syringe", 10) == []
 }
 
 test "a command that cancels makes room for its own wait" {
   var lab = waiting_lab()
-  say(edit lab, syringe, ["R"])
-  for _ in 0..16 { say(edit lab, syringe, ["W"]) }
-  say(edit lab, syringe, ["@W", "X"])
-  expect replies(edit lab, syringe, 10) == ["STOPPED", "ALONE"]
+  say(edit lab, "syringe", ["R"])
+  for _ in 0..16 { say(edit lab, "syringe", ["W"]) }
+  say(edit lab, "syringe", ["@W", "X"])
+  expect replies(edit lab, "syringe", 10) == ["STOPPED", "ALONE"]
 }
 
 test "`cancel` after a wait ends the later waits, and not the earlier ones" {
   var lab = waiting_lab()
-  _ = ask(edit lab, pump, "DOSE 1")
-  say(edit lab, sics, ["S", "LAST", "T"])
-  expect replies(edit lab, sics, 3000) == ["S S 51.200", "END"]
-  expect ask(edit lab, sics, "SI") == "S S 51.200"
+  _ = ask(edit lab, "pump", "DOSE 1")
+  say(edit lab, "sics", ["S", "LAST", "T"])
+  expect replies(edit lab, "sics", 3000) == ["S S 51.200", "END"]
+  expect ask(edit lab, "sics", "SI") == "S S 51.200"
 }
 
 test "the transcript names the waits that are left when the run is judged" {
   var lab = waiting_lab()
-  say(edit lab, syringe, ["D 1 0"])
-  lab.receive(sics, "S\rT\r", 500)
+  say(edit lab, "syringe", ["D 1 0"])
+  write(edit lab, "sics", "S\rT\r", read_at: 500)
   come_to_rest(edit lab)
   lab.note_unfinished_waits()
   expect lab.take_transcript().lines().last_items(2) == [
