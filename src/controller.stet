@@ -1,7 +1,7 @@
 // The control software, as a child process.
 import exec
 import system
-import ./verdict { Ending }
+import ./ending { Ending }
 import ./words { Mistake }
 
 // How long it has after SIGTERM. The instruments still answer, so it can stop its pumps.

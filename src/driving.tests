@@ -1,5 +1,6 @@
 // Plays the control software's part against a Lab.
 import ./cue { Action, Cue }
+import ./ending { Aftermath }
 import ./lab { Lab }
 import ./scenario
 
@@ -24,7 +25,7 @@ pub fn wait(edit lab: Lab, ms: Int) { lab.run_until(lab.now + ms) }
 
 // Goes through the aftermath, as if the run had just ended.
 pub fn come_to_rest(edit lab: Lab, aftermath_ms: Int = 600_000) {
-  lab.run_on(max(lab.now, lab.last_read_at) + aftermath_ms)
+  Aftermath(lab, aftermath_ms).run(edit lab)
 }
 
 // Carries out an action at once, as a request on the control socket does.

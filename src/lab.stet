@@ -13,10 +13,6 @@ import ./transcript { Transcript, seconds }
 // The lab has been held up if it's further behind real time than this.
 const max_usual_lag_ms = 250
 
-// How long after the aftermath a pump may take to hear its last commands. One whose replies are
-// held back might never hear them.
-const max_overtime_ms = 600_000
-
 pub type Lab {
   pub readonly bench: Bench,
   // These are in the order of the scenario's instruments.
@@ -73,13 +69,13 @@ pub fn Lab.new(scenario: Scenario) -> Lab {
 }
 
 // Whether each pump has kept going, in the `ms` milliseconds since the stations were `were`.
-spec fn have_carried_on(stations: [Station], were: [Station], ms: Int) -> Bool {
+pub spec fn have_carried_on(stations: [Station], were: [Station], ms: Int) -> Bool {
   stations.size == were.size
     and every at, station in stations { station.has_carried_on(were[at], ms) }
 }
 
 // Whether no line has delivered more than it could in that time.
-spec fn have_kept_to_baud(stations: [Station], were: [Station], ms: Int) -> Bool {
+pub spec fn have_kept_to_baud(stations: [Station], were: [Station], ms: Int) -> Bool {
   stations.size == were.size
     and every at, station in stations { station.has_kept_to_baud(were[at], ms) }
 }
@@ -104,6 +100,12 @@ pub fn Lab.tick(edit self) {
   @waiting_cues.look(@bench)
   @fire_cues()
   serve_lines(edit @stations, @bench, @now, edit @transcript)
+}
+
+// Like `tick`, but first leaves the cues that are due by then unused for good.
+pub fn Lab.tick_without_cues(edit self) {
+  @waiting_cues.pass_over(@now + 1)
+  @tick()
 }
 
 fn run_pumps(
@@ -235,18 +237,6 @@ pub fn Lab.has_pump_with_input(self) -> Bool {
   @stations.any(station => station.is_pump_with_input())
 }
 
-// Whether the bench will stay as it is until then: no pump is moving liquid, and no command is on
-// its way.
-fn Lab.is_at_rest(self, until: Int) -> Bool {
-  not @is_moving_liquid() and not @stations.any(station => station.wire.has_input_by(until))
-}
-
-// Whether it's too soon to judge a run that has ended.
-pub fn Lab.is_settling(self, aftermath_ends: Int) -> Bool {
-  if @now < aftermath_ends { return not @is_at_rest(Int.max_value()) }
-  @has_pump_with_input() and @now < aftermath_ends + max_overtime_ms
-}
-
 // Records a hold-up. Nothing says when a command was written during one, so it may be dated late.
 pub fn Lab.note_lag(edit self, real_time: Int) {
   if real_time - @now <= max_usual_lag_ms { return }
@@ -288,29 +278,6 @@ pub fn Lab.run_until(edit self, until: Int) {
   while @now < until { @tick() }
 }
 
-// Like `run_until`, but goes no further than the millisecond of a `finish` or of the limit.
-pub fn Lab.run_until_end(edit self, until: Int, limit_ms: Int?) {
-  claim if limit_ms is some(limit) { @now <= max(old @now, limit) }
-  claim if old @finished_at is not none { identical(self, old self) }
-  claim if old @finished_at is none and @finished_at is some(at) { @now == at }
-
-  while @finished_at is none and @now < min(until, limit_ms else until) { @tick() }
-}
-
-// Runs with nobody listening, until the run can be judged or it's time to pause.
-pub fn Lab.run_on(edit self, aftermath_ends: Int, pause_at: Int = Int.max_value()) {
-  claim have_carried_on(@stations, old @stations, @now - old @now)
-  claim have_kept_to_baud(@stations, old @stations, @now - old @now)
-
-  while @now < pause_at and @is_settling(aftermath_ends) {
-    // Waiting for the date of a command that was read late doesn't give a cue its chance.
-    if @now < @last_read_at and @is_at_rest(@now + 1) { @waiting_cues.pass_over(@now + 1) }
-    @tick()
-  }
-
-  for edit station in @stations { _ = station.take_output() }
-}
-
 // Takes bytes that a client has written to an instrument. If the lab is behind the time at which
 // they were read, they wait on the line until it has caught up.
 pub fn Lab.receive(edit self, station: Int, bytes: [u8], read_at: Int) {
@@ -325,6 +292,10 @@ pub fn Lab.take_output(edit self, station: Int) -> List<u8> {
   claim have_kept_to_baud(@stations, old @stations, 0)
 
   @stations[station].take_output()
+}
+
+pub fn Lab.discard_output(edit self) {
+  for edit station in @stations { _ = station.take_output() }
 }
 
 pub fn Lab.record(edit self, source: Str, event: Str) { @transcript.add(@now, source, event) }

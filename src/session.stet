@@ -7,12 +7,12 @@ import tasks
 import unix
 import ./control { Control }
 import ./controller { CommandLine, Controller }
+import ./ending { EndRules, Ending }
 import ./lab { Lab }
 import ./ports { Ports }
 import ./run_folder { RunFolder }
 import ./scenario { Scenario }
 import ./stopwatch { Stopwatch }
-import ./verdict { Ending }
 import ./words
 
 // How long the loop sleeps while no line is busy.
@@ -21,15 +21,13 @@ const idle_pause_ms = 10
 // After a stall, the lab catches up by this much in each round, so that the loop still responds.
 const max_catch_up_ms = 250
 
-// The aftermath is worked out, and its transcript saved, in pieces of this length.
-const aftermath_piece_ms = 10_000
-
 type Session {
   lab: Lab,
   ports: Ports,
   control: Control,
   controller: Controller?,
   stopwatch: Stopwatch,
+  end_rules: EndRules,
   scenario: read Scenario,
 }
 
@@ -39,37 +37,20 @@ pub fn run(scenario: Scenario, path: Path, command: CommandLine?) -> (Lab, Endin
 
   var folder = RunFolder.open(path)
   transcript = folder.open_transcript()
+  end_rules = EndRules(scenario, has_controller: command is not none)
   var (lab, ending, closed_at) = sockets.receive_signals([:int, :term, :hup], signals => {
-    run_live(scenario, edit folder, command, transcript, signals)
+    run_live(scenario, end_rules, edit folder, command, transcript, signals)
   })
 
-  // If the lab is behind, it catches up here, where another signal can stop it.
-  lab.note_lag(closed_at)
-  catch_up(edit lab, closed_at, scenario, has_controller: command is not none)
-  lab.record("run", ending.text())
-
-  // The pumps don't know that the run is over. This part needn't wait for the clock. A hold-up can
-  // date a command after the end, and that mustn't use up the time that it has to take effect.
-  aftermath_ends = max(lab.now, lab.last_read_at) + scenario.aftermath_ms
-  while lab.is_settling(aftermath_ends) {
-    lab.run_on(aftermath_ends, pause_at: lab.now + aftermath_piece_ms)
-    save(edit lab, transcript)
-  }
-
-  lab.note_unfinished_waits()
-  save(edit lab, transcript)
+  // This comes after the signals are let go, so that another one can stop it.
+  end_rules.wind_down(edit lab, ending, closed_at, lines => save(lines, transcript))
   (lab, ending)
-}
-
-// Control software is served past a `finish` or the limit, until it has exited. With none, the run
-// ends there, however late that's noticed.
-fn catch_up(edit lab: Lab, until: Int, scenario: Scenario, has_controller: Bool) {
-  if has_controller { lab.run_until(until) } else { lab.run_until_end(until, scenario.limit_ms) }
 }
 
 // Returns the lab, how the run ended, and when its ports had closed.
 fn run_live(
   scenario: Scenario,
+  end_rules: EndRules,
   edit folder: RunFolder,
   command: CommandLine?,
   transcript: io.File,
@@ -84,7 +65,7 @@ fn run_live(
     fail e
   }
 
-  var session = Session { lab, ports, control, controller, stopwatch, scenario }
+  var session = Session { lab, ports, control, controller, stopwatch, end_rules, scenario }
   ending = session.serve(folder, transcript, signals) catch e {
     folder.clear()
     fail e
@@ -129,39 +110,17 @@ fn Session.serve(
     @ports.read(edit @lab, @stopwatch)
     now = @stopwatch.now()
     @lab.note_lag(now)
-    until = min(now, @lab.now + max_catch_up_ms)
-    catch_up(edit @lab, until, @scenario, has_controller: @controller is not none)
+    @end_rules.catch_up(edit @lab, min(now, @lab.now + max_catch_up_ms))
     if not was_behind { @control.serve(@scenario, edit @lab, now) }
     @ports.update(folder, edit @lab)
-    save(edit @lab, transcript)
-    if @ending(is_signaled) is some(ending) { return ending }
+    save(@lab.take_transcript(), transcript)
+    if @end_rules.check(edit @lab, edit @controller, is_signaled) is some(ending) { return ending }
     was_behind = @ports.is_behind(@lab)
     is_signaled = @wait(signals, was_behind) is not none
   }
 }
 
-// Returns none while the run should go on. Control software is served until it has exited.
-fn Session.ending(edit self, is_signaled: Bool) -> Ending? {
-  reason: Ending? = if is_signaled {
-    :interrupted
-  } else {
-    verdict.reason_to_stop(@lab, @scenario.limit_ms)
-  }
-
-  if edit @controller is not some(controller) {
-    return if reason is none { none } else { :finished }
-  }
-
-  if controller.ending() is some(ending) { return ending }
-  if reason is some(why) and controller.stop(why) {
-    @lab.record("run", "sent SIGTERM, since {why.text()}")
-  }
-
-  none
-}
-
-fn save(edit lab: Lab, transcript: io.File) {
-  lines = lab.take_transcript()
+fn save(lines: Str, transcript: io.File) {
   if not lines.is_empty() { transcript.add(lines) }
 }
 

@@ -1,34 +1,10 @@
 // Decides whether a run passed, and writes its report.
 import ./condition { Condition }
+import ./ending { Ending }
 import ./judge { Goal }
 import ./lab { Lab }
 import ./transcript { seconds }
 import ./units
-
-// Why the live part of a run ended.
-pub type Ending =
-  | finished           // nothing was running that had to be cut short
-  | exited(code: Int)  // the control software ended by itself
-  | killed(signal: Int)
-  | timed_out  // the control software had to be stopped
-  | interrupted
-
-pub fn Ending.text(self) -> Text {
-  match self {
-    :finished => "the run was finished"
-    :exited(code) => "the control software exited with {code}"
-    :killed(signal) => "the control software died of signal {signal}"
-    :timed_out => "the control software ran past the time limit"
-    :interrupted => "the control software was interrupted"
-  }
-}
-
-// Why the scenario ends the run, or none while it doesn't. The lab may have run past both reasons.
-pub fn reason_to_stop(lab: Lab, limit_ms: Int?) -> Ending? {
-  limit = limit_ms else Int.max_value()
-  if lab.finished_at is some(at) and at <= limit { return :finished }
-  if lab.now >= limit { :timed_out } else { none }
-}
 
 // Whether the vessels meet a goal now, and for an `always` goal, have in every millisecond.
 pub spec fn has_met(lab: Lab, goal: Goal) -> Bool {

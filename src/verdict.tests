@@ -81,24 +81,6 @@ test "the report says when the bench was held up" {
   expect report(lab, :finished).contains("late    the bench was held up from 0.250 s to 3.002 s, ")
 }
 
-test "a run stops for whichever came first, however seldom the lab is looked at" (
-  limit: u8?,
-  finishes: List<u8>,
-  stride: u8,
-) {
-  var lab = lab_with(finishes.map(ms => "at {ms}ms finish").join("\n"))
-  limit_ms = limit.map(ms => Int(ms))
-  var expected: Ending? = none
-  for ms in 0..=255 {
-    if expected is none and finishes.has(u8(ms)) { expected = :finished }
-    if expected is none and limit_ms == ms { expected = :timed_out }
-    if ms % (Int(stride) + 1) == 0 or ms == 255 {
-      lab.run_until(ms)
-      expect reason_to_stop(lab, limit_ms) == expected
-    }
-  }
-}
-
 const dense_dye = """
   liquid dye density 1.05g/mL
   vessel stock 250mL holds 200mL dye

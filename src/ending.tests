@@ -1,5 +1,4 @@
-// Which cues fire once a run with no control software has ended.
-import ./driving { come_to_rest, lab_of, write }
+import ./driving { come_to_rest, lab_of, lab_with, write }
 import ./samples { beaker, ml }
 import ./verdict
 
@@ -29,7 +28,7 @@ test "after the end, a cue fires just if a command is on its way or liquid is mo
     write(edit lab, "p{n}", "DOSE 0.{dose.ms.zero_pad(3)}\r", read_at: dose.read_at)
   }
 
-  lab.run_until_end(100, none)
+  run_until_end(edit lab, 100, none)
   come_to_rest(edit lab)
   expect lab.bench.measure(:volume(beaker)) == doses.sum(dose => dose.ms) * ml / 1000
 
@@ -37,5 +36,23 @@ test "after the end, a cue fires just if a command is on its way or liquid is mo
   for at in 0..100 {
     fires = at <= end or doses.any(dose => dose.is_under_way(at))
     expect report.contains("{if fires { "fired " } else { "unused" }}  at {at}ms spill")
+  }
+}
+
+test "a run stops for whichever came first, however seldom the lab is looked at" (
+  limit: u8?,
+  finishes: List<u8>,
+  stride: u8,
+) {
+  var lab = lab_with(finishes.map(ms => "at {ms}ms finish").join("\n"))
+  limit_ms = limit.map(ms => Int(ms))
+  var expected: Ending? = none
+  for ms in 0..=255 {
+    if expected is none and finishes.has(u8(ms)) { expected = :finished }
+    if expected is none and limit_ms == ms { expected = :timed_out }
+    if ms % (Int(stride) + 1) == 0 or ms == 255 {
+      lab.run_until(ms)
+      expect reason_to_stop(lab, limit_ms) == expected
+    }
   }
 }
