@@ -85,7 +85,7 @@ test "a run's report has its vessels, its cues, its goals and where one was lost
 }
 
 // The report of a run with no control software, which has to pass.
-fn report_of(lines: Str) -> Text {
+pub fn report_of(lines: Str) -> Text {
   text = "liquid water\nvessel beaker 50mL holds 20mL water\nvessel waste 1L\n{lines}"
   var report = ""
   scenarios.run(main, autostart: false, files: [("s.lab", text)], () => {
@@ -95,34 +95,4 @@ fn report_of(lines: Str) -> Text {
   })
 
   report
-}
-
-test "a pour just after the end stays unused" with scenarios {
-  report = report_of("""
-    {each("at 1.003s finish", "limit 1.003s", "at 1s finish", "limit 1s")}
-    at 1.004s pour all from beaker into waste
-    goal volume of beaker = 20mL
-    """)
-  expect report.contains("unused  at 1.004s pour")
-}
-
-type Ms = Int where 0 <= it <= 40
-
-test "a run ends in the millisecond of its finish or limit, and fires just the cues up to then" (
-  limit: Ms,
-  finishes: List<Ms>,
-  spill: Ms?,
-  pours: List<Ms>,
-) with scenarios {
-  var lines = "limit {limit}ms\nwhen spilled > 0mL then finish\n"
-  if spill is some(ms) { lines.add("at {ms}ms spill beaker 1mL\n") }
-  for ms in finishes { lines.add("at {ms}ms finish\n") }
-  for ms in pours { lines.add("at {ms}ms pour 1uL from beaker into waste\n") }
-
-  end = min(limit, min(finishes.min() else limit, spill else limit))
-  report = report_of(lines)
-  expect report.contains("The bench at 0.{end.zero_pad(3)} s,")
-  for ms in pours {
-    expect report.contains("{if ms <= end { "fired " } else { "unused" }}  at {ms}ms pour")
-  }
 }

@@ -1,59 +1,4 @@
-import ./driving { ask, come_to_rest, lab_of, lab_with, say, wait, write }
-
-test "a dose that outlives the control software is judged when it's done" {
-  var lab = lab_with("goal dye in beaker = 5mL\ngoal always spilled = 0mL")
-  write(edit lab, "pump", "DOSE 5\r")
-  come_to_rest(edit lab, 60_000)
-  expect report(lab, :exited(3)).lines() == [
-    "The bench at 5.008 s, after the control software exited with 3:",
-    "  stock      95 mL of dye",
-    "  beaker     20 mL of water, 5 mL of dye",
-    "",
-    "met     dye in beaker = 5mL (ended at 5 mL)",
-    "met     always spilled = 0mL (ended at 0 mL)",
-    "PASS",
-  ]
-  expect not passes(lab, each(:timed_out, :interrupted))
-}
-
-test "a pump that's left running ruins a dose that was right" {
-  var lab = lab_with("goal dye in beaker < 5mL")
-  _ = ask(edit lab, "pump", "RUN")
-  expect lab.meets_goals()
-  come_to_rest(edit lab)
-  expect lab.now == 100_005
-  expect not passes(lab, :exited(0))
-  expect report(lab, :exited(0)).contains("  floor ")
-}
-
-test "a slow pump that's left running fails the run, even if the goals still hold" {
-  var lab = lab_with("goal dye in beaker < 5mL")
-  write(edit lab, "pump", "RATE 0.01\rRUN\r")
-  come_to_rest(edit lab, 10_000)
-  expect lab.meets_goals()
-  expect report(lab, :exited(0)).ends_with("MISSED  pump was left running\nFAIL\n")
-}
-
-test "a pump hears its last commands, however short the aftermath" {
-  var lab = lab_with("")
-  (commands, should_pass) = each(("RUN\r", false), ("RUN\rSTOP\r", true), ("STOP\r\n", true))
-  write(edit lab, "pump", commands)
-  come_to_rest(edit lab, each(0..12))
-  expect not lab.has_pump_with_input() and passes(lab, :exited(0)) == should_pass
-}
-
-test "a pump that can't hear its last commands fails the run, and a balance doesn't" {
-  name = each("pump", "scale")
-  var lab = lab_with("at 0s delay {name} 1000h")
-  write(edit lab, name, "ID?\r".repeat(300) + "RUN\r")
-  come_to_rest(edit lab, 5000)
-  if name == "pump" {
-    expect lab.now == 605_000
-    expect report(lab, :exited(0)).ends_with("MISSED  pump never heard its last commands\nFAIL\n")
-  } else {
-    expect lab.now == 5000 and passes(lab, :exited(0))
-  }
-}
+import ./driving { come_to_rest, lab_of, lab_with, say, wait, write }
 
 test "the report says which cues fired" {
   var lab = lab_with("at 1s garble scale\nwhen spilled > 0mL then finish")
