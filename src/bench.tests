@@ -15,17 +15,6 @@ test "an empty place has no share of anything, and absorbs nothing" {
   expect dye_bench().measure(each(:share(dye, feed), :absorbance(feed, 630_000))) == 0
 }
 
-test "a tube fills before it delivers, and air empties it" {
-  var bench = dye_bench(2 * ml)
-  _ = bench.drive(feed, 3 * ml, false)
-  expect bench.measure(:liquid(dye, beaker)) == 1 * ml
-  bench.spill(stock, 100 * ml)
-  expect bench.can_flow(feed, false)
-  expect bench.drive(feed, 5 * ml, false).drew_air
-  expect bench.measure(:liquid(dye, beaker)) == 3 * ml
-  expect not bench.can_flow(feed, false)
-}
-
 test "a full vessel overflows onto the floor" {
   var bench = dye_bench()
   expect not bench.drive(feed, 30 * ml, false).overflowed

@@ -1,4 +1,6 @@
+import ./driving { dense_dye, lab_of, wait }
 import ./samples { dye_bench, feed, ml }
+import ./verdict
 import ./words { Mistake }
 
 // The beaker holds 20 mL of water and 5 mL of dye.
@@ -68,4 +70,29 @@ test "each comparison accepts just the range that README.md gives" (quantity: u3
     expect (condition.low, condition.high) == (low, high)
     expect condition.is_equality() == (comparison == "=")
   }
+}
+
+test "a bare `=` allows a nanoliter or a microgram either way" {
+  text = """
+    liquid dye
+    vessel over 10mL holds 5.000001mL dye
+    vessel under 10mL tare 20g holds 4.999999mL dye
+    at 100ms finish
+    goal dye in over = 5mL
+    goal volume of under = 5mL
+    goal mass of under = 25g
+    """
+  var lab = lab_of(text)
+  wait(edit lab, 300)
+  expect verdict.passes(lab, :finished)
+}
+
+test "a bare `=` allows no more than that, and nothing if its quantity is zero" {
+  text = each(
+    "liquid dye\nvessel over 10mL holds 5.000001001mL dye\ngoal dye in over = 5mL",
+    dense_dye + "at 50ms spill stock 0.000001uL\ngoal spilled = 0mL",
+  )
+  var lab = lab_of("{text}\nat 100ms finish")
+  wait(edit lab, 300)
+  expect not verdict.passes(lab, :finished)
 }

@@ -17,6 +17,16 @@ const quiet_bench = """
 
   """
 
+// Its pump's strokes of 1.05 mg step over most round masses.
+pub const dense_dye = """
+  liquid dye density 1.05g/mL
+  vessel stock 250mL holds 200mL dye
+  vessel beaker 100mL tare 50g
+  tube feed from stock to beaker
+  pump pump on feed
+
+  """
+
 pub fn lab_of(text: Str) -> Lab { Lab(scenario.parse(text)) }
 
 pub fn lab_with(lines: Str) -> Lab { lab_of(quiet_bench + lines) }

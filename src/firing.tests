@@ -2,11 +2,12 @@
 // value that each cue's measure has had.
 import ./bench { Bench }
 import ./cue { Cue }
-import ./driving { lab_of, wait, write }
+import ./driving { come_to_rest, dense_dye, lab_of, lab_with, say, wait, write }
 import ./lab { Lab }
 import ./request
 import ./samples { ml }
 import ./scenario
+import ./verdict
 import ./words { Words }
 
 // A command takes one millisecond, and so does a dose of 0.2 mL.
@@ -154,4 +155,35 @@ test "a range that's crossed and crossed back within a millisecond still fires i
   write(edit lab, "pump", "DOSE 0.2\r")
   wait(edit lab, 2)
   expect lab.finished_at is not none
+}
+
+test "a `when` strikes though a stroke steps over its range" {
+  lines = """
+    when mass of beaker = {each("50.2g", "50.2g +- 0.1mg")} then jam pump
+    goal dye in beaker = 0.191mL +- 0mL
+    """
+  var lab = lab_of(dense_dye + lines)
+  say(edit lab, "pump", ["DOSE 1"])
+  come_to_rest(edit lab)
+  expect verdict.passes(lab, :exited(0))
+}
+
+test "a `when` strikes if a spill steps over its range, but not for starting beyond it" {
+  lines = """
+    at 100ms spill stock 10mL
+    when volume of stock = 195mL +- 1mL then spill stock 1mL
+    when volume of stock = 205mL then spill stock 20mL
+    when volume of stock = 100mL then spill stock 40mL
+    at 300ms finish
+    goal volume of stock = 189mL +- 0mL
+    """
+  var lab = lab_of(dense_dye + lines)
+  wait(edit lab, 300)
+  expect verdict.passes(lab, :finished)
+}
+
+test "a spill can set off another cue, and break a goal" {
+  var lab =
+    lab_with("when spilled > 0mL then finish\nat 0s spill beaker 1mL\ngoal always spilled = 0mL")
+  expect lab.finished_at == 0 and not lab.meets_goals()
 }

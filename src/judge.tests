@@ -1,4 +1,6 @@
-import ./driving { ask, lab_with, wait }
+import ./driving { ask, come_to_rest, dense_dye, lab_of, lab_with, say, wait }
+import ./samples { beaker, dye, ml }
+import ./verdict
 
 test "a goal is judged by where the bench ends up" {
   var lab = lab_with("goal dye in beaker = 2mL +- 0.5mL")
@@ -59,4 +61,21 @@ test "a goal that's missed by a picoliter says so" {
   _ = ask(edit lab, "pump", "DOSE 0.000999999")
   expect lab.watches[0].report(lab.bench, [])[0]
     == "MISSED  dye in beaker = 1uL +- 0uL (ended at 0.000999999 mL)"
+}
+
+test "passing over a goal's range doesn't meet it" {
+  var lab = lab_of(dense_dye + "goal mass of beaker = 50.2g")
+  say(edit lab, "pump", ["DOSE 1"])
+  come_to_rest(edit lab)
+  expect not verdict.passes(lab, :exited(0)) and not lab.take_transcript().contains("met at")
+}
+
+test "instruments that lie don't fool the judge" {
+  var lab = lab_with("at 1s jam pump for 1s and offset scale 1.2g\ngoal dye in beaker = 3mL")
+  _ = ask(edit lab, "pump", "DOSE 3")
+  wait(edit lab, 6000)
+  expect ask(edit lab, "pump", "STATUS?") == "IDLE FWD 3.0000 0.0000"
+  expect ask(edit lab, "scale", "READ?") == "ST 53.600 g"
+  expect lab.bench.measure(:liquid(dye, beaker)) == 2 * ml
+  expect not lab.meets_goals()
 }

@@ -121,3 +121,52 @@ test "two pumps that take turns at a junction don't sort its picoliters" {
   amounts = List.filled(each(3, 20), 10_000_000_000)
   expect_in_proportion(amounts, [1, 1_000_000, 7], lines, 100_000)
 }
+
+test "a perfect dose of a mixture meets its goals, and doesn't keep losing them" {
+  text = """
+    liquid water
+    liquid dye absorbs 2AU at 600nm
+    vessel stock 250mL holds 90mL water and 10mL dye
+    vessel beaker 100mL tare 50g
+    tube feed from stock to beaker
+    pump pump on feed max 70mL/min
+    goal dye in beaker = 0.5mL
+    goal share of dye in beaker = 10%
+    goal absorbance of beaker at 600nm = 0.2AU
+    """
+  var lab = lab_of(text)
+  say(edit lab, "pump", ["DOSE 5"])
+  come_to_rest(edit lab)
+  expect verdict.passes(lab, :exited(0))
+  expect verdict.report(lab, :exited(0)).contains("met     dye in beaker = 0.5mL (ended at 0.5 mL)")
+  expect not lab.take_transcript().contains("lost at")
+}
+
+type Percent = Int where 1 <= it <= 99
+type Rate = Int where 30 <= it <= 600
+type Tenths = Int where 1 <= it <= 20
+
+test "any perfect dose passes, and one that's a microliter over doesn't" (
+  percent: Percent,
+  rate: Rate,
+  tenths: Tenths,
+) {
+  text = """
+    liquid water
+    liquid dye density 1.5g/mL absorbs 2AU at 600nm
+    vessel stock 250mL holds {100 - percent}mL water and {percent}mL dye
+    vessel beaker 100mL
+    tube feed from stock to beaker
+    pump pump on feed max {rate}mL/min
+    goal dye in beaker = {tenths * percent}uL
+    goal mass of beaker = {tenths * (1000 + 5 * percent)}e-1mg
+    goal share of dye in beaker = {percent}%
+    goal absorbance of beaker at 600nm = {20 * percent}mAU
+    """
+  for microliters_over in [0, 1] {
+    var lab = lab_of(text)
+    say(edit lab, "pump", ["DOSE {100 * tenths + microliters_over}e-3"])
+    come_to_rest(edit lab)
+    expect verdict.passes(lab, :exited(0)) == (microliters_over == 0)
+  }
+}

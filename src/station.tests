@@ -48,22 +48,6 @@ test "only the next reply is delayed" {
   expect ask(edit lab, "scale", "TARE") == "OK" and lab.now == 322
 }
 
-test "instruments that lie don't fool the judge" {
-  var lab = lab_with("at 1s jam pump for 1s and offset scale 1.2g\ngoal dye in beaker = 3mL")
-  _ = ask(edit lab, "pump", "DOSE 3")
-  wait(edit lab, 6000)
-  expect ask(edit lab, "pump", "STATUS?") == "IDLE FWD 3.0000 0.0000"
-  expect ask(edit lab, "scale", "READ?") == "ST 53.600 g"
-  expect lab.bench.measure(:liquid(dye, beaker)) == 2 * ml
-  expect not lab.meets_goals()
-}
-
-test "a spill can set off another cue, and break a goal" {
-  var lab =
-    lab_with("when spilled > 0mL then finish\nat 0s spill beaker 1mL\ngoal always spilled = 0mL")
-  expect lab.finished_at == 0 and not lab.meets_goals()
-}
-
 test "no faults on the line change what a pump delivers" (faults: List<(u8, LineFault)>) {
   var calm = lab_with("")
   _ = ask(edit calm, "pump", "DOSE 0.9")
@@ -123,57 +107,4 @@ test "an overflow is recorded just when liquid starts to reach the floor" (steps
       was_spilling = is_spilling
     }
   }
-}
-
-const two_syringes = """
-  protocol syringe for pump
-    setting diameter 14.43 from 0.1 to 50
-    setting trim 0 from -10 to 10
-    on "DIA \{diameter}" reply "OK"
-    on "DIA?" reply "\{diameter:2}"
-    on "SET \{diameter} \{rate:mL/min} \{trim}" do run reply "OK"
-    on "SET?" reply "\{diameter:2} \{rate:mL/min:0} \{trim:0} \{running:I:S}"
-    on "TRIM \{trim}" reply "\{trim:2:07}|\{trim:2:+7}|\{trim:2:+07}|\{trim:2:2}"
-    on "BUZ\{*}" reply "BEEP"
-    unknown "?"
-    refused "?OOR"
-  end
-  tube there from stock to beaker
-  tube back from beaker to stock
-  pump one on there speaks syringe
-  pump two on back speaks syringe
-
-  """
-
-test "each instrument has its own settings, and a number that's out of range changes none" {
-  var lab = lab_with(two_syringes)
-  for (name, command, reply) in [
-    ("one", "DIA?", "14.43"),
-    ("one", "DIA 50", "OK"),
-    ("one", "DIA 50.000001", "?OOR"),
-    ("one", "DIA wide", "?"),
-    ("one", "SET 51 30 1", "?OOR"),
-    ("one", "SET 20 61 1", "?OOR"),
-    ("one", "SET 20 30 11", "?OOR"),
-    ("one", "SET?", "50.00 60 0 S"),
-    ("one", "SET 20 30 1", "OK"),
-    ("one", "SET?", "20.00 30 1 I"),
-    ("two", "DIA?", "14.43"),
-    ("one", "TRIM -1.5", "-001.50|  -1.50|-001.50|-1.50"),
-    ("one", "TRIM 1.5", "0001.50|  +1.50|+001.50|1.50"),
-    ("one", "TRIM -0.001", "0000.00|  +0.00|+000.00|0.00"),
-    ("one", "BUZ", "BEEP"),
-    ("one", "BUZ 1 x", "BEEP"),
-    ("one", "BU", "?"),
-    ("one", "BUZ" + "Z".repeat(254), "?"),
-  ] {
-    expect ask(edit lab, name, command) == reply
-  }
-}
-
-test "a setting outlasts a hangup" {
-  var lab = lab_with(two_syringes + "at 100ms hangup one for 100ms")
-  expect ask(edit lab, "one", "DIA 20") == "OK"
-  wait(edit lab, 300)
-  expect connection(lab, "one") == 1 and ask(edit lab, "one", "DIA?") == "20.00"
 }

@@ -1,7 +1,7 @@
 // How a tube's slug of liquid moves along it.
 import ./bench { Bench }
 import ./driving { come_to_rest, lab_of, say }
-import ./samples { beaker, dye, feed, ml, stock, water }
+import ./samples { beaker, dye, dye_bench, feed, ml, stock, water }
 import ./scenario
 
 test "a sample only arrives once it has crossed its tube" {
@@ -26,6 +26,17 @@ test "a sample only arrives once it has crossed its tube" {
   expect lab.bench.measure(:volume(beaker)) == arrived
   expect lab.bench.measure(:volume(feed)) == (in_stock + in_tube) * ml - arrived
   expect not lab.is_moving_liquid()
+}
+
+test "a steady flow arrives once it has crossed its tube, and air pushes the rest out" {
+  var bench = dye_bench(2 * ml)
+  _ = bench.drive(feed, 3 * ml, false)
+  expect bench.measure(:liquid(dye, beaker)) == 1 * ml
+  bench.spill(stock, 100 * ml)
+  expect bench.can_flow(feed, false)
+  expect bench.drive(feed, 5 * ml, false).drew_air
+  expect bench.measure(:liquid(dye, beaker)) == 3 * ml
+  expect not bench.can_flow(feed, false)
 }
 
 // The slug is 1 mL of dye, with 2 mL of air on either side.
