@@ -81,7 +81,8 @@ pub type Bench {
   claim @layout.places.size > floor and @layout.places[floor].kind is :floor
   claim @contents.liquids.size == @layout.liquids.size
   claim every spread in @contents.liquids { spread.amounts.size == @layout.places.size }
-  // The bench has just as much of each liquid as the scenario declared.
+  // The bench has just as much of each liquid as the scenario declared. So whatever keeps the
+  // layout makes and loses none.
   claim every liquid, spread in @contents.liquids {
     spread.amounts.sum() == @layout.places.sum(place => place.declared(liquid)) * picoliter
   }
@@ -220,7 +221,6 @@ pub spec fn Bench.air_ahead(self, tube: Int, is_reversed: Bool) -> Int {
 // Drives a volume through a tube: the source's liquid, and then air once that's dry.
 pub fn Bench.drive(edit self, tube: Int, volume: Amount, is_reversed: Bool) -> Flow {
   require @layout.places[@ends(tube, is_reversed).1].kind is :vessel
-  claim @contents.supplied() == (old @contents).supplied()
   claim @layout == old @layout
   claim @levels() == @layout.driven((old self).levels(), tube, volume, is_reversed)
 
@@ -289,7 +289,6 @@ pub fn Bench.can_flow(self, tube: Int, is_reversed: Bool) -> Bool {
 
 // Tips liquid out of a vessel onto the floor.
 pub fn Bench.spill(edit self, vessel: Int, volume: Amount) {
-  claim @contents.supplied() == (old @contents).supplied()
   claim @layout == old @layout
   claim @contents.at(vessel) == max((old @contents).at(vessel) - volume, 0)
   claim every place in 0..@layout.places.size {
@@ -303,7 +302,6 @@ pub fn Bench.spill(edit self, vessel: Int, volume: Amount) {
 // overflows. Returns whether some did.
 pub fn Bench.pour(edit self, from: Int, into: Int, volume: Amount) -> Bool {
   require from != into and from != floor and @layout.places[into].kind is :vessel
-  claim @contents.supplied() == (old @contents).supplied()
   claim @layout == old @layout
 
   spec was = old @contents

@@ -81,7 +81,6 @@ pub spec fn have_kept_to_baud(stations: [Station], were: [Station], ms: Int) -> 
 }
 
 pub fn Lab.tick(edit self) {
-  claim @bench.contents.supplied() == (old @bench).contents.supplied()
   claim @now == old @now + 1 and have_carried_on(@stations, old @stations, 1)
   claim have_kept_to_baud(@stations, old @stations, 1)
   claim @finished_at == old @finished_at or @finished_at == @now
@@ -114,7 +113,6 @@ fn run_pumps(
   now: Int,
   edit transcript: Transcript,
 ) {
-  claim bench.contents.supplied() == (old bench).contents.supplied()
   claim bench.layout == (old bench).layout
   claim bench.levels() == pumped(old stations, bench.layout, (old bench).levels(), now)
   claim have_carried_on(stations, old stations, 1)
@@ -137,7 +135,6 @@ fn serve_lines(edit stations: List<Station>, bench: Bench, now: Int, edit transc
 
 // Adds a cue to a run that's under way, and fires it at once if it's due.
 pub fn Lab.add_cue(edit self, take cue: Cue) {
-  claim @bench.contents.supplied() == (old @bench).contents.supplied()
   claim have_carried_on(@stations, old @stations, 0)
   claim have_kept_to_baud(@stations, old @stations, 0)
 
@@ -146,7 +143,6 @@ pub fn Lab.add_cue(edit self, take cue: Cue) {
 }
 
 fn Lab.fire_cues(edit self) {
-  claim @bench.contents.supplied() == (old @bench).contents.supplied()
   claim have_carried_on(@stations, old @stations, 0)
   claim have_kept_to_baud(@stations, old @stations, 0)
   claim @fired_cues.size > old @fired_cues.size or identical(@bench, old @bench)
@@ -166,7 +162,6 @@ fn Lab.fire_cues(edit self) {
 }
 
 fn Lab.apply(edit self, action: Action) {
-  claim @bench.contents.supplied() == (old @bench).contents.supplied()
   claim have_carried_on(@stations, old @stations, 0)
   claim have_kept_to_baud(@stations, old @stations, 0)
   claim action is :spill(_, _) | :pour(_, _, _) or identical(@bench, old @bench)

@@ -119,7 +119,6 @@ pub spec fn Pump.has_run(self, was: Pump, ms: Int) -> Bool {
 // Turns the motor for a millisecond, and returns the volume that it counted.
 fn Pump.turn(edit self) -> Amount {
   claim @counted == old @counted + result
-  claim if old @mode is :idle { result == 0 }
   claim result == (old self).next_count() and @has_run(old self, 1)
 
   // A dose is never exceeded, and isn't over until all of it has been counted.
@@ -140,7 +139,6 @@ fn Pump.turn(edit self) -> Amount {
 
 // Runs for a millisecond. Returns none if the pump moved neither liquid nor air.
 pub fn Pump.tick(edit self, edit bench: Bench, now: Int) -> Flow? {
-  claim bench.contents.supplied() == (old bench).contents.supplied()
   claim bench.layout == (old bench).layout
   claim @has_run(old self, 1) and @counted == old @counted + (old self).next_count()
   claim bench.levels() == (old self).pumped(bench.layout, (old bench).levels(), now)

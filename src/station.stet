@@ -162,7 +162,6 @@ pub fn Station.is_pump_with_input(self) -> Bool { @device is :pump(_) and @wire.
 
 // Runs a pump for a millisecond.
 pub fn Station.work(edit self, edit bench: Bench, now: Int, edit transcript: Transcript) {
-  claim bench.contents.supplied() == (old bench).contents.supplied()
   claim bench.layout == (old bench).layout
   claim bench.levels()
     == if old @device is :pump(before) {

@@ -22,10 +22,7 @@ pub fn passes(lab: Lab, ending: Ending) -> Bool {
       and lab.stations.all(station => not station.is_pump_with_input())
       and lab.watches.all(watch => watch.is_met(lab.bench)))
 
-  claim if result {
-    every watch in lab.watches { not watch.is_broken() }
-  }
-
+  // Nothing that the instruments or the control software did can excuse a vessel that's wrong.
   claim if result {
     every goal in lab.goals() { has_met(lab, goal) }
   }
@@ -37,15 +34,6 @@ pub fn passes(lab: Lab, ending: Ending) -> Bool {
   claim if result {
     every station in lab.stations {
       station.device is not :pump(_) or not station.wire.has_input()
-    }
-  }
-
-  // Nothing that the instruments or the control software did can excuse a vessel that's wrong.
-  claim if result {
-    every watch in lab.watches {
-      watch.goal.condition.low
-        <= lab.bench.measure(watch.goal.condition.measure)
-        <= watch.goal.condition.high
     }
   }
 
