@@ -1,6 +1,6 @@
 // The physical bench: vessels joined by tubes, and what can be measured of them. It knows nothing
 // about instruments or serial lines.
-import ./contents { Contents, Grains, Spread, picoliter }
+import ./contents { Contents, Grains, Spread, grains_per_picoliter }
 import ./units { Amount, Dimension }
 
 // A bell-shaped absorption band. `peak` is the undiluted liquid's absorbance at `center`, and
@@ -80,18 +80,21 @@ pub type Bench {
 }
   claim @layout.places.size > floor and @layout.places[floor].kind is :floor
   claim @contents.liquids.size == @layout.liquids.size
-  claim every spread in @contents.liquids { spread.amounts.size == @layout.places.size }
+  claim every spread in @contents.liquids { spread.grains.size == @layout.places.size }
   // The bench has just as much of each liquid as the scenario declared. So whatever keeps the
   // layout makes and loses none.
   claim every liquid, spread in @contents.liquids {
-    spread.amounts.sum() == @layout.places.sum(place => place.declared(liquid)) * picoliter
+    spread.grains.sum()
+      == @layout.places.sum(place => place.declared(liquid)) * grains_per_picoliter
   }
   // Only the floor can hold more than its capacity.
-  claim every at, place in @layout.places { at == floor or @contents.at(at) <= place.capacity }
+  claim every at, place in @layout.places {
+    at == floor or @contents.volume_at(at) <= place.capacity
+  }
   claim @gaps.size == @layout.places.size
   // All of a slug is inside its tube.
   claim every at, place in @layout.places {
-    place.kind is not :tube(_, _) or @gaps[at] + @contents.at(at) <= place.capacity
+    place.kind is not :tube(_, _) or @gaps[at] + @contents.volume_at(at) <= place.capacity
   }
 
 // The layout may hold at most `units.max_amount` of liquid in all, and no more than fits.
@@ -101,7 +104,9 @@ pub fn Bench.new(take layout: Layout) -> Bench {
 
   // Each liquid starts out where the scenario put it.
   claim every liquid, spread in result.contents.liquids {
-    every at, place in layout.places { spread.amounts[at] == place.declared(liquid) * picoliter }
+    every at, place in layout.places {
+      spread.grains[at] == place.declared(liquid) * grains_per_picoliter
+    }
   }
 
   spreads = List.filled_by(layout.liquids.size, liquid => spread_of(layout, liquid))
@@ -117,19 +122,19 @@ pub fn Bench.new(take layout: Layout) -> Bench {
 }
 
 fn spread_of(layout: Layout, liquid: Int) -> Spread {
-  claim result.amounts.size == layout.places.size
+  claim result.grains.size == layout.places.size
   claim every at, place in layout.places {
-    result.amounts[at] == place.declared(liquid) * picoliter
+    result.grains[at] == place.declared(liquid) * grains_per_picoliter
   }
 
   claim result.supplied == layout.places.sum(place => place.declared(liquid))
 
-  var amounts = List<Amount>()
+  var volumes = List<Amount>()
   for place in layout.places {
-    amounts.push(place.holds.sum(((held, volume)) => if held == liquid { volume } else { 0 }))
+    volumes.push(place.holds.sum(((held, volume)) => if held == liquid { volume } else { 0 }))
   }
 
-  Spread.of(amounts) else panic("a scenario with too much liquid is refused")
+  Spread.of(volumes) else panic("a scenario with too much liquid is refused")
 }
 
 // The volume in each place, and for a tube, how far that is from its `from` end.
@@ -138,7 +143,7 @@ pub spec data Levels { volumes: List<Int>, gaps: List<Int> }
 pub spec fn Bench.levels(self) -> Levels {
   places = range_list(0, @layout.places.size)
   Levels {
-    volumes: places.map(place => @contents.at(place)),
+    volumes: places.map(place => @contents.volume_at(place)),
     gaps: places.map(place => @gaps.get(place) else 0),
   }
 }
@@ -208,8 +213,8 @@ fn Bench.air_behind(self, tube: Int, is_reversed: Bool) -> Int {
 
 // The air that has to leave a tube before any liquid does.
 pub spec fn Bench.air_ahead(self, tube: Int, is_reversed: Bool) -> Int {
-  room = @layout.places[tube].capacity - @contents.at(tube)
-  if @contents.at(tube) == 0 {
+  room = @layout.places[tube].capacity - @contents.volume_at(tube)
+  if @contents.volume_at(tube) == 0 {
     room
   } else if is_reversed {
     @gaps[tube]
@@ -234,13 +239,13 @@ pub fn Bench.drive(edit self, tube: Int, volume: Amount, is_reversed: Bool) -> F
         or place == tube
         or place == ends.1
         or place == floor
-        or spread.at(place) == was.liquids[liquid].at(place)
+        or spread.grains_at(place) == was.liquids[liquid].grains_at(place)
     }
   }
 
   // The source loses the whole volume, or all that it had.
   claim if ends.0 != ends.1 and ends.0 != floor {
-    @contents.at(ends.0) == max(was.at(ends.0) - volume, 0)
+    @contents.volume_at(ends.0) == max(was.volume_at(ends.0) - volume, 0)
   }
 
   // It loses each liquid in proportion, to within a grain.
@@ -248,12 +253,12 @@ pub fn Bench.drive(edit self, tube: Int, volume: Amount, is_reversed: Bool) -> F
 
   // A tube keeps all its liquid until the air ahead of its slug has gone.
   claim if volume <= (old self).air_ahead(tube, is_reversed) {
-    @contents.at(tube) == was.at(tube) + min(volume, was.at(ends.0))
+    @contents.volume_at(tube) == was.volume_at(tube) + min(volume, was.volume_at(ends.0))
   }
 
   // Nothing is spilled while the target has room.
-  claim @contents.at(floor) <= was.at(floor)
-    or @contents.at(ends.1) == @layout.places[ends.1].capacity
+  claim @contents.volume_at(floor) <= was.volume_at(floor)
+    or @contents.volume_at(ends.1) == @layout.places[ends.1].capacity
 
   (source, target) = @ends(tube, is_reversed)
   capacity = @layout.places[tube].capacity
@@ -290,9 +295,11 @@ pub fn Bench.can_flow(self, tube: Int, is_reversed: Bool) -> Bool {
 // Tips liquid out of a vessel onto the floor.
 pub fn Bench.spill(edit self, vessel: Int, volume: Amount) {
   claim @layout == old @layout
-  claim @contents.at(vessel) == max((old @contents).at(vessel) - volume, 0)
+  claim @contents.volume_at(vessel) == max((old @contents).volume_at(vessel) - volume, 0)
   claim every place in 0..@layout.places.size {
-    place == vessel or place == floor or @contents.at(place) == (old @contents).at(place)
+    place == vessel
+      or place == floor
+      or @contents.volume_at(place) == (old @contents).volume_at(place)
   }
 
   _ = @contents.pour(vessel, floor, volume, :to_picoliters)
@@ -305,16 +312,16 @@ pub fn Bench.pour(edit self, from: Int, into: Int, volume: Amount) -> Bool {
   claim @layout == old @layout
 
   spec was = old @contents
-  spec poured = min(volume, was.at(from))
-  spec spilled = max(was.at(into) + poured - (old @layout).places[into].capacity, 0)
+  spec poured = min(volume, was.volume_at(from))
+  spec spilled = max(was.volume_at(into) + poured - (old @layout).places[into].capacity, 0)
 
   // All that leaves the first vessel goes into the second, apart from what it has no room for.
-  claim @contents.at(from) == was.at(from) - poured
-  claim @contents.at(into) == was.at(into) + poured - spilled
-  claim @contents.at(floor) == was.at(floor) + spilled and result == (spilled > 0)
+  claim @contents.volume_at(from) == was.volume_at(from) - poured
+  claim @contents.volume_at(into) == was.volume_at(into) + poured - spilled
+  claim @contents.volume_at(floor) == was.volume_at(floor) + spilled and result == (spilled > 0)
 
   // It takes each liquid in the proportion that the first vessel holds it.
-  claim @contents.is_drawn_evenly(was, from, picoliter)
+  claim @contents.is_drawn_evenly(was, from, grains_per_picoliter)
 
   // No liquid reaches or leaves any other place, and none reaches the floor while there's room.
   claim every liquid, spread in @contents.liquids {
@@ -322,7 +329,7 @@ pub fn Bench.pour(edit self, from: Int, into: Int, volume: Amount) -> Bool {
       place == from
         or place == into
         or (place == floor and result)
-        or spread.at(place) == was.liquids[liquid].at(place)
+        or spread.grains_at(place) == was.liquids[liquid].grains_at(place)
     }
   }
 
@@ -331,27 +338,30 @@ pub fn Bench.pour(edit self, from: Int, into: Int, volume: Amount) -> Bool {
 }
 
 // A picoliter at 1 g/mL weighs a nanogram.
-const mass_scale = picoliter * 1_000_000
+const mass_scale = grains_per_picoliter * 1_000_000
 
 // The mass of the first `count` liquids in a place, times `mass_scale`.
 pub spec fn Bench.scaled_mass(self, place: Int, count: Int) -> Int {
   range_list(0, count).sum(at => {
-    (@contents.liquids.get(at)?.at(place) else 0) * (@layout.liquids.get(at)?.density else 0)
+    (@contents.liquids.get(at)?.grains_at(place) else 0) * (@layout.liquids.get(at)?.density else 0)
   })
 }
 
 // A liquid's share of what's in a place, which is 0 if that's empty.
 pub spec fn Bench.billionths(self, liquid: Int, place: Int) -> Int {
-  if @contents.at(place) <= 0 { return 0 }
-  (@contents.liquids.get(liquid)?.at(place) else 0) * 1_000_000_000 / picoliter
-    / @contents.at(place)
+  if @contents.volume_at(place) <= 0 { return 0 }
+  (@contents.liquids.get(liquid)?.grains_at(place) else 0) * 1_000_000_000 / grains_per_picoliter
+    / @contents.volume_at(place)
 }
 
-// The true value, in base units. Instruments and goals look at the bench through this.
+// The true value, in base units, with a liquid to the nearest picoliter. Instruments, cues and
+// goals look at the bench through this.
 pub fn Bench.measure(self, measure: Measure) -> Int {
-  claim if measure is :volume(place) { result == @contents.at(place) }
+  claim if measure is :volume(place) { result == @contents.volume_at(place) }
   claim if measure is :liquid(liquid, place) {
-    -picoliter < 2 * (result * picoliter - @contents.liquids[liquid].at(place)) <= picoliter
+    -grains_per_picoliter
+      < 2 * (result * grains_per_picoliter - @contents.liquids[liquid].grains_at(place))
+      <= grains_per_picoliter
   }
 
   claim if measure is :mass(place) {
@@ -363,10 +373,21 @@ pub fn Bench.measure(self, measure: Measure) -> Int {
   match measure {
     :volume(place) => @contents.volume(place)
     :mass(place) => @mass(place)
-    :liquid(liquid, place) => @contents.liquids[liquid].volume(place)
+    :liquid(liquid, place) => @contents.liquids[liquid].nearest_volume(place)
     :share(liquid, place) => @share(liquid, place)
     :absorbance(place, wavelength) => @absorbance(place, wavelength)
   }
+}
+
+// A liquid's volume in each place, for a person who may add the figures up. So that they do add up,
+// one may be rounded the other way from its `measure`.
+pub fn Bench.listed_volumes(self, liquid: Int) -> List<Int> {
+  @contents.liquids[liquid].listed_volumes()
+}
+
+// Like `measure`, but a liquid is rounded as it is in `listed_volumes`.
+pub fn Bench.listed_measure(self, measure: Measure) -> Int {
+  if measure is :liquid(liquid, place) { @listed_volumes(liquid)[place] } else { @measure(measure) }
 }
 
 fn Bench.mass(self, place: Int) -> Int {
@@ -377,7 +398,7 @@ fn Bench.mass(self, place: Int) -> Int {
   for at, liquid in @layout.liquids {
     invariant scaled == @scaled_mass(place, at)
 
-    scaled += @contents.liquids[at].amounts[place] * i128(liquid.density)
+    scaled += @contents.liquids[at].grains[place] * i128(liquid.density)
   }
 
   @layout.places[place].tare + Int(scaled / mass_scale)
@@ -386,12 +407,12 @@ fn Bench.mass(self, place: Int) -> Int {
 fn Bench.share(self, liquid: Int, place: Int) -> Int {
   claim result == @billionths(liquid, place)
 
-  share_of(@contents.liquids[liquid].amounts[place], @contents.volume(place))
+  share_of(@contents.liquids[liquid].grains[place], @contents.volume(place))
 }
 
 pub fn share_of(part: Grains, volume: Size) -> Int {
   if volume == 0 { return 0 }
-  Int(part * units.whole_share / picoliter / volume)
+  Int(part * units.whole_share / grains_per_picoliter / volume)
 }
 
 pub fn fraction(share: Int) -> F64 { F64(share) / F64(units.whole_share) }
@@ -402,7 +423,7 @@ fn Bench.absorbance(self, place: Int, wavelength: Int) -> Int {
   var total = 0.0
   for at, liquid in @layout.liquids {
     if liquid.bands.is_empty() { continue }
-    share = share_of(@contents.liquids[at].amounts[place], volume)
+    share = share_of(@contents.liquids[at].grains[place], volume)
     total += fraction(share) * liquid.absorbance(wavelength)
   }
 

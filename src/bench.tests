@@ -64,7 +64,7 @@ test "liquid is conserved, and nothing holds more than fits" (tube: u8, steps: L
 
     everywhere = [floor, stock, beaker, feed]
     for (liquid, supplied) in [(dye, 100 * ml), (water, 20 * ml)] {
-      expect bench.contents.liquids[liquid].amounts.sum() == i128(supplied) * picoliter
+      expect bench.contents.liquids[liquid].grains.sum() == i128(supplied) * grains_per_picoliter
 
       // Only a pump leaves fractions of a picoliter, which a measure rounds.
       expect has_pumped

@@ -55,7 +55,8 @@ table Comparison | symbol: Str {
   above          | ">"
 }
 
-// How far off an `=` may be if it has no `+-`, since mixing rounds to whole picoliters.
+// How far off an `=` may be if it has no `+-`. A perfect dose can miss its number by a little,
+// since strokes and pours move whole picoliters, and each measure is rounded to its base unit.
 table allowance(dimension: Dimension, quantity: Int) -> Int {
   _           | 0 => 0
   :volume     | _ => 1000  // 0.001 uL

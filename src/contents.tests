@@ -1,5 +1,5 @@
-fn contents_of(places: Size, amounts: [List<Amount>]) -> Contents {
-  Contents(amounts.map(row => Spread.of(row) else panic("the test's amounts are small")), places)
+fn contents_of(places: Size, volumes: [List<Amount>]) -> Contents {
+  Contents(volumes.map(row => Spread.of(row) else panic("the test's volumes are small")), places)
 }
 
 test "a mixture is poured in proportion" {
@@ -12,24 +12,25 @@ test "a trace moves with a slow flow" {
   rounding = each(Rounding.all)
   var contents = contents_of(2, [[1000, 0], [999_000, 0]])
   for _ in 0..50_000 { _ = contents.pour(0, 1, 10, rounding) }
-  expect 495 <= contents.liquids[0].volume(1) <= 505
+  expect 495 <= contents.liquids[0].nearest_volume(1) <= 505
 }
 
 test "a pour takes whole picoliters, unless a pump has left fractions" {
   var contents = contents_of(3, List.filled(4, [10, 0, 0]))
   _ = contents.pour(0, 1, 1, :to_picoliters)
-  expect contents.liquids.map(liquid => liquid.amounts[1]).sorted() == [0, 0, 0, picoliter]
+  expect contents.liquids.map(liquid => liquid.grains[1]).sorted()
+    == [0, 0, 0, grains_per_picoliter]
   _ = contents.pour(1, 0, 1, :to_picoliters)
   _ = contents.pour(0, 1, 2, :to_grains)
   _ = contents.pour(1, 2, 1, :to_picoliters)
-  expect contents.liquids.all(liquid => liquid.amounts[2] == picoliter / 4)
+  expect contents.liquids.all(liquid => liquid.grains[2] == grains_per_picoliter / 4)
 }
 
 test "most of the largest mixture moves in proportion" {
   liter = 1_000_000_000_000
   var contents = contents_of(2, [[700 * liter, 0], [300 * liter, 0]])
   _ = contents.pour(0, 1, 990 * liter, each(Rounding.all))
-  expect contents.liquids.map(liquid => liquid.volume(1)) == [693 * liter, 297 * liter]
+  expect contents.liquids.map(liquid => liquid.nearest_volume(1)) == [693 * liter, 297 * liter]
 }
 
 type Place = Int where 0 <= it <= 2

@@ -12,7 +12,7 @@ pub fn Sample.new(bench: Bench, place: Int) -> Sample {
   claim every liquid, share in result.shares { share == bench.billionths(liquid, place) }
 
   volume = bench.measure(:volume(place))
-  shares = bench.contents.liquids.map(spread => share_of(spread.amounts[place], volume))
+  shares = bench.contents.liquids.map(spread => share_of(spread.grains[place], volume))
   fractions = shares.map(share => fraction(share))
   Sample { volume, mass: bench.measure(:mass(place)), shares, fractions }
 }

@@ -3,7 +3,7 @@
 import random
 import ./agenda { Agenda }
 import ./bench { Bench }
-import ./contents { picoliter }
+import ./contents { grains_per_picoliter }
 import ./cue { Action, Cue }
 import ./judge { Goal, Watch }
 import ./scenario { Scenario }
@@ -179,10 +179,12 @@ fn Lab.apply(edit self, action: Action) {
   claim if action is :pour(from, into, volume) {
     was = old @bench.contents
     identical(@stations, old @stations)
-      and @bench.contents.is_drawn_evenly(was, from, picoliter)
-      and @bench.contents.at(from) == max(was.at(from) - volume, 0)
-      and @bench.contents.at(into)
-        == min(was.at(into) + min(volume, was.at(from)), @bench.layout.places[into].capacity)
+      and @bench.contents.is_drawn_evenly(was, from, grains_per_picoliter)
+      and @bench.contents.volume_at(from) == max(was.volume_at(from) - volume, 0)
+      and @bench.contents.volume_at(into) == min(
+        was.volume_at(into) + min(volume, was.volume_at(from)),
+        @bench.layout.places[into].capacity,
+      )
   }
 
   match action {

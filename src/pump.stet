@@ -153,8 +153,8 @@ pub fn Pump.tick(edit self, edit bench: Bench, now: Int) -> Flow? {
   claim if now >= old @jammed_until and @calibration == units.whole_share {
     every source in 1..bench.layout.places.size {
       if bench.layout.draws_off(@tube, @is_reversed, source) {
-        bench.contents.at(source)
-          == max((old bench).contents.at(source) - (@counted - old @counted), 0)
+        bench.contents.volume_at(source)
+          == max((old bench).contents.volume_at(source) - (@counted - old @counted), 0)
       }
     }
   }

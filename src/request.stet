@@ -31,12 +31,7 @@ fn carry_out(line: [u8], scenario: Scenario, edit lab: Lab) -> Text {
   if words.accept("read") {
     measure = condition.read_measure(edit words, scenario.layout)
     words.finish()
-    value = match measure {
-      :liquid(liquid, place) => lab.bench.contents.liquids[liquid].account()[place]
-      else => lab.bench.measure(measure)
-    }
-
-    return "ok {measure.dimension().show(value)}"
+    return "ok {measure.dimension().show(lab.bench.listed_measure(measure))}"
   }
 
   var live_cue = cue.read_cue(edit words, scenario)

@@ -72,12 +72,12 @@ pub fn report(lab: Lab, ending: Ending) -> Text {
 
 // What's in each vessel, and in the tubes and on the floor unless they're dry.
 fn inventory(lab: Lab) -> List<Text> {
-  accounts = lab.bench.contents.liquids.map(spread => spread.account())
+  by_liquid = List.filled_by(lab.bench.layout.liquids.size, at => lab.bench.listed_volumes(at))
   var lines = List<Text>()
   for at, place in lab.bench.layout.places {
     var parts = List<Text>()
     for index, liquid in lab.bench.layout.liquids {
-      volume = accounts[index][at]
+      volume = by_liquid[index][at]
       if volume > 0 {
         parts.push("{units.Dimension.volume.show(volume)} of {liquid.name}")
       }
