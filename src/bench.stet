@@ -263,18 +263,18 @@ pub fn Bench.drive(edit self, tube: Int, volume: Amount, is_reversed: Bool) -> F
   (source, target) = @ends(tube, is_reversed)
   capacity = @layout.places[tube].capacity
   was_behind = @air_behind(tube, is_reversed)
-  drawn = @contents.pour(source, tube, volume, :to_grains)
+  drawn = @contents.pump(source, tube, volume)
   air = volume - drawn
 
   // Liquid replaces the air behind the slug before it pushes the slug along.
   behind = max(was_behind - drawn, 0) + air
-  _ = @contents.pour(tube, target, max(behind + @contents.volume(tube) - capacity, 0), :to_grains)
+  _ = @contents.pump(tube, target, max(behind + @contents.volume(tube) - capacity, 0))
   slug = @contents.volume(tube)
   if slug > 0 {
     @gaps[tube] = if is_reversed { capacity - slug - behind } else { behind }
   }
 
-  spilled = @contents.pour(target, floor, excess(@contents, @layout, target), :to_grains)
+  spilled = @contents.pump(target, floor, excess(@contents, @layout, target))
   Flow { drew_air: air > 0, overflowed: spilled > 0 }
 }
 
@@ -302,7 +302,7 @@ pub fn Bench.spill(edit self, vessel: Int, volume: Amount) {
       or @contents.volume_at(place) == (old @contents).volume_at(place)
   }
 
-  _ = @contents.pour(vessel, floor, volume, :to_picoliters)
+  _ = @contents.tip(vessel, floor, volume)
 }
 
 // Tips `volume` out of one vessel into another, or all that there is. It mixes in before any excess
@@ -333,8 +333,8 @@ pub fn Bench.pour(edit self, from: Int, into: Int, volume: Amount) -> Bool {
     }
   }
 
-  _ = @contents.pour(from, into, volume, :to_picoliters)
-  @contents.pour(into, floor, excess(@contents, @layout, into), :to_picoliters) > 0
+  _ = @contents.tip(from, into, volume)
+  @contents.tip(into, floor, excess(@contents, @layout, into)) > 0
 }
 
 // A picoliter at 1 g/mL weighs a nanogram.

@@ -121,13 +121,31 @@ pub spec fn Contents.is_drawn_evenly(self, was: Contents, from: Int, slack: Int)
   }
 }
 
-// What each liquid's part of a move is rounded to. It's only a whole picoliter if the place that it
-// leaves holds no fractions of one.
-pub type Rounding = to_grains | to_picoliters
+// Moves `wanted` of the mixture at one place to another, as a stroke does, or all of it if there's
+// less. Returns the volume that moved.
+pub fn Contents.pump(edit self, from: Int, to: Int, wanted: Int) -> Int {
+  claim @is_drawn_evenly(old self, from, 1)
 
-// Moves `wanted` of the mixture at one place to another, or all of it if there's less. Returns the
-// volume that moved.
-pub fn Contents.pour(edit self, from: Int, to: Int, wanted: Int, rounding: Rounding) -> Int {
+  @transfer(from, to, wanted, :to_grains)
+}
+
+// The same for a pour or a spill, which splits no picoliter unless a pump has already split one in
+// that place.
+pub fn Contents.tip(edit self, from: Int, to: Int, wanted: Int) -> Int {
+  require from != to and wanted >= 0
+  claim @is_drawn_evenly(old self, from, grains_per_picoliter)
+
+  if min(wanted, @volume(from)) == 0 { return 0 }
+  if @has_split_picoliters(from) { return @transfer(from, to, wanted, :to_grains) }
+  @dither = @dither +% golden_step
+  @transfer(from, to, wanted, :to_picoliters(@dither))
+}
+
+fn Contents.has_split_picoliters(self, place: Int) -> Bool {
+  @liquids.any(liquid => liquid.grains[place] % grains_per_picoliter != 0)
+}
+
+fn Contents.transfer(edit self, from: Int, to: Int, wanted: Int, rounding: Rounding) -> Int {
   require from != to and wanted >= 0
   claim @supplied() == (old self).supplied()
   claim result == min(wanted, (old self).volume_at(from)) and result >= 0
@@ -147,16 +165,12 @@ pub fn Contents.pour(edit self, from: Int, to: Int, wanted: Int, rounding: Round
   total = @volume(from)
   moved = min(wanted, total)
   if moved == 0 { return 0 }
-  is_whole = rounding is :to_picoliters
-    and @liquids.all(liquid => liquid.grains[from] % grains_per_picoliter == 0)
-  if is_whole { @dither = @dither +% golden_step }
-  dither: u32? = if is_whole { @dither } else { none }
 
   // Rounding a running total, and not each part, makes the parts add up exactly.
   var seen: Grains = 0, taken: Grains = 0
   for at, edit liquid in @liquids {
     invariant @liquids.size == was.size and seen == was[..at].sum(each => each.grains_at(from))
-    invariant taken == rounded(seen * moved / total, dither)
+    invariant taken == rounded(seen * moved / total, rounding)
     invariant every place, volume in @volumes {
       gained = if place == from { -taken } else if place == to { taken } else { 0 }
       @liquids.sum(each => each.grains_at(place)) == volume * grains_per_picoliter + gained
@@ -169,8 +183,8 @@ pub fn Contents.pour(edit self, from: Int, to: Int, wanted: Int, rounding: Round
 
     if liquid.grains[from] == 0 { continue }
     seen += liquid.grains[from]
-    due = rounded(fraction_of(seen, moved, total), dither)
-    proof part_is_fair(seen, liquid.grains_at(from), moved, total, dither)
+    due = rounded(fraction_of(seen, moved, total), rounding)
+    proof part_is_fair(seen, liquid.grains_at(from), moved, total, rounding)
     liquid.shift(from, to, due - taken)
     taken = due
   }
@@ -198,19 +212,22 @@ fn fraction_of(grains: Grains, moved: Amount, total: Amount) -> Grains {
 // Adding this again and again spreads a u32 evenly over its range.
 const golden_step: u32 = 0x9e37_79b9
 
-// With a dither, rounds to whole picoliters. It decides which way, since always rounding down would
-// leave a trace of dye behind for ever, however many small pours there were.
-fn rounded(grains: Grains, dither: u32?) -> Grains {
-  nudge = dither else return grains
-  (grains + i128(nudge) * (grains_per_picoliter >> 32)) / grains_per_picoliter
-    * grains_per_picoliter
+// What each liquid's part of a transfer is rounded to. The dither decides which way, since always
+// rounding down would leave a trace of dye behind for ever, however many small pours there were.
+type Rounding = to_grains | to_picoliters(dither: u32)
+
+fn rounded(grains: Grains, rounding: Rounding) -> Grains {
+  :to_picoliters(dither) = rounding else return grains
+  nudge = i128(dither) * (grains_per_picoliter >> 32)
+  (grains + nudge) / grains_per_picoliter * grains_per_picoliter
 }
 
 // Both ends of a liquid's part are rounded the same way, so it's out by one rounding at most.
-proof fn part_is_fair(seen: Grains, held: Int, moved: Int, total: Int, dither: u32?) {
+proof fn part_is_fair(seen: Grains, held: Int, moved: Int, total: Int, rounding: Rounding) {
   require 0 <= held <= seen and 0 < moved <= total
 
-  spec part = rounded(seen * moved / total, dither) - rounded((seen - held) * moved / total, dither)
+  spec part =
+    rounded(seen * moved / total, rounding) - rounded((seen - held) * moved / total, rounding)
   claim is_in_proportion(part, moved, held, total, grains_per_picoliter)
-  claim dither is not none or is_in_proportion(part, moved, held, total, 1)
+  claim rounding is not :to_grains or is_in_proportion(part, moved, held, total, 1)
 }
