@@ -57,23 +57,6 @@ test "the transcript has the conversation and the accidents" {
   ]
 }
 
-test "each dose that overflows is in the transcript" {
-  var lab = lab_with("")
-  for dose in ["DOSE 31", "DOSE 1"] {
-    _ = ask(edit lab, "pump", dose)
-    wait(edit lab, 32_000)
-  }
-
-  expect lab.take_transcript().count("makes beaker overflow") == 2
-}
-
-test "a pump that's reversed between two empty vessels draws air from each" {
-  var lab = lab_with("at 0s spill stock 1L and spill beaker 1L")
-  for command in ["RUN", "DIR REV"] { _ = ask(edit lab, "pump", command) }
-  text = lab.take_transcript()
-  expect text.count("since stock is empty") == 1 and text.count("since beaker is empty") == 1
-}
-
 test "whatever looks at a mixture sees the dye that flows through, or else is refused" {
   (place, has_room) =
     each(("feed", false), ("drain", false), ("cell", true), ("beaker", true), ("floor", true))

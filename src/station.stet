@@ -3,6 +3,7 @@ import random
 import ./bench { Bench, Layout, Levels }
 import ./cue { DeviceFault, LineFault }
 import ./device { Device, awaited_state }
+import ./mishaps { Mishaps }
 import ./protocol { Memory, Protocol, Response, max_command_bytes }
 import ./pump { Pump }
 import ./scenario { Instrument }
@@ -21,9 +22,6 @@ fn end_of(ms: Int?, now: Int) -> Int {
 // What's in store for an instrument's next replies.
 data ReplyFaults { to_drop: Size = 0, to_garble: Size = 0, delay_ms: Int = 0 }
 
-// The vessel that a pump draws air from, and the one that it makes overflow.
-data Mishaps { empty: Int? = none, overflowing: Int? = none }
-
 pub type Station {
   pub readonly name: Text,
   pub readonly device: Device,
@@ -38,8 +36,7 @@ pub type Station {
   line_noise: random.Rng,
   // The bytes that have crossed the line, and are for the terminal.
   pub readonly arrived: List<u8> = [],
-  // What's going wrong with a pump's strokes, so that each mishap is recorded as it begins.
-  mishaps: Mishaps = Mishaps {},
+  mishaps: Mishaps = Mishaps(),
 }
   // No command is on its way to an instrument that's hung up.
   claim @down_until is none or not @wire.has_input()
@@ -174,21 +171,9 @@ pub fn Station.work(edit self, edit bench: Bench, now: Int, edit transcript: Tra
 
   if edit @device is not :pump(pump) { return }
   was_running = pump.is_running()
-  if not pump.is_driving(now) { @mishaps = Mishaps {} }
+  if not pump.is_driving(now) { @mishaps = Mishaps() }
   if pump.tick(edit bench, now) is some(flow) {
-    (source, target) = bench.ends(pump.tube, pump.is_reversed)
-    if flow.drew_air and @mishaps.empty != source {
-      transcript.add(now, @name, "draws air, since {bench.layout.places[source].name} is empty")
-    }
-
-    if flow.overflowed and @mishaps.overflowing != target {
-      transcript.add(now, @name, "makes {bench.layout.places[target].name} overflow")
-    }
-
-    @mishaps = Mishaps {
-      empty: if flow.drew_air { source } else { none },
-      overflowing: if flow.overflowed { target } else { none },
-    }
+    for mishap in @mishaps.follow(flow, pump, bench) { transcript.add(now, @name, mishap) }
   }
 
   if was_running and not pump.is_running() { transcript.add(now, @name, "has finished its dose") }

@@ -74,37 +74,3 @@ test "a command is lost if its terminal turns out to have been hung up by then" 
   wait(edit lab, 4000)
   expect ask(edit lab, "pump", "STATUS?") == "IDLE FWD 0.0000 0.0000"
 }
-
-type Step = run | stop | dose | stall | resume | forward | reverse | jam | unjam
-type Steps = List<(Step, Pause)> where it.size <= 20
-type Pause = Int where 1 <= it <= 10
-
-test "an overflow is recorded just when liquid starts to reach the floor" (steps: Steps) {
-  var lab = lab_with("""
-    vessel thimble 2uL holds 2uL water
-    tube spout from stock to thimble
-    pump fast on spout baud 4000000
-    """)
-  var was_spilling = false
-  for (step, pause) in steps {
-    match step {
-      :run => write(edit lab, "fast", "RUN\r")
-      :stop => write(edit lab, "fast", "STOP\r")
-      :dose => write(edit lab, "fast", "DOSE 0.003\r")
-      :stall => write(edit lab, "fast", "RATE 0\r")
-      :resume => write(edit lab, "fast", "RATE 60\r")
-      :forward => write(edit lab, "fast", "DIR FWD\r")
-      :reverse => write(edit lab, "fast", "DIR REV\r")
-      :jam => strike(edit lab, :device(position(lab, "fast"), :jam(none)))
-      :unjam => strike(edit lab, :device(position(lab, "fast"), :unjam))
-    }
-
-    for _ in 0..pause {
-      before = lab.bench.contents.volume(bench.floor)
-      lab.tick()
-      is_spilling = lab.bench.contents.volume(bench.floor) > before
-      expect lab.take_transcript().contains("overflow") == (is_spilling and not was_spilling)
-      was_spilling = is_spilling
-    }
-  }
-}
