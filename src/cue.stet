@@ -16,6 +16,11 @@ pub type LineFault =
 
 pub type DeviceFault = jam(ms: Amount?) | unjam | offset(amount: Int)
 
+// When a fault that begins now will end by itself, which is never if it has no duration.
+pub fn end_of(ms: Int?, now: Int) -> Int {
+  if ms is some(duration) { now + duration } else { Int.max_value() }
+}
+
 pub type Action =
   | line(station: Int, fault: LineFault)
   | device(station: Int, fault: DeviceFault)

@@ -49,7 +49,9 @@ pub fn position(lab: Lab, name: Str) -> Int {
 }
 
 // Which connection an instrument's line is on, or none while it's hung up.
-pub fn connection(lab: Lab, name: Str) -> Int? { lab.stations[position(lab, name)].connection() }
+pub fn connection(lab: Lab, name: Str) -> Int? {
+  lab.stations[position(lab, name)].line.connection()
+}
 
 // Writes bytes to an instrument. They're read now, unless `read_at` says when.
 pub fn write(edit lab: Lab, name: Str, bytes: [u8], read_at: Int? = none) {

@@ -134,7 +134,7 @@ pub fn Aftermath.run(self, edit lab: Lab, pause_at: Int = Int.max_value()) {
 
 // Whether no pump is moving liquid, and no command is on its way.
 fn is_at_rest(lab: Lab) -> Bool {
-  not lab.is_moving_liquid() and not lab.stations.any(station => station.wire.has_input())
+  not lab.is_moving_liquid() and not lab.stations.any(station => station.line.wire.has_input())
 }
 
 // Whether the bench would be at rest, but for a command that a hold-up has dated later than the
@@ -142,5 +142,5 @@ fn is_at_rest(lab: Lab) -> Bool {
 fn is_only_waiting_for_late_command(lab: Lab) -> Bool {
   lab.now < lab.last_read_at
     and not lab.is_moving_liquid()
-    and not lab.stations.any(station => station.wire.has_input_by(lab.now + 1))
+    and not lab.stations.any(station => station.line.wire.has_input_by(lab.now + 1))
 }

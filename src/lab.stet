@@ -52,7 +52,7 @@ pub fn Lab.new(scenario: Scenario) -> Lab {
   claim result.is_of(scenario) and result.history == [Bench(scenario.layout)]
   claim result.stations.size == scenario.instruments.size
   claim every at, instrument in scenario.instruments {
-    result.stations[at].wire.baud == instrument.baud
+    result.stations[at].line.wire.baud == instrument.baud
   }
 
   bench = Bench(scenario.layout)
@@ -77,7 +77,7 @@ pub spec fn have_carried_on(stations: [Station], were: [Station], ms: Int) -> Bo
 // Whether no line has delivered more than it could in that time.
 pub spec fn have_kept_to_baud(stations: [Station], were: [Station], ms: Int) -> Bool {
   stations.size == were.size
-    and every at, station in stations { station.has_kept_to_baud(were[at], ms) }
+    and every at, station in stations { station.line.has_kept_to_baud(were[at].line, ms) }
 }
 
 pub fn Lab.tick(edit self) {
@@ -188,7 +188,7 @@ fn Lab.apply(edit self, action: Action) {
   }
 
   match action {
-    :line(station, fault) => @stations[station].disturb_line(fault, @now)
+    :line(station, fault) => @stations[station].line.disturb(fault, @now)
     :device(station, fault) => @stations[station].disturb_device(fault, @now)
     :spill(vessel, volume) => {
       @bench.spill(vessel, volume)
@@ -261,7 +261,7 @@ pub fn Lab.run_until(edit self, until: Int) {
 
   // A disconnected pump keeps pumping, for however long, and whatever cues fire meanwhile.
   claim every at, was in old @stations {
-    if was.connection() is none and was.device is :pump(before) {
+    if was.line.connection() is none and was.device is :pump(before) {
       @stations[at].device is :pump(pump) and pump.has_run(before, @now - old @now)
     }
   }
@@ -269,7 +269,8 @@ pub fn Lab.run_until(edit self, until: Int) {
   // A line delivers a byte for every ten bits that its baud rate allows in that time, at most. The
   // first of them may have been under way already.
   claim every at, was in old @stations {
-    (@stations[at].arrived.size - was.arrived.size - 1) * 10_000 < was.wire.baud * (@now - old @now)
+    (@stations[at].line.arrived.size - was.line.arrived.size - 1) * 10_000
+      < was.line.wire.baud * (@now - old @now)
   }
 
   while @now < until { @tick() }
@@ -278,21 +279,22 @@ pub fn Lab.run_until(edit self, until: Int) {
 // Takes bytes that a client has written to an instrument. If the lab is behind the time at which
 // they were read, they wait on the line until it has caught up.
 pub fn Lab.receive(edit self, station: Int, bytes: [u8], read_at: Int) {
-  @stations[station].receive(bytes, read_at)
+  @stations[station].line.receive(bytes, read_at)
   @last_read_at = read_at
 }
 
 // The bytes that have reached the client's end of an instrument's line since the last call.
 pub fn Lab.take_output(edit self, station: Int) -> List<u8> {
-  claim result == (old @stations)[station].arrived and @stations[station].arrived.is_empty()
+  claim result == (old @stations)[station].line.arrived
+    and @stations[station].line.arrived.is_empty()
   claim have_carried_on(@stations, old @stations, 0)
   claim have_kept_to_baud(@stations, old @stations, 0)
 
-  @stations[station].take_output()
+  @stations[station].line.take_output()
 }
 
 pub fn Lab.discard_output(edit self) {
-  for edit station in @stations { _ = station.take_output() }
+  for edit station in @stations { _ = station.line.take_output() }
 }
 
 pub fn Lab.record(edit self, source: Str, event: Str) { @transcript.add(@now, source, event) }

@@ -79,7 +79,7 @@ pub fn Ports.is_behind(self, lab: Lab) -> Bool {
 pub fn Ports.listening(self, lab: Lab) -> List<net.ConnId> {
   var listening = List<net.ConnId>()
   for at, port in @ports {
-    if port.terminal is some(terminal) and lab.stations[at].wire.room() > 0 {
+    if port.terminal is some(terminal) and lab.stations[at].line.wire.room() > 0 {
       listening.push(terminal.own_side.id())
     }
   }
@@ -90,7 +90,7 @@ pub fn Ports.listening(self, lab: Lab) -> List<net.ConnId> {
 // Takes in what each client has written, as far as its instrument has room.
 pub fn Ports.read(self, edit lab: Lab, stopwatch: Stopwatch) {
   for at, port in @ports {
-    port.read(at, lab.stations[at].wire.room(), edit lab, stopwatch)
+    port.read(at, lab.stations[at].line.wire.room(), edit lab, stopwatch)
   }
 }
 
@@ -120,11 +120,11 @@ pub fn Ports.close(take self, edit lab: Lab, stopwatch: Stopwatch) {
 }
 
 fn Port.is_behind(self, station: Int, lab: Lab) -> Bool {
-  @connection != lab.stations[station].connection()
+  @connection != lab.stations[station].line.connection()
 }
 
 fn Port.follow_connection(edit self, station: Int, folder: RunFolder, edit lab: Lab) {
-  connection = lab.stations[station].connection()
+  connection = lab.stations[station].line.connection()
   @hang_up(folder)
   @connection = connection
   if connection is none { return }

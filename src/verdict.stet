@@ -33,7 +33,7 @@ pub fn passes(lab: Lab, ending: Ending) -> Bool {
   // Nor does it pass while something that was written to a pump could still change them.
   claim if result {
     every station in lab.stations {
-      station.device is not :pump(_) or not station.wire.has_input()
+      station.device is not :pump(_) or not station.line.wire.has_input()
     }
   }
 
