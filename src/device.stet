@@ -7,8 +7,7 @@ import ./units { Dimension }
 pub type Kind = pump | balance | spectrometer
 pub type Device = pump(Pump) | balance(Sensor) | spectrometer(Sensor)
 
-// A verb with no kind is for every instrument.
-pub table Verb | kind: Kind? {
+pub table Verb | kind: Kind {
   run          | :pump
   dispense     | :pump
   stop         | :pump
@@ -17,7 +16,6 @@ pub table Verb | kind: Kind? {
   clear        | :pump
   tare         | :balance
   blank        | :spectrometer
-  cancel       | none
 }
 
 pub table Number | kind: Kind    | dimension: Dimension | is_settable: Bool {
@@ -60,7 +58,6 @@ pub fn Device.kind(self) -> Kind {
 const wrong_kind = "a command set only names what its kind of instrument has"
 
 pub fn Device.obey(edit self, verb: Verb, bench: Bench) {
-  if verb is :cancel { return }  // It's about the line, and the device doesn't notice.
   match edit self {
     :pump(pump) => match verb {
       :run => pump.run()
@@ -69,7 +66,7 @@ pub fn Device.obey(edit self, verb: Verb, bench: Bench) {
       :forward => pump.is_reversed = false
       :reverse => pump.is_reversed = true
       :clear => pump.counted = 0
-      :tare | :blank | :cancel => panic(wrong_kind)
+      :tare | :blank => panic(wrong_kind)
     }
     :balance(sensor) | :spectrometer(sensor) => {
       if verb is not :tare | :blank { panic(wrong_kind) }

@@ -11,19 +11,16 @@ import ./words { Mistake, Words, quote }
 // An instrument has no room for a longer command.
 pub const max_command_bytes = 256
 
+// What a rule's `do` asks for. `cancel` is the one verb that isn't for the device.
+data Verbs { for_device: List<Verb> = [], has_cancel: Bool = false }
+
 type Timeout { ms: Amount, reply: Template }
 
 // A pump has no verbs to do after a wait, so nothing moves liquid unless a command has just come.
-type Awaiting { timeout: Timeout?, verbs: List<Verb> }
-  claim every verb in @verbs { verb.kind != :pump }
+type Awaiting { timeout: Timeout?, verbs: Verbs }
+  claim every verb in @verbs.for_device { verb.kind != :pump }
 
-type Rule {
-  pattern: Pattern,
-  verbs: List<Verb>,
-  awaiting: Awaiting?,
-  reply: Template?,
-  stream: Stream?,
-}
+type Rule { pattern: Pattern, verbs: Verbs, awaiting: Awaiting?, reply: Template?, stream: Stream? }
 
 pub type Protocol {
   pub readonly name: Text,
@@ -107,17 +104,22 @@ fn Protocol.read_stream(self, edit words: Words) -> Stream {
 }
 
 // Reads `[do VERBS]`.
-fn Protocol.read_verbs(self, edit words: Words) -> List<Verb> {
-  var verbs = List<Verb>()
-  if words.accept("do") {
-    known = Verb.all.filter(verb => verb.kind is none or verb.kind == @kind)
-    wanted = "something that a {@kind.name} does ({known.map(verb => verb.name).join(", ")})"
-    while verbs.is_empty() or words.accept("and") {
-      verbs.push(words.choose(wanted, word => known.first_where(verb => verb.name == word)))
+fn Protocol.read_verbs(self, edit words: Words) -> Verbs {
+  var verbs = Verbs {}
+  if not words.accept("do") { return verbs }
+  known = Verb.all.filter(verb => verb.kind == @kind)
+  wanted = "something that a {@kind.name} does ({known.map(verb => verb.name).join(", ")}, cancel)"
+  loop {
+    if words.accept("cancel") {
+      verbs.has_cancel = true
+    } else {
+      verbs.for_device.push(
+        words.choose(wanted, word => known.first_where(verb => verb.name == word))
+      )
     }
-  }
 
-  verbs
+    if not words.accept("and") { return verbs }
+  }
 }
 
 // Reads `STATE [for TIME else "TEXT"] [do VERBS]`.
@@ -157,9 +159,8 @@ pub fn Memory.new(protocol: Protocol) -> Memory {
   }
 }
 
-// Does its own part of some verbs, and returns the waits that they ended.
-fn Memory.obey(edit self, verbs: [Verb]) -> List<EndedWait> {
-  if not verbs.has(:cancel) { return [] }
+// Ends the stream and the waits.
+fn Memory.cancel(edit self) -> List<EndedWait> {
   @streaming = none
   @waits.cancel()
 }
@@ -204,17 +205,17 @@ pub fn Protocol.respond(
   if command is some(bytes) {
     for at, rule in @rules {
       numbers = rule.pattern.numbers_in(bytes) else continue
-      (changed, settings) = try_out(device, memory.settings, numbers, rule.verbs, bench)
+      (changed, settings) = try_out(device, memory.settings, numbers, rule.verbs.for_device, bench)
         else return answer(:refused, @if_refused, edit device, memory, bench)
 
       has_to_wait = rule.awaiting is not none and not changed.is_in_awaited_state(bench)
-      if has_to_wait and memory.waits.is_full() and not rule.verbs.has(:cancel) {
+      if has_to_wait and memory.waits.is_full() and not rule.verbs.has_cancel {
         return answer(:refused, @if_refused, edit device, memory, bench)
       }
 
       device = changed
       memory.settings = settings
-      ended = memory.obey(rule.verbs)
+      ended: List<EndedWait> = if rule.verbs.has_cancel { memory.cancel() } else { [] }
       if not has_to_wait {
         return rule.conclude(ended, edit device, edit memory, bench, now)
       }
@@ -295,8 +296,8 @@ fn Rule.conclude(
   proved require @awaiting is none or device.is_in_awaited_state(bench)
 
   if @awaiting is some(awaiting) {
-    for verb in awaiting.verbs { device.obey(verb, bench) }
-    ended.append(memory.obey(awaiting.verbs))
+    for verb in awaiting.verbs.for_device { device.obey(verb, bench) }
+    if awaiting.verbs.has_cancel { ended.append(memory.cancel()) }
   }
 
   if @stream is some(stream) { memory.streaming = Streaming(stream, now) }

@@ -53,6 +53,10 @@ expect pump_protocol([
   each(`on "T" do tare`, `on "T" do`, `commands end ""`, `on T`, `off`),
 ]) fails Mistake { .. }
 
+expect pump_protocol([`on "T" do cancel and tare`]) fails Mistake {
+  message: "expected something that a pump does (run, dispense, stop, forward, reverse, clear, cancel), but found tare",
+}
+
 test "a setting is declared before it's used, and its holes have no unit" {
   declared = "setting n 1 from 0 to 9"
   _ = pump_protocol([declared, `on "{n}" reply "{n:0}"`, `unknown "{n:1:+04}"`])
