@@ -1,26 +1,30 @@
-// A command set: what an instrument does and says for each command.
-import ./bench { Bench }
-import ./device { Device, Kind, Verb, awaited_state }
-import ./setting { Setting, Value, read_setting }
-import ./stream { Stream, Streaming }
+// A command set, and how it's read from a scenario. interpreter.stet carries one out.
+import ./device { Kind, Verb, awaited_state }
+import ./setting { Setting, read_setting }
+import ./stream { Stream }
 import ./template { Given, Pattern, Template }
 import ./units { Amount }
-import ./waits { EndedWait, Wait, Waits }
 import ./words { Mistake, Words, quote }
 
 // An instrument has no room for a longer command.
 pub const max_command_bytes = 256
 
 // What a rule's `do` asks for. `cancel` is the one verb that isn't for the device.
-data Verbs { for_device: List<Verb> = [], has_cancel: Bool = false }
+pub data Verbs { for_device: List<Verb> = [], has_cancel: Bool = false }
 
-type Timeout { ms: Amount, reply: Template }
+pub data Timeout { ms: Amount, reply: Template }
 
 // A pump has no verbs to do after a wait, so nothing moves liquid unless a command has just come.
-type Awaiting { timeout: Timeout?, verbs: Verbs }
+pub type Awaiting { pub readonly timeout: Timeout?, pub readonly verbs: Verbs }
   claim every verb in @verbs.for_device { verb.kind != :pump }
 
-type Rule { pattern: Pattern, verbs: Verbs, awaiting: Awaiting?, reply: Template?, stream: Stream? }
+pub data Rule {
+  pattern: Pattern,
+  verbs: Verbs,
+  awaiting: Awaiting?,
+  reply: Template?,
+  stream: Stream?,
+}
 
 pub type Protocol {
   pub readonly name: Text,
@@ -28,15 +32,24 @@ pub type Protocol {
   // Any one of these ends a command.
   pub readonly command_ends: List<List<u8>> = [['\r'], ['\n']],
   pub readonly reply_end: List<u8> = ['\r', '\n'],
-  settings: List<Setting> = [],
-  rules: List<Rule> = [],
-  if_unknown: Template? = none,
-  if_refused: Template? = none,
+  pub readonly settings: List<Setting> = [],
+  pub readonly rules: List<Rule> = [],
+  pub readonly if_unknown: Template? = none,
+  pub readonly if_refused: Template? = none,
   // This one runs from the start.
-  first_stream: Stream? = none,
+  pub readonly first_stream: Stream? = none,
 }
 
 pub fn Protocol.new(name: Str, kind: Kind) -> Protocol { Protocol { name, kind } }
+
+// The position of the first rule that matches a whole command, and the numbers that it finds there.
+pub fn Protocol.find_rule(self, command: [u8]) -> (Int, List<Given>)? {
+  for at, rule in @rules {
+    if rule.pattern.numbers_in(command) is some(numbers) { return (at, numbers) }
+  }
+
+  none
+}
 
 // Reads one of the lines between `protocol` and `end`.
 pub fn Protocol.add_line(edit self, edit words: Words) {
@@ -137,186 +150,4 @@ fn Protocol.read_awaiting(self, edit words: Words) -> Awaiting {
   }
 
   Awaiting { timeout, verbs: @read_verbs(edit words) }
-}
-
-pub type Outcome = obeyed | waiting | unknown | refused
-
-// The reply doesn't have its ending yet.
-pub data Response { outcome: Outcome, reply: List<u8>? = none, ended: List<EndedWait> = [] }
-
-// What one instrument keeps from command to command, besides its device.
-pub type Memory {
-  // These are in the order of the command set's.
-  settings: List<Value>,
-  pub readonly waits: Waits = Waits(),
-  pub readonly streaming: Streaming?,
-}
-
-pub fn Memory.new(protocol: Protocol) -> Memory {
-  Memory {
-    settings: protocol.settings.map(each => each.start),
-    streaming: protocol.first_stream.map(stream => Streaming(stream, 0)),
-  }
-}
-
-// Ends the stream and the waits.
-fn Memory.cancel(edit self) -> List<EndedWait> {
-  @streaming = none
-  @waits.cancel()
-}
-
-// Returns the stream's reading, if one is due. It doesn't have its ending yet.
-pub fn Memory.take_reading(edit self, edit device: Device, bench: Bench, now: Int) -> List<u8>? {
-  edit streaming = @streaming else return none
-  if not streaming.take_due(now) { return none }
-  streaming.stream.reading.fill(edit device, @settings, bench)
-}
-
-// Carries out a command, by the first rule that matches it. The command is none if it was too long.
-pub fn Protocol.respond(
-  self,
-  command: [u8]?,
-  edit device: Device,
-  edit memory: Memory,
-  bench: Bench,
-  now: Int,
-) -> Response {
-  // A command that's refused or unknown changes no pump, setting or wait.
-  claim if result.outcome is :refused | :unknown {
-    identical(memory, old memory) and (old device is not :pump(_) or identical(device, old device))
-  }
-
-  // Nor does it change a sensor, unless its reply draws some noise.
-  claim if result.outcome is :refused | :unknown and result.reply is none {
-    identical(device, old device)
-  }
-
-  // One that waits has no reply yet, and hasn't started a stream.
-  claim if result.outcome is :waiting {
-    result.reply is none
-      and not device.is_in_awaited_state(bench)
-      and (memory.streaming is none or identical(memory.streaming, old memory.streaming))
-  }
-
-  // Each wait that it ends is gone, and only its own is new.
-  claim result.ended.size + memory.waits.waiting.size
-    == (old memory).waits.waiting.size + if result.outcome is :waiting { 1 } else { 0 }
-
-  if command is some(bytes) {
-    for at, rule in @rules {
-      numbers = rule.pattern.numbers_in(bytes) else continue
-      (changed, settings) = try_out(device, memory.settings, numbers, rule.verbs.for_device, bench)
-        else return answer(:refused, @if_refused, edit device, memory, bench)
-
-      has_to_wait = rule.awaiting is not none and not changed.is_in_awaited_state(bench)
-      if has_to_wait and memory.waits.is_full() and not rule.verbs.has_cancel {
-        return answer(:refused, @if_refused, edit device, memory, bench)
-      }
-
-      device = changed
-      memory.settings = settings
-      ended: List<EndedWait> = if rule.verbs.has_cancel { memory.cancel() } else { [] }
-      if not has_to_wait {
-        return rule.conclude(ended, edit device, edit memory, bench, now)
-      }
-
-      deadline = rule.awaiting?.timeout.map(timeout => now + timeout.ms)
-      memory.waits.add(Wait { command: bytes, rule: at, deadline })
-      return Response { outcome: :waiting, ended }
-    }
-  }
-
-  answer(:unknown, @if_unknown, edit device, memory, bench)
-}
-
-// The device and the settings as a command's numbers and first verbs would leave them, or none if
-// any number is out of range.
-fn try_out(
-  device: Device,
-  settings: [Value],
-  numbers: [Given],
-  verbs: [Verb],
-  bench: Bench,
-) -> (Device, List<Value>)? {
-  var changed = copy device, values = copy settings
-  for given in numbers {
-    match given {
-      :number(number, value) => if not changed.set(number, try value) { return none }
-      :setting(at, value) => values[at] = try value
-    }
-  }
-
-  for verb in verbs { changed.obey(verb, bench) }
-  (changed, values)
-}
-
-// Ends the first wait that's over, if any is. A wait's time is up if its deadline is `due_by` or
-// earlier.
-pub fn Protocol.end_wait(
-  self,
-  edit device: Device,
-  edit memory: Memory,
-  bench: Bench,
-  due_by: Int,
-  now: Int,
-) -> Response? {
-  claim old device is not :pump(_) or identical(device, old device)
-
-  // Each wait that ends is gone, and none comes back.
-  claim if result is some(response) {
-    response.ended.size >= 1
-      and response.ended.size + memory.waits.waiting.size == (old memory).waits.waiting.size
-  }
-
-  // A wait that times out starts no stream, and cancels nothing.
-  claim if not (old device).is_in_awaited_state(bench) and result is some(response) {
-    response.ended.size == 1 and identical(memory.streaming, old memory.streaming)
-  }
-
-  if memory.waits.waiting.is_empty() { return none }
-  ended = try memory.waits.end_next(device.is_in_awaited_state(bench), due_by)
-  rule = @rules[ended.wait.rule]
-  if ended.cause is :state_holds {
-    return rule.conclude([ended], edit device, edit memory, bench, now)
-  }
-
-  timeout = rule.awaiting?.timeout else panic("only a rule with a timeout gives a deadline")
-  Response { ..answer(:obeyed, timeout.reply, edit device, memory, bench), ended: [ended] }
-}
-
-// Does all that comes after a rule's state. `ended` has the waits that have just ended.
-fn Rule.conclude(
-  self,
-  take ended: List<EndedWait>,
-  edit device: Device,
-  edit memory: Memory,
-  bench: Bench,
-  now: Int,
-) -> Response {
-  proved require @awaiting is none or device.is_in_awaited_state(bench)
-
-  if @awaiting is some(awaiting) {
-    for verb in awaiting.verbs.for_device { device.obey(verb, bench) }
-    if awaiting.verbs.has_cancel { ended.append(memory.cancel()) }
-  }
-
-  if @stream is some(stream) { memory.streaming = Streaming(stream, now) }
-  Response { ..answer(:obeyed, @reply, edit device, memory, bench), ended }
-}
-
-fn answer(
-  outcome: Outcome,
-  template: Template?,
-  edit device: Device,
-  memory: Memory,
-  bench: Bench,
-) -> Response {
-  claim result.outcome == outcome and (old device is not :pump(_) or identical(device, old device))
-  claim result.reply is not none or identical(device, old device)
-
-  if template is some(reply) {
-    Response { outcome, reply: reply.fill(edit device, memory.settings, bench) }
-  } else {
-    Response { outcome }
-  }
 }

@@ -3,9 +3,10 @@ import random
 import ./bench { Bench, Layout, Levels }
 import ./cue { DeviceFault, end_of }
 import ./device { Device, awaited_state }
+import ./interpreter { Interpreter, Response }
 import ./line { Line }
 import ./mishaps { Mishaps }
-import ./protocol { Memory, Protocol, Response, max_command_bytes }
+import ./protocol { max_command_bytes }
 import ./pump { Pump }
 import ./scenario { Instrument }
 import ./sensor { Sensor }
@@ -17,8 +18,7 @@ pub type Station {
   pub readonly name: Text,
   pub readonly device: Device,
   pub line: Line,
-  protocol: Protocol,
-  memory: Memory,
+  interpreter: Interpreter,
   mishaps: Mishaps = Mishaps(),
 }
 
@@ -52,8 +52,7 @@ pub fn Station.new(instrument: Instrument, bench: Bench, seed: u64) -> Station {
     name: instrument.name,
     device,
     line: Line(instrument, random.stream(seed, 1)),
-    protocol: instrument.protocol,
-    memory: Memory(instrument.protocol),
+    interpreter: Interpreter(instrument.protocol),
   }
 }
 
@@ -71,15 +70,12 @@ pub fn Station.disturb_device(edit self, fault: DeviceFault, now: Int) {
 // Whether bytes are on their way, or could be by that time without a command.
 pub fn Station.is_busy(self, by_time: Int) -> Bool {
   if @line.connection() is none { return false }
-  @line.wire.has_input()
-    or @line.wire.has_output()
-    or @has_waits()
-    or (@memory.streaming is some(streaming) and streaming.due_at <= by_time)
+  @line.wire.has_input() or @line.wire.has_output() or @interpreter.may_speak_by(by_time)
 }
 
 // The commands that are waiting, as the transcript shows them.
 pub fn Station.waiting_commands(self) -> List<Text> {
-  @memory.waits.waiting.map(wait => quote(wait.command))
+  @interpreter.waits.waiting.map(wait => quote(wait.command))
 }
 
 pub fn Station.is_moving_liquid(self, bench: Bench) -> Bool {
@@ -120,17 +116,15 @@ pub fn Station.serve(edit self, bench: Bench, now: Int, edit transcript: Transcr
 
   // A wait's time isn't up until the commands of its last millisecond have had their chance to end
   // it. The tests before these calls keep a quiet instrument's millisecond cheap.
-  if @has_waits() { @end_waits(bench, now - 1, now, edit transcript) }
+  if @interpreter.has_waits() { @end_waits(bench, now - 1, now, edit transcript) }
   for heard in @line.listen(now) {
     @answer(heard, bench, now, edit transcript)
     @end_waits(bench, now - 1, now, edit transcript)
   }
 
-  if @has_waits() { @end_waits(bench, now, now, edit transcript) }
-  if @memory.streaming is not none { @stream(bench, now, edit transcript) }
+  if @interpreter.has_waits() { @end_waits(bench, now, now, edit transcript) }
+  if @interpreter.streaming is not none { @stream(bench, now, edit transcript) }
 }
-
-fn Station.has_waits(self) -> Bool { not @memory.waits.waiting.is_empty() }
 
 fn Station.stream(edit self, bench: Bench, now: Int, edit transcript: Transcript) {
   claim @has_carried_on(old self, 0) and @line.has_kept_to_baud(old @line, 0)
@@ -142,7 +136,7 @@ fn Station.stream(edit self, bench: Bench, now: Int, edit transcript: Transcript
   }
 
   if not @line.is_free() { return }
-  reading = @memory.take_reading(edit @device, bench, now) else return
+  reading = @interpreter.take_reading(edit @device, bench, now) else return
   @line.send_reading(reading, now, edit transcript)
 }
 
@@ -152,7 +146,7 @@ fn Station.answer(edit self, heard: Heard, bench: Bench, now: Int, edit transcri
     :too_long => (none, "over {max_command_bytes} bytes")
   }
 
-  response = @protocol.respond(command, edit @device, edit @memory, bench, now)
+  response = @interpreter.respond(command, edit @device, bench, now)
   remark = if response.outcome is :obeyed { "" } else { " ({response.outcome.name})" }
   transcript.add(now, @name, "<- {shown}{remark}")
   @deliver(response, now, edit transcript)
@@ -162,7 +156,7 @@ fn Station.end_waits(edit self, bench: Bench, due_by: Int, now: Int, edit transc
   claim @has_carried_on(old self, 0) and @line.has_kept_to_baud(old @line, 0)
   claim @line.wire.has_input() == (old @line).wire.has_input()
 
-  while @protocol.end_wait(edit @device, edit @memory, bench, due_by, now) is some(response) {
+  while @interpreter.end_wait(edit @device, bench, due_by, now) is some(response) {
     @deliver(response, now, edit transcript)
   }
 }
