@@ -108,16 +108,15 @@ fn try_out(
   (changed, values)
 }
 
-// Ends the first wait that's over, if any is. A wait's time is up if its deadline is `due_by` or
-// earlier.
-pub fn Interpreter.end_wait(
+// If the state holds, ends the first wait, and does the rest of its rule.
+pub fn Interpreter.release_wait(
   edit self,
   edit device: Device,
   bench: Bench,
-  due_by: Int,
   now: Int,
 ) -> Response? {
   claim old device is not :pump(_) or identical(device, old device)
+  claim (result is not none) == ((old self).has_waits() and (old device).is_in_awaited_state(bench))
 
   // Each wait that ends is gone, and none comes back.
   claim if result is some(response) {
@@ -125,18 +124,34 @@ pub fn Interpreter.end_wait(
       and response.ended.size + @waits.waiting.size == (old @waits).waiting.size
   }
 
-  // A wait that times out starts no stream, and cancels nothing.
-  claim if not (old device).is_in_awaited_state(bench) and result is some(response) {
-    response.ended.size == 1 and identical(@streaming, old @streaming)
+  if not @has_waits() or not device.is_in_awaited_state(bench) { return none }
+  ended = @waits.release_first()
+  @conclude(ended.wait.rule, [ended], edit device, bench, now)
+}
+
+// Ends the first wait whose time is up, if any is, with its rule's `else` reply.
+pub fn Interpreter.time_out_wait(
+  edit self,
+  edit device: Device,
+  bench: Bench,
+  now: Int,
+) -> Response? {
+  claim old device is not :pump(_) or identical(device, old device)
+
+  // The state wins a tie.
+  claim if (old device).is_in_awaited_state(bench) { result is none }
+
+  // A wait that times out is gone. It starts no stream, and cancels nothing.
+  claim if result is some(response) {
+    response.ended.size == 1
+      and @waits.waiting.size == (old @waits).waiting.size - 1
+      and identical(@streaming, old @streaming)
   }
 
-  if not @has_waits() { return none }
-  ended = try @waits.end_next(device.is_in_awaited_state(bench), due_by)
-  at = ended.wait.rule
-  if ended.cause is :state_holds { return @conclude(at, [ended], edit device, bench, now) }
-
-  timeout =
-    @protocol.rules[at].awaiting?.timeout else panic("only a rule with a timeout gives a deadline")
+  if device.is_in_awaited_state(bench) { return none }
+  ended = try @waits.time_out_first(now)
+  rule = @protocol.rules[ended.wait.rule]
+  timeout = rule.awaiting?.timeout else panic("only a rule with a timeout gives a deadline")
   Response { ..@answer(:obeyed, timeout.reply, edit device, bench), ended: [ended] }
 }
 

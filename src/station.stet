@@ -1,17 +1,16 @@
 // One instrument at work: its device, its command set and its serial line.
 import random
 import ./bench { Bench, Layout, Levels }
+import ./conversation { converse }
 import ./cue { DeviceFault, end_of }
-import ./device { Device, awaited_state }
-import ./interpreter { Interpreter, Response }
+import ./device { Device }
+import ./interpreter { Interpreter }
 import ./line { Line }
 import ./mishaps { Mishaps }
-import ./protocol { max_command_bytes }
 import ./pump { Pump }
 import ./scenario { Instrument }
 import ./sensor { Sensor }
 import ./transcript { Transcript }
-import ./wire { Heard }
 import ./words { quote }
 
 pub type Station {
@@ -113,64 +112,5 @@ pub fn Station.serve(edit self, bench: Bench, now: Int, edit transcript: Transcr
 
   if edit @device is :balance(sensor) | :spectrometer(sensor) { sensor.tick(bench) }
   @line.tick(now, edit transcript)
-
-  // A wait's time isn't up until the commands of its last millisecond have had their chance to end
-  // it. The tests before these calls keep a quiet instrument's millisecond cheap.
-  if @interpreter.has_waits() { @end_waits(bench, now - 1, now, edit transcript) }
-  for heard in @line.listen(now) {
-    @answer(heard, bench, now, edit transcript)
-    @end_waits(bench, now - 1, now, edit transcript)
-  }
-
-  if @interpreter.has_waits() { @end_waits(bench, now, now, edit transcript) }
-  if @interpreter.streaming is not none { @stream(bench, now, edit transcript) }
-}
-
-fn Station.stream(edit self, bench: Bench, now: Int, edit transcript: Transcript) {
-  claim @has_carried_on(old self, 0) and @line.has_kept_to_baud(old @line, 0)
-  claim @line.wire.has_input() == (old @line).wire.has_input()
-
-  // A reading never joins anything on the line, so a reply waits behind one at most.
-  claim if (old @line).wire.has_output() or (old @line).connection() is none {
-    identical(self, old self)
-  }
-
-  if not @line.is_free() { return }
-  reading = @interpreter.take_reading(edit @device, bench, now) else return
-  @line.send_reading(reading, now, edit transcript)
-}
-
-fn Station.answer(edit self, heard: Heard, bench: Bench, now: Int, edit transcript: Transcript) {
-  (command, shown): ([u8]?, Text) = match heard {
-    :command(bytes) => (bytes[..], quote(bytes))
-    :too_long => (none, "over {max_command_bytes} bytes")
-  }
-
-  response = @interpreter.respond(command, edit @device, bench, now)
-  remark = if response.outcome is :obeyed { "" } else { " ({response.outcome.name})" }
-  transcript.add(now, @name, "<- {shown}{remark}")
-  @deliver(response, now, edit transcript)
-}
-
-fn Station.end_waits(edit self, bench: Bench, due_by: Int, now: Int, edit transcript: Transcript) {
-  claim @has_carried_on(old self, 0) and @line.has_kept_to_baud(old @line, 0)
-  claim @line.wire.has_input() == (old @line).wire.has_input()
-
-  while @interpreter.end_wait(edit @device, bench, due_by, now) is some(response) {
-    @deliver(response, now, edit transcript)
-  }
-}
-
-fn Station.deliver(edit self, response: Response, now: Int, edit transcript: Transcript) {
-  for ended in response.ended {
-    cause = match ended.cause {
-      :state_holds => awaited_state(@device.kind())
-      :time_is_up => "timed out"
-      :canceled => "canceled"
-    }
-
-    transcript.add(now, @name, "ends the wait for {quote(ended.wait.command)} ({cause})")
-  }
-
-  if response.reply is some(reply) { @line.send_reply(reply, now, edit transcript) }
+  converse(edit @interpreter, edit @device, edit @line, bench, now, edit transcript)
 }

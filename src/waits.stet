@@ -22,21 +22,25 @@ pub fn Waits.add(edit self, take wait: Wait) {
   @waiting.push(wait)
 }
 
-// Ends the first wait that's over, if any is. Deadlines after `now` haven't come yet.
-pub fn Waits.end_next(edit self, state_holds: Bool, now: Int) -> EndedWait? {
-  // The state wins a tie, and ends the waits in the order that they were given.
-  claim if state_holds and (old @waiting).first() is some(first) {
-    result == EndedWait { wait: first, cause: :state_holds }
-  }
+// Ends the wait that was given first, since the state holds.
+pub fn Waits.release_first(edit self) -> EndedWait {
+  proved require not @waiting.is_empty()
+  claim result == EndedWait { wait: (old @waiting)[0], cause: :state_holds }
+  claim @waiting == (old @waiting)[1..]
 
-  claim if not state_holds and result is some(ended) {
+  EndedWait { wait: @waiting.remove(0), cause: :state_holds }
+}
+
+// Ends the first wait whose time is up, if any is.
+pub fn Waits.time_out_first(edit self, now: Int) -> EndedWait? {
+  claim if result is some(ended) {
     ended.cause is :time_is_up and ended.wait.deadline is some(end) and end <= now
   }
 
-  // No wait is left once it's over, and the one that's returned is gone.
+  // No wait is left once its time is up, and the one that's returned is gone.
   claim if result is none {
     @waiting == old @waiting and every wait in @waiting {
-      not state_holds and if wait.deadline is some(end) { now < end }
+      if wait.deadline is some(end) { now < end }
     }
   }
 
@@ -46,11 +50,8 @@ pub fn Waits.end_next(edit self, state_holds: Bool, now: Int) -> EndedWait? {
     }
   }
 
-  at = try @waiting.find_where(wait => state_holds or (wait.deadline is some(end) and end <= now))
-  EndedWait {
-    wait: @waiting.remove(at),
-    cause: if state_holds { :state_holds } else { :time_is_up },
-  }
+  at = try @waiting.find_where(wait => wait.deadline is some(end) and end <= now)
+  EndedWait { wait: @waiting.remove(at), cause: :time_is_up }
 }
 
 pub fn Waits.cancel(edit self) -> List<EndedWait> {
