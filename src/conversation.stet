@@ -23,17 +23,19 @@ pub fn converse(
     not line.wire.has_input() and (old device is not :pump(_) or identical(device, old device))
   }
 
-  // The tests of `has_waits` and `streaming` keep a quiet instrument's millisecond cheap.
+  // The test before each step keeps a quiet instrument's millisecond cheap.
   if interpreter.has_waits() {
     release_waits(edit interpreter, edit device, edit line, bench, now, edit transcript)
   }
 
-  for heard in line.listen(now) {
-    command: [u8]? = if heard is :command(bytes) { bytes[..] } else { none }
-    response = interpreter.respond(command, edit device, bench, now)
-    transcript.add(now, line.name, describe(command, response.outcome))
-    deliver(response, device.kind(), edit line, now, edit transcript)
-    release_waits(edit interpreter, edit device, edit line, bench, now, edit transcript)
+  if line.wire.has_input() {
+    for heard in line.listen(now) {
+      command: [u8]? = if heard is :command(bytes) { bytes[..] } else { none }
+      response = interpreter.respond(command, edit device, bench, now)
+      transcript.add(now, line.name, describe(command, response.outcome))
+      deliver(response, device.kind(), edit line, now, edit transcript)
+      release_waits(edit interpreter, edit device, edit line, bench, now, edit transcript)
+    }
   }
 
   // This follows the commands, since one in a wait's last millisecond may still end it in time.
