@@ -3,7 +3,7 @@
 import termios
 import time
 
-from harness import Port, connect, held_up, run_tests, serving, transcript, wait_until
+from harness import Port, held_up, run_tests, serving, tell, transcript, wait_until
 
 # The balance `sics` is under a cup, which the pump `filler` fills at 5 g a second.
 INSTRUMENTS = """
@@ -34,12 +34,6 @@ pump filler on first max 300mL/min
 pump syringe on second max 300mL/min speaks syringe
 balance sics under cup speaks sics noise 0mg
 """
-
-
-def fault(request):
-    with connect() as client:
-        client.sendall(f"{request}\n".encode())
-        assert client.recv(100) == b"ok\n"
 
 
 def test_a_balance_answers_and_tares_once_it_is_stable():
@@ -84,9 +78,9 @@ def test_a_wait_that_ends_in_a_hangup_tares_and_uses_up_no_fault():
         assert pump.ask("DOSE 2") == "OK"
         scale.say("T")
         assert scale.ask("SI").startswith("S D ")
-        fault("hangup sics and drop sics")
+        tell("hangup sics and drop sics")
         wait_until(lambda: "in the hangup" in transcript())
-        fault("reconnect sics")
+        tell("reconnect sics")
         scale = Port("sics")
         scale.say("@")
         assert scale.is_silent(0.3) and scale.ask("SI") == "S S      0.000 g"
@@ -95,12 +89,12 @@ def test_a_wait_that_ends_in_a_hangup_tares_and_uses_up_no_fault():
 def test_a_stream_outlasts_a_hangup_and_ends_when_it_is_canceled():
     with serving(INSTRUMENTS):
         scale, reading = Port("sics"), "S S     50.000 g"
-        fault("garble sics")
+        tell("garble sics")
         began = time.monotonic()
         assert scale.ask("SIR") != reading
         assert [scale.line() for _ in range(10)] == [reading] * 10
         assert 1.0 <= time.monotonic() - began < 2.5
-        fault("hangup sics for 300ms")
+        tell("hangup sics for 300ms")
         wait_until(lambda: transcript().count("sics       is on") == 2)
         scale = Port("sics")
         assert [scale.line() for _ in range(2)] == [reading] * 2
@@ -128,7 +122,7 @@ def test_hundreds_of_streams_come_back_whole_on_their_new_terminals():
     names = [f"spare{n}" for n in range(200)]
     with serving(INSTRUMENTS + "".join(f"balance {name} under cup speaks chatty noise 0g\n" for name in names)):
         for verbs in [["hangup"], ["reconnect"], ["hangup", "reconnect"]]:
-            fault(" and ".join(f"{verb} {name}" for name in names for verb in verbs))
+            tell(" and ".join(f"{verb} {name}" for name in names for verb in verbs))
             for name in names if "reconnect" in verbs else []:
                 port = Port(name)
                 assert port.line() == "+0050.000"

@@ -6,7 +6,8 @@ import os
 import socket
 import subprocess
 
-from harness import PROGRAM, Port, connect, leads_nowhere, run_tests, serving, start, transcript, wait_until
+from harness import (PROGRAM, Port, connect, leads_nowhere, run_tests, serving, start, start_until_ready, tell,
+                     transcript, wait_until)
 
 
 def send(*words):
@@ -35,8 +36,7 @@ def test_a_fault_has_struck_by_the_time_it_is_answered():
 
 
 def test_finish_ends_the_run():
-    bench = start("goal spilled = 0mL")
-    bench.stderr.readline()
+    bench = start_until_ready("goal spilled = 0mL")
     assert send("finish") == (0, "")
     assert bench.wait(20) == 0
     assert os.listdir("bench") == ["transcript.txt"]
@@ -62,12 +62,6 @@ def test_a_line_that_is_too_long_or_unfinished():
 
 
 def test_many_clients_at_once_beside_one_that_never_reads():
-    def spill_a_little(_):
-        with connect() as client, client.makefile() as answers:
-            for _ in range(25):
-                client.sendall(b"spill stock 10uL\n")
-                assert answers.readline() == "ok\n"
-
     def flood():
         with connect() as deaf, contextlib.suppress(ConnectionError):
             deaf.sendall(b"nonsense\n" * 1_000_000)
@@ -75,10 +69,10 @@ def test_many_clients_at_once_beside_one_that_never_reads():
 
     with serving(), connect() as _silent, concurrent.futures.ThreadPoolExecutor(9) as pool:
         flooding = pool.submit(flood)
-        spilling = pool.map(spill_a_little, range(8))
+        spilling = [pool.submit(tell, *["spill stock 10uL"] * 25) for _ in range(8)]
         assert Port("scale").ask("READ?") == "ST 50.000 g"
-        list(spilling)
-        flooding.result()
+        for client in [*spilling, flooding]:
+            client.result()
         assert send("read", "spilled") == (0, "2 mL\n")
 
 
@@ -94,14 +88,9 @@ def test_a_pour_leaves_a_tare_and_a_running_pump():
 
 
 def test_many_clients_pour_at_once():
-    def pour_a_little(n):
-        with connect() as client, client.makefile() as answers:
-            for _ in range(25):
-                client.sendall([b"pour 30uL from stock into beaker\n", b"pour 10uL from beaker into waste\n"][n % 2])
-                assert answers.readline() == "ok\n"
-
+    pours = ["pour 30uL from stock into beaker", "pour 10uL from beaker into waste"]
     with serving("vessel waste 1L"), concurrent.futures.ThreadPoolExecutor(8) as pool:
-        list(pool.map(pour_a_little, range(8)))
+        list(pool.map(lambda pour: tell(*[pour] * 25), pours * 4))
         for place, volume in [("stock", 97), ("beaker", 22), ("waste", 1), ("floor", 0)]:
             assert send("read volume of", place) == (0, f"{volume} mL\n")
 

@@ -7,9 +7,7 @@ import signal
 import termios
 import time
 
-from harness import Port, connect, run_tests, serving
-
-IDENTITIES = {"pump": "PRETEND PUMP 1", "scale": "PRETEND BALANCE 1", "spec": "PRETEND SPECTROMETER 1"}
+from harness import IDENTITIES, Control, Port, run_tests, serving
 
 
 def say_nothing(port):
@@ -56,11 +54,10 @@ def test_a_port_opens_within_a_tenth_of_a_second_however_its_client_ended():
 
 def test_a_port_opens_at_once_after_a_reply_and_keeps_its_terminal_and_settings():
     # At this speed, a whole reply goes out in the same round of the loop as its command came in.
-    with serving("balance fast under beaker baud 4000000"), connect() as control:
+    with serving("balance fast under beaker baud 4000000"), Control() as control:
         for name, is_fresh in itertools.product(["pump", "fast"], [False, True]):
             if is_fresh:
-                control.sendall(f"hangup {name} and reconnect {name}\n".encode())
-                assert control.recv(100) == b"ok\n"
+                control.tell(f"hangup {name} and reconnect {name}")
             port, device = Port(name), os.readlink(f"bench/{name}")
             settings = termios.tcgetattr(port.fd)
             settings[4:6] = [termios.B1200] * 2

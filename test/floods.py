@@ -7,7 +7,7 @@ import select
 import threading
 import time
 
-from harness import (MAX_LATENESS, Port, connect, lateness_of_a_reply, leads_nowhere, run_tests, serving,
+from harness import (MAX_LATENESS, Control, Port, lateness_of_a_reply, leads_nowhere, run_tests, serving,
                      transcript, wait_until)
 
 
@@ -48,20 +48,19 @@ def flood_port(name, ready):
 
 
 def flood_socket(request, ready):
-    client, deadline = connect(), time.monotonic() + 60
-    client.sendall(b"read spilled\n")
-    assert client.recv(100) == b"ok 0 mL\n"
+    control, deadline = Control(), time.monotonic() + 60
+    assert control.ask("read spilled") == "ok 0 mL"
 
     def read_answers():
         with contextlib.suppress(ConnectionError):
-            while client.recv(1 << 20):
+            while control.socket.recv(1 << 20):
                 pass
 
     threading.Thread(target=read_answers, daemon=True).start()
     ready.wait()
     with contextlib.suppress(ConnectionError):
         while time.monotonic() < deadline:
-            client.sendall(f"{request}\n".encode() * 5000)
+            control.socket.sendall(f"{request}\n".encode() * 5000)
 
 
 def test_clients_that_flood_ports_and_never_read():
@@ -87,22 +86,18 @@ def test_many_clients_that_flood_the_socket():
     with serving(), flooding(flood_socket, ["read spilled"] * 150) as floods:
         assert_that_the_scale_is_prompt()
         assert all(flood.is_alive() for flood in floods)
-        with connect() as polite:
-            polite.sendall(b"read spilled\n")
-            assert polite.makefile().readline() == "ok 0 mL\n"
+        with Control() as polite:
+            assert polite.ask("read spilled") == "ok 0 mL"
 
 
 def test_a_stream_of_cues_that_have_to_wait():
     cues = ["at 1h finish", "when absorbance of beaker at 630nm > 1AU then finish"]
-    with serving() as bench, flooding(flood_socket, cues), connect() as polite:
-        def answer(request):
-            polite.sendall(f"{request}\n".encode())
-            return polite.recv(100).decode()
-
+    with serving() as bench, flooding(flood_socket, cues), Control() as polite:
         assert_that_the_scale_is_prompt()
-        wait_until(lambda: answer(cues[0]) == "error at most 1000 `at` cues can wait at once\n")
+        wait_until(lambda: polite.ask(cues[0]) == "error at most 1000 `at` cues can wait at once")
         assert_that_the_scale_is_prompt()
-        assert answer("hangup pump") == "ok\n" and leads_nowhere("pump")
+        polite.tell("hangup pump")
+        assert leads_nowhere("pump")
     assert [bench.report.count(f"unused  {cue}\n") for cue in cues] == [1000, 256]
 
 

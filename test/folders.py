@@ -6,14 +6,12 @@ import shutil
 import signal
 import tempfile
 
-from harness import Port, connect, run_tests, serving, start
+from harness import Control, Port, connect, run_tests, serving, start_until_ready
 
 
 def start_old_run():
     """Returns a run, and a client that can reach it once its folder has gone."""
-    bench = start("at 0s hangup scale\nlimit 30s")
-    assert "ready" in bench.stderr.readline()
-    return bench, connect()
+    return start_until_ready("at 0s hangup scale\nlimit 30s"), Control()
 
 
 def test_a_new_run_works_as_if_alone():
@@ -21,7 +19,7 @@ def test_a_new_run_works_as_if_alone():
     shutil.rmtree("bench")
     with client, serving("goal dye in beaker = 1mL") as new:
         device = os.readlink("bench/pump")
-        client.sendall(b"hangup pump and reconnect pump and finish\n")
+        client.say("hangup pump and reconnect pump and finish")
         assert old.wait(20) == 2
         assert os.readlink("bench/pump") == device and Port("pump").ask("DOSE 1") == "OK"
         connect().close()
@@ -61,7 +59,7 @@ def test_a_run_that_has_lost_its_folder_touches_nothing_and_goes_on_until_a_link
             if event is signal.SIGTERM:
                 old.send_signal(event)
             else:
-                client.sendall(f"{event}\n".encode())
+                client.say(event)
             _, errors = old.communicate(timeout=60)
         assert snapshot() == before, f"{event} changed the new folder"
         assert old.returncode == code, (event, errors)

@@ -33,6 +33,8 @@ balance scale under beaker noise 0g settle 100ms
 spectrometer spec in beaker at 630nm noise 0AU settle 100ms
 """
 
+IDENTITIES = {"pump": "PRETEND PUMP 1", "scale": "PRETEND BALANCE 1", "spec": "PRETEND SPECTROMETER 1"}
+
 
 class Late(Exception):
     pass
@@ -105,6 +107,44 @@ def connect():
     return client
 
 
+class Control:
+    """A client of the control socket that takes its answers a line at a time."""
+
+    def __init__(self):
+        self.socket = connect()
+        self.answers = self.socket.makefile()
+
+    def __enter__(self):
+        return self
+
+    def __exit__(self, *_):
+        self.answers.close()
+        self.socket.close()
+
+    def say(self, request):
+        self.socket.sendall(f"{request}\n".encode())
+
+    def line(self):
+        answer = self.answers.readline()
+        assert answer.endswith("\n"), "the socket was closed"
+        return answer[:-1]
+
+    def ask(self, request):
+        self.say(request)
+        return self.line()
+
+    def tell(self, request):
+        answer = self.ask(request)
+        assert answer == "ok", (request, answer)
+
+
+def tell(*requests):
+    """Has each request carried out in turn, on a connection of their own."""
+    with Control() as control:
+        for request in requests:
+            control.tell(request)
+
+
 def start(lines, *arguments):
     with open("test.lab", "w") as file:
         file.write(BENCH + lines)
@@ -112,13 +152,23 @@ def start(lines, *arguments):
                             stdout=subprocess.PIPE, stderr=subprocess.PIPE)
 
 
-@contextlib.contextmanager
-def serving(lines=""):
-    """Runs the bench with no control software, and ends it with SIGTERM."""
+def start_until_ready(lines=""):
+    """Starts the bench with no control software, and returns it once its ports are open."""
     bench = start(lines)
     try:
         greeting = bench.stderr.readline()
         assert "ready" in greeting, greeting
+    except BaseException:
+        bench.kill()
+        raise
+    return bench
+
+
+@contextlib.contextmanager
+def serving(lines=""):
+    """Runs the bench with no control software, and ends it with SIGTERM."""
+    bench = start_until_ready(lines)
+    try:
         yield bench
         bench.send_signal(signal.SIGTERM)
         bench.report, errors = bench.communicate(timeout=60)

@@ -5,7 +5,7 @@ import os
 import signal
 import time
 
-from harness import Port, connect, held_up, run_tests, serving, start, time_of, transcript, wait_until
+from harness import Control, Port, connect, held_up, run_tests, serving, start, time_of, transcript, wait_until
 
 # The pump moves 1 mL a second, so two seconds are too many.
 GOAL = "goal dye in beaker <= 1mL"
@@ -41,13 +41,12 @@ def test_a_late_stop_is_still_late_if_the_run_ends_at_once():
 
 
 def test_a_live_fault_strikes_no_sooner_than_it_was_sent():
-    with serving() as bench, connect() as client, client.makefile() as answers:
-        client.sendall(b"note before\n")
-        assert answers.readline() == "ok\n"
+    with serving() as bench, Control() as control:
+        control.tell("note before")
         with held_up(bench):
             time.sleep(2)
-            client.sendall(b"jam pump\n")
-        assert answers.readline() == "ok\n"
+            control.say("jam pump")
+        assert control.line() == "ok"
     assert time_of("jam pump") - time_of("before") >= 2, transcript()
 
 

@@ -9,7 +9,8 @@ import subprocess
 import threading
 import time
 
-from harness import PROGRAM, Port, connect, leads_nowhere, run_tests, serving, start, transcript, wait_until
+from harness import (IDENTITIES, PROGRAM, Control, Port, leads_nowhere, run_tests, serving, start,
+                     start_until_ready, transcript, wait_until)
 
 
 def test_instruments_share_one_bench():
@@ -82,47 +83,40 @@ def test_a_pump_is_hung_up_mid_dose_and_comes_back_on_a_fresh_terminal():
 
 def test_hundreds_of_hangups_have_all_struck_by_the_time_they_are_answered():
     names = [f"spare{n}" for n in range(300)]
-    with serving("".join(f"balance {name} under beaker\n" for name in names)), connect() as client:
-        def tell_all(*verbs):
-            client.sendall(" and ".join(f"{verb} {name}" for name in names for verb in verbs).encode() + b"\n")
+    with serving("".join(f"balance {name} under beaker\n" for name in names)), Control() as control:
+        def to_all(*verbs):
+            return " and ".join(f"{verb} {name}" for name in names for verb in verbs)
 
         old, device = Port(names[-1]), os.readlink(f"bench/{names[-1]}")
-        tell_all("hangup", "reconnect")
+        control.say(to_all("hangup", "reconnect"))
 
         # The last port's turn comes later than the first's. Its old terminal is dead meanwhile.
         wait_until(lambda: "reconnect" in transcript())
         with contextlib.suppress(OSError):
             os.write(old.fd, b"TARE\r")
-        assert client.recv(100) == b"ok\n"
+        assert control.line() == "ok"
         assert os.readlink(f"bench/{names[-1]}") != device and old.is_hung_up()
         assert Port(names[-1]).ask("ID?") == "PRETEND BALANCE 1" and "TARE" not in transcript()
 
-        tell_all("hangup")
-        assert client.recv(100) == b"ok\n"
+        control.tell(to_all("hangup"))
         assert all(leads_nowhere(name) for name in reversed(names))
 
 
 def test_links_stay_true_while_several_instruments_come_and_go():
     def come_and_go(name, identity):
-        with connect() as client, client.makefile() as answers:
-            def request(line):
-                client.sendall(f"{line}\n".encode())
-                assert answers.readline() == "ok\n"
-
+        with Control() as control:
             for turn in range(30):
                 port, device = Port(name), os.readlink(f"bench/{name}")
                 assert port.ask("ID?") == identity
                 if turn % 2:
-                    request(f"hangup {name} and reconnect {name}")
+                    control.tell(f"hangup {name} and reconnect {name}")
                 else:
-                    request(f"hangup {name}")
+                    control.tell(f"hangup {name}")
                     assert leads_nowhere(name)
-                    request(f"reconnect {name}")
+                    control.tell(f"reconnect {name}")
                 assert port.is_hung_up() and os.readlink(f"bench/{name}") != device
                 port.close()
 
-    names = ["pump", "scale", "spec"]
-    identities = ["PRETEND PUMP 1", "PRETEND BALANCE 1", "PRETEND SPECTROMETER 1"]
     with serving() as bench, concurrent.futures.ThreadPoolExecutor(3) as pool:
         def open_files():
             return len(os.listdir(f"/proc/{bench.pid}/fd"))
@@ -132,10 +126,10 @@ def test_links_stay_true_while_several_instruments_come_and_go():
         assert first.ask("STOP") == "OK"
         first.close()
         before = open_files()
-        list(pool.map(come_and_go, names, identities))
+        list(pool.map(come_and_go, IDENTITIES, IDENTITIES.values()))
 
         # Each instrument holds on to its last terminal, by two descriptors, and to no earlier one.
-        wait_until(lambda: open_files() <= before + 2 * len(names))
+        wait_until(lambda: open_files() <= before + 2 * len(IDENTITIES))
 
 
 def test_the_run_is_judged_once_the_bench_is_at_rest():
@@ -164,8 +158,7 @@ def test_two_runs_cannot_share_a_folder():
 
 
 def test_the_links_of_a_killed_run_are_replaced():
-    killed = start("")
-    killed.stderr.readline()
+    killed = start_until_ready()
     killed.kill()
     killed.wait()
     assert os.path.islink("bench/pump")
@@ -214,11 +207,10 @@ def test_a_client_gets_a_terminal_or_nothing_however_and_whenever_it_opens_a_por
     with serving("at 0s hangup pump") as bench, concurrent.futures.ThreadPoolExecutor(len(ways)) as pool:
         clients = [pool.submit(keep_opening, flags) for flags in ways]
         try:
-            with connect() as client, client.makefile() as answers:
+            with Control() as control:
                 for request in requests * 40:
                     time.sleep(0.005)
-                    client.sendall(f"{request}\n".encode())
-                    assert answers.readline() == "ok\n"
+                    control.tell(request)
         finally:
             is_done.set()
             opened = [client.result() for client in clients]
