@@ -52,6 +52,18 @@ def test_a_port_opens_within_a_tenth_of_a_second_however_its_client_ended():
             port.close()
 
 
+def test_a_port_opens_at_once_after_a_client_that_locked_it_and_got_a_reply():
+    with serving("goal dye in beaker = 1mL") as bench:
+        first = Port("pump")
+        first.lock()
+        assert first.ask("ID?") == "PRETEND PUMP 1"
+        first.close()
+        second = Port("pump")
+        assert not second.is_locked()
+        os.write(second.fd, b"DOSE 1\r")
+    assert bench.returncode == 0, bench.report
+
+
 def test_a_port_opens_at_once_after_a_reply_and_keeps_its_terminal_and_settings():
     # At this speed, a whole reply goes out in the same round of the loop as its command came in.
     with serving("balance fast under beaker baud 4000000"), Control() as control:

@@ -2,8 +2,10 @@
 """The instruments on real pseudo-terminals."""
 import concurrent.futures
 import contextlib
+import decimal
 import errno
 import os
+import re
 import stat
 import subprocess
 import threading
@@ -30,16 +32,24 @@ def test_instruments_share_one_bench():
     assert '<- "DOSE 0.5"' in transcript()
 
 
-def test_a_port_opens_at_once_after_a_client_that_locked_it_and_got_a_reply():
-    with serving("goal dye in beaker = 1mL") as bench:
-        first = Port("pump")
-        first.lock()
-        assert first.ask("ID?") == "PRETEND PUMP 1"
-        first.close()
-        second = Port("pump")
-        assert not second.is_locked()
-        os.write(second.fd, b"DOSE 1\r")
+def test_three_hundred_instruments_conserve_twenty_liquids():
+    lines = [f"liquid l{n} absorbs 3AU at {400 + 10 * n}nm" for n in range(20)]
+    lines += [f"vessel v{n} 10mL holds 9mL l{n % 20}" for n in range(100)]
+    for n in range(100):
+        lines += [f"tube t{n} from v{n} to v{(n + 1) % 100} volume 0.1mL", f"pump p{n} on t{n}",
+                  f"balance b{n} under v{n}", f"spectrometer s{n} in v{n} at 500nm"]
+    with serving("\n".join(lines)) as bench:
+        for n in range(100):
+            pump = Port(f"p{n}")
+            os.write(pump.fd, f"DOSE {1 + n % 7}\r".encode())
+            pump.close()
+        assert Port("s99").ask("READ?").endswith(" AU")
     assert bench.returncode == 0, bench.report
+
+    amounts = re.findall(r"([0-9.]+) mL of (l\d+)", bench.report)
+    for n in range(20):
+        volumes = [decimal.Decimal(volume) for volume, liquid in amounts if liquid == f"l{n}"]
+        assert sum(volumes) == 45, (n, volumes)
 
 
 def test_replies_trickle_out():
