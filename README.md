@@ -248,16 +248,18 @@ change a link, and then stops with exit code 2.
 
 A run ends when the control software exits, at `finish`, at the `limit`, or at Ctrl-C. Software that's
 still running gets SIGTERM and two more seconds with the instruments. Then comes the aftermath, in
-which the bench runs on, faster than real time, until it's at rest. That's because a pump doesn't know
-that its software has gone.
+which the bench runs on, faster than real time, since a pump doesn't know that its software has gone.
+The run is judged once the bench is at rest, or when the `aftermath` time is up.
 
 **The run passes if every goal is met, no pump is still moving liquid or has a command on its way,
-and the bench didn't have to stop the control software for the limit or a signal.** Software that
-crashes can still pass. For each goal that's missed, the report quotes the transcript where it was
-lost. It also says if the bench's own process was held up, since commands sent then may be dated late.
+and the bench didn't have to stop the control software for the limit or a signal.** So a run with no
+goals can pass, and so can one whose software crashes. For each goal that's missed, the report quotes
+the transcript where it was lost. It also says if the bench's own process was held up, since commands
+sent then may be dated late.
 
-With no control software, a run ends in the very millisecond of its `finish` or limit, even if it's
-held up. That millisecond's cues all fire. Later ones fire only while the bench is still coming to rest.
+With no control software, the limit and a signal are ordinary ends, which don't fail the run. It ends
+in the very millisecond of its `finish` or limit, even if it's held up. That millisecond's cues all
+fire. Later ones fire only while the bench is still coming to rest.
 
 ### The control socket
 
