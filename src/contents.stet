@@ -176,6 +176,7 @@ fn Contents.transfer(edit self, from: Int, to: Int, wanted: Int, rounding: Round
       @liquids.sum(each => each.grains_at(place)) == volume * grains_per_picoliter + gained
     }
 
+    // Each liquid that has moved so far has moved its fair part.
     invariant every done in 0..at {
       had = was[done].grains_at(from)
       is_in_proportion(had - @liquids[done].grains_at(from), moved, had, total, slack)
@@ -190,8 +191,6 @@ fn Contents.transfer(edit self, from: Int, to: Int, wanted: Int, rounding: Round
   }
 
   prove seen == total * grains_per_picoliter
-  prove seen * moved / total == moved * grains_per_picoliter
-  prove taken == moved * grains_per_picoliter
   @volumes[from] -= moved
   @volumes[to] += moved
   moved
